@@ -1,0 +1,133 @@
+// Lays out chosen lines of a file as a numbered listing, with a notice for each skipped stretch.
+
+// A line of a source file, after its marks have been removed.
+pub data Line {
+  text: Text,
+  is_control: Bool = false,  // It held nothing but marks, so it's never shown.
+}
+
+// Line numbers start at 1, and a stretch includes both of its ends.
+pub type Row = code(number: Int, text: Text) | skipped(first: Int, last: Int)
+
+pub data Listing { indent: Text, rows: List<Row> }
+
+const blanks = ascii_set(" \t")
+
+spec fn first_number(row: Row) -> Int {
+  match row {
+    :code(number, _) => number
+    :skipped(first, _) => first
+  }
+}
+
+spec fn last_number(row: Row) -> Int {
+  match row {
+    :code(number, _) => number
+    :skipped(_, last) => last
+  }
+}
+
+spec fn is_truthful(row: Row, lines: [Line], wanted: [Bool], indent: Str) -> Bool {
+  require wanted.size == lines.size
+
+  match row {
+    :code(number, text) => 1 <= number <= lines.size
+      and wanted[number - 1]
+      and not lines[number - 1].is_control
+      and is_dedented(text, lines[number - 1].text, indent)
+    :skipped(first, last) => 1 <= first <= last <= lines.size
+      and every at in first - 1..last { lines[at].is_control or not wanted[at] }
+  }
+}
+
+// A blank line may be shorter than the indentation, and is then shown as empty.
+spec fn is_dedented(shown: Str, original: Str, indent: Str) -> Bool {
+  original.bytes == indent.bytes + shown.bytes or (original.is_blank() and shown.is_empty())
+}
+
+// `wanted` says for each line whether to show it.
+pub fn lay_out(lines: [Line], wanted: [Bool]) -> Listing {
+  require wanted.size == lines.size
+
+  // Each numbered row is that line of the file, and no notice hides a line that was wanted.
+  claim every row in result.rows { is_truthful(row, lines, wanted, result.indent) }
+  claim every byte in result.indent.bytes { byte == ' ' or byte == '\t' }
+
+  // The rows are in the file's order, and none repeats a line.
+  claim every at in 1..result.rows.size {
+    last_number(result.rows[at - 1]) < first_number(result.rows[at])
+  }
+
+  // Only a control line can be missing without a notice.
+  claim every at in 0..lines.size {
+    lines[at].is_control
+      or any row in result.rows { first_number(row) <= at + 1 <= last_number(row) }
+  }
+
+  indent = common_indent(lines, wanted)
+  var rows = List<Row>(), done = 0
+  for at, line in lines {
+    invariant every row in rows { is_truthful(row, lines, wanted, indent) }
+    invariant every passed in done..at { lines[passed].is_control or not wanted[passed] }
+
+    if line.is_control or not wanted[at] { continue }
+    if has_source(lines[done..at]) { rows.push(:skipped(done + 1, at)) }
+    rows.push(:code(at + 1, dedent(line.text, indent)))
+    done = at + 1
+  }
+
+  if has_source(lines[done..]) { rows.push(:skipped(done + 1, lines.size)) }
+  Listing { indent, rows }
+}
+
+fn has_source(lines: [Line]) -> Bool { lines.any(line => not line.is_control) }
+
+// Tabs and spaces are compared as they are, since a tab's width isn't known.
+fn common_indent(lines: [Line], wanted: [Bool]) -> Text {
+  var common: Text? = none
+  for at, line in lines {
+    if line.is_control or not wanted[at] or line.text.is_blank() { continue }
+    indent = line.text[..line.text.bytes.skip(0, blanks)]
+    common = if common is some(so_far) { copy indent.common_prefix(so_far) } else { copy indent }
+  }
+
+  common else ""
+}
+
+fn dedent(text: Str, indent: Str) -> Str {
+  if text.is_blank() and not text.starts_with(indent) { return "" }
+  text.strip_prefix(indent) else panic("every shown line has the common indentation")
+}
+
+// Returns the lines to print. `callouts` gives the callouts' numbers for each line number.
+pub fn Listing.render(self, callouts: Map<Int, List<Int>>) -> List<Text> {
+  width = @number_width()
+  @rows.map(row => match row {
+    :code(number, text) => {
+      var printed = "{number}".pad_start(width) + " |"
+      if not text.is_empty() { printed.add(" {text}") }
+      if callouts.get(number) is some(numbers) {
+        printed.add("  <-- {numbers.map(each_number => "({each_number})").join(" ")}")
+      }
+
+      printed
+    }
+    :skipped(first, last) => {
+      stretch = if first == last { "line {first}" } else { "lines {first}-{last}" }
+      "{" ".repeat(width)} : ... {stretch} skipped ..."
+    }
+  })
+}
+
+// Code with tabs has to start on a tab stop, or it wouldn't line up as it does in an editor.
+fn Listing.number_width(self) -> Int {
+  var width = 1, has_tabs = false
+  for row in @rows {
+    if row is :code(number, text) {
+      width = max(width, "{number}".size)
+      has_tabs = has_tabs or text.has('\t')
+    }
+  }
+
+  if has_tabs { (width + " | ".size).round_up(8) - " | ".size } else { width }
+}

@@ -1,0 +1,41 @@
+// Each line begins with + if it's wanted, - if it isn't, or @ if it's a wanted control line.
+fn printed(lines: [Str], callouts: Map<Int, List<Int>> = Map()) -> List<Text> {
+  listing = lay_out(
+    lines.map(line => Line { text: line[1..], is_control: line.starts_with("@") }),
+    lines.map(line => not line.starts_with("-")),
+  )
+  listing.render(callouts)
+}
+
+test "stretches are shown at the start, in the middle and at the end" {
+  expect printed(["-a", "+b", "-c", "-d", "+e", "-f"]) == [
+    "  : ... line 1 skipped ...",
+    "2 | b",
+    "  : ... lines 3-4 skipped ...",
+    "5 | e",
+    "  : ... line 6 skipped ...",
+  ]
+}
+
+test "control lines need no notice, but count in a stretch" {
+  expect printed(["@", "+a", "@", "+b", "@", "-c", "@"])
+    == ["2 | a", "4 | b", "  : ... lines 5-7 skipped ..."]
+}
+
+test "only the indentation that all shown lines share is removed" {
+  expect printed(["+    a", "+", "+ ", "+      b  ", "-c"])
+    == ["1 | a", "2 |", "3 |", "4 |   b  ", "  : ... line 5 skipped ..."]
+}
+
+test "a tab isn't taken for spaces, and code with tabs starts on a tab stop" {
+  expect printed(["+\ta", "+  b"]) == ["    1 | \ta", "    2 |   b"]
+}
+
+test "numbers line up, and callouts follow their line" {
+  var lines = List<Str>()
+  for _ in 0..8 { lines.push("@") }
+  expect printed(lines + ["+a", "+b"], Map.of_pairs([(10, [3, 4])]))
+    == [" 9 | a", "10 | b  <-- (3) (4)"]
+}
+
+test "an empty file has no rows" { expect printed([]).is_empty() }
