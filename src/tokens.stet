@@ -1,0 +1,62 @@
+// Splits source code just far enough to tell comments from strings, and to follow its blocks.
+// Every function here takes text whose lines end with LF.
+import ./mistakes { Mistake }
+
+pub type Kind = word | symbol | string | comment
+
+pub data Token {
+  kind: Kind,
+  text: Str,
+  from: Int,  // This is its byte offset in the file.
+  first_line: Int,
+  last_line: Int,
+  starts_line: Bool,  // Only comments come between it and a line break that no backslash joins.
+}
+
+// The failure of a token reader that reaches the end of the file.
+pub data Unclosed { what: Text }
+
+pub fn is_word_byte(byte: u8) -> Bool {
+  byte.is_letter() or byte.is_digit() or byte == '_' or byte == '$' or byte >= 0x80
+}
+
+pub fn word_end(code: [u8], from: Int) -> Int {
+  var at = from
+  while at < code.size and is_word_byte(code[at]) { at += 1 }
+  at
+}
+
+// If a backslash at `at` joins its line to the next, returns where the next begins. Like gcc, this
+// allows blanks after the backslash.
+pub fn join_end(code: [u8], at: Int) -> Int? {
+  if code.get(at) != '\\' { return none }
+  end = code.skip(at + 1, ascii_set(" \t"))
+  if code.get(end) == '\n' { end + 1 } else { none }
+}
+
+// `read_token` returns the kind and the end of the token that begins at an offset.
+pub fn scan(code: Str, read_token: fn(Int) -> (Kind, Int) fails Unclosed) -> List<Token> {
+  var tokens = List<Token>(), at = 0, line = 0, starts_line = true
+  while at < code.size {
+    if code[at] == '\n' {
+      at += 1
+      line += 1
+      starts_line = true
+    } else if code[at].is_space() {
+      at += 1
+    } else if join_end(code, at) is some(next_line) {
+      at = next_line
+      line += 1
+    } else {
+      (kind, end) = read_token(at) catch e { fail Mistake(line, "this {e.what} is never closed") }
+      text = code[at..end]
+      last_line = line + text.count("\n")
+      tokens.push(Token { kind, text, from: at, first_line: line, last_line, starts_line })
+      starts_line = starts_line and kind == :comment
+      at = end
+      line = last_line
+    }
+  }
+
+  tokens
+}
