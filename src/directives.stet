@@ -1,0 +1,53 @@
+// Finds the directives, such as @@begin(setup), that source comments and handouts share.
+import ./mistakes { Mistake }
+
+pub data Directive {
+  from: Int,
+  to: Int,
+  word: Text,
+  arguments: List<Text>?,  // This is none if the parentheses are missing.
+}
+
+const letters = ascii_set_where(byte => byte.is_letter())
+const name_bytes = ascii_set_where(byte => byte.is_letter() or byte.is_digit() or byte is '-' | '_')
+
+// Unknown words are found too, so that a misspelled directive is reported and never printed.
+pub fn find(text: Str) -> List<Directive> {
+  var found = List<Directive>(), at = 0
+  while text[at..].find_bytes("@@") is some(distance) {
+    if read_at(text, at + distance) is some(directive) {
+      at = directive.to
+      found.push(directive)
+    } else {
+      at += distance + 1
+    }
+  }
+
+  found
+}
+
+fn read_at(text: Str, from: Int) -> Directive? {
+  previous = text.get(from - 1) else ' '
+  word_end = text.bytes.skip(from + 2, letters)
+  if word_end == from + 2 or previous == '\\' { return none }
+
+  word = text[from + 2..word_end]
+  if text.get(word_end) == '(' {
+    end = word_end + 1 + text[word_end + 1..].find_in_or_end(ascii_set("()\n"))
+    if text.get(end) == ')' {
+      arguments = text[word_end + 1..end].split(',').map(argument => copy argument.trim())
+      return Directive { from, to: end + 1, word, arguments }
+    }
+  } else if name_bytes.has(previous) or previous == '@' {
+    return none  // It's the middle of something else, such as memcpy@@GLIBC or a drawing.
+  }
+
+  Directive { from, to: word_end, word, arguments: none }
+}
+
+// Fails unless `name` could name a region or a callout.
+pub fn check_name(name: Str, line: Int) {
+  if name.is_empty() or not name.bytes.all(byte => name_bytes.has(byte)) {
+    fail Mistake(line, "\"{name}\" isn't a name: use letters, digits, - and _")
+  }
+}
