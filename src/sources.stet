@@ -1,0 +1,119 @@
+// A source file, read once into all that its excerpts need.
+import ./c_tokens
+import ./listing { Line }
+import ./marks { Mark }
+import ./mistakes { Mistake }
+
+pub table Language | tag: Str {
+  c                | "c"
+  cpp              | "cpp"
+}
+
+pub fn language_of(file: Str) -> Language? {
+  match (try file.cut_last('.').1).lower_ascii()[..] {
+    "c" | "h" => :c
+    "cc" | "cpp" | "cxx" | "hh" | "hpp" | "ino" => :cpp
+    else => none
+  }
+}
+
+// The indexes of a run of lines, with both ends included.
+pub data Span { first: Int, last: Int }
+
+pub data Callout { name: Text, line: Int }
+
+pub data Source {
+  language: Language,
+  lines: List<Line>,
+  regions: Map<Text, List<Span>>,  // A scattered region has several spans.
+  callouts: List<Callout>,         // These are in the file's order.
+}
+
+pub fn parse(language: Language, contents: [u8]) -> Source {
+  code = decode(contents).lines().map(line => "{line}\n").join("")
+  stripped = marks.strip(code, c_tokens.scan(code))
+  regions = pair_regions(stripped.marks, stripped.lines)
+  callouts = place_callouts(stripped.marks, stripped.lines)
+  Source { language, lines: stripped.lines, regions, callouts }
+}
+
+// Editors and compilers disagree on whether a lone CR ends a line, so no numbering would be right.
+pub fn decode(contents: [u8]) -> Str {
+  for at, line in contents.lines() {
+    if line.utf8() is none {
+      fail Mistake(at, "this line isn't UTF-8: save the file as UTF-8")
+    }
+
+    if line.has('\r') {
+      fail Mistake(at, "this line has a lone CR: end lines with LF or CR LF")
+    }
+  }
+
+  contents.utf8() else panic("every line is UTF-8")
+}
+
+// An end names its region, so regions can overlap without nesting.
+fn pair_regions(found: [Mark], lines: [Line]) -> Map<Text, List<Span>> {
+  var regions = Map<Text, List<Span>>(), open = Map<Text, Int>()
+  for mark in found {
+    match mark.kind {
+      :begin => {
+        if open.get(mark.name) is some(first) {
+          fail Mistake(mark.line, "region {mark.name} is already open, since line {first + 1}")
+        }
+
+        open[mark.name] = mark.line
+      }
+      :end => {
+        first = open.swap_remove(mark.name)
+          else fail Mistake(mark.line, "@@end({mark.name}) has no @@begin before it")
+        if not lines[first..mark.line + 1].any(line => has_content(line)) {
+          fail Mistake(first, "region {mark.name} is empty")
+        }
+
+        regions.get_or_insert(mark.name, []).push(Span { first, last: mark.line })
+      }
+      :callout => {}
+    }
+  }
+
+  if open.entry_list().min_by(entry => entry.value) is some(unclosed) {
+    fail Mistake(unclosed.value, "@@begin({unclosed.key}) has no @@end")
+  }
+
+  regions
+}
+
+fn has_content(line: Line) -> Bool { not line.is_control and not line.text.is_blank() }
+
+// A callout points at its own line, or at the next one if it stands alone. It can't reach past the
+// end of a region, where it would drop out of the excerpt that it was written for.
+fn place_callouts(found: [Mark], lines: [Line]) -> List<Callout> {
+  var callouts = List<Callout>(), marked_at = Map<Text, Int>(), target = 0
+  for mark in found {
+    match mark.kind {
+      :callout => {
+        if marked_at.get(mark.name) is some(earlier) {
+          fail Mistake(mark.line, "callout {mark.name} is already on line {earlier + 1}")
+        }
+
+        marked_at[mark.name] = mark.line
+        target = max(target, mark.line)
+        while target < lines.size and not has_content(lines[target]) { target += 1 }
+        if target == lines.size { fail points_at_nothing(mark.name, mark.line) }
+        callouts.push(Callout { name: mark.name, line: target })
+      }
+      :end => if callouts.last() is some(latest) and latest.line > mark.line {
+        line = marked_at.get(latest.name) else panic("every callout's mark is recorded")
+        fail points_at_nothing(latest.name, line)
+      }
+      :begin => {}
+    }
+  }
+
+  callouts
+}
+
+fn points_at_nothing(name: Str, line: Int) -> Mistake {
+  Mistake(line, "callout {name} points at nothing: put it on its line of code, or above it")
+}
