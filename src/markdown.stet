@@ -1,0 +1,113 @@
+// Knows just enough Markdown to tell a handout's prose from its code and comments.
+import ./mistakes { Mistake }
+
+// What may come before a block that's in a list or a quotation.
+pub const margin_bytes = ascii_set(" \t>")
+
+const digits = ascii_set("0123456789")
+
+data Fence { column: Int, quote_depth: Int, run: Str }
+
+// Returns a text of the same size and lines, in which code has become backticks and <!-- comments
+// --> have become spaces. What's never closed is refused, since it would hide the rest.
+pub fn prose_only(text: Str) -> Text {
+  var prose = copy text.bytes, at = 0
+  while at < text.size {
+    if (at == 0 or text[at - 1] == '\n') and opening_fence(line_at(text, at)) is some(fence) {
+      at = hide(edit prose, at, fence_end(text, at, fence), '`')
+    } else if text.bytes[at..].starts_with("<!--") {
+      size = text[at + 2..].find_bytes("-->") else fail never_closed("comment", text, at)
+      at = hide(edit prose, at, at + 2 + size + "-->".size, ' ')
+    } else if text[at] == '`' {
+      run_end = text.bytes.skip(at, "`")
+      end = code_span_end(text, run_end, run_end - at) else run_end
+      at = hide(edit prose, at, end, '`')
+    } else if text[at] == '\\' and text.get(at + 1) is some('\\' | '`' | '<') {
+      at += 2
+    } else {
+      at += 1
+    }
+  }
+
+  prose.into_text() else panic("only whole characters are hidden")
+}
+
+// Returns `to`, where the scan goes on.
+fn hide(edit prose: List<u8>, from: Int, to: Int, filler: u8) -> Int {
+  for at in from..to {
+    if prose[at] != '\n' { prose[at] = filler }
+  }
+
+  to
+}
+
+fn never_closed(what: Str, text: Str, at: Int) -> Mistake {
+  Mistake(text[..at].count("\n"), "this {what} is never closed")
+}
+
+fn line_at(text: Str, from: Int) -> Str { text[from..].cut('\n').0 }
+
+// Returns where a line's text begins, after any margin and list marker.
+fn content_start(line: Str) -> Int {
+  margin = line.bytes.skip(0, margin_bytes)
+  number_end = line.bytes.skip(margin, digits)
+  is_item = line.get(number_end + 1) is some(' ' | '\t')
+    and if number_end > margin {
+      line[number_end] is '.' | ')'
+    } else {
+      line[margin] is '-' | '*' | '+'
+    }
+
+  if is_item { line.bytes.skip(number_end + 1, margin_bytes) } else { margin }
+}
+
+fn opening_fence(line: Str) -> Fence? {
+  column = content_start(line)
+  is_backticks = line.get(column) == '`'
+  end = if is_backticks { line.bytes.skip(column, "`") } else { line.bytes.skip(column, "~") }
+  if end - column < 3 or (is_backticks and line[end..].has('`')) { return none }
+  Fence { column, quote_depth: line[..column].count(">"), run: line[column..end] }
+}
+
+fn fence_end(text: Str, from: Int, fence: Fence) -> Int {
+  var at = from + line_at(text, from).size
+  while at < text.size {
+    line = line_at(text, at + 1)
+    at += 1 + line.size
+    if fence.is_closed_by(line) { return at }
+  }
+
+  fail never_closed("code block", text, from)
+}
+
+fn Fence.is_closed_by(self, line: Str) -> Bool {
+  column = line.bytes.skip(0, margin_bytes)
+  run = line[column..].trim_end()
+  column <= @column + 3
+    and line[..column].count(">") == @quote_depth
+    and run.starts_with(@run)
+    and run.bytes.all(byte => byte == @run[0])
+}
+
+// A span ends at the next run of as many backticks, if there's one in the same paragraph.
+fn code_span_end(text: Str, from: Int, backticks: Int) -> Int? {
+  var at = from
+  while at < text.size {
+    if text[at] == '\n' and ends_paragraph(line_at(text, at + 1)) { return none }
+    run_end = text.bytes.skip(at, "`")
+    if run_end - at == backticks { return run_end }
+    at = max(run_end, at + 1)
+  }
+
+  none
+}
+
+// A directive that begins a line counts too, so that a stray backtick above can't hide it.
+fn ends_paragraph(line: Str) -> Bool {
+  margin = line.bytes.skip(0, margin_bytes)
+  content = line[margin..].trim_end()
+  content.is_empty()
+    or content_start(line) > margin
+    or opening_fence(line) is not none
+    or ["#", "|", "<!--", "@@"].any(start => content.starts_with(start))
+}
