@@ -1,0 +1,103 @@
+// Turns a handout into the finished one, or into the list of its mistakes. It uses no ports.
+import ./handouts { Excerpt, Handout }
+import ./listing { Listing }
+import ./mistakes { Mistake }
+import ./selection
+import ./sources { Language, Source, Span }
+
+// Each problem is a line for the user, which names a file and a line in it.
+pub data Rejected { problems: List<Text> }
+
+pub data Unreadable { reason: Text }
+
+data Extract { language: Language, listing: Listing }
+
+pub fn fill(name: Str, contents: [u8], read_source: fn(Str) -> List<u8> fails Unreadable) -> Text {
+  handout = handouts.parse(contents) catch e { fail rejected(name, [e]) }
+  extracts = extract_all(name, handout, read_source)
+  render(handout, extracts)
+}
+
+fn rejected(file: Str, found: [Mistake]) -> Rejected {
+  Rejected { problems: found.map(mistake => mistake.describe(file)) }
+}
+
+// Returns an extract for each excerpt, in order. Each file is read once, and if it's broken, that's
+// reported once.
+fn extract_all(
+  name: Str,
+  handout: Handout,
+  read_source: fn(Str) -> List<u8> fails Unreadable,
+) -> List<Extract> {
+  var problems = rejected(name, handout.mistakes).problems
+  var tried = Set<Text>(), loaded = Map<Text, Source>(), extracts = List<Extract>()
+  for part in handout.parts {
+    :excerpt(excerpt) = part else continue
+    if not tried.has(excerpt.file) {
+      tried.add(excerpt.file)
+      loaded.put(excerpt.file, load(name, excerpt, read_source)) catch e {
+        problems.extend(e.problems)
+      }
+    }
+
+    source = loaded.get(excerpt.file) else continue
+    extracts.push(extract(excerpt, source)) catch e { problems.push(e.describe(name)) }
+  }
+
+  if not problems.is_empty() { fail Rejected { problems } }
+  extracts
+}
+
+fn load(name: Str, excerpt: Excerpt, read_source: fn(Str) -> List<u8> fails Unreadable) -> Source {
+  file = excerpt.file
+  language = sources.language_of(file)
+    else fail rejected(name, [Mistake(excerpt.line, "{file} isn't named like a C or C++ file")])
+  contents = read_source(file) catch e {
+    fail rejected(name, [Mistake(excerpt.line, "can't read {file}: {e.reason}")])
+  }
+
+  sources.parse(language, contents) catch e { fail rejected(file, [e]) }
+}
+
+fn extract(excerpt: Excerpt, source: Source) -> Extract {
+  wanted = selection.lines_in(spans_of(excerpt, source), source.lines.size)
+  Extract { language: source.language, listing: listing.lay_out(source.lines, wanted) }
+}
+
+fn spans_of(excerpt: Excerpt, source: Source) -> List<Span> {
+  if excerpt.regions.is_empty() { return [Span { first: 0, last: source.lines.size - 1 }] }
+  var spans = List<Span>()
+  for region in excerpt.regions {
+    found = source.regions.get(region) else {
+      known = if source.regions.is_empty() { "none" } else { source.regions.keys().join(", ") }
+      fail Mistake(excerpt.line, "{excerpt.file} has no region {region} (it has {known})")
+    }
+
+    spans.extend(found)
+  }
+
+  spans
+}
+
+fn render(handout: Handout, extracts: [Extract]) -> Text {
+  var filled = "", shown = 0
+  for part in handout.parts {
+    match part {
+      :prose(text) => filled.add(text)
+      :excerpt(excerpt) => {
+        filled.add(code_block(excerpt, extracts[shown]).join(handout.newline + excerpt.margin))
+        shown += 1
+      }
+    }
+  }
+
+  filled
+}
+
+// Every row begins with a number or a colon, so no line of code can close the fence.
+fn code_block(excerpt: Excerpt, extracted: Extract) -> List<Text> {
+  var lines: List<Text> = ["```{extracted.language.tag}", excerpt.file]
+  lines.append(extracted.listing.render(Map()))
+  lines.push("```")
+  lines
+}

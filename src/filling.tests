@@ -1,0 +1,78 @@
+const blink = """
+  #include <avr/io.h>
+  // @@begin(pins)
+  #define LED 5
+  // @@begin(timing)
+  #define HALF_PERIOD 500
+  // @@end(pins)
+  #define DEBOUNCE 20
+  // @@end(timing)
+  int ticks;
+  int button; // @@begin(pins) @@end(pins)
+  """
+
+fn filled(handout: Str, source: Str = blink) -> Text {
+  fill("lab.md", handout, file => match file {
+    "a.c" | "b.c" => copy source.bytes
+    "broken.c" => copy "\n// @@end(x)".bytes
+    else => fail Unreadable { reason: "it's missing" }
+  })
+}
+
+fn problems(handout: Str, source: Str = blink) -> List<Text> {
+  _ = filled(handout, source) catch e { return e.problems }
+  []
+}
+
+test "overlapping and scattered regions are shown once, in the file's order" {
+  expect filled("Before\n@@excerpt(a.c, timing, pins)\nAfter") == """
+    Before
+    ```c
+    a.c
+       : ... lines 1-2 skipped ...
+     3 | #define LED 5
+     5 | #define HALF_PERIOD 500
+     7 | #define DEBOUNCE 20
+       : ... lines 8-9 skipped ...
+    10 | int button;
+    ```
+    After
+    """
+}
+
+test "with no region, the whole file is shown" {
+  expect filled("@@excerpt(a.c)", "a;\n```\n") == "```c\na.c\n1 | a;\n2 | ```\n```"
+  expect filled("@@excerpt(a.c)", "") == "```c\na.c\n```"
+}
+
+test "an excerpt keeps its margin and the handout's line endings" {
+  expect filled("> - Look:\r\n>   @@excerpt(a.c)\r\n", "a;")
+    == "> - Look:\r\n>   ```c\r\n>   a.c\r\n>   1 | a;\r\n>   ```\r\n"
+}
+
+test "prose is copied as it is, with any directives in code and comments" {
+  handout = "é  \n`@@excerpt(x)` \\@@excerpt(x)\n<!--\n@@excerpt(x)\n-->\n```\n@@excerpt(x)\n```"
+  expect filled(handout) == handout
+}
+
+test "one run reports all of the mistakes" {
+  expect problems("""
+    @@exerpt(a.c)
+    @@excerpt a.c
+    See @@excerpt(a.c)
+    @@excerpt(a.c, pin)
+    @@excerpt(gone.c)
+    @@excerpt(start.s)
+    @@excerpt(broken.c)
+    @@excerpt(broken.c, x)
+    """)
+    == [
+      "lab.md:1: @@exerpt isn't a directive: use @@excerpt",
+      "lab.md:2: expected @@excerpt(FILE, REGION, ...)",
+      "lab.md:3: @@excerpt needs a line of its own",
+      "lab.md:4: a.c has no region pin (it has pins, timing)",
+      "lab.md:5: can't read gone.c: it's missing",
+      "lab.md:6: start.s isn't named like a C or C++ file",
+      "broken.c:2: @@end(x) has no @@begin before it",
+    ]
+}
