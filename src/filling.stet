@@ -1,4 +1,5 @@
 // Turns a handout into the finished one, or into the list of its mistakes. It uses no ports.
+import ./callouts { Mention, Numbering, Point }
 import ./handouts { Excerpt, Handout }
 import ./listing { Listing }
 import ./mistakes { Mistake }
@@ -10,12 +11,19 @@ pub data Rejected { problems: List<Text> }
 
 pub data Unreadable { reason: Text }
 
-data Extract { language: Language, listing: Listing }
+data Extract { file: Text, language: Language, listing: Listing, points: List<Point> }
 
 pub fn fill(name: Str, contents: [u8], read_source: fn(Str) -> List<u8> fails Unreadable) -> Text {
   handout = handouts.parse(contents) catch e { fail rejected(name, [e]) }
   extracts = extract_all(name, handout, read_source)
-  render(handout, extracts)
+  var numbering = Numbering()
+  blocks = extracts.map(extracted => code_block(extracted, edit numbering))
+  found = numbering.check(handout.mentions())
+  if not found.is_empty() {
+    fail rejected(name, found.sorted_by(mistake => mistake.line))
+  }
+
+  render(handout, blocks, numbering)
 }
 
 fn rejected(file: Str, found: [Mistake]) -> Rejected {
@@ -61,7 +69,17 @@ fn load(name: Str, excerpt: Excerpt, read_source: fn(Str) -> List<u8> fails Unre
 
 fn extract(excerpt: Excerpt, source: Source) -> Extract {
   wanted = selection.lines_in(spans_of(excerpt, source), source.lines.size)
-  Extract { language: source.language, listing: listing.lay_out(source.lines, wanted) }
+  Extract {
+    file: excerpt.file,
+    language: source.language,
+    listing: listing.lay_out(source.lines, wanted),
+    points: source.callouts.filter(callout => wanted[callout.line]).map(callout => Point {
+      file: excerpt.file,
+      name: callout.name,
+      source_line: callout.line,
+      handout_line: excerpt.line,
+    }),
+  }
 }
 
 fn spans_of(excerpt: Excerpt, source: Source) -> List<Span> {
@@ -79,13 +97,28 @@ fn spans_of(excerpt: Excerpt, source: Source) -> List<Span> {
   spans
 }
 
-fn render(handout: Handout, extracts: [Extract]) -> Text {
+// Every row begins with a number or a colon, so no line of code can close the fence.
+fn code_block(extracted: Extract, edit numbering: Numbering) -> List<Text> {
+  var numbers = Map<Int, List<Int>>()
+  for point in extracted.points {
+    numbers.get_or_insert(point.source_line + 1, []).push(numbering.assign(point))
+  }
+
+  var lines: List<Text> = ["```{extracted.language.tag}", extracted.file]
+  lines.append(extracted.listing.render(numbers))
+  lines.push("```")
+  lines
+}
+
+// `blocks` has the lines of each excerpt, in order.
+fn render(handout: Handout, blocks: [List<Text>], numbering: Numbering) -> Text {
   var filled = "", shown = 0
   for part in handout.parts {
     match part {
       :prose(text) => filled.add(text)
+      :mention(mention) => filled.add(render_mention(mention, numbering))
       :excerpt(excerpt) => {
-        filled.add(code_block(excerpt, extracts[shown]).join(handout.newline + excerpt.margin))
+        filled.add(blocks[shown].join(handout.newline + excerpt.margin))
         shown += 1
       }
     }
@@ -94,10 +127,11 @@ fn render(handout: Handout, extracts: [Extract]) -> Text {
   filled
 }
 
-// Every row begins with a number or a colon, so no line of code can close the fence.
-fn code_block(excerpt: Excerpt, extracted: Extract) -> List<Text> {
-  var lines: List<Text> = ["```{extracted.language.tag}", excerpt.file]
-  lines.append(extracted.listing.render(Map()))
-  lines.push("```")
-  lines
+fn render_mention(mention: Mention, numbering: Numbering) -> Text {
+  number = numbering.number_of(mention)
+  match mention.kind {
+    :explain => "**({number})**"
+    :ref => "({number})"
+    :line => "{numbering.shown[number - 1].source_line + 1}"
+  }
 }

@@ -67,7 +67,7 @@ test "one run reports all of the mistakes" {
     @@excerpt(broken.c, x)
     """)
     == [
-      "lab.md:1: @@exerpt isn't a directive: use @@excerpt",
+      "lab.md:1: @@exerpt isn't a directive: use @@excerpt, @@explain, @@ref or @@line",
       "lab.md:2: expected @@excerpt(FILE, REGION, ...)",
       "lab.md:3: @@excerpt needs a line of its own",
       "lab.md:4: a.c has no region pin (it has pins, timing)",
@@ -75,4 +75,62 @@ test "one run reports all of the mistakes" {
       "lab.md:6: start.s isn't named like a C or C++ file",
       "broken.c:2: @@end(x) has no @@begin before it",
     ]
+}
+
+const marked = """
+  one(); // @@callout(first)
+  // @@begin(rest) @@callout(second)
+  two(); // again @@callout(third)
+  // @@end(rest)
+  """
+
+test "callouts are numbered as the reader meets them, and the prose follows" {
+  expect filled(
+    """
+      Watch @@ref(first), on line @@line(first).
+      @@excerpt(a.c, rest)
+      - @@explain(second) Two, on line @@line(a.c, second).
+      - @@explain(third) Again.
+      @@excerpt(a.c)
+      @@explain(first) `one` comes before @@ref(second).
+      """,
+    marked,
+  ) == """
+    Watch (3), on line 1.
+    ```c
+    a.c
+      : ... lines 1-2 skipped ...
+    3 | two(); // again  <-- (1) (2)
+    ```
+    - **(1)** Two, on line 3.
+    - **(2)** Again.
+    ```c
+    a.c
+    1 | one();  <-- (3)
+    3 | two(); // again  <-- (1) (2)
+    ```
+    **(3)** `one` comes before (1).
+    """
+}
+
+test "only the callouts that are shown are explained, and a hidden explanation doesn't count" {
+  expect problems(
+    """
+      @@excerpt(a.c, rest)
+      @@explain(first) One.
+      <!-- @@explain(second) Two. -->
+      @@explain(third) Again.
+      """,
+    marked,
+  )
+    == [
+      "lab.md:1: callout second (a.c:3) has no @@explain",
+      "lab.md:2: no excerpt shows a callout named first",
+    ]
+}
+
+test "an explanation has to say something" {
+  rest = each("", " ...", "\nNext line", " <!-- to do -->", " @@explain(y) About y.")
+  expect problems("@@explain(x){rest}")
+    == ["lab.md:1: @@explain(x) needs its explanation after it, on the same line"]
 }

@@ -1,4 +1,5 @@
 // Splits a handout into the prose that's copied and the directives that are filled in.
+import ./callouts { Mention, MentionKind }
 import ./directives { Directive }
 import ./markdown
 import ./mistakes { Mistake }
@@ -11,7 +12,7 @@ pub data Excerpt {
   regions: List<Text>,  // If there are none, the whole file is shown.
 }
 
-pub type Part = prose(Text) | excerpt(Excerpt)
+pub type Part = prose(Text) | excerpt(Excerpt) | mention(Mention)
 
 pub data Handout { parts: List<Part>, newline: Text, mistakes: List<Mistake> }
 
@@ -25,7 +26,9 @@ pub fn parse(contents: [u8]) -> Handout {
     line += between.count("\n")
     copied = directive.to
     parts.push(:prose(between))
-    parts.push(read_part(directive, text, line)) catch mistake { found_mistakes.push(mistake) }
+    parts.push(read_part(directive, text, prose, line)) catch mistake {
+      found_mistakes.push(mistake)
+    }
   }
 
   parts.push(:prose(text[copied..]))
@@ -33,11 +36,44 @@ pub fn parse(contents: [u8]) -> Handout {
   Handout { parts, newline, mistakes: found_mistakes }
 }
 
-fn read_part(directive: Directive, text: Str, line: Int) -> Part {
-  match directive.word[..] {
-    "excerpt" => :excerpt(read_excerpt(directive, text, line))
-    else => fail Mistake(line, "@@{directive.word} isn't a directive: use @@excerpt")
+pub fn Handout.mentions(self) -> List<Mention> {
+  @parts.filter_map(part => if part is :mention(mention) { copy mention } else { none })
+}
+
+fn read_part(directive: Directive, text: Str, prose: Str, line: Int) -> Part {
+  if directive.word == "excerpt" { return :excerpt(read_excerpt(directive, text, line)) }
+  kind = MentionKind.from_name(directive.word) else {
+    known = "@@excerpt, @@explain, @@ref or @@line"
+    fail Mistake(line, "@@{directive.word} isn't a directive: use {known}")
   }
+
+  mention = read_mention(kind, directive, line)
+  if kind == :explain and not begins_with_words(prose[directive.to..]) {
+    fail Mistake(line, "@@explain({mention.name}) needs its explanation after it, on the same line")
+  }
+
+  :mention(mention)
+}
+
+fn read_mention(kind: MentionKind, directive: Directive, line: Int) -> Mention {
+  mention = match directive.arguments {
+    some([name]) => Mention { kind, file: none, name, line }
+    some([file, name]) => Mention { kind, file, name, line }
+    else => fail Mistake(line, "expected @@{kind.name}(NAME) or @@{kind.name}(FILE, NAME)")
+  }
+
+  directives.check_name(mention.name, line)
+  mention
+}
+
+// Punctuation and comments explain nothing, and nor do the words of the next explanation.
+fn begins_with_words(prose: [u8]) -> Bool {
+  for at, byte in prose {
+    if byte == '\n' or prose[at..].starts_with("@@explain") { return false }
+    if byte.is_letter() or byte.is_digit() or byte == '`' or byte >= 0x80 { return true }
+  }
+
+  false
 }
 
 fn read_excerpt(directive: Directive, text: Str, line: Int) -> Excerpt {
