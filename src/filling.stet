@@ -1,10 +1,11 @@
 // Turns a handout into the finished one, or into the list of its mistakes. It uses no ports.
+import ./blocks { Span }
 import ./callouts { Mention, Numbering, Point }
 import ./handouts { Excerpt, Handout }
 import ./listing { Listing }
 import ./mistakes { Mistake }
 import ./selection
-import ./sources { Language, Source, Span }
+import ./sources { Language, Source }
 
 // Each problem is a line for the user, which names a file and a line in it.
 pub data Rejected { problems: List<Text> }
@@ -68,7 +69,8 @@ fn load(name: Str, excerpt: Excerpt, read_source: fn(Str) -> List<u8> fails Unre
 }
 
 fn extract(excerpt: Excerpt, source: Source) -> Extract {
-  wanted = selection.lines_in(spans_of(excerpt, source), source.lines.size)
+  marked = selection.lines_in(spans_of(excerpt, source), source.lines.size)
+  wanted = selection.with_blank_gaps(marked, source.lines)
   Extract {
     file: excerpt.file,
     language: source.language,

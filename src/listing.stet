@@ -6,6 +6,8 @@ pub data Line {
   is_control: Bool = false,  // It held nothing but marks, so it's never shown.
 }
 
+pub fn Line.has_content(self) -> Bool { not @is_control and not @text.is_blank() }
+
 // Line numbers start at 1, and a stretch includes both of its ends.
 pub type Row = code(number: Int, text: Text) | skipped(first: Int, last: Int)
 
@@ -86,7 +88,7 @@ fn has_source(lines: [Line]) -> Bool { lines.any(line => not line.is_control) }
 fn common_indent(lines: [Line], wanted: [Bool]) -> Text {
   var common: Text? = none
   for at, line in lines {
-    if line.is_control or not wanted[at] or line.text.is_blank() { continue }
+    if not wanted[at] or not line.has_content() { continue }
     indent = line.text[..line.text.bytes.skip(0, blanks)]
     common = if common is some(so_far) { copy indent.common_prefix(so_far) } else { copy indent }
   }

@@ -1,4 +1,5 @@
 // A source file, read once into all that its excerpts need.
+import ./blocks { Span }
 import ./c_tokens
 import ./listing { Line }
 import ./marks { Mark }
@@ -16,9 +17,6 @@ pub fn language_of(file: Str) -> Language? {
     else => none
   }
 }
-
-// The indexes of a run of lines, with both ends included.
-pub data Span { first: Int, last: Int }
 
 pub data Callout { name: Text, line: Int }
 
@@ -67,7 +65,7 @@ fn pair_regions(found: [Mark], lines: [Line]) -> Map<Text, List<Span>> {
       :end => {
         first = open.swap_remove(mark.name)
           else fail Mistake(mark.line, "@@end({mark.name}) has no @@begin before it")
-        if not lines[first..mark.line + 1].any(line => has_content(line)) {
+        if not lines[first..mark.line + 1].any(line => line.has_content()) {
           fail Mistake(first, "region {mark.name} is empty")
         }
 
@@ -84,8 +82,6 @@ fn pair_regions(found: [Mark], lines: [Line]) -> Map<Text, List<Span>> {
   regions
 }
 
-fn has_content(line: Line) -> Bool { not line.is_control and not line.text.is_blank() }
-
 // A callout points at its own line, or at the next one if it stands alone. It can't reach past the
 // end of a region, where it would drop out of the excerpt that it was written for.
 fn place_callouts(found: [Mark], lines: [Line]) -> List<Callout> {
@@ -99,7 +95,7 @@ fn place_callouts(found: [Mark], lines: [Line]) -> List<Callout> {
 
         marked_at[mark.name] = mark.line
         target = max(target, mark.line)
-        while target < lines.size and not has_content(lines[target]) { target += 1 }
+        while target < lines.size and not lines[target].has_content() { target += 1 }
         if target == lines.size { fail points_at_nothing(mark.name, mark.line) }
         callouts.push(Callout { name: mark.name, line: target })
       }
