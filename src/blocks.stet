@@ -9,6 +9,10 @@ pub data Block { span: Span, frame: List<Span> = [] }
 
 pub fn Block.at(line: Int) -> Block { Block { span: Span(line, line) } }
 
+pub fn Block.between(first: Int, last: Int) -> Block {
+  Block { span: Span(first, last), frame: [Span(first, first), Span(last, last)] }
+}
+
 pub fn Block.reach(edit self, line: Int) {
   @span = Span(min(@span.first, line), max(@span.last, line))
 }

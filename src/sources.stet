@@ -1,9 +1,11 @@
 // A source file, read once into all that its excerpts need.
-import ./blocks { Span }
+import ./blocks { Block, Span }
+import ./c_blocks
 import ./c_tokens
 import ./listing { Line }
 import ./marks { Mark }
 import ./mistakes { Mistake }
+import ./tokens { Token }
 
 pub table Language | tag: Str {
   c                | "c"
@@ -25,14 +27,24 @@ pub data Source {
   lines: List<Line>,
   regions: Map<Text, List<Span>>,  // A scattered region has several spans.
   callouts: List<Callout>,         // These are in the file's order.
+  blocks: List<Block>,
 }
 
 pub fn parse(language: Language, contents: [u8]) -> Source {
   code = decode(contents).lines().map(line => "{line}\n").join("")
-  stripped = marks.strip(code, c_tokens.scan(code))
+  all_tokens = c_tokens.scan(code)
+  stripped = marks.strip(code, all_tokens)
   regions = pair_regions(stripped.marks, stripped.lines)
   callouts = place_callouts(stripped.marks, stripped.lines)
-  Source { language, lines: stripped.lines, regions, callouts }
+  all_blocks = c_blocks.find(all_tokens) + long_tokens(all_tokens)
+  Source { language, lines: stripped.lines, regions, callouts, blocks: all_blocks }
+}
+
+// Without its two ends, the middle of a long comment or string would look like code.
+fn long_tokens(all_tokens: [Token]) -> List<Block> {
+  all_tokens
+    .filter(token => token.first_line < token.last_line)
+    .map(token => Block.between(token.first_line, token.last_line))
 }
 
 // Editors and compilers disagree on whether a lone CR ends a line, so no numbering would be right.

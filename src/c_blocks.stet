@@ -1,0 +1,179 @@
+// Finds the blocks of C and C++ by following braces and statements. It doesn't try to tell a
+// function from any other block, so ISR(TIMER0_OVF_vect) { … } needs no special case.
+import ./blocks { Block, Span }
+import ./mistakes { Mistake }
+import ./tokens { Token }
+
+// Every statement gets a block, which its else, its catch or its do's while goes on with.
+data Statement {
+  block: Int,
+  keyword: Text,           // This is its first token.
+  lines: List<Span> = [],  // These have its tokens, since it began or last had a brace.
+  depth: Int = 0,          // This counts the open parentheses and brackets.
+  has_parentheses: Bool = false,
+  has_initializers: Bool = false,  // It has reached the colon in Led(int pin) : pin{pin} { … }.
+}
+
+data OpenBrace {
+  owner: Statement,
+  is_mid_statement: Bool,  // The owner goes on after it, as it does after a lambda in a call.
+  is_list: Bool,           // It holds values between commas, and not statements.
+  label: Int? = none,      // This is the block of its latest case label.
+}
+
+// All that depends on the code that has been read so far.
+data Place {
+  open: List<OpenBrace> = [],
+  statement: Statement? = none,
+  finished: Statement? = none,
+  previous: Text = "",
+  old_style_header: Int? = none,  // The latest line like `int f(a) int a;`, whose body may follow.
+}
+
+data Reader { found: List<Block> = [], place: Place = Place {} }
+
+pub fn find(all_tokens: [Token]) -> List<Block> {
+  code = all_tokens.filter(token => token.kind != :comment)
+  var reader = Reader {}, at = 0
+  while at < code.size {
+    if code[at].text == "#" and code[at].starts_line {
+      end = at
+        + 1
+        + (code[at + 1..].find_where(token => token.starts_line) else (code.size - at - 1))
+      reader.read_directive(code[at..end])
+      at = end
+    } else {
+      reader.read(code[at])
+      at += 1
+    }
+  }
+
+  if reader.place.open.last() is some(brace) {
+    fail Mistake(reader.found[brace.owner.block].span.first, "this block's \{ is never closed")
+  }
+
+  reader.found.filter(block => block.is_context())
+}
+
+// A macro's braces needn't balance, so they aren't followed.
+fn Reader.read_directive(edit self, directive: [Token]) {
+  @found.push(Block.between(directive[0].first_line, directive[directive.size - 1].last_line))
+}
+
+fn Reader.read(edit self, token: Token) {
+  if token.text == "}" {
+    @close_brace(token.first_line)
+  } else {
+    var statement = @place.statement.take() else @begin_statement(token)
+    statement.add_line(token.first_line)
+    @continue_statement(statement, token)
+  }
+
+  @place.previous = token.text
+}
+
+fn Reader.begin_statement(edit self, token: Token) -> Statement {
+  block = @block_continued_by(token.text) else {
+    @found.push(Block.at(token.first_line))
+    @found.size - 1
+  }
+
+  var statement = Statement { block, keyword: token.text }
+  is_old_style_body = token.text == "\{" and @place.previous == ";" and @place.open.is_empty()
+  if is_old_style_body and @place.old_style_header is some(first) {
+    statement.lines.push(Span(first, token.first_line))
+  }
+
+  statement
+}
+
+fn Reader.block_continued_by(self, word: Str) -> Int? {
+  finished = try @place.finished
+  continues = match word {
+    "else" | "catch" => true
+    "while" => finished.keyword == "do"
+    "case" | "default" => @place.previous == ":"
+    else => false
+  }
+
+  if continues { finished.block } else { none }
+}
+
+fn Statement.add_line(edit self, line: Int) {
+  if edit @lines.last() is some(span) and line <= span.last + 1 {
+    span.last = line
+  } else {
+    @lines.push(Span(line, line))
+  }
+}
+
+fn Reader.continue_statement(edit self, take statement: Statement, token: Token) {
+  is_outermost = statement.depth == 0
+  match token.text {
+    "\{" => return @open_brace(statement)
+    ";" if is_outermost => return @end_statement(statement, token.first_line)
+    "," if is_outermost and @is_in_list() => return
+    ":" if is_outermost and is_label(statement.keyword) => return @begin_label(statement)
+    ":" if is_outermost => statement.has_initializers = statement.has_parentheses
+    "(" | "[" => {
+      statement.depth += 1
+      statement.has_parentheses = true
+    }
+    ")" | "]" if not is_outermost => statement.depth -= 1
+    else => if token.kind == :word and @place.previous == ")" and is_outermost {
+      @place.old_style_header = statement.lines[0].first
+    }
+  }
+
+  @place.statement = statement
+}
+
+fn is_label(word: Str) -> Bool {
+  word is "case" | "default" | "public" | "protected" | "private"
+}
+
+fn Reader.is_in_list(self) -> Bool { @place.open.last() is some(brace) and brace.is_list }
+
+// The first line is framed for the sake of an `if` or a loop that has no braces.
+fn Reader.end_statement(edit self, take statement: Statement, line: Int) {
+  first = statement.lines[0].first
+  @found[statement.block].add_frame(Span(first, first))
+  @found[statement.block].add_frame(Span(line, line))
+  @place.finished = statement
+}
+
+fn Reader.frame_header(edit self, edit statement: Statement) {
+  for span in statement.lines { @found[statement.block].add_frame(span) }
+  statement.lines.clear()
+}
+
+fn Reader.begin_label(edit self, take statement: Statement) {
+  first = statement.lines[0].first
+  @frame_header(edit statement)
+  if edit @place.open.last() is some(brace) {
+    if brace.label is some(earlier) { @found[earlier].reach(first - 1) }
+    brace.label = statement.block
+  }
+
+  @place.finished = statement
+}
+
+fn Reader.open_brace(edit self, take owner: Statement) {
+  @frame_header(edit owner)
+  is_initializer = owner.has_initializers and @place.previous is not ")" | "}"
+  @place.open.push(OpenBrace {
+    is_mid_statement: owner.depth > 0 or is_initializer,
+    is_list: @place.previous == "=" or (@is_in_list() and @place.previous is "," | "\{"),
+    owner,
+  })
+
+  @place.finished = none
+}
+
+fn Reader.close_brace(edit self, line: Int) {
+  brace = @place.open.pop() else fail Mistake(line, "this } closes nothing")
+  if brace.label is some(label) { @found[label].reach(line - 1) }
+  @found[brace.owner.block].add_frame(Span(line, line))
+  @place.statement = if brace.is_mid_statement { copy brace.owner } else { none }
+  @place.finished = brace.owner
+}

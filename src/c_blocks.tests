@@ -1,0 +1,149 @@
+import ./c_tokens
+import ./pictures { check }
+
+test "a function's whole header is shown, with the loops around the region" {
+  check(:c, `
+    . #include <avr/io.h>
+    . void other(void) { puts("}"); }
+    . // It blinks. {
+    + static void
+    + blink(int pin,
+    +       int times)
+    + {
+    .   int state = '{';
+    +   for (int i = 0;
+    +        i < times; i++) {
+    .     if (state) {
+    .       off();
+    .     }
+    >     toggle();
+    +   }
+    .   done();
+    + }
+    . int after;
+    `)
+}
+
+test "a branch is shown with the other branches' conditions" {
+  check(:c, `
+    + ISR(TIMER0_OVF_vect) {
+    .   count++;
+    +   if (a) one();
+    +   else if (b) {
+    .     two();
+    +   }
+    +   else
+    +   {
+    +     do {
+    >       three();
+    +     }
+    +     while (busy);
+    .     while (more) four();
+    +   }
+    + }
+    `)
+}
+
+test "a case is shown with its labels, and a statement with the if that has no braces" {
+  check(:c, `
+    + switch (state) {
+    . case IDLE:
+    .   break;
+    + case RISING:
+    + case FALLING:
+    .   count = up ? 1 : 0;
+    +   if (ready)
+    >     start();
+    . default:
+    .   stop();
+    + }
+    `)
+}
+
+test "a constructor keeps its header past braces in it" {
+  check(:cpp, `
+    + class Led : public hal::Pin {
+    .   int pin;
+    + public:
+    +   Led(int pin, Mode mode = {})
+    +     : pin{pin},
+    +       mode{mode}
+    +   {
+    .     reset();
+    >     begin();
+    +   }
+    . private:
+    .   Mode mode;
+    + };
+    `)
+}
+
+test "a lambda is shown with the call that it's in" {
+  check(:cpp, `
+    + server.on("/",
+    +   [](Request *request) {
+    .     log();
+    >     reply();
+    +   }, [] {
+    .     fail();
+    +   });
+    . server.begin();
+    `)
+}
+
+test "an item of a table is shown without its neighbors" {
+  check(:c, `
+    + const struct pin pins[] = {
+    .   { 1, 2 },
+    .   NO_PIN,
+    +   {
+    .     .port = B,
+    >     .bit = 5,
+    +   },
+    .   { 3, 4 }
+    + };
+    + enum state {
+    .   IDLE,
+    >   RISING,
+    .   FALLING
+    + };
+    `)
+}
+
+test "an old-style function has its header too" {
+  check(:c, `
+    . int other(void);
+    + int add(a, b)
+    +   int a;
+    +   int b;
+    + {
+    >   return a + b;
+    + }
+    `)
+}
+
+test "a macro is a block, and its braces aren't followed" {
+  check(:c, `
+    . #define FOREVER for (;;) {
+    + #define PULSE() do { \
+    .   high(); \
+    >   low(); \
+    + } while (0)
+    . int after;
+    `)
+}
+
+test "a string or a comment of several lines keeps its two ends" {
+  check(:cpp, `
+    + /* Wiring
+    .    GND
+    >    LED
+    +  */
+    . int after;
+    `)
+}
+
+test "braces that don't match are refused" {
+  expect find(c_tokens.scan("a;\n}")) fails Mistake { line: 1, .. }
+  expect find(c_tokens.scan("a;\nvoid f() \{\nif (a) \{}")) fails Mistake { line: 1, .. }
+}
