@@ -28,9 +28,23 @@ data Place {
   finished: Statement? = none,
   previous: Text = "",
   old_style_header: Int? = none,  // The latest line like `int f(a) int a;`, whose body may follow.
+  is_disabled: Bool = false,      // It's under #if 0, where braces needn't match.
 }
 
-data Reader { found: List<Block> = [], place: Place = Place {} }
+// An #if that hasn't reached its #endif. Every branch is read from the same place, since each may
+// have its own version of a function's header.
+data Conditional {
+  block: Int,
+  before: Place,
+  is_branch_disabled: Bool,
+  branch_ends: List<Place> = [],  // This leaves out a disabled branch.
+}
+
+data Reader {
+  found: List<Block> = [],
+  place: Place = Place {},
+  conditionals: List<Conditional> = [],
+}
 
 pub fn find(all_tokens: [Token]) -> List<Block> {
   code = all_tokens.filter(token => token.kind != :comment)
@@ -48,6 +62,10 @@ pub fn find(all_tokens: [Token]) -> List<Block> {
     }
   }
 
+  if reader.conditionals.last() is some(conditional) {
+    fail Mistake(reader.found[conditional.block].span.first, "this #if has no #endif")
+  }
+
   if reader.place.open.last() is some(brace) {
     fail Mistake(reader.found[brace.owner.block].span.first, "this block's \{ is never closed")
   }
@@ -57,7 +75,61 @@ pub fn find(all_tokens: [Token]) -> List<Block> {
 
 // A macro's braces needn't balance, so they aren't followed.
 fn Reader.read_directive(edit self, directive: [Token]) {
-  @found.push(Block.between(directive[0].first_line, directive[directive.size - 1].last_line))
+  lines = Span(directive[0].first_line, directive[directive.size - 1].last_line)
+  words = directive.map(token => token.text)
+  match words[1..] {
+    ["if", "0"] => @begin_conditional(lines, is_disabled: true)
+    ["if" | "ifdef" | "ifndef", ..] => @begin_conditional(lines, is_disabled: false)
+    ["else" | "elif" | "elifdef" | "elifndef", ..] => {
+      conditional = @end_branch(words[1], lines)
+      @place = conditional.before
+      @conditionals.push(Conditional { ..conditional, is_branch_disabled: false })
+    }
+    ["endif", ..] => @join_branches(@end_branch(words[1], lines))
+    else => @found.push(Block.between(lines.first, lines.last))
+  }
+}
+
+fn Reader.begin_conditional(edit self, lines: Span, is_disabled: Bool) {
+  @conditionals.push(Conditional {
+    block: @found.size,
+    before: @place,
+    is_branch_disabled: is_disabled,
+  })
+
+  @found.push(Block { span: lines, frame: [lines] })
+  if is_disabled { @place = Place { is_disabled } }
+}
+
+fn Reader.end_branch(edit self, word: Str, lines: Span) -> Conditional {
+  var conditional = @conditionals.pop() else fail Mistake(lines.first, "this #{word} has no #if")
+  @found[conditional.block].add_frame(lines)
+  if not conditional.is_branch_disabled { conditional.branch_ends.push(@place) }
+  conditional
+}
+
+// Goes on from the first branch that opened or closed a brace, since a later #if probably undoes
+// that. What the other branches left open is taken for another version of the same blocks.
+fn Reader.join_branches(edit self, conditional: Conditional) {
+  ends = conditional.branch_ends
+  start = @found[conditional.block].span.first
+  @place = ends.first_where(end => end.open.size != conditional.before.open.size)
+    else ends.first()
+    else conditional.before
+  for end in ends {
+    for depth in 0..min(end.open.size, @place.open.size) {
+      kept = @place.open[depth].owner.block
+      other = end.open[depth].owner.block
+      if other == kept { continue }
+      for span in @found[other].frame.filter(span => span.first > start) {
+        @found[kept].add_frame(span)
+      }
+    }
+
+    if edit @place.statement is some(kept) and end.statement is some(other) {
+      for span in other.lines.filter(span => span.first > start) { kept.lines.push_unique(span) }
+    }
+  }
 }
 
 fn Reader.read(edit self, token: Token) {
@@ -171,6 +243,7 @@ fn Reader.open_brace(edit self, take owner: Statement) {
 }
 
 fn Reader.close_brace(edit self, line: Int) {
+  if @place.is_disabled and @place.open.is_empty() { return }
   brace = @place.open.pop() else fail Mistake(line, "this } closes nothing")
   if brace.label is some(label) { @found[label].reach(line - 1) }
   @found[brace.owner.block].add_frame(Span(line, line))

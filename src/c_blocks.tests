@@ -147,3 +147,82 @@ test "braces that don't match are refused" {
   expect find(c_tokens.scan("a;\n}")) fails Mistake { line: 1, .. }
   expect find(c_tokens.scan("a;\nvoid f() \{\nif (a) \{}")) fails Mistake { line: 1, .. }
 }
+
+test "code under #if is shown with its conditions" {
+  check(:c, `
+    + void setup(void) {
+    + #if defined(UNO) && \
+    +     F_CPU > 8000000
+    .   fast();
+    + #else
+    >   slow();
+    + #endif
+    . #ifdef DEBUG
+    .   trace();
+    . #endif
+    + }
+    `)
+}
+
+test "each branch may have its own header, with or without the brace" {
+  check(:c, `
+    . #ifdef AVR
+    + ISR(TIMER0_OVF_vect) {
+    . #else
+    + void SysTick_Handler(void) {
+    . #endif
+    >   ticks++;
+    + }
+    . #ifdef AVR
+    + int main(void)
+    . #else
+    + void app_main(void)
+    . #endif
+    + {
+    >   run();
+    + }
+    `)
+}
+
+test "a brace may be opened under one #if and closed under another" {
+  check(:c, `
+    + void poll(void) {
+    . #ifndef REPEAT
+    .   once();
+    . #else
+    +   for (;;) {
+    . #endif
+    >     sample();
+    . #ifdef REPEAT
+    +   }
+    . #endif
+    + }
+    . int after;
+    `)
+}
+
+test "disabled code has blocks too, but can't upset the code around it" {
+  check(:c, `
+    + #if 0
+    + } this isn't C, and with no semicolon it's read as the start of the header
+    + void wrong_way(void) {
+    >   delay(1000);
+    + }
+    . void unfinished(void) {
+    + #endif
+    + void loop(void) {
+    . #if 0
+    . }
+    . #endif
+    >   tick();
+    + }
+    `)
+}
+
+test "an #if and its #endif have to match" {
+  expect find(c_tokens.scan("a;\n#ifdef A\n")) fails Mistake { line: 1, .. }
+  expect find(c_tokens.scan("a;\n#else\n")) fails Mistake {
+    line: 1,
+    message: "this #else has no #if",
+  }
+}
