@@ -59,8 +59,9 @@ fn extract_all(
 
 fn load(name: Str, excerpt: Excerpt, read_source: fn(Str) -> List<u8> fails Unreadable) -> Source {
   file = excerpt.file
-  language = sources.language_of(file)
-    else fail rejected(name, [Mistake(excerpt.line, "{file} isn't named like a C or C++ file")])
+  language = sources.language_of(file) else fail rejected(name, [
+    Mistake(excerpt.line, "{file} isn't named like a C, C++ or Python file"),
+  ])
   contents = read_source(file) catch e {
     fail rejected(name, [Mistake(excerpt.line, "can't read {file}: {e.reason}")])
   }

@@ -13,7 +13,7 @@ const blink = """
 
 fn filled(handout: Str, source: Str = blink) -> Text {
   fill("lab.md", handout, file => match file {
-    "a.c" | "b.c" => copy source.bytes
+    "a.c" | "a.py" => copy source.bytes
     "broken.c" => copy "\n// @@end(x)".bytes
     else => fail Unreadable { reason: "it's missing" }
   })
@@ -72,7 +72,7 @@ test "one run reports all of the mistakes" {
       "lab.md:3: @@excerpt needs a line of its own",
       "lab.md:4: a.c has no region pin (it has pins, timing)",
       "lab.md:5: can't read gone.c: it's missing",
-      "lab.md:6: start.s isn't named like a C or C++ file",
+      "lab.md:6: start.s isn't named like a C, C++ or Python file",
       "broken.c:2: @@end(x) has no @@begin before it",
     ]
 }
@@ -133,4 +133,25 @@ test "an explanation has to say something" {
   rest = each("", " ...", "\nNext line", " <!-- to do -->", " @@explain(y) About y.")
   expect problems("@@explain(x){rest}")
     == ["lab.md:1: @@explain(x) needs its explanation after it, on the same line"]
+}
+
+test "Python's marks are removed, and its strings are left alone" {
+  expect filled(
+    "@@excerpt(a.py, r)\n@@explain(x) Why.",
+    `
+      def main():
+          setup()
+          # @@begin(r)
+          print("# @@end(r)")  # @@callout(x)
+          # @@end(r)
+      `,
+  ) == """
+    ```python
+    a.py
+    1 | def main():
+      : ... lines 2-3 skipped ...
+    4 |     print("# @@end(r)")  <-- (1)
+    ```
+    **(1)** Why.
+    """
 }

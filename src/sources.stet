@@ -5,17 +5,21 @@ import ./c_tokens
 import ./listing { Line }
 import ./marks { Mark }
 import ./mistakes { Mistake }
+import ./python_blocks
+import ./python_tokens
 import ./tokens { Token }
 
 pub table Language | tag: Str {
   c                | "c"
   cpp              | "cpp"
+  python           | "python"
 }
 
 pub fn language_of(file: Str) -> Language? {
   match (try file.cut_last('.').1).lower_ascii()[..] {
     "c" | "h" => :c
     "cc" | "cpp" | "cxx" | "hh" | "hpp" | "ino" => :cpp
+    "py" => :python
     else => none
   }
 }
@@ -32,11 +36,19 @@ pub data Source {
 
 pub fn parse(language: Language, contents: [u8]) -> Source {
   code = decode(contents).lines().map(line => "{line}\n").join("")
-  all_tokens = c_tokens.scan(code)
+  all_tokens = match language {
+    :c | :cpp => c_tokens.scan(code)
+    :python => python_tokens.scan(code)
+  }
+
   stripped = marks.strip(code, all_tokens)
   regions = pair_regions(stripped.marks, stripped.lines)
   callouts = place_callouts(stripped.marks, stripped.lines)
-  all_blocks = c_blocks.find(all_tokens) + long_tokens(all_tokens)
+  all_blocks = long_tokens(all_tokens) + match language {
+    :c | :cpp => c_blocks.find(all_tokens)
+    :python => python_blocks.find(code, all_tokens)
+  }
+
   Source { language, lines: stripped.lines, regions, callouts, blocks: all_blocks }
 }
 

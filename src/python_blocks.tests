@@ -1,0 +1,68 @@
+import ./pictures { check }
+import ./python_tokens
+
+test "a method is shown with its class, its decorators and its whole header" {
+  check(:python, `
+    . import time
+    + class Led:
+    .     def on(self): pass
+    +     @micropython.native
+    .     # This has to be fast.
+    +     async def blink(self,
+    +             times: int,
+    + ):  # forever
+    .         """Blinks.
+    . def not_code():
+    .         """
+    . # A comment at the margin doesn't end the method.
+    +         while True:
+    .             if times:
+    .                 self.on()
+    >             self.off()
+    .     def off(self):
+    .         pass
+    `)
+}
+
+test "a branch is shown with the other branches' headers" {
+  check(:python, `
+    + try:
+    .     if early:
+    .         stop()
+    +     if a: one()
+    +     elif b:
+    >         two()
+    +     else:
+    .         three()
+    + except OSError:
+    .     pass
+    . done()
+    `)
+}
+
+test "a comment at the end of a function is in it if it's indented" {
+  check(:python, `
+    + def exercise():
+    .     setup()
+    >     # Your code goes here.
+    . def other():
+    .     pass
+    > # The end.
+    `)
+}
+
+test "a long statement is shown by its two ends" {
+  check(:python, `
+    + NOTES = {
+    .     "a": 440,
+    >     "b": 494,
+    .     "c": 523,
+    + }
+    . after = 1
+    `)
+}
+
+test "brackets that don't match are refused" {
+  code = each("a\nf(\nb", "a\n]")
+  expect find(code, python_tokens.scan(code)) fails Mistake { line: 1, .. }
+}
