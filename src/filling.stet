@@ -71,7 +71,8 @@ fn load(name: Str, excerpt: Excerpt, read_source: fn(Str) -> List<u8> fails Unre
 
 fn extract(excerpt: Excerpt, source: Source) -> Extract {
   marked = selection.lines_in(spans_of(excerpt, source), source.lines.size)
-  wanted = selection.with_blank_gaps(selection.with_frames(marked, source.blocks), source.lines)
+  framed = if excerpt.has_context { selection.with_frames(marked, source.blocks) } else { marked }
+  wanted = selection.with_blank_gaps(framed, source.lines)
   Extract {
     file: excerpt.file,
     language: source.language,

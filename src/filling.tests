@@ -67,7 +67,7 @@ test "one run reports all of the mistakes" {
     @@excerpt(broken.c, x)
     """)
     == [
-      "lab.md:1: @@exerpt isn't a directive: use @@excerpt, @@explain, @@ref or @@line",
+      "lab.md:1: @@exerpt isn't a directive: use @@excerpt, @@snippet, @@explain, @@ref or @@line",
       "lab.md:2: expected @@excerpt(FILE, REGION, ...)",
       "lab.md:3: @@excerpt needs a line of its own",
       "lab.md:4: a.c has no region pin (it has pins, timing)",
@@ -154,4 +154,34 @@ test "Python's marks are removed, and its strings are left alone" {
     ```
     **(1)** Why.
     """
+}
+
+const nested = `
+  void loop(void) { // @@callout(entry)
+      read();
+      if (high) { // @@begin(r)
+          on();
+      } // @@end(r)
+  }
+  `
+
+test "an excerpt has its function's lines, with any callouts on them" {
+  expect filled("@@excerpt(a.c, r)\n@@explain(entry) Why.", nested).lines()[2..8] == [
+    "1 | void loop(void) \{  <-- (1)",
+    "  : ... line 2 skipped ...",
+    "3 |     if (high) \{",
+    "4 |         on();",
+    "5 |     }",
+    "6 | }",
+  ]
+}
+
+test "a snippet has only its regions, without their indentation" {
+  expect filled("@@snippet(a.c, r)", nested).lines()[2..7] == [
+    "  : ... lines 1-2 skipped ...",
+    "3 | if (high) \{",
+    "4 |     on();",
+    "5 | }",
+    "  : ... line 6 skipped ...",
+  ]
 }

@@ -10,6 +10,8 @@ pub data Excerpt {
   margin: Text,  // It's repeated on each line, to keep the excerpt in its list or quotation.
   file: Text,
   regions: List<Text>,  // If there are none, the whole file is shown.
+  // This is false for @@snippet, which leaves out the blocks around the regions.
+  has_context: Bool,
 }
 
 pub type Part = prose(Text) | excerpt(Excerpt) | mention(Mention)
@@ -41,9 +43,12 @@ pub fn Handout.mentions(self) -> List<Mention> {
 }
 
 fn read_part(directive: Directive, text: Str, prose: Str, line: Int) -> Part {
-  if directive.word == "excerpt" { return :excerpt(read_excerpt(directive, text, line)) }
+  if directive.word is "excerpt" | "snippet" {
+    return :excerpt(read_excerpt(directive, text, line))
+  }
+
   kind = MentionKind.from_name(directive.word) else {
-    known = "@@excerpt, @@explain, @@ref or @@line"
+    known = "@@excerpt, @@snippet, @@explain, @@ref or @@line"
     fail Mistake(line, "@@{directive.word} isn't a directive: use {known}")
   }
 
@@ -90,5 +95,6 @@ fn read_excerpt(directive: Directive, text: Str, line: Int) -> Excerpt {
     fail Mistake(line, "@@{directive.word} needs a line of its own")
   }
 
-  Excerpt { line, margin, file: arguments[0], regions: arguments[1..] }
+  has_context = directive.word == "excerpt"
+  Excerpt { line, margin, file: arguments[0], regions: arguments[1..], has_context }
 }
