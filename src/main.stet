@@ -12,23 +12,62 @@ const exit_output_lost: u8 = 3
 data Options {
   handout: cli.File,  // the Markdown file to fill
   sources: cli.File,  // the folder that has the source files
+  out: cli.File?,     // save the filled handout here, in place of printing it
+  check: Bool,        // write nothing; with --out, also fail if that file is out of date
 }
 
-Options is cli.Cli { handout as "HANDOUT", sources as "SOURCES" }
+Options is cli.Cli {
+  handout as "HANDOUT", sources as "SOURCES", out as "-o --out FILE"
+}
+
+fn is_output(options: Options, input: Path) -> Bool {
+  options.out is some(out) and io.is_same_file(out.path(), input)
+}
 
 // A handout can only name files in the folder. Each has one spelling, which its callouts rely on.
 fn read_source(options: Options, file: Str) -> List<u8> {
   path = options.sources.path().inside(file)
     else fail Unreadable { reason: "name it from the sources folder, without . or .." }
-  io.read(path) catch e { fail Unreadable { reason: e.unquoted() } }
+  {
+    contents = io.read(path)
+    if is_output(options, path) { fail Unreadable { reason: "--out would overwrite it" } }
+    contents
+  } catch io.Error(e) {
+    fail Unreadable { reason: e.unquoted() }
+  }
 }
 
 fn report(exit_code: u8, message: Str) -> u8 {
   io.report(exit_code, "excerpts: {system.unquoted_line(message)}")
 }
 
+fn write(options: Options, filled: Str) -> u8 {
+  io.save_or_print(options.out?.path(), add => add(filled)) catch e {
+    return report(exit_output_lost, "can't write the handout: {e.unquoted()}")
+  }
+
+  0
+}
+
+fn compare(out: cli.File, filled: Str) -> u8 {
+  saved = io.read(out.path()) catch io.Error { reason: :missing, .. } {
+    return report(exit_mistakes, "{out.text()} hasn't been made yet")
+  }
+
+  if saved == filled.bytes { 0 } else { report(exit_mistakes, "{out.text()} is out of date") }
+}
+
 fn run(options: Options) -> u8 {
-  handout = io.read(options.handout.path()) catch e { return report(exit_bad_input, e.unquoted()) }
+  // Only a handout that has passed every check is written, and --check never writes.
+  claim before write(_, text) { last filling.fill returned checked and checked == text }
+  claim if options.check { write never called }
+  claim never uses files except [files.read, write]
+
+  handout = io.read(options.handout.path())
+  if is_output(options, options.handout.path()) {
+    return report(exit_bad_input, "--out would overwrite the handout")
+  }
+
   filled = filling.fill(
     options.handout.text(),
     handout,
@@ -38,14 +77,11 @@ fn run(options: Options) -> u8 {
     return exit_mistakes
   }
 
-  io.with_stdout(add => add(filled)) catch e {
-    return report(exit_output_lost, "can't write the handout: {e.unquoted()}")
-  }
-
-  0
+  if not options.check { return write(options, filled) }
+  if options.out is some(out) { compare(out, filled) } else { 0 }
 }
 
 fn main() -> u8 {
   options = cli.read<Options>("excerpts") catch e { return cli.report(e) }
-  run(options)
+  run(options) catch e { report(exit_bad_input, e.unquoted()) }
 }

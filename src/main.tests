@@ -1,5 +1,8 @@
 // These tests run the real main on a simulated machine.
-import server/scenarios { CommandResult, run_command, start_command, write_file }
+import server/scenarios {
+  CommandResult, check_all_or_nothing, check_concurrent, read_file, run_command, start_command,
+  write_file,
+}
 
 const source = "int a;\nint b; // @@begin(b) @@end(b)\n"
 const handout = "Look:\n@@excerpt(lab1/a.c, b)\n"
@@ -56,4 +59,59 @@ test "a reader that goes away ends the tool with 141" with scenarios {
     process.close_output()
     expect process.wait_for_exit(1m) == 141
   })
+}
+
+test "--out saves the handout, and a mistake leaves the saved one as it was" with scenarios {
+  with_tool(() => {
+    expect run_command("lab.md code -o out.md") == CommandResult {}
+    expect read_file("out.md") == filled
+    write_file("code/lab1/a.c", "int a;\n")
+    expect run_command("lab.md code -o out.md") == CommandResult {
+      exit_code: 1,
+      stderr: "lab.md:2: lab1/a.c has no region b (it has none)\n",
+    }
+
+    expect read_file("out.md") == filled
+  })
+}
+
+test "--check notices when the sources have drifted from the saved handout" with scenarios {
+  with_tool(() => {
+    check = "lab.md code -o out.md --check"
+    expect run_command("lab.md code --check") == CommandResult {}
+    expect run_command(check)
+      == CommandResult { exit_code: 1, stderr: "excerpts: out.md hasn't been made yet\n" }
+    write_file("out.md", filled)
+    expect run_command(check) == CommandResult {}
+    write_file("code/lab1/a.c", "\n" + source)
+    expect run_command(check)
+      == CommandResult { exit_code: 1, stderr: "excerpts: out.md is out of date\n" }
+    expect read_file("out.md") == filled
+  })
+}
+
+test "an input is never overwritten" with scenarios {
+  with_tool(() => {
+    expect run_command("lab.md code -o ./lab.md")
+      == CommandResult { exit_code: 2, stderr: "excerpts: --out would overwrite the handout\n" }
+    expect run_command("lab.md code -o code/lab1/a.c") == CommandResult {
+      exit_code: 1,
+      stderr: "lab.md:2: can't read lab1/a.c: --out would overwrite it\n",
+    }
+
+    expect read_file("lab.md") == handout
+    expect read_file("code/lab1/a.c") == source
+  })
+}
+
+test "whatever fails, the saved handout is the old one or the new one" with scenarios {
+  with_tool(() => {
+    write_file("out.md", "last term's")
+    check_all_or_nothing("lab.md code -o out.md")
+  })
+}
+
+test "two runs at once act as if one ran after the other" with scenarios {
+  second = each("lab.md code -o out.md", "lab.md code -o out.md --check")
+  with_tool(() => check_concurrent("lab.md code -o out.md", second))
 }

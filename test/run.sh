@@ -34,3 +34,12 @@ test ! -s out
 
 expect_exit 2 "$PROGRAM" missing.md code
 expect_text err 'no such file or folder'
+
+expect_exit 0 "$PROGRAM" lab.md code --out filled.md
+expect_exit 0 "$PROGRAM" lab.md code --out filled.md --check
+expect_exit 3 "$PROGRAM" lab.md code --out no-folder/filled.md
+
+# An input isn't overwritten under another name.
+ln -s lab.md alias.md
+expect_exit 2 "$PROGRAM" lab.md code --out alias.md
+expect_text lab.md '@@excerpt'
