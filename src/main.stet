@@ -49,7 +49,9 @@ fn write(options: Options, filled: Str) -> u8 {
   0
 }
 
-fn compare(out: cli.File, filled: Str) -> u8 {
+// With no --out, there's nothing that could be out of date.
+fn compare(options: Options, filled: Str) -> u8 {
+  out = options.out else return 0
   saved = io.read(out.path()) catch io.Error { reason: :missing, .. } {
     return report(exit_mistakes, "{out.text()} hasn't been made yet")
   }
@@ -77,8 +79,7 @@ fn run(options: Options) -> u8 {
     return exit_mistakes
   }
 
-  if not options.check { return write(options, filled) }
-  if options.out is some(out) { compare(out, filled) } else { 0 }
+  if options.check { compare(options, filled) } else { write(options, filled) }
 }
 
 fn main() -> u8 {
