@@ -38,8 +38,10 @@ fn read_at(text: Str, from: Int) -> Directive? {
       arguments = text[word_end + 1..end].split(',').map(argument => copy argument.trim())
       return Directive { from, to: end + 1, word, arguments }
     }
-  } else if name_bytes.has(previous) or previous == '@' {
-    return none  // It's the middle of something else, such as memcpy@@GLIBC or a drawing.
+  } else if name_bytes.has(previous)
+      or previous == '@'
+      or text.bytes.skip(word_end, name_bytes) > word_end {
+    return none  // It's part of something else, such as memcpy@@GLIBC, @@PIN_13 or a drawing.
   }
 
   Directive { from, to: word_end, word, arguments: none }

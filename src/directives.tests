@@ -11,7 +11,17 @@ test "one with missing parentheses is still found, to be reported" {
 }
 
 test "other uses of @ are left alone" {
-  expect find(each("@@ -1,2 +1,2 @@", "memcpy@@GLIBC", "@@@@o@@", "@ref(a)", `\@@ref(a)`, "")) == []
+  expect find(
+    each(
+      "@@ -1,2 +1,2 @@",
+      "memcpy@@GLIBC",
+      "@@NL80211_P2P:",
+      "@@@@o@@",
+      "@ref(a)",
+      `\@@ref(a)`,
+      "",
+    )
+  ) == []
 }
 
 test "names" {
