@@ -47,6 +47,10 @@ test "tokens know their lines" {
     == [(0, true), (1, false), (2, true), (3, true), (3, false)]
 }
 
+test "a backslash on the last line doesn't carry a token past the end of the file" {
+  expect scan(each("// a\\\n", "\"a\\\n")).map(token => token.last_line) == [0]
+}
+
 test "what's never closed is refused where it begins" {
   expect scan("\n/* a\n") fails Mistake { line: 1, message: "this comment is never closed" }
   expect scan("R\"x(a)\"") fails Mistake { line: 0, message: "this string is never closed" }

@@ -185,3 +185,9 @@ test "a snippet has only its regions, without their indentation" {
     "  : ... line 6 skipped ...",
   ]
 }
+
+test "an indented mark doesn't bring in the function above it" {
+  source = "def f():\n  pass\n  # @@begin(r)\ng()\n# @@end(r)\n"
+  expect filled("@@excerpt(a.py, r)", source).lines()[2..]
+    == ["  : ... lines 1-3 skipped ...", "4 | g()", "```"]
+}

@@ -93,7 +93,7 @@ fn pair_regions(found: [Mark], lines: [Line]) -> Map<Text, List<Span>> {
           fail Mistake(first, "region {mark.name} is empty")
         }
 
-        regions.get_or_insert(mark.name, []).push(Span { first, last: mark.line })
+        regions.get_or_insert(mark.name, []).push(without_control_ends(first, mark.line, lines))
       }
       :callout => {}
     }
@@ -104,6 +104,15 @@ fn pair_regions(found: [Mark], lines: [Line]) -> Map<Text, List<Span>> {
   }
 
   regions
+}
+
+// A mark on a line of its own isn't in its region, or one that's indented oddly or put just past a
+// brace would bring in a block that has none of the region's code.
+fn without_control_ends(first: Int, last: Int, lines: [Line]) -> Span {
+  var span = Span(first, last)
+  while lines[span.first].is_control { span.first += 1 }
+  while lines[span.last].is_control { span.last -= 1 }
+  span
 }
 
 // A callout points at its own line, or at the next one if it stands alone. It can't reach past the

@@ -12,7 +12,7 @@ test "regions may overlap and be scattered" {
     "two(); // @@end(b)",
     "three(); // @@begin(a) @@end(a)",
   ])
-  expect spans(source, "a") == [(0, 2), (4, 4)]
+  expect spans(source, "a") == [(1, 1), (4, 4)]
   expect spans(source, "b") == [(1, 3)]
 }
 

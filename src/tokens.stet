@@ -50,11 +50,13 @@ pub fn scan(code: Str, read_token: fn(Int) -> (Kind, Int) fails Unclosed) -> Lis
     } else {
       (kind, end) = read_token(at) catch e { fail Mistake(line, "this {e.what} is never closed") }
       text = code[at..end]
-      last_line = line + text.count("\n")
+
+      // A backslash can make a token end with a line break, even the file's last one.
+      last_line = line + text.trim_suffix("\n").count("\n")
       tokens.push(Token { kind, text, from: at, first_line: line, last_line, starts_line })
       starts_line = starts_line and kind == :comment
       at = end
-      line = last_line
+      line += text.count("\n")
     }
   }
 
