@@ -1,0 +1,21 @@
+#!/bin/sh
+# Fills a handout far larger than any course's: 5,000 callouts in 500 excerpts of a 100,000-line file.
+set -eu
+
+awk 'BEGIN {
+  for (f = 0; f < 5000; f++) {
+    printf "void f%d(void) {\n", f
+    for (i = 0; i < 15; i++) printf "  puts(\"// @@end(r%d)\");\n", f % 500
+    printf "  // @@begin(r%d)\n  step(%d); // @@callout(c%d)\n  // @@end(r%d)\n}\n", f % 500, f, f, f % 500
+  }
+}' > big.c
+awk 'BEGIN {
+  for (r = 0; r < 500; r++) printf "@@excerpt(big.c, r%d)\n\n", r
+  for (f = 0; f < 5000; f++) printf "- @@explain(c%d) On line @@line(c%d).\n", f, f
+}' > lab.md
+
+"$PROGRAM" lab.md . --out filled.md
+test "$(grep -c -- '<-- (' filled.md)" = 5000
+test "$(grep -c '| void f' filled.md)" = 5000
+grep -qxF ' 99998 |   step(4999);  <-- (5000)' filled.md
+grep -qxF -- '- **(5000)** On line 99998.' filled.md
