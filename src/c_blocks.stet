@@ -47,20 +47,19 @@ data Reader {
 }
 
 pub fn find(all_tokens: [Token]) -> List<Block> {
-  code = all_tokens.filter(token => token.kind != :comment)
-  var reader = Reader {}, at = 0
-  while at < code.size {
-    if code[at].text == "#" and code[at].starts_line {
-      end = at
-        + 1
-        + (code[at + 1..].find_where(token => token.starts_line) else (code.size - at - 1))
-      reader.read_directive(code[at..end])
-      at = end
-    } else {
-      reader.read(code[at])
-      at += 1
+  var reader = Reader {}, directive = List<Token>()
+  for token in all_tokens {
+    if token.kind == :comment { continue }
+    if token.starts_line and not directive.is_empty() {
+      reader.read_directive(directive)
+      directive.clear()
     }
+
+    is_in_directive = not directive.is_empty() or (token.starts_line and token.text == "#")
+    if is_in_directive { directive.push(token) } else { reader.read(token) }
   }
+
+  if not directive.is_empty() { reader.read_directive(directive) }
 
   if reader.conditionals.last() is some(conditional) {
     fail Mistake(reader.found[conditional.block].span.first, "this #if has no #endif")
