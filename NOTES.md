@@ -18,4 +18,37 @@ SPEC.md is a short brief, so these were decided here. The owner may want them ot
 4. An excerpt has all of the regions that it names, and the lines of the functions around them.
 5. Something that looks like a mark inside a string is left alone.
 6. Every callout that's shown has a number of its own and exactly one explanation.
-7. A handout with a mistake in it is never written, and no input is ever overwritten.
+7. A handout with a mistake in it is never written, and a run never overwrites its own inputs.
+
+## Other rules
+Source files:
+- The extension chooses the language: .c .h .cc .cpp .cxx .hh .hpp .ino or .py, in either case.
+- A file is refused if it isn't UTF-8, has a lone CR, or has an unclosed comment or multi-line
+  string, or braces, `#if`s or Python brackets that don't match. A C macro's braces aren't followed.
+- An unknown `@@word` in a comment is a mistake, as are an empty region, a callout name used twice in
+  a file, and a callout that stands alone just before an `@@end` or the end of the file.
+- A comment counts as only marks even with `/ * ! < # \` beside them. A line that's left with only a
+  macro's backslash or a long comment's star is removed too.
+- Where a mark or comment is removed, the blanks beside it are tidied, and tokens stay apart.
+
+Excerpts:
+- Regions are shown in the file's order, however they're listed, and each line is shown once.
+- Blocks include the other branches' headers of an `if` or `try`, a `case` or `public:` label, an
+  `#if` with its branches, and the two ends of a long statement, macro, string or comment.
+- A gap of only blank lines between shown lines is shown, in place of a notice.
+- A skip notice's range includes any lines in it that held only marks.
+- Tabs are kept, and never count as spaces when common indentation is removed.
+
+Handouts:
+- Callouts are numbered through the whole handout, as they're first shown. One that's shown again
+  keeps its number, and one on a function's header counts even if that's only shown as context.
+- Explaining or referring to a callout that no excerpt shows is a mistake. A mark that the handout
+  doesn't use isn't, since several handouts may share a file.
+- An explanation has to begin on the line of its `@@explain`, and stays where it was written.
+- A file is named from the sources folder, with no `.` or `..` part, commas or parentheses.
+- An excerpt keeps the spaces and `>` before it, so it can be in a list or a quotation. So indenting
+  a directive doesn't hide it, as a fence does.
+- A code fence or a `<!--` that's never closed is a mistake.
+- The handout's line endings are kept, and a byte-order mark is dropped.
+- A source file reports only its first mistake, and callouts are only checked once every directive
+  and excerpt is sound.
