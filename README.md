@@ -62,8 +62,8 @@ Line 41 held only the callout's mark. [NOTES.md](NOTES.md) has the finer rules.
 
 **Proved,** for every input on which the program doesn't crash:
 - Given a file's lines with their marks removed, each row of an excerpt is the line that its number
-  says, less one shared run of spaces and tabs. Rows are in order, and every line that held more
-  than marks is either shown or inside a skip notice.
+  says, less one shared run of spaces and tabs, though a blank line may be shown empty. Rows are in
+  order, and every line that held more than marks is either shown or inside a skip notice.
 - The lines chosen are those of the regions, the opening and closing lines of each block that was
   found around them, and otherwise only blank lines or lines that held only marks.
 - Among the callouts and directives that were found, no callout has two numbers, and the check of

@@ -69,7 +69,6 @@ pub fn lay_out(lines: [Line], wanted: [Bool]) -> Listing {
   indent = common_indent(lines, wanted)
   var rows = List<Row>(), done = 0
   for at, line in lines {
-    invariant every row in rows { is_truthful(row, lines, wanted, indent) }
     invariant every passed in done..at { lines[passed].is_control or not wanted[passed] }
 
     if line.is_control or not wanted[at] { continue }

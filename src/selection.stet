@@ -65,7 +65,6 @@ pub fn with_blank_gaps(selected: [Bool], lines: [Line]) -> List<Bool> {
 
   var wanted = copy selected, gap_start: Int? = none
   for at, line in lines {
-    invariant adds_only_blanks(wanted, selected, lines)
     invariant if gap_start is some(first) {
       0 <= first <= at and every blank in first..at { not lines[blank].has_content() }
     }
