@@ -44,7 +44,8 @@ Handouts:
   keeps its number, and one on a function's header counts even if that's only shown as context.
 - Explaining or referring to a callout that no excerpt shows is a mistake. A mark that the handout
   doesn't use isn't, since several handouts may share a file.
-- An explanation has to begin on the line of its `@@explain`, and stays where it was written.
+- An explanation has to begin on the line of its `@@explain`, with a letter, a digit or some code
+  before any next `@@explain`. Other directives don't count as its words. It stays where it was written.
 - A file is named from the sources folder, with no `.` or `..` part, commas or parentheses.
 - An excerpt keeps the spaces and `>` before it, so it can be in a list or a quotation. So indenting
   a directive doesn't hide it, as a fence does.

@@ -135,6 +135,24 @@ test "an explanation has to say something" {
     == ["lab.md:1: @@explain(x) needs its explanation after it, on the same line"]
 }
 
+test "other directives aren't an explanation's words, and nor is punctuation beyond ASCII" {
+  rest = each(
+    " @@ref(x)",
+    " @@line(x), @@ref(a.c, x).",
+    " @@ref(x)\nNext @@ref(x) line",
+    " @@ref(x) @@explain(y) About y.",
+    " — …",
+    "\u{a0}",
+  )
+  expect problems("@@explain(x){rest}")
+    == ["lab.md:1: @@explain(x) needs its explanation after it, on the same line"]
+}
+
+test "an explanation's words may follow other directives, and be in any script" {
+  rest = each("@@ref(x) is it.", "@@line(x), @@ref(x): why @@ref(x)", "— 割り込み", "`a`", "16")
+  expect problems("@@excerpt(a.c)\n@@explain(x) {rest}", "a; // @@callout(x)") == []
+}
+
 test "Python's marks are removed, and its strings are left alone" {
   expect filled(
     "@@excerpt(a.py, r)\n@@explain(x) Why.",

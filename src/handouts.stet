@@ -1,4 +1,5 @@
 // Splits a handout into the prose that's copied and the directives that are filled in.
+import unicode
 import ./callouts { Mention, MentionKind }
 import ./directives { Directive }
 import ./markdown
@@ -23,12 +24,13 @@ pub fn parse(contents: [u8]) -> Handout {
   text = sources.decode(contents).trim_prefix("\u{feff}")
   prose = markdown.prose_only(text)
   var parts = List<Part>(), found_mistakes = List<Mistake>(), copied = 0, line = 0
-  for directive in directives.find(prose) {
+  found = directives.find(prose)
+  for at, directive in found {
     between = text[copied..directive.from]
     line += between.count("\n")
     copied = directive.to
     parts.push(:prose(between))
-    parts.push(read_part(directive, text, prose, line)) catch mistake {
+    parts.push(read_part(directive, found[at + 1..], text, prose, line)) catch mistake {
       found_mistakes.push(mistake)
     }
   }
@@ -42,7 +44,7 @@ pub fn Handout.mentions(self) -> List<Mention> {
   @parts.filter_map(part => if part is :mention(mention) { copy mention } else { none })
 }
 
-fn read_part(directive: Directive, text: Str, prose: Str, line: Int) -> Part {
+fn read_part(directive: Directive, later: [Directive], text: Str, prose: Str, line: Int) -> Part {
   if directive.word is "excerpt" | "snippet" {
     return :excerpt(read_excerpt(directive, text, line))
   }
@@ -53,7 +55,7 @@ fn read_part(directive: Directive, text: Str, prose: Str, line: Int) -> Part {
   }
 
   mention = read_mention(kind, directive, line)
-  if kind == :explain and not begins_with_words(prose[directive.to..]) {
+  if kind == :explain and not is_explained(directive, later, prose) {
     fail Mistake(line, "@@explain({mention.name}) needs its explanation after it, on the same line")
   }
 
@@ -71,14 +73,23 @@ fn read_mention(kind: MentionKind, directive: Directive, line: Int) -> Mention {
   mention
 }
 
-// Punctuation and comments explain nothing, and nor do the words of the next explanation.
-fn begins_with_words(prose: [u8]) -> Bool {
-  for at, byte in prose {
-    if byte == '\n' or prose[at..].starts_with("@@explain") { return false }
-    if byte.is_letter() or byte.is_digit() or byte == '`' or byte >= 0x80 { return true }
+// Punctuation, comments and other directives explain nothing, and nor do the words of the next
+// explanation.
+fn is_explained(explain: Directive, later: [Directive], prose: Str) -> Bool {
+  var from = explain.to
+  for next in later {
+    (gap, next_line) = prose[from..next.from].cut('\n')
+    if has_words(gap) { return true }
+    if next_line is not none or next.word == "explain" { return false }
+    from = next.to
   }
 
-  false
+  has_words(prose[from..].cut('\n').0)
+}
+
+// Backticks stand for code, which counts.
+fn has_words(prose: Str) -> Bool {
+  prose.chars.any(char => unicode.is_letter(char) or unicode.is_digit(char) or char == '`')
 }
 
 fn read_excerpt(directive: Directive, text: Str, line: Int) -> Excerpt {
