@@ -35,6 +35,8 @@ Excerpts:
 - Regions are shown in the file's order, however they're listed, and each line is shown once.
 - Blocks include the other branches' headers of an `if` or `try`, a `case` or `public:` label, an
   `#if` with its branches, and the two ends of a long statement, macro, string or comment.
+- A loop or a condition is shown whole, with or without braces. In C, a statement that stands in
+  place of braces is shown by its two ends, even in another branch of the same `if`.
 - A gap of only blank lines between shown lines is shown, in place of a notice.
 - A skip notice's range includes any lines in it that held only marks.
 - Tabs are kept, and never count as spaces when common indentation is removed.

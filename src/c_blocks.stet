@@ -8,8 +8,11 @@ import ./tokens { Token }
 data Statement {
   block: Int,
   keyword: Text,           // This is its first token.
-  lines: List<Span> = [],  // These have its tokens, since it began or last had a brace.
+  lines: List<Span> = [],  // These have its tokens, since it began or last had a brace or a header.
   depth: Int = 0,          // This counts the open parentheses and brackets.
+  open_dos: Int = 0,       // This counts the `do`s that haven't had their `while`.
+  is_in_condition: Bool = false,
+  is_controlled: Bool = false,  // It has had a header such as `if (a)` or `else`.
   has_parentheses: Bool = false,
   has_initializers: Bool = false,  // It has reached the colon in Led(int pin) : pin{pin} { … }.
 }
@@ -117,18 +120,23 @@ fn Reader.join_branches(edit self, conditional: Conditional) {
     else conditional.before
   for end in ends {
     for depth in 0..min(end.open.size, @place.open.size) {
-      kept = @place.open[depth].owner.block
-      other = end.open[depth].owner.block
-      if other == kept { continue }
-      for span in @found[other].frame.filter(span => span.first > start) {
-        @found[kept].add_frame(span)
-      }
+      @share_frame(end.open[depth].owner.block, @place.open[depth].owner.block, start)
     }
 
-    if edit @place.statement is some(kept) and end.statement is some(other) {
+    other = end.statement else continue
+    if edit @place.statement is some(kept) {
       for span in other.lines.filter(span => span.first > start) { kept.lines.push_unique(span) }
+      @share_frame(other.block, kept.block, start)
+    } else if other.is_controlled and other.depth == 0 and end.open.size == @place.open.size {
+      @place.statement = other
     }
   }
+}
+
+// Gives the block `to` what the block `from` has framed below the line `start`.
+fn Reader.share_frame(edit self, from: Int, to: Int, start: Int) {
+  if from == to { return }
+  for span in @found[from].frame.filter(span => span.first > start) { @found[to].add_frame(span) }
 }
 
 fn Reader.read(edit self, token: Token) {
@@ -136,6 +144,10 @@ fn Reader.read(edit self, token: Token) {
     @close_brace(token.first_line)
   } else {
     var statement = @place.statement.take() else @begin_statement(token)
+    if token.kind == :word and @place.previous == ")" and statement.depth == 0 {
+      @read_word_after_call(edit statement, token)
+    }
+
     statement.add_line(token.first_line)
     @continue_statement(statement, token)
   }
@@ -143,13 +155,18 @@ fn Reader.read(edit self, token: Token) {
   @place.previous = token.text
 }
 
+// What came before may be the header of an old-style function, or a macro that stands for a loop.
+fn Reader.read_word_after_call(edit self, edit statement: Statement, word: Token) {
+  @place.old_style_header = @found[statement.block].span.first
+  if word.starts_line { @frame_header(edit statement) }
+}
+
 fn Reader.begin_statement(edit self, token: Token) -> Statement {
-  block = @block_continued_by(token.text) else {
+  var statement = @statement_continued_by(token.text) else {
     @found.push(Block.at(token.first_line))
-    @found.size - 1
+    Statement { block: @found.size - 1, keyword: token.text }
   }
 
-  var statement = Statement { block, keyword: token.text }
   is_old_style_body = token.text == "\{" and @place.previous == ";" and @place.open.is_empty()
   if is_old_style_body and @place.old_style_header is some(first) {
     statement.lines.push(Span(first, token.first_line))
@@ -158,16 +175,19 @@ fn Reader.begin_statement(edit self, token: Token) -> Statement {
   statement
 }
 
-fn Reader.block_continued_by(self, word: Str) -> Int? {
+fn Reader.statement_continued_by(self, word: Str) -> Statement? {
   finished = try @place.finished
   continues = match word {
     "else" | "catch" => true
-    "while" => finished.keyword == "do"
+    "while" => finished.open_dos > 0
     "case" | "default" => @place.previous == ":"
+    ";" => @place.previous == "}"
     else => false
   }
 
-  if continues { finished.block } else { none }
+  if not continues { return none }
+  open_dos = if word == "while" { finished.open_dos - 1 } else { finished.open_dos }
+  Statement { block: finished.block, keyword: word, open_dos }
 }
 
 fn Statement.add_line(edit self, line: Int) {
@@ -190,13 +210,27 @@ fn Reader.continue_statement(edit self, take statement: Statement, token: Token)
       statement.depth += 1
       statement.has_parentheses = true
     }
-    ")" | "]" if not is_outermost => statement.depth -= 1
-    else => if token.kind == :word and @place.previous == ")" and is_outermost {
-      @place.old_style_header = statement.lines[0].first
+    ")" | "]" if not is_outermost => {
+      statement.depth -= 1
+      if statement.depth == 0 and statement.is_in_condition { @end_control_header(edit statement) }
     }
+    "if" | "for" | "while" | "switch" if is_outermost => statement.is_in_condition = true
+    "else" if is_outermost => @end_control_header(edit statement)
+    "do" if is_outermost => {
+      statement.open_dos += 1
+      @end_control_header(edit statement)
+    }
+    else => {}
   }
 
   @place.statement = statement
+}
+
+// A header is framed as soon as it ends, since no brace may follow it.
+fn Reader.end_control_header(edit self, edit statement: Statement) {
+  @frame_header(edit statement)
+  statement.is_in_condition = false
+  statement.is_controlled = true
 }
 
 fn is_label(word: Str) -> Bool {
@@ -205,7 +239,7 @@ fn is_label(word: Str) -> Bool {
 
 fn Reader.is_in_list(self) -> Bool { @place.open.last() is some(brace) and brace.is_list }
 
-// The first line is framed for the sake of an `if` or a loop that has no braces.
+// A long statement is shown by its two ends.
 fn Reader.end_statement(edit self, take statement: Statement, line: Int) {
   first = statement.lines[0].first
   @found[statement.block].add_frame(Span(first, first))

@@ -60,6 +60,69 @@ test "a case is shown with its labels, and a statement with the if that has no b
     `)
 }
 
+test "every loop and condition around a statement is shown whole, though none has braces" {
+  check(:c, `
+    . setup();
+    + for (;;)
+    +   if (ready)
+    >     go();
+    . between();
+    + while (a &&
+    +        b &&
+    +        c)
+    .   // Nothing else.
+    +   log("%d %d",
+    .       one,
+    >       two,
+    +       three);
+    `)
+}
+
+test "a branch with no braces is shown with the other branches' whole conditions" {
+  check(:c, `
+    + if (a &&
+    +     b)
+    +   one();
+    + else
+    +   if (c ||
+    +       d)
+    +     p = (struct point) { 1, 2 };
+    +   else
+    >     three();
+    . after();
+    `)
+}
+
+test "a do keeps its while, wherever it begins" {
+  check(:c, `
+    + if (a)
+    +   do {
+    >     one();
+    +   }
+    +   while (b &&
+    +          c &&
+    +          d);
+    . while (e) two();
+    + do
+    +   do
+    +     if (f) three();
+    +     else
+    >       four();
+    +   while (g);
+    + while (h);
+    . while (i) five();
+    `)
+}
+
+test "a macro may be a loop with no braces" {
+  check(:c, `
+    + FOR_EACH(port, ports)
+    +   FOR_EACH(pin,
+    +            port->pins)
+    >     reset(pin);
+    `)
+}
+
 test "a constructor keeps its header past braces in it" {
   check(:cpp, `
     + class Led : public hal::Pin {
@@ -181,6 +244,24 @@ test "each branch may have its own header, with or without the brace" {
     + {
     >   run();
     + }
+    `)
+}
+
+test "any branch may have a condition for the statement after the #endif" {
+  check(:c, `
+    . #ifdef AVR
+    + if (a)
+    . #else
+    + if (b &&
+    +     c)
+    . #endif
+    >   one();
+    . #ifdef AVR
+    . wait();
+    . #else
+    + if (d)
+    . #endif
+    >   two();
     `)
 }
 
