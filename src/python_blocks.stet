@@ -61,7 +61,7 @@ fn logical_lines(code: Str, all_tokens: [Token]) -> List<LogicalLine> {
     if token.kind == :comment { continue }
     edit line = lines.last() else panic("the first token starts a line")
     line.lines.last = token.last_line
-    line.is_header = token.text == ":" or line.keyword is "@" | "def" | "async"
+    line.is_header = token.text == ":" or begins_header(line.keyword)
     if token.text is "(" | "[" | "\{" { brackets.push(token.first_line) }
     if token.text is ")" | "]" | "}" and brackets.pop() is none {
       fail Mistake(token.first_line, "this {token.text} closes nothing")
@@ -70,6 +70,11 @@ fn logical_lines(code: Str, all_tokens: [Token]) -> List<LogicalLine> {
 
   if brackets.last() is some(line) { fail Mistake(line, "this bracket is never closed") }
   lines
+}
+
+// Such a line needn't end with its colon, since its body may follow on the same line.
+fn begins_header(keyword: Str) -> Bool {
+  keyword is "@" | "def" | "async" | "class" | "if" | "elif" | "for" | "while" | "with" | "except"
 }
 
 // Python refuses a file whose meaning depends on a tab's width, so a tab can count as one.

@@ -40,6 +40,19 @@ test "a branch is shown with the other branches' headers" {
     `)
 }
 
+test "a long condition is shown whole when its statement follows on the same line" {
+  check(:python, `
+    + if (a and
+    +     b and
+    +     c): one()
+    + elif (d or
+    +       e or
+    >       f): two()
+    . while (g and
+    .        h): three()
+    `)
+}
+
 test "a comment at the end of a function is in it if it's indented" {
   check(:python, `
     + def exercise():
