@@ -2,80 +2,119 @@
 // never reads the code.
 import tasks
 import ./filling { Rejected }
+import ./programs { PlainLine, Step }
 
 type Region = a | b
-type Step = open | close | statement | decoy | blank | callout | toggle(Region)
+
+// Where a line's marks go. Python has only one kind of comment, which stands in for the others.
+type Style =
+  | above
+  | above_in_block
+  | above_in_long_block
+  | after
+  | after_in_block
+  | before
+  | in_words
+
+data Marking { style: Style, begins: Region?, ends: Region?, has_callout: Bool }
+
+data Program {
+  steps: List<Step>,
+  markings: List<Marking?>,  // These are used for the lines in turn, over and over.
+  is_python: Bool,
+  has_tabs: Bool,
+  is_from_windows: Bool,
+}
 
 data Written {
   source: Text,
-  shown: Text?,       // This is none for a control line.
-  inside: List<Int>,  // These are the blocks that it's in, each named by its first line.
-  frame_of: Int?,
-  regions: List<Region>,
-  has_callout: Bool,
-}
-
-data Writer {
-  is_python: Bool,
-  lines: List<Written> = [],
-  blocks: List<Int> = [],
+  shown: Text? = none,  // This is none for a control line.
+  inside: List<Int> = [],
+  frame_of: Int? = none,
   regions: List<Region> = [],
-  used: List<Region> = [],
+  callout: Text? = none,
 }
 
-fn Writer.add(edit self, code: Str, mark: Str = "", frame_of: Int? = none) {
-  indent = "  ".repeat(@blocks.count(block => block != frame_of))
-  shown = if code.is_empty() { "" } else { indent + code }
-  comment = if @is_python { " # " } else { " // " }
-  @lines.push(Written {
-    source: if mark.is_empty() { shown } else { indent + code + comment + mark },
-    shown: if code.is_empty() and not mark.is_empty() { none } else { shown },
-    inside: @blocks,
-    frame_of,
-    regions: if code.is_empty() and not mark.is_empty() { [] } else { @regions },
-    has_callout: mark.contains("callout"),
-  })
+fn Program.lines(self) -> List<Written> {
+  plain = programs.write(@steps, @is_python, if @has_tabs { "\t" } else { "  " })
+  var lines = List<Written>(), open = List<Region>()
+  for at, line in plain {
+    chosen = if @markings.is_empty() { none } else { @markings[at % @markings.size] }
+    marking = (if line.kind == :unmarkable { none } else { chosen })
+      else Marking { style: :after, begins: none, ends: none, has_callout: false }
+
+    // The last line is in every region, so that each has been begun and is ended.
+    is_last = at == plain.size - 1
+    begun =
+      Region.all.filter(region => (is_last or marking.begins == region) and not open.has(region))
+    open.extend(begun)
+    ended = open.filter(region => is_last or marking.ends == region)
+    var opening = begun.map(region => "@@begin({region.name})")
+    if marking.has_callout { opening.push("@@callout(c{at})") }
+    closing = ended.map(region => "@@end({region.name})")
+
+    (above, source, shown, below) = @with_marks(line, marking.style, opening, closing)
+    lines.extend(above.map(text => Written { source: text }))
+    lines.push(Written {
+      source,
+      shown,
+      inside: line.inside,
+      frame_of: line.frame_of,
+      regions: open,
+      callout: if marking.has_callout { "c{at}" } else { none },
+    })
+
+    lines.extend(below.map(text => Written { source: text }))
+    open.retain(region => not ended.has(region))
+  }
+
+  lines
 }
 
-fn Writer.take_step(edit self, step: Step) {
-  at = @lines.size
-  statement = if @is_python { "f{at}()" } else { "f{at}();" }
-  match step {
-    :open => {
-      @blocks.push(at)
-      @add(if @is_python { "def f{at}():" } else { "void f{at}() \{" }, frame_of: at)
-      @take_step(:statement)
-    }
-    :close => if @blocks.last() is some(block) {
-      if @is_python { @add(statement) } else { @add("}", frame_of: block) }
-      _ = @blocks.pop()
-    }
-    :statement => @add(statement)
-    :decoy => @add(`s = "\" } # // @@end(a) /* @@callout(x) */";`)
-    :blank => {
-      // A statement follows, so that it's plain which block the blank line is in.
-      @add("")
-      @add(statement)
-    }
-    :callout => @add(statement, "@@callout(c{at})")
-    :toggle(region) => if @regions.has(region) {
-      @add(statement, "@@end({region.name})")
-      @regions.retain(other => other != region)
-    } else {
-      @add("", "@@begin({region.name})")
-      @regions.push(region)
-      @used.push_unique(region)
-      @add(statement)
-    }
+// Returns the control lines above a line, its source, how it should be shown, and those below it.
+fn Program.with_marks(
+  self,
+  line: PlainLine,
+  style: Style,
+  opening: [Text],
+  closing: [Text],
+) -> (List<Text>, Text, Text, List<Text>) {
+  text = line.text
+  if opening.is_empty() and closing.is_empty() { return ([], text, text, []) }
+  code = text.trim_start()
+  indent = text[..text.size - code.size]
+  if style is :above | :above_in_block | :above_in_long_block {
+    above = @control_lines(line, style, opening).map(control => indent + control)
+    below = @control_lines(line, style, closing).map(control => indent + control)
+    return (above, text, text, below)
+  }
+
+  marks = (copy opening + closing).join(" ")
+  slashes = if @is_python { "#" } else { "//" }
+  match style {
+    _ if line.kind != :code => ([], "{text} {marks}", text, [])
+    :in_words => ([], "{text} {slashes} why {marks} é", "{text} {slashes} why é", [])
+    :after_in_block if not @is_python => ([], "{text}\t/* {marks} */", text, [])
+    :before if not @is_python => ([], "{indent}/*{marks}*/ {code}", text, [])
+    else => ([], "{text}  {slashes} {marks}", text, [])
   }
 }
 
-fn write_program(steps: [Step], is_python: Bool) -> Writer {
-  var writer = Writer { is_python }
-  for step in steps { writer.take_step(step) }
-  while not writer.blocks.is_empty() { writer.take_step(:close) }
-  for region in copy writer.regions { writer.take_step(:toggle(region)) }
-  writer
+fn Program.control_lines(self, line: PlainLine, style: Style, marks: [Text]) -> List<Text> {
+  if marks.is_empty() { return [] }
+  match style {
+    _ if @is_python => marks.map(mark => "# {mark}")
+    _ if line.kind == :inside_comment => marks.map(mark => "* {mark}")
+    :above_in_block => ["/* {marks.join(" ")} */"]
+    :above_in_long_block => ["/**", " * {marks.join(" ")}", "", " */"]
+    else => marks.map(mark => "// {mark}")
+  }
+}
+
+fn Program.contents(self) -> List<u8> {
+  lines = @lines().map(line => line.source)
+  text = if @is_from_windows { "\u{feff}" + lines.join("\r\n") } else { lines.join("\n") + "\n" }
+  copy text.bytes
 }
 
 fn shown_lines(lines: [Written], regions: [Region], has_context: Bool) -> List<Int> {
@@ -90,14 +129,19 @@ fn shown_lines(lines: [Written], regions: [Region], has_context: Bool) -> List<I
   shown
 }
 
+fn common_indent(texts: [Text]) -> Text {
+  var indent = ""
+  while ["\t", " "].first_where(blank => texts.all(text => text.starts_with(indent + blank)))
+      is some(blank) {
+    indent.add(blank)
+  }
+
+  indent
+}
+
 // Returns the rows without the padding before their numbers, and the names of the callouts.
 fn expected_rows(lines: [Written], shown: [Int]) -> (List<Text>, List<Text>) {
-  depths = shown.filter_map(at => {
-    text = try lines[at].shown
-    if text.is_empty() { none } else { text.size - text.trim_start().size }
-  })
-
-  indent = " ".repeat(depths.min() else 0)
+  indent = common_indent(shown.filter_map(at => lines[at].shown).filter(text => text != ""))
   var rows = List<Text>(), names = List<Text>(), next = 0
   for at in copy shown + [lines.size] {
     gap = lines[next..at]
@@ -113,9 +157,9 @@ fn expected_rows(lines: [Written], shown: [Int]) -> (List<Text>, List<Text>) {
 
     line = lines.get(at) else break
     text = line.shown else panic("a control line was chosen")
-    var row = copy "{at + 1} | {text.trim_prefix(indent)}".trim_end()
-    if line.has_callout {
-      names.push("c{at}")
+    var row = if text == "" { "{at + 1} |" } else { "{at + 1} | {text.trim_prefix(indent)}" }
+    if line.callout is some(name) {
+      names.push(name)
       row.add("  <-- ({names.size})")
     }
 
@@ -126,23 +170,16 @@ fn expected_rows(lines: [Written], shown: [Int]) -> (List<Text>, List<Text>) {
   (rows, names)
 }
 
-test "an excerpt matches the model" (
-  steps: List<Step>,
-  is_python: Bool,
-  has_context: Bool,
-  takes_both: Bool,
-) {
-  writer = write_program(steps, is_python)
-  if writer.used.is_empty() { return }
-  regions = if takes_both { writer.used[..] } else { writer.used[..1] }
-  (rows, names) = expected_rows(writer.lines, shown_lines(writer.lines, regions, has_context))
+test "an excerpt matches the model" (program: Program, has_context: Bool, takes_both: Bool) {
+  lines = program.lines()
+  regions = if takes_both { Region.all[..] } else { Region.all[..1] }
+  (rows, names) = expected_rows(lines, shown_lines(lines, regions, has_context))
 
-  file = if is_python { "a.py" } else { "a.c" }
+  file = if program.is_python { "a.py" } else { "a.c" }
   word = if has_context { "excerpt" } else { "snippet" }
   handout = "@@{word}({file}, {regions.map(region => region.name).join(", ")})"
     + names.map(name => "\n@@explain({name}) Why.").join("")
-  source = writer.lines.map(line => line.source + "\n").join("")
-  filled = filling.fill("lab.md", handout, _ => copy source.bytes)
+  filled = filling.fill("lab.md", handout, _ => program.contents())
 
   var expected = rows
   expected.push("```")
