@@ -117,13 +117,17 @@ fn Program.contents(self) -> List<u8> {
   copy text.bytes
 }
 
+fn Written.is_in(self, regions: [Region]) -> Bool {
+  if regions.is_empty() { @shown is not none } else { @regions.any(region => regions.has(region)) }
+}
+
 fn shown_lines(lines: [Written], regions: [Region], has_context: Bool) -> List<Int> {
-  marked = lines.filter(line => line.regions.any(region => regions.has(region)))
+  marked = lines.filter(line => line.is_in(regions))
   var shown = List<Int>()
   for at, line in lines {
     is_frame =
       has_context and line.frame_of is some(block) and marked.any(other => other.inside.has(block))
-    if is_frame or line.regions.any(region => regions.has(region)) { shown.push(at) }
+    if is_frame or line.is_in(regions) { shown.push(at) }
   }
 
   shown
@@ -139,52 +143,157 @@ fn common_indent(texts: [Text]) -> Text {
   indent
 }
 
-// Returns the rows without the padding before their numbers, and the names of the callouts.
-fn expected_rows(lines: [Written], shown: [Int]) -> (List<Text>, List<Text>) {
+type File = first | second
+
+// A line of a handout that asks for an excerpt.
+data Request { file: File, regions: List<Region>, has_context: Bool, margin: Margin }
+
+table Margin | text: Str {
+  plain      | ""
+  list       | "  "
+  quotation  | "> "
+}
+
+data Lab {
+  first: Program,
+  second: Program,
+  requests: List<Request>,
+  explains_first: Bool,  // The explanations come before the excerpts.
+  is_from_windows: Bool,
+}
+
+data ShownCallout { file: File, name: Text, line: Int, request: Int }
+
+fn Lab.program(self, file: File) -> read Program {
+  if file == :first { @first } else { @second }
+}
+
+fn Lab.name_of(self, file: File) -> Text {
+  "{file.name}.{if @program(file).is_python { "py" } else { "c" }}"
+}
+
+fn Lab.joined(self, lines: [Text]) -> Text {
+  lines.map(line => line + if @is_from_windows { "\r\n" } else { "\n" }).join("")
+}
+
+fn Lab.fill(self, handout: [Text]) -> Text {
+  filling.fill("lab.md", @joined(handout), name => {
+    @program(if name == @name_of(:first) { :first } else { :second }).contents()
+  })
+}
+
+// Returns each row as its number, which a notice lacks, and the rest of it.
+fn Lab.expected_rows(
+  self,
+  request_at: Int,
+  edit callouts: List<ShownCallout>,
+) -> List<(Text, Text)> {
+  request = @requests[request_at]
+  lines = @program(request.file).lines()
+  shown = shown_lines(lines, request.regions, request.has_context)
   indent = common_indent(shown.filter_map(at => lines[at].shown).filter(text => text != ""))
-  var rows = List<Text>(), names = List<Text>(), next = 0
+  var rows = List<(Text, Text)>(), next = 0
   for at in copy shown + [lines.size] {
     gap = lines[next..at]
     is_between = next > 0 and at < lines.size
     if is_between and gap.all(line => line.shown is none or line.shown == "") {
       for offset, line in gap {
-        if line.shown is not none { rows.push("{next + offset + 1} |") }
+        if line.shown is not none { rows.push(("{next + offset + 1}", " |")) }
       }
     } else if gap.any(line => line.shown is not none) {
       stretch = if gap.size == 1 { "line {at}" } else { "lines {next + 1}-{at}" }
-      rows.push(": ... {stretch} skipped ...")
+      rows.push(("", " : ... {stretch} skipped ..."))
     }
 
     line = lines.get(at) else break
     text = line.shown else panic("a control line was chosen")
-    var row = if text == "" { "{at + 1} |" } else { "{at + 1} | {text.trim_prefix(indent)}" }
+    var rest = if text == "" { " |" } else { " | {text.trim_prefix(indent)}" }
     if line.callout is some(name) {
-      names.push(name)
-      row.add("  <-- ({names.size})")
+      index = callouts.find_where(other => other.file == request.file and other.name == name) else {
+        callouts.push(ShownCallout { file: request.file, name, line: at + 1, request: request_at })
+        callouts.size - 1
+      }
+
+      rest.add("  <-- ({index + 1})")
     }
 
-    rows.push(row)
+    rows.push(("{at + 1}", rest))
     next = at + 1
   }
 
-  (rows, names)
+  rows
 }
 
-test "an excerpt matches the model" (program: Program, has_context: Bool, takes_both: Bool) {
-  lines = program.lines()
-  regions = if takes_both { Region.all[..] } else { Region.all[..1] }
-  (rows, names) = expected_rows(lines, shown_lines(lines, regions, has_context))
+fn padded(rows: [(Text, Text)]) -> List<Text> {
+  has_tabs = rows.any(row => row.1.has('\t'))
+  var width = 1
+  while rows.any(row => row.0.size > width) or (has_tabs and (width + 3) % 8 != 0) { width += 1 }
+  rows.map(row => " ".repeat(width - row.0.size) + row.0 + row.1)
+}
 
-  file = if program.is_python { "a.py" } else { "a.c" }
-  word = if has_context { "excerpt" } else { "snippet" }
-  handout = "@@{word}({file}, {regions.map(region => region.name).join(", ")})"
-    + names.map(name => "\n@@explain({name}) Why.").join("")
-  filled = filling.fill("lab.md", handout, _ => program.contents())
+// A handout has the lines of its excerpts, and a line of prose for each callout.
+data Halves { excerpts: List<Text> = [], prose: List<Text> = [] }
 
-  var expected = rows
-  expected.push("```")
-  for at in 0..names.size { expected.push("**({at + 1})** Why.") }
-  expect filled.lines()[2..].map(line => copy line.trim_start()) == expected
+data Expected { handout: Halves, filled: Halves, callouts: List<ShownCallout> }
+
+fn Lab.in_order(self, halves: Halves) -> List<Text> {
+  if @explains_first { halves.prose + halves.excerpts } else { halves.excerpts + halves.prose }
+}
+
+fn Lab.expected(self) -> Expected {
+  var handout = Halves {}, filled = Halves {}, callouts = List<ShownCallout>()
+  for at, request in @requests {
+    file = @name_of(request.file)
+    word = if request.has_context { "excerpt" } else { "snippet" }
+    regions = request.regions.map(region => ", {region.name}").join("")
+    handout.excerpts.push("{request.margin.text}@@{word}({file}{regions})")
+
+    var block: List<Text> = [
+      if @program(request.file).is_python { "```python" } else { "```c" },
+      file,
+    ]
+    block.append(padded(@expected_rows(at, edit callouts)))
+    block.push("```")
+    filled.excerpts.append(block.map(line => "{request.margin.text}{line}"))
+  }
+
+  for at, callout in callouts {
+    full = "{@name_of(callout.file)}, {callout.name}"
+    short = if callouts.count(other => other.name == callout.name) == 1 {
+      callout.name
+    } else {
+      full
+    }
+
+    handout.prose.push("@@explain({short}) See line @@line({full}), at @@ref({short}).")
+    filled.prose.push("**({at + 1})** See line {callout.line}, at ({at + 1}).")
+  }
+
+  Expected { handout, filled, callouts }
+}
+
+test "a filled handout matches the model" (lab: Lab) {
+  expected = lab.expected()
+  expect lab.fill(lab.in_order(expected.handout)) == lab.joined(lab.in_order(expected.filled))
+}
+
+test "whichever explanation is left out or repeated, the handout is refused" (
+  generated: Lab,
+  pick: u8,
+) {
+  lab = Lab { ..generated, explains_first: false }
+  expected = lab.expected()
+  if expected.callouts.is_empty() { return }
+  at = Int(pick) % expected.callouts.size
+  callout = expected.callouts[at]
+  subject = "callout {callout.name} ({lab.name_of(callout.file)}:{callout.line})"
+  whole = lab.in_order(expected.handout)
+  line = lab.requests.size + at
+
+  expect lab.fill(copy whole[..line] + whole[line + 1..]) fails Rejected { problems }
+    and problems == ["lab.md:{callout.request + 1}: {subject} has no @@explain"]
+  expect lab.fill(whole + [whole[line]]) fails Rejected { problems }
+    and problems == ["lab.md:{whole.size + 1}: {subject} is already explained on line {line + 1}"]
 }
 
 // Whatever could begin or end something, in a source file or a handout, with ~ between them.
