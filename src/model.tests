@@ -3,6 +3,8 @@
 import tasks
 import ./filling { Rejected }
 import ./programs { PlainLine, Step }
+import ./selection
+import ./sources
 
 type Region = a | b
 
@@ -294,6 +296,35 @@ test "whichever explanation is left out or repeated, the handout is refused" (
     and problems == ["lab.md:{callout.request + 1}: {subject} has no @@explain"]
   expect lab.fill(whole + [whole[line]]) fails Rejected { problems }
     and problems == ["lab.md:{whole.size + 1}: {subject} is already explained on line {line + 1}"]
+}
+
+// Takes each line in turn as the region, since a wrong edge of a block only shows from that line.
+fn check_each_line(steps: [Step], is_python: Bool) {
+  lines = programs.write(steps, is_python, "  ")
+  code = lines.map(line => line.text).join("\n")
+  source = sources.parse(if is_python { :python } else { :c }, code)
+  for at, line in lines {
+    var selected = List.filled(lines.size, false)
+    selected[at] = true
+    var expected = lines.map(other => other.frame_of is some(block) and line.inside.has(block))
+    expected[at] = true
+    expect (code, at, selection.with_frames(selected, source.blocks)) == (code, at, expected)
+  }
+}
+
+test "each line has the blocks that the model gives it" (steps: List<Step>, is_python: Bool) {
+  check_each_line(steps, is_python)
+}
+
+test "so does each line of every program of three steps" {
+  steps = programs.all_steps()
+  first = each(steps)
+  for second in steps {
+    for third in steps {
+      check_each_line([first, second, third], is_python: false)
+      check_each_line([first, second, third], is_python: true)
+    }
+  }
 }
 
 // Whatever could begin or end something, in a source file or a handout, with ~ between them.

@@ -18,6 +18,22 @@ pub type Step =
   | long_comment
   | blank
 
+pub fn all_steps() -> List<Step> {
+  var steps = Construct.all.map(construct => Step.open(construct))
+  steps.append(BareHeader.all.map(header => Step.bare(header)))
+  steps + [
+    :next_branch,
+    :close,
+    :statement,
+    :long_statement,
+    :decoy,
+    :long_decoy,
+    :comment,
+    :long_comment,
+    :blank,
+  ]
+}
+
 // What a line is, as far as putting a mark on it goes.
 pub type LineKind = code | comment | inside_comment | unmarkable
 
