@@ -11,10 +11,36 @@ pub data Directive {
 const letters = ascii_set_where(byte => byte.is_letter())
 const name_bytes = ascii_set_where(byte => byte.is_letter() or byte.is_digit() or byte is '-' | '_')
 
+// From `from` to `to`, the text runs from an @@ to the first ) after it, all on one line.
+pub spec fn is_whole_directive(text: [u8], from: Int, to: Int) -> Bool {
+  0 <= from
+    and from + 2 < to <= text.size
+    and text[from] == '@'
+    and text[from + 1] == '@'
+    and text[to - 1] == ')'
+    and every at in from..to - 1 { text[at] != ')' and text[at] != '\n' }
+}
+
+pub spec fn is_in(directive: Directive, text: [u8]) -> Bool {
+  0 <= directive.from < directive.to <= text.size
+    and (directive.arguments is none or is_whole_directive(text, directive.from, directive.to))
+}
+
+pub spec fn are_in_order(found: [Directive]) -> Bool {
+  every later in 0..found.size {
+    every earlier in 0..later { found[earlier].to <= found[later].from }
+  }
+}
+
 // Unknown words are found too, so that a misspelled directive is reported and never printed.
 pub fn find(text: Str) -> List<Directive> {
+  claim are_in_order(result) and every directive in result { is_in(directive, text) }
+
   var found = List<Directive>(), at = 0
   while text[at..].find_bytes("@@") is some(distance) {
+    invariant are_in_order(found)
+    invariant every directive in found { is_in(directive, text) and directive.to <= at }
+
     if read_at(text, at + distance) is some(directive) {
       at = directive.to
       found.push(directive)
@@ -27,6 +53,9 @@ pub fn find(text: Str) -> List<Directive> {
 }
 
 fn read_at(text: Str, from: Int) -> Directive? {
+  proved require appears_at(text, "@@", from)
+  claim if result is some(directive) { directive.from == from and is_in(directive, text) }
+
   previous = text.get(from - 1) else ' '
   word_end = text.bytes.skip(from + 2, letters)
   if word_end == from + 2 or previous == '\\' { return none }

@@ -29,15 +29,46 @@ pub fn word_end(code: [u8], from: Int) -> Int {
 // If a backslash at `at` joins its line to the next, returns where the next begins. Like gcc, this
 // allows blanks after the backslash.
 pub fn join_end(code: [u8], at: Int) -> Int? {
+  claim if result is some(end) {
+    0 <= at < end <= code.size and line_breaks(code[at..end]) == 1
+  }
+
   if code.get(at) != '\\' { return none }
   end = code.skip(at + 1, ascii_set(" \t"))
   if code.get(end) == '\n' { end + 1 } else { none }
 }
 
+pub spec fn end_of(token: Token) -> Int { token.from + token.text.size }
+
+pub spec fn are_in_order(all_tokens: [Token]) -> Bool {
+  every later in 0..all_tokens.size {
+    every earlier in 0..later { end_of(all_tokens[earlier]) <= all_tokens[later].from }
+  }
+}
+
+pub spec fn line_breaks(text: [u8]) -> Int { text.count(byte => byte == '\n') }
+
+// The token is the text at its offset, and knows which line that's on.
+pub spec fn is_placed(token: Token, code: [u8]) -> Bool {
+  0 <= token.from
+    and end_of(token) <= code.size
+    and token.text.bytes == code[token.from..end_of(token)]
+    and token.first_line == line_breaks(code[..token.from])
+}
+
+pub spec fn are_tokens_of(all_tokens: [Token], code: [u8]) -> Bool {
+  are_in_order(all_tokens) and every token in all_tokens { is_placed(token, code) }
+}
+
 // `read_token` returns the kind and the end of the token that begins at an offset.
 pub fn scan(code: Str, read_token: fn(Int) -> (Kind, Int) fails Unclosed) -> List<Token> {
+  claim if succeeds { are_tokens_of(result, code) }
+
   var tokens = List<Token>(), at = 0, line = 0, starts_line = true
   while at < code.size {
+    invariant 0 <= at <= code.size and line == line_breaks(code.bytes[..at])
+    invariant are_tokens_of(tokens, code) and every token in tokens { end_of(token) <= at }
+
     if code[at] == '\n' {
       at += 1
       line += 1
