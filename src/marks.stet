@@ -1,5 +1,7 @@
 // Takes the marks out of a source file's comments, and says where each one was.
-import ./directives { Directive }
+part specs/marks, proofs/marks
+
+import ./directives { Directive, is_whole_directive }
 import ./listing { Line }
 import ./mistakes { Mistake }
 import ./tokens { Token }
@@ -15,23 +17,43 @@ data Cut { from: Int, to: Int, is_whole_comment: Bool }
 const decoration = ascii_set(" \t\n/*!<#\\")
 const blanks = ascii_set(" \t")
 
+// Returns the text that tokens are read from, which is what every offset here counts in.
+pub fn joined(lines: [Str]) -> Text { lines.map(line => "{line}\n").join("") }
+
 // Only comments are searched, which is why a string that looks like a mark is left alone.
-pub fn strip(code: Str, all_tokens: [Token]) -> Stripped {
+pub fn strip(originals: [Str], all_tokens: [Token]) -> Stripped {
+  proved require tokens.are_in_order(all_tokens)
+  claim if succeeds { loses_only_marks(result.lines, originals, all_tokens) }
+
   var marks = List<Mark>(), cuts = List<Cut>()
-  for token in all_tokens {
-    if token.kind != :comment { continue }
-    found = directives.find(token.text)
-    var line = token.first_line, counted = 0
-    for directive in found {
-      line += token.text[counted..directive.from].count("\n")
-      counted = directive.from
-      marks.push(read_mark(directive, line))
+  for at, token in all_tokens {
+    invariant are_in_order(cuts)
+    invariant every cut in cuts {
+      any comment in all_tokens[..at] { is_cut_of(cut, comment) }
     }
 
+    if token.kind != :comment { continue }
+    found = directives.find(token.text)
+    marks.append(read_marks(token, found))
     cuts.append(cuts_in(token, found))
   }
 
-  Stripped { lines: cut_lines(code, cuts), marks }
+  Stripped { lines: cut_lines(originals, cuts), marks }
+}
+
+fn read_marks(comment: Token, found: [Directive]) -> List<Mark> {
+  claim if succeeds {
+    every directive in found { directive.arguments is not none }
+  }
+
+  var marks = List<Mark>(), line = comment.first_line, counted = 0
+  for directive in found {
+    line += comment.text[counted..directive.from].count("\n")
+    counted = directive.from
+    marks.push(read_mark(directive, line))
+  }
+
+  marks
 }
 
 fn read_mark(directive: Directive, line: Int) -> Mark {
@@ -43,6 +65,10 @@ fn read_mark(directive: Directive, line: Int) -> Mark {
 }
 
 fn cuts_in(comment: Token, found: [Directive]) -> List<Cut> {
+  proved require comment.kind == :comment and directives.are_in_order(found)
+  proved require every mark in found { is_whole_directive(comment.text, mark.from, mark.to) }
+  claim are_in_order(result) and every cut in result { is_cut_of(cut, comment) }
+
   if found.is_empty() { return [] }
   if is_control_comment(comment.text, found) {
     return [
@@ -58,8 +84,16 @@ fn cuts_in(comment: Token, found: [Directive]) -> List<Cut> {
 }
 
 fn is_control_comment(comment: Str, found: [Directive]) -> Bool {
+  proved require every mark in found { is_whole_directive(comment, mark.from, mark.to) }
+  claim if result and found.size > 0 { holds_only_marks(comment) }
+
   var at = 0
-  for mark in found {
+  for done, mark in found {
+    invariant 0 <= at <= comment.size and (done == 0 or is_in_mark(comment, found[0].from))
+    invariant every passed in 0..at {
+      decoration.has(comment[passed]) or is_in_mark(comment, passed)
+    }
+
     if comment.bytes.skip(at, decoration) < mark.from { return false }
     at = mark.to
   }
@@ -68,25 +102,46 @@ fn is_control_comment(comment: Str, found: [Directive]) -> Bool {
 }
 
 // Every line of the file gets an entry, so a line's index never changes.
-fn cut_lines(code: Str, cuts: [Cut]) -> List<Line> {
+fn cut_lines(originals: [Str], cuts: [Cut]) -> List<Line> {
+  proved require are_in_order(cuts)
+  claim are_cut(result, originals, cuts)
+
   var lines = List<Line>(), from = 0, first_cut = 0
-  while from < code.size {
-    to = from + code[from..].find_or_end('\n')
+  for at, original in originals {
+    invariant from == line_start(originals, at) and are_cut(lines, originals[..at], cuts)
+    invariant 0 <= first_cut <= cuts.size and every cut in cuts[..first_cut] { cut.to <= from }
+
+    to = from + original.size
     while first_cut < cuts.size and cuts[first_cut].to <= from { first_cut += 1 }
     count = cuts[first_cut..].find_where(cut => cut.from >= to) else (cuts.size - first_cut)
-    lines.push(cut_line(code, from, to, cuts[first_cut..first_cut + count]))
+    lines.push(cut_line(original, from, cuts[first_cut..first_cut + count]))
     from = to + 1
   }
 
   lines
 }
 
-fn cut_line(code: Str, from: Int, to: Int, cuts: [Cut]) -> Line {
-  first = cuts.first() else return Line { text: code[from..to] }
-  var text = copy code[from..max(first.from, from)]
+// The line begins at the offset `start`, and `cuts` are those that touch it.
+fn cut_line(original: Str, start: Int, cuts: [Cut]) -> Line {
+  proved require are_in_order(cuts) and every cut in cuts { touches(cut, original, start) }
+  claim is_cut_line(result, original, start, cuts)
+
+  first = cuts.first() else return Line { text: original }
+  var text = copy original[..max(first.from - start, 0)]
+  proof uncut_stretch(original, start, cuts, 0, text.size)
   for at, cut in cuts {
-    end = if at + 1 < cuts.size { cuts[at + 1].from } else { to }
-    close_gap(edit text, code[min(cut.to, to)..end], is_last: end == to)
+    spec done = if at < cuts.size { max(cuts[at].from - start, 0) } else { original.size }
+
+    invariant visible(text) == uncut(original, start, cuts, done)
+    invariant keeps_stretches(text, original, start, cuts, done)
+
+    from = min(cut.to - start, original.size)
+    end = if at + 1 < cuts.size { cuts[at + 1].from - start } else { original.size }
+    proof cut_stretch(original, start, cuts, done, from)
+    proof uncut_stretch(original, start, cuts, from, end)
+    spec before = text
+    close_gap(edit text, original[from..end], is_last: end == original.size)
+    proof one_more_stretch(before, text, original, start, cuts, done, from, end)
   }
 
   // All that's left may be a macro's backslash, or the star that begins a line of a long comment.
@@ -98,6 +153,9 @@ fn cut_line(code: Str, from: Int, to: Int, cuts: [Cut]) -> Line {
 // Adds what followed a cut. This keeps the indentation, leaves no doubled or trailing blanks, and
 // never runs two tokens together.
 fn close_gap(edit text: Text, rest: Str, is_last: Bool) {
+  claim visible(text) == visible(old text) + visible(rest)
+  claim is_extended(old text, text, rest)
+
   if text.bytes.skip(0, blanks) == text.size {
     text.add(rest.trim_start_chars(blanks))
   } else if is_last and rest.trim().is_empty() {

@@ -1,6 +1,6 @@
 import ./c_tokens
 
-fn stripped(code: Str) -> Stripped { strip(code, c_tokens.scan(code)) }
+fn stripped(code: Str) -> Stripped { strip(code.lines(), c_tokens.scan(code)) }
 
 // A control line is written as ~.
 fn shown(code: Str) -> Text {

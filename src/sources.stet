@@ -35,13 +35,14 @@ pub data Source {
 }
 
 pub fn parse(language: Language, contents: [u8]) -> Source {
-  code = decode(contents).lines().map(line => "{line}\n").join("")
+  originals = decode(contents).lines()
+  code = marks.joined(originals)
   all_tokens = match language {
     :c | :cpp => c_tokens.scan(code)
     :python => python_tokens.scan(code)
   }
 
-  stripped = marks.strip(code, all_tokens)
+  stripped = marks.strip(originals, all_tokens)
   regions = pair_regions(stripped.marks, stripped.lines)
   callouts = place_callouts(stripped.marks, stripped.lines)
   all_blocks = long_tokens(all_tokens) + match language {

@@ -1,0 +1,107 @@
+// What it means to take the marks out of a file. Only claims use this.
+part of marks
+
+// The lines are the file's, less some marks and control comments, and the blanks beside those.
+pub spec fn loses_only_marks(lines: [Line], originals: [Str], all_tokens: [Token]) -> Bool {
+  any cuts: List<Cut> {
+    are_cut(lines, originals, cuts) and every cut in cuts {
+      any comment in all_tokens { is_cut_of(cut, comment) }
+    }
+  }
+}
+
+spec fn is_cut_of(cut: Cut, comment: Token) -> Bool {
+  from = cut.from - comment.from
+  to = cut.to - comment.from
+  comment.kind == :comment
+    and if cut.is_whole_comment {
+      from == 0 and to == comment.text.size and holds_only_marks(comment.text)
+    } else {
+      is_whole_directive(comment.text, from, to)
+    }
+}
+
+spec fn is_in_mark(text: [u8], at: Int) -> Bool {
+  any from in 0..=at {
+    any to in at + 1..=text.size { is_whole_directive(text, from, to) }
+  }
+}
+
+spec fn holds_only_marks(comment: [u8]) -> Bool {
+  any at in 0..comment.size { is_in_mark(comment, at) }
+    and every at, byte in comment { decoration.has(byte) or is_in_mark(comment, at) }
+}
+
+spec fn are_cut(lines: [Line], originals: [Str], cuts: [Cut]) -> Bool {
+  lines.size == originals.size and every at, line in lines {
+    is_cut_line(line, originals[at], line_start(originals, at), cuts)
+  }
+}
+
+pub spec fn line_start(originals: [Str], at: Int) -> Int {
+  require 0 <= at <= originals.size
+
+  originals[..at].sum(original => original.size + 1)
+}
+
+// A line that no cut touches keeps its bytes. Any other keeps all that isn't cut, but for blanks.
+spec fn is_cut_line(line: Line, original: [u8], start: Int, cuts: [Cut]) -> Bool {
+  if any cut in cuts { touches(cut, original, start) } {
+    left = visible(line.text)
+    left == uncut(original, start, cuts, original.size)
+      and keeps_stretches(line.text, original, start, cuts, original.size)
+      and (not line.is_control or left == "" or left == "\\" or left == "*")
+  } else {
+    line.text.bytes == original and not line.is_control
+  }
+}
+
+spec fn touches(cut: Cut, original: [u8], start: Int) -> Bool {
+  cut.from < start + original.size and start < cut.to
+}
+
+spec fn is_visible(byte: u8) -> Bool { byte is not ' ' | '\t' | '\n' | '\r' | 0x0c }
+
+spec fn visible(text: [u8]) -> [u8] { text.filter(byte => is_visible(byte)) }
+
+spec fn is_cut(cuts: [Cut], offset: Int) -> Bool {
+  any cut in cuts { cut.from <= offset < cut.to }
+}
+
+// The visible bytes that no cut covers, among the line's first `size`.
+spec fn uncut(original: [u8], start: Int, cuts: [Cut], size: Int) -> [u8] {
+  require size <= original.size
+
+  if size <= 0 { return [] }
+  last = original[size - 1]
+  before = uncut(original, start, cuts, size - 1)
+  if is_visible(last) and not is_cut(cuts, start + size - 1) { before + [last] } else { before }
+}
+
+// Blanks only change beside a cut: not in the indentation, a string or the rest of the code.
+spec fn keeps_stretches(text: [u8], original: [u8], start: Int, cuts: [Cut], size: Int) -> Bool {
+  require size <= original.size
+
+  every to in 1..=size {
+    every from in 0..to {
+      if is_visible(original[to - 1]) and is_whole(cuts, start + from, start + to) {
+        (from > 0 or appears_at(text, original[from..to], 0))
+          and (not is_visible(original[from]) or has_part(text, original[from..to]))
+      }
+    }
+  }
+}
+
+spec fn has_part(text: [u8], part: [u8]) -> Bool {
+  any at in 0..=text.size { appears_at(text, part, at) }
+}
+
+spec fn is_whole(cuts: [Cut], from: Int, to: Int) -> Bool {
+  every cut in cuts { cut.to <= from or to <= cut.from }
+}
+
+spec fn are_in_order(cuts: [Cut]) -> Bool {
+  every later, cut in cuts {
+    cut.from < cut.to and every earlier in 0..later { cuts[earlier].to <= cut.from }
+  }
+}
