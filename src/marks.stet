@@ -18,12 +18,38 @@ const decoration = ascii_set(" \t\n/*!<#\\")
 const blanks = ascii_set(" \t")
 
 // Returns the text that tokens are read from, which is what every offset here counts in.
-pub fn joined(lines: [Str]) -> Text { lines.map(line => "{line}\n").join("") }
+pub fn joined(lines: [Str]) -> Text {
+  claim result.bytes == text_of(lines)
+
+  var code = ""
+  for at, line in lines {
+    invariant code.bytes == text_of(lines[..at])
+
+    code.add(line)
+    code.push('\n')
+  }
+
+  code
+}
 
 // Only comments are searched, which is why a string that looks like a mark is left alone.
 pub fn strip(originals: [Str], all_tokens: [Token]) -> Stripped {
-  proved require tokens.are_in_order(all_tokens)
+  proved require every original in originals { not original.bytes.has('\n') }
+  proved require tokens.are_tokens_of(all_tokens, text_of(originals))
   claim if succeeds { loses_only_marks(result.lines, originals, all_tokens) }
+
+  // The marks are those in the comments, in order, each with the line that it's really on.
+  claim if succeeds {
+    are_by_line(result.marks) and are_from(result.marks, all_tokens, originals)
+  }
+
+  claim if succeeds {
+    every token in all_tokens {
+      if token.kind == :comment and directives.find(token.text) returns found {
+        are_listed(found, token, result.marks, originals)
+      }
+    }
+  }
 
   var marks = List<Mark>(), cuts = List<Cut>()
   for at, token in all_tokens {
@@ -32,8 +58,20 @@ pub fn strip(originals: [Str], all_tokens: [Token]) -> Stripped {
       any comment in all_tokens[..at] { is_cut_of(cut, comment) }
     }
 
+    invariant are_by_line(marks) and are_from(marks, all_tokens, originals)
+    invariant every mark in marks {
+      every later in all_tokens[at..] { mark.line <= later.first_line }
+    }
+
+    invariant every comment in all_tokens[..at] {
+      if comment.kind == :comment and directives.find(comment.text) returns found {
+        are_listed(found, comment, marks, originals)
+      }
+    }
+
     if token.kind != :comment { continue }
     found = directives.find(token.text)
+    proof lines_in_token(originals, all_tokens, at)
     marks.append(read_marks(token, found))
     cuts.append(cuts_in(token, found))
   }
@@ -42,12 +80,14 @@ pub fn strip(originals: [Str], all_tokens: [Token]) -> Stripped {
 }
 
 fn read_marks(comment: Token, found: [Directive]) -> List<Mark> {
-  claim if succeeds {
-    every directive in found { directive.arguments is not none }
-  }
+  claim if succeeds { are_read(result, found, comment) and are_by_line(result) }
 
   var marks = List<Mark>(), line = comment.first_line, counted = 0
-  for directive in found {
+  for at, directive in found {
+    invariant 0 <= counted <= comment.text.size and line == line_at(comment, counted)
+    invariant are_read(marks, found[..at], comment) and are_by_line(marks)
+    invariant every mark in marks { mark.line <= line }
+
     line += comment.text[counted..directive.from].count("\n")
     counted = directive.from
     marks.push(read_mark(directive, line))
@@ -57,6 +97,8 @@ fn read_marks(comment: Token, found: [Directive]) -> List<Mark> {
 }
 
 fn read_mark(directive: Directive, line: Int) -> Mark {
+  claim if succeeds { is_read(result, directive) and result.line == line }
+
   kind = MarkKind.from_name(directive.word)
     else fail Mistake(line, "@@{directive.word} isn't a mark: use @@begin, @@end or @@callout")
   some([name]) = directive.arguments else fail Mistake(line, "expected @@{kind.name}(NAME)")

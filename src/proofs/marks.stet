@@ -46,3 +46,35 @@ proof fn cut_stretch(original: [u8], start: Int, cuts: [Cut], from: Int, to: Int
   require every at in from..to { is_cut(cuts, start + at) }
   claim uncut(original, start, cuts, to) == uncut(original, start, cuts, from)
 }
+
+// Counting the line breaks before an offset gives the line that it's on.
+proof fn breaks_give_line(originals: [Str], offset: Int) {
+  require every original in originals { not original.bytes.has('\n') }
+
+  spec code = text_of(originals)
+  claim code.size == line_start(originals, originals.size)
+  claim tokens.line_breaks(code) == originals.size
+  claim if 0 <= offset < code.size {
+    is_on_line(originals, offset, tokens.line_breaks(code[..offset]))
+  }
+
+  if originals.size > 0 { breaks_give_line(originals[..originals.size - 1], offset) }
+}
+
+proof fn lines_in_token(originals: [Str], all_tokens: [Token], at: Int) {
+  require every original in originals { not original.bytes.has('\n') }
+  require tokens.are_tokens_of(all_tokens, text_of(originals)) and 0 <= at < all_tokens.size
+
+  spec token = all_tokens[at]
+  claim every offset in 0..token.text.size {
+    is_on_line(originals, token.from + offset, line_at(token, offset))
+  } by {
+    breaks_give_line(originals, token.from + offset)
+  }
+
+  claim every offset in 0..=token.text.size {
+    every later in all_tokens[at + 1..] {
+      token.first_line <= line_at(token, offset) <= later.first_line
+    }
+  }
+}

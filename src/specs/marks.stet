@@ -105,3 +105,58 @@ spec fn are_in_order(cuts: [Cut]) -> Bool {
     cut.from < cut.to and every earlier in 0..later { cuts[earlier].to <= cut.from }
   }
 }
+
+pub spec fn text_of(originals: [Str]) -> [u8] {
+  last = originals.last() else return []
+  text_of(originals[..originals.size - 1]) + last.bytes + ['\n']
+}
+
+spec fn is_on_line(originals: [Str], offset: Int, line: Int) -> Bool {
+  0 <= line < originals.size
+    and line_start(originals, line) <= offset < line_start(originals, line + 1)
+}
+
+spec fn line_at(comment: Token, offset: Int) -> Int {
+  require 0 <= offset <= comment.text.size
+
+  comment.first_line + tokens.line_breaks(comment.text.bytes[..offset])
+}
+
+spec fn is_read(mark: Mark, directive: Directive) -> Bool {
+  mark.kind.name == directive.word and directive.arguments is some([name]) and name == mark.name
+}
+
+spec fn are_read(marks: [Mark], found: [Directive], comment: Token) -> Bool {
+  marks.size == found.size and every at, directive in found {
+    0 <= directive.from <= comment.text.size
+      and is_read(marks[at], directive)
+      and marks[at].line == line_at(comment, directive.from)
+  }
+}
+
+// Each mark is on a line where a comment has one.
+spec fn are_from(marks: [Mark], all_tokens: [Token], originals: [Str]) -> Bool {
+  every mark in marks {
+    any token in all_tokens { is_from(mark, token, originals) }
+  }
+}
+
+spec fn is_from(mark: Mark, comment: Token, originals: [Str]) -> Bool {
+  comment.kind == :comment and any at in 0..comment.text.size {
+    is_in_mark(comment.text, at) and is_on_line(originals, comment.from + at, mark.line)
+  }
+}
+
+spec fn are_listed(found: [Directive], comment: Token, marks: [Mark], originals: [Str]) -> Bool {
+  every directive in found {
+    any mark in marks {
+      is_read(mark, directive) and is_on_line(originals, comment.from + directive.from, mark.line)
+    }
+  }
+}
+
+pub spec fn are_by_line(marks: [Mark]) -> Bool {
+  every later, mark in marks {
+    every earlier in 0..later { marks[earlier].line <= mark.line }
+  }
+}
