@@ -2,7 +2,7 @@
 import ./blocks { Block, Span }
 import ./listing { Line }
 
-spec fn covers(spans: [Span], line: Int) -> Bool {
+pub spec fn covers(spans: [Span], line: Int) -> Bool {
   any span in spans { span.first <= line <= span.last }
 }
 

@@ -1,4 +1,6 @@
 // A source file, read once into all that its excerpts need.
+part specs/sources
+
 import ./blocks { Block, Span }
 import ./c_blocks
 import ./c_tokens
@@ -7,6 +9,7 @@ import ./marks { Mark }
 import ./mistakes { Mistake }
 import ./python_blocks
 import ./python_tokens
+import ./selection { covers }
 import ./tokens { Token }
 
 pub table Language | tag: Str {
@@ -35,13 +38,27 @@ pub data Source {
 }
 
 pub fn parse(language: Language, contents: [u8]) -> Source {
-  originals = decode(contents).lines()
-  code = marks.joined(originals)
-  all_tokens = match language {
-    :c | :cpp => c_tokens.scan(code)
-    :python => python_tokens.scan(code)
+  claim if succeeds {
+    contents.utf8() is some(text) and result.lines.size == text.lines().size
   }
 
+  claim if succeeds
+      and contents.utf8() is some(text)
+      and scan(language, marks.joined(text.lines())) returns all_tokens {
+    marks.loses_only_marks(result.lines, text.lines(), all_tokens)
+      and if marks.strip(text.lines(), all_tokens) returns stripped {
+        are_regions_of(result.regions, stripped.marks, result.lines)
+          and are_callouts_of(result.callouts, stripped.marks, result.lines)
+      }
+  }
+
+  claim if succeeds {
+    are_on_code(result.callouts, result.lines) and have_own_names(result.callouts)
+  }
+
+  originals = decode(contents).lines()
+  code = marks.joined(originals)
+  all_tokens = scan(language, code)
   stripped = marks.strip(originals, all_tokens)
   regions = pair_regions(stripped.marks, stripped.lines)
   callouts = place_callouts(stripped.marks, stripped.lines)
@@ -53,6 +70,13 @@ pub fn parse(language: Language, contents: [u8]) -> Source {
   Source { language, lines: stripped.lines, regions, callouts, blocks: all_blocks }
 }
 
+fn scan(language: Language, code: Str) -> List<Token> {
+  match language {
+    :c | :cpp => c_tokens.scan(code)
+    :python => python_tokens.scan(code)
+  }
+}
+
 // Without its two ends, the middle of a long comment or string would look like code.
 fn long_tokens(all_tokens: [Token]) -> List<Block> {
   all_tokens
@@ -62,6 +86,8 @@ fn long_tokens(all_tokens: [Token]) -> List<Block> {
 
 // Editors and compilers disagree on whether a lone CR ends a line, so no numbering would be right.
 pub fn decode(contents: [u8]) -> Str {
+  claim if succeeds { result.bytes == contents }
+
   for at, line in contents.lines() {
     if line.utf8() is none {
       fail Mistake(at, "this line isn't UTF-8: save the file as UTF-8")
@@ -77,8 +103,13 @@ pub fn decode(contents: [u8]) -> Str {
 
 // An end names its region, so regions can overlap without nesting.
 fn pair_regions(found: [Mark], lines: [Line]) -> Map<Text, List<Span>> {
+  claim if succeeds { are_regions_of(result, found, lines) }
+
   var regions = Map<Text, List<Span>>(), open = Map<Text, Int>()
-  for mark in found {
+  for at, mark in found {
+    invariant every name: Text { open.get(name) == open_since(found[..at], name) }
+    invariant has_spans_of(regions, found[..at], lines)
+
     match mark.kind {
       :begin => {
         if open.get(mark.name) is some(first) {
@@ -110,6 +141,12 @@ fn pair_regions(found: [Mark], lines: [Line]) -> Map<Text, List<Span>> {
 // A mark on a line of its own isn't in its region, or one that's indented oddly or put just past a
 // brace would bring in a block that has none of the region's code.
 fn without_control_ends(first: Int, last: Int, lines: [Line]) -> Span {
+  proved require 0 <= first
+    and any at in first..=last { at < lines.size and not lines[at].is_control }
+  claim every at, line in lines {
+    line.is_control or (result.first <= at <= result.last) == (first <= at <= last)
+  }
+
   var span = Span(first, last)
   while lines[span.first].is_control { span.first += 1 }
   while lines[span.last].is_control { span.last -= 1 }
@@ -119,8 +156,19 @@ fn without_control_ends(first: Int, last: Int, lines: [Line]) -> Span {
 // A callout points at its own line, or at the next one if it stands alone. It can't reach past the
 // end of a region, where it would drop out of the excerpt that it was written for.
 fn place_callouts(found: [Mark], lines: [Line]) -> List<Callout> {
+  proved require marks.are_by_line(found) and every mark in found { 0 <= mark.line < lines.size }
+  claim if succeeds {
+    are_callouts_of(result, found, lines) and have_own_names(result)
+  }
+
   var callouts = List<Callout>(), marked_at = Map<Text, Int>(), target = 0
-  for mark in found {
+  for at, mark in found {
+    invariant are_callouts_of(callouts, found[..at], lines) and have_own_names(callouts)
+    invariant every callout in callouts { marked_at.has(callout.name) }
+    invariant 0 <= target <= lines.size and every later in found[at..] {
+      every passed in later.line..target { not lines[passed].has_content() }
+    }
+
     match mark.kind {
       :callout => {
         if marked_at.get(mark.name) is some(earlier) {
