@@ -100,24 +100,71 @@ fn dedent(text: Str, indent: Str) -> Str {
   text.strip_prefix(indent) else panic("every shown line has the common indentation")
 }
 
+// What a row reads as, after the spaces that line it up.
+spec fn row_text(row: Row, callouts: [Int]) -> [u8] {
+  match row {
+    :code(number, text) => signed_decimal(number)
+      + " |"
+      + (if text.is_empty() { "" } else { " " + text.bytes })
+      + arrow_text(callouts)
+    :skipped(first, last) if first == last => ": ... line " + signed_decimal(first) + " skipped ..."
+    :skipped(first, last) =>
+      ": ... lines " + signed_decimal(first) + "-" + signed_decimal(last) + " skipped ..."
+  }
+}
+
+spec fn arrow_text(callouts: [Int]) -> [u8] {
+  last = callouts.last() else return []
+  before = if callouts.size == 1 { "  <--" } else { arrow_text(callouts[..callouts.size - 1]) }
+  before + " (" + signed_decimal(last) + ")"
+}
+
+pub spec fn is_printed(printed: [u8], row: Row, callouts: [Int]) -> Bool {
+  text = row_text(row, callouts)
+  printed == repeated_byte(' ', printed.size - text.size) + text
+}
+
 // Returns the lines to print. `callouts` gives the callouts' numbers for each line number.
 pub fn Listing.render(self, callouts: Map<Int, List<Int>>) -> List<Text> {
+  claim result.size == @rows.size
+  claim every at, row in @rows {
+    is_printed(result[at], row, callouts.get(first_number(row)) else [])
+  }
+
   width = @number_width()
   @rows.map(row => match row {
-    :code(number, text) => {
-      var printed = "{number}".pad_start(width) + " |"
-      if not text.is_empty() { printed.add(" {text}") }
-      if callouts.get(number) is some(numbers) {
-        printed.add("  <-- {numbers.map(each_number => "({each_number})").join(" ")}")
-      }
-
-      printed
-    }
-    :skipped(first, last) => {
-      stretch = if first == last { "line {first}" } else { "lines {first}-{last}" }
-      "{" ".repeat(width)} : ... {stretch} skipped ..."
-    }
+    :code(number, text) => render_code(number, text, callouts.get(number) else [], width)
+    :skipped(first, last) => render_notice(first, last, width)
   })
+}
+
+fn render_code(number: Int, text: Str, callouts: [Int], width: Int) -> Text {
+  claim is_printed(result, :code(number, text), callouts)
+
+  var printed = "{number}".pad_start(width) + " |"
+  if not text.is_empty() { printed.add(" {text}") }
+  printed + render_arrow(callouts)
+}
+
+fn render_arrow(callouts: [Int]) -> Text {
+  claim result.bytes == arrow_text(callouts)
+
+  var arrow = ""
+  for at, number in callouts {
+    invariant arrow.bytes == arrow_text(callouts[..at])
+
+    if at == 0 { arrow.add("  <--") }
+    arrow.add(" ({number})")
+  }
+
+  arrow
+}
+
+fn render_notice(first: Int, last: Int, width: Int) -> Text {
+  claim is_printed(result, :skipped(first, last), [])
+
+  stretch = if first == last { "line {first}" } else { "lines {first}-{last}" }
+  "{"".pad_start(width)} : ... {stretch} skipped ..."
 }
 
 // Code with tabs has to start on a tab stop, or it wouldn't line up as it does in an editor.
