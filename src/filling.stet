@@ -1,10 +1,12 @@
 // Turns a handout into the finished one, or into the list of its mistakes. It uses no ports.
+part specs/filling
+
 import ./blocks { Span }
 import ./callouts { Mention, Numbering, Point }
 import ./handouts { Excerpt, Handout }
 import ./listing { Listing }
 import ./mistakes { Mistake }
-import ./selection
+import ./selection { covers }
 import ./sources { Language, Source }
 
 // Each problem is a line for the user, which names a file and a line in it.
@@ -70,6 +72,9 @@ fn load(name: Str, excerpt: Excerpt, read_source: fn(Str) -> List<u8> fails Unre
 }
 
 fn extract(excerpt: Excerpt, source: Source) -> Extract {
+  claim succeeds == every name in excerpt.regions { source.regions.has(name) }
+  claim if succeeds { is_extract_of(result, excerpt, source) }
+
   marked = selection.lines_in(spans_of(excerpt, source), source.lines.size)
   framed = if excerpt.has_context { selection.with_frames(marked, source.blocks) } else { marked }
   wanted = selection.with_blank_gaps(framed, source.lines)
@@ -87,9 +92,20 @@ fn extract(excerpt: Excerpt, source: Source) -> Extract {
 }
 
 fn spans_of(excerpt: Excerpt, source: Source) -> List<Span> {
+  claim succeeds == every name in excerpt.regions { source.regions.has(name) }
+  claim if succeeds {
+    every line in 0..source.lines.size { covers(result, line) == is_named(excerpt, source, line) }
+  }
+
   if excerpt.regions.is_empty() { return [Span { first: 0, last: source.lines.size - 1 }] }
   var spans = List<Span>()
-  for region in excerpt.regions {
+  for at, region in excerpt.regions {
+    invariant every name in excerpt.regions[..at] { source.regions.has(name) }
+    invariant every line in 0..source.lines.size {
+      covers(spans, line)
+        == any name in excerpt.regions[..at] { sources.is_in_region(source.regions, name, line) }
+    }
+
     found = source.regions.get(region) else {
       known = if source.regions.is_empty() { "none" } else { source.regions.keys().join(", ") }
       fail Mistake(excerpt.line, "{excerpt.file} has no region {region} (it has {known})")

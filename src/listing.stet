@@ -47,24 +47,36 @@ spec fn is_dedented(shown: Str, original: Str, indent: Str) -> Bool {
   original.bytes == indent.bytes + shown.bytes or (original.is_blank() and shown.is_empty())
 }
 
+pub spec fn shows(listing: Listing, line: Int) -> Bool {
+  any row in listing.rows { row is :code(number, _) and number == line + 1 }
+}
+
+// Each numbered row is that line of the file, less one shared indentation. The rows are in order,
+// none repeats a line, and only a control line can be missing without a notice.
+pub spec fn is_faithful(listing: Listing, lines: [Line]) -> Bool {
+  every byte in listing.indent.bytes { byte == ' ' or byte == '\t' }
+    and every row in listing.rows {
+      1 <= first_number(row) <= last_number(row) <= lines.size
+        and if row is :code(number, text) {
+          is_dedented(text, lines[number - 1].text, listing.indent)
+        }
+    }
+    and every at in 1..listing.rows.size {
+      last_number(listing.rows[at - 1]) < first_number(listing.rows[at])
+    }
+    and every at, line in lines {
+      line.is_control or any row in listing.rows { first_number(row) <= at + 1 <= last_number(row) }
+    }
+}
+
 // `wanted` says for each line whether to show it.
 pub fn lay_out(lines: [Line], wanted: [Bool]) -> Listing {
   require wanted.size == lines.size
+  claim is_faithful(result, lines)
+  claim every at, line in lines { shows(result, at) == (wanted[at] and not line.is_control) }
 
   // Each numbered row is that line of the file, and no notice hides a line that was wanted.
   claim every row in result.rows { is_truthful(row, lines, wanted, result.indent) }
-  claim every byte in result.indent.bytes { byte == ' ' or byte == '\t' }
-
-  // The rows are in the file's order, and none repeats a line.
-  claim every at in 1..result.rows.size {
-    last_number(result.rows[at - 1]) < first_number(result.rows[at])
-  }
-
-  // Only a control line can be missing without a notice.
-  claim every at in 0..lines.size {
-    lines[at].is_control
-      or any row in result.rows { first_number(row) <= at + 1 <= last_number(row) }
-  }
 
   indent = common_indent(lines, wanted)
   var rows = List<Row>(), done = 0

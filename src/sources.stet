@@ -29,13 +29,15 @@ pub fn language_of(file: Str) -> Language? {
 
 pub data Callout { name: Text, line: Int }
 
-pub data Source {
-  language: Language,
-  lines: List<Line>,
-  regions: Map<Text, List<Span>>,  // A scattered region has several spans.
-  callouts: List<Callout>,         // These are in the file's order.
-  blocks: List<Block>,
+pub type Source {
+  pub readonly language: Language,
+  pub readonly lines: List<Line>,
+  pub readonly regions: Map<Text, List<Span>>,  // A scattered region has several spans.
+  pub readonly callouts: List<Callout>,         // These are in the file's order.
+  pub readonly blocks: List<Block>,
 }
+  // A callout is on a line that can be shown, and no other in the file has its name.
+  claim are_on_code(@callouts, @lines) and have_own_names(@callouts)
 
 pub fn parse(language: Language, contents: [u8]) -> Source {
   claim if succeeds {
@@ -50,10 +52,6 @@ pub fn parse(language: Language, contents: [u8]) -> Source {
         are_regions_of(result.regions, stripped.marks, result.lines)
           and are_callouts_of(result.callouts, stripped.marks, result.lines)
       }
-  }
-
-  claim if succeeds {
-    are_on_code(result.callouts, result.lines) and have_own_names(result.callouts)
   }
 
   originals = decode(contents).lines()
