@@ -21,9 +21,9 @@ pub type Numbering { pub readonly shown: List<Point> = [] }
     every earlier in 0..later { not is_same_callout(@shown[earlier], @shown[later]) }
   }
 
-spec fn is_same_callout(a: Point, b: Point) -> Bool { a.file == b.file and a.name == b.name }
+pub spec fn is_same_callout(a: Point, b: Point) -> Bool { a.file == b.file and a.name == b.name }
 
-spec fn is_about(mention: Mention, callout: Point) -> Bool {
+pub spec fn is_about(mention: Mention, callout: Point) -> Bool {
   mention.name == callout.name and (mention.file is none or mention.file == callout.file)
 }
 
@@ -33,6 +33,12 @@ spec fn has_one_callout(mention: Mention, shown: [Point]) -> Bool {
 
 spec fn has_one_explanation(callout: Point, mentions: [Mention]) -> Bool {
   mentions.count(mention => mention.kind == :explain and is_about(mention, callout)) == 1
+}
+
+// Each mention is about one callout, and each callout has one explanation.
+pub spec fn agree(mentions: [Mention], shown: [Point]) -> Bool {
+  every mention in mentions { has_one_callout(mention, shown) }
+    and every callout in shown { has_one_explanation(callout, mentions) }
 }
 
 pub fn Numbering.new() -> Numbering { Numbering {} }
@@ -63,9 +69,7 @@ pub fn Numbering.number_of(self, mention: Mention) -> Int {
 
 pub fn Numbering.check(self, mentions: [Mention]) -> List<Mistake> {
   // It finds no mistake exactly when the prose and the callouts agree.
-  claim result.is_empty()
-    == (every mention in mentions { has_one_callout(mention, @shown) }
-      and every callout in @shown { has_one_explanation(callout, mentions) })
+  claim result.is_empty() == agree(mentions, @shown)
 
   mentions.filter_map(mention => check_mention(mention, @shown))
     + @shown.filter_map(callout => check_callout(callout, mentions))

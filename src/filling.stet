@@ -3,7 +3,7 @@ part specs/filling
 
 import ./blocks { Span }
 import ./callouts { Mention, Numbering, Point }
-import ./handouts { Excerpt, Handout }
+import ./handouts { Excerpt, Handout, Part }
 import ./listing { Listing }
 import ./mistakes { Mistake }
 import ./selection { covers }
@@ -17,10 +17,29 @@ pub data Unreadable { reason: Text }
 data Extract { file: Text, language: Language, listing: Listing, points: List<Point> }
 
 pub fn fill(name: Str, contents: [u8], read_source: fn(Str) -> List<u8> fails Unreadable) -> Text {
+  // The steps are joined up: what's returned is this handout, finished with its own extracts.
+  claim if succeeds {
+    last handouts.parse(contents) returned handout
+      and last extract_all(_, asked, _) returned extracts
+      and identical(asked, handout)
+      and is_finished(result, handout, extracts)
+  }
+
   handout = handouts.parse(contents) catch e { fail rejected(name, [e]) }
-  extracts = extract_all(name, handout, read_source)
-  var numbering = Numbering()
-  blocks = extracts.map(extracted => code_block(extracted, edit numbering))
+  finish(name, handout, extract_all(name, handout, read_source))
+}
+
+fn finish(name: Str, handout: Handout, extracts: [Extract]) -> Text {
+  claim if succeeds { is_finished(result, handout, extracts) }
+
+  var numbering = Numbering(), blocks = List<List<Text>>()
+  for at, extracted in extracts {
+    invariant are_blocks_of(blocks, extracts[..at], numbering.shown)
+    invariant are_numbered(extracts[..at], numbering.shown)
+
+    blocks.push(code_block(extracted, edit numbering))
+  }
+
   found = numbering.check(handout.mentions())
   if not found.is_empty() {
     fail rejected(name, found.sorted_by(mistake => mistake.line))
@@ -40,9 +59,38 @@ fn extract_all(
   handout: Handout,
   read_source: fn(Str) -> List<u8> fails Unreadable,
 ) -> List<Extract> {
+  claim if succeeds {
+    handout.mistakes.is_empty() and result.size == excerpts_in(handout.parts).size
+  }
+
+  claim if succeeds {
+    every at, excerpt in excerpts_in(handout.parts) {
+      any load(_, asked, _) returned source {
+        asked.file == excerpt.file and is_extract_of(result[at], excerpt, source)
+      }
+    }
+  }
+
   var problems = rejected(name, handout.mistakes).problems
   var tried = Set<Text>(), loaded = Map<Text, Source>(), extracts = List<Extract>()
-  for part in handout.parts {
+  for done, part in handout.parts {
+    spec excerpts = excerpts_in(handout.parts[..done])
+
+    invariant every file, source in loaded {
+      any load(_, asked, _) returned read { asked.file == file and identical(read, source) }
+    }
+
+    invariant if problems.is_empty() {
+      handout.mistakes.is_empty()
+        and every file in tried { loaded.has(file) }
+        and extracts.size == excerpts.size
+        and every at, excerpt in excerpts {
+          loaded.get(excerpt.file) is some(source) and is_extract_of(extracts[at], excerpt, source)
+        }
+    }
+
+    invariant every file, _ in loaded { tried.has(file) }
+
     :excerpt(excerpt) = part else continue
     if not tried.has(excerpt.file) {
       tried.add(excerpt.file)
@@ -119,8 +167,20 @@ fn spans_of(excerpt: Excerpt, source: Source) -> List<Span> {
 
 // Every row begins with a number or a colon, so no line of code can close the fence.
 fn code_block(extracted: Extract, edit numbering: Numbering) -> List<Text> {
+  claim is_block_of(result, extracted, numbering.shown)
+  claim is_grown(old numbering.shown, numbering.shown, extracted.points)
+
   var numbers = Map<Int, List<Int>>()
-  for point in extracted.points {
+  for at, point in extracted.points {
+    invariant is_grown(old numbering.shown, numbering.shown, extracted.points[..at])
+    invariant every line: Int {
+      are_numbers_of(
+        numbers.get(line) else [],
+        points_on(extracted.points[..at], line),
+        numbering.shown,
+      )
+    }
+
     numbers.get_or_insert(point.source_line + 1, []).push(numbering.assign(point))
   }
 
@@ -132,22 +192,31 @@ fn code_block(extracted: Extract, edit numbering: Numbering) -> List<Text> {
 
 // `blocks` has the lines of each excerpt, in order.
 fn render(handout: Handout, blocks: [List<Text>], numbering: Numbering) -> Text {
-  var filled = "", shown = 0
-  for part in handout.parts {
+  claim is_rendered(result, handout, blocks, numbering.shown)
+
+  var pieces = List<Text>(), shown = 0
+  for at, part in handout.parts {
+    invariant shown == excerpts_in(handout.parts[..at]).size and pieces.size == at
+    invariant every done, piece in pieces {
+      is_piece(piece, handout, done, blocks, numbering.shown)
+    }
+
     match part {
-      :prose(text) => filled.add(text)
-      :mention(mention) => filled.add(render_mention(mention, numbering))
+      :prose(text) => pieces.push(text)
+      :mention(mention) => pieces.push(render_mention(mention, numbering))
       :excerpt(excerpt) => {
-        filled.add(blocks[shown].join(handout.newline + excerpt.margin))
+        pieces.push(blocks[shown].join(handout.newline + excerpt.margin))
         shown += 1
       }
     }
   }
 
-  filled
+  pieces.join("")
 }
 
 fn render_mention(mention: Mention, numbering: Numbering) -> Text {
+  claim is_mention_text(result, mention, numbering.shown)
+
   number = numbering.number_of(mention)
   match mention.kind {
     :explain => "**({number})**"

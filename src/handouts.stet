@@ -40,7 +40,15 @@ pub fn parse(contents: [u8]) -> Handout {
   Handout { parts, newline, mistakes: found_mistakes }
 }
 
+pub spec fn mentions_in(parts: [Part]) -> [Mention] {
+  last = parts.last() else return []
+  earlier = mentions_in(parts[..parts.size - 1])
+  if last is :mention(mention) { earlier + [mention] } else { earlier }
+}
+
 pub fn Handout.mentions(self) -> List<Mention> {
+  claim result == mentions_in(@parts)
+
   @parts.filter_map(part => if part is :mention(mention) { copy mention } else { none })
 }
 

@@ -15,7 +15,7 @@ pub data Listing { indent: Text, rows: List<Row> }
 
 const blanks = ascii_set(" \t")
 
-spec fn first_number(row: Row) -> Int {
+pub spec fn first_number(row: Row) -> Int {
   match row {
     :code(number, _) => number
     :skipped(first, _) => first

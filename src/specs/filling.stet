@@ -47,3 +47,107 @@ spec fn is_extract_of(extracted: Extract, excerpt: Excerpt, source: Source) -> B
     and shows_its_lines(extracted.listing, excerpt, source)
     and has_its_callouts(extracted, source)
 }
+
+spec fn excerpts_in(parts: [Part]) -> [Excerpt] {
+  last = parts.last() else return []
+  earlier = excerpts_in(parts[..parts.size - 1])
+  if last is :excerpt(excerpt) { earlier + [excerpt] } else { earlier }
+}
+
+// The text is the handout with each directive filled in, and the prose agrees with the callouts.
+// A callout's number is its place in `numbering.shown`, where none is twice.
+spec fn is_finished(text: [u8], handout: Handout, extracts: [Extract]) -> Bool {
+  any numbering: Numbering {
+    are_numbered(extracts, numbering.shown)
+      and callouts.agree(handouts.mentions_in(handout.parts), numbering.shown)
+      and any blocks: List<List<Text>> {
+        are_blocks_of(blocks, extracts, numbering.shown)
+          and is_rendered(text, handout, blocks, numbering.shown)
+      }
+  }
+}
+
+spec fn has_callout(points: [Point], point: Point) -> Bool {
+  any other in points { callouts.is_same_callout(other, point) }
+}
+
+// The callouts that have numbers are just those that the extracts show.
+spec fn are_numbered(extracts: [Extract], shown: [Point]) -> Bool {
+  every extracted in extracts {
+    every point in extracted.points { has_callout(shown, point) }
+  }
+    and every point in shown {
+      any extracted in extracts { extracted.points.has(point) }
+    }
+}
+
+spec fn is_grown(before: [Point], after: [Point], points: [Point]) -> Bool {
+  before.is_prefix_of(after)
+    and every point in points { has_callout(after, point) }
+    and every at in before.size..after.size { points.has(after[at]) }
+}
+
+spec fn points_on(points: [Point], line_number: Int) -> [Point] {
+  points.filter(point => point.source_line + 1 == line_number)
+}
+
+spec fn are_numbers_of(numbers: [Int], points: [Point], shown: [Point]) -> Bool {
+  numbers.size == points.size and every at, number in numbers {
+    1 <= number <= shown.size and callouts.is_same_callout(shown[number - 1], points[at])
+  }
+}
+
+// Between the fences and under the file's name, each row is printed with its callouts' numbers.
+spec fn is_block_of(lines: [Text], extracted: Extract, shown: [Point]) -> Bool {
+  lines.size == extracted.listing.rows.size + 3
+    and lines[0].starts_with("```")
+    and lines[1] == extracted.file
+    and lines[lines.size - 1] == "```"
+    and every at, row in extracted.listing.rows {
+      any numbers: List<Int> {
+        listing.is_printed(lines[at + 2], row, numbers)
+          and are_numbers_of(numbers, points_on(extracted.points, listing.first_number(row)), shown)
+      }
+    }
+}
+
+spec fn are_blocks_of(blocks: [List<Text>], extracts: [Extract], shown: [Point]) -> Bool {
+  blocks.size == extracts.size
+    and every at, block in blocks { is_block_of(block, extracts[at], shown) }
+}
+
+spec fn is_mention_text(text: [u8], mention: Mention, shown: [Point]) -> Bool {
+  any at, point in shown {
+    callouts.is_about(mention, point)
+      and text == match mention.kind {
+        :explain => "**(" + signed_decimal(at + 1) + ")**"
+        :ref => "(" + signed_decimal(at + 1) + ")"
+        :line => signed_decimal(point.source_line + 1)
+      }
+  }
+}
+
+spec fn is_piece(
+  piece: Text,
+  handout: Handout,
+  at: Int,
+  blocks: [List<Text>],
+  shown: [Point],
+) -> Bool {
+  require 0 <= at < handout.parts.size
+
+  match handout.parts[at] {
+    :prose(text) => piece == text
+    :mention(mention) => is_mention_text(piece, mention, shown)
+    :excerpt(excerpt) => blocks.get(excerpts_in(handout.parts[..at]).size) is some(lines)
+      and piece.bytes == lines.join(handout.newline.bytes + excerpt.margin.bytes)
+  }
+}
+
+spec fn is_rendered(text: [u8], handout: Handout, blocks: [List<Text>], shown: [Point]) -> Bool {
+  any pieces: List<Text> {
+    text == pieces.join("")
+      and pieces.size == handout.parts.size
+      and every at, piece in pieces { is_piece(piece, handout, at, blocks, shown) }
+  }
+}
