@@ -21,6 +21,20 @@ pub spec fn is_whole_directive(text: [u8], from: Int, to: Int) -> Bool {
     and every at in from..to - 1 { text[at] != ')' and text[at] != '\n' }
 }
 
+// What an author would take for a directive begins here: @@word(…), with no backslash before it.
+pub spec fn begins_at(text: [u8], from: Int) -> Bool {
+  0 <= from
+    and appears_at(text, "@@", from)
+    and (from == 0 or text[from - 1] != '\\')
+    and any open in from + 3..text.size {
+      text[open] == '('
+        and every at in from + 2..open { text[at].is_letter() }
+        and any close in open + 1..text.size {
+          text[close] == ')' and every at in open + 1..close { text[at] is not '(' | ')' | '\n' }
+        }
+    }
+}
+
 pub spec fn is_in(directive: Directive, text: [u8]) -> Bool {
   0 <= directive.from < directive.to <= text.size
     and (directive.arguments is none or is_whole_directive(text, directive.from, directive.to))
@@ -35,11 +49,17 @@ pub spec fn are_in_order(found: [Directive]) -> Bool {
 // Unknown words are found too, so that a misspelled directive is reported and never printed.
 pub fn find(text: Str) -> List<Directive> {
   claim are_in_order(result) and every directive in result { is_in(directive, text) }
+  claim every from in 0..text.size {
+    not begins_at(text, from) or any directive in result { directive.from == from }
+  }
 
   var found = List<Directive>(), at = 0
   while text[at..].find_bytes("@@") is some(distance) {
     invariant are_in_order(found)
     invariant every directive in found { is_in(directive, text) and directive.to <= at }
+    invariant every from in 0..at {
+      not begins_at(text, from) or any directive in found { directive.from == from }
+    }
 
     if read_at(text, at + distance) is some(directive) {
       at = directive.to
@@ -55,6 +75,10 @@ pub fn find(text: Str) -> List<Directive> {
 fn read_at(text: Str, from: Int) -> Directive? {
   proved require appears_at(text, "@@", from)
   claim if result is some(directive) { directive.from == from and is_in(directive, text) }
+  claim if result is none { not begins_at(text, from) }
+  claim if result is some(directive) {
+    every inner in from + 1..directive.to { not begins_at(text, inner) }
+  }
 
   previous = text.get(from - 1) else ' '
   word_end = text.bytes.skip(from + 2, letters)

@@ -36,7 +36,7 @@ pub fn joined(lines: [Str]) -> Text {
 pub fn strip(originals: [Str], all_tokens: [Token]) -> Stripped {
   proved require every original in originals { not original.bytes.has('\n') }
   proved require tokens.are_tokens_of(all_tokens, text_of(originals))
-  claim if succeeds { loses_only_marks(result.lines, originals, all_tokens) }
+  claim if succeeds { loses_just_its_marks(result.lines, originals, all_tokens) }
 
   // The marks are those in the comments, in order, each with the line that it's really on.
   claim if succeeds {
@@ -58,6 +58,7 @@ pub fn strip(originals: [Str], all_tokens: [Token]) -> Stripped {
       any comment in all_tokens[..at] { is_cut_of(cut, comment) }
     }
 
+    invariant every passed in all_tokens[..at] { has_marks_cut(passed, cuts) }
     invariant are_by_line(marks) and are_from(marks, all_tokens, originals)
     invariant every mark in marks {
       every later in all_tokens[at..] { mark.line <= later.first_line }
@@ -110,6 +111,7 @@ fn cuts_in(comment: Token, found: [Directive]) -> List<Cut> {
   proved require comment.kind == :comment and directives.are_in_order(found)
   proved require every mark in found { is_whole_directive(comment.text, mark.from, mark.to) }
   claim are_in_order(result) and every cut in result { is_cut_of(cut, comment) }
+  claim every mark in found { is_cut(result, comment.from + mark.from) }
 
   if found.is_empty() { return [] }
   if is_control_comment(comment.text, found) {

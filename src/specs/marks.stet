@@ -1,12 +1,20 @@
 // What it means to take the marks out of a file. Only claims use this.
 part of marks
 
-// The lines are the file's, less some marks and control comments, and the blanks beside those.
-pub spec fn loses_only_marks(lines: [Line], originals: [Str], all_tokens: [Token]) -> Bool {
+// The lines are the file's, less its marks and control comments, and the blanks beside those.
+pub spec fn loses_just_its_marks(lines: [Line], originals: [Str], all_tokens: [Token]) -> Bool {
   any cuts: List<Cut> {
-    are_cut(lines, originals, cuts) and every cut in cuts {
-      any comment in all_tokens { is_cut_of(cut, comment) }
-    }
+    are_cut(lines, originals, cuts)
+      and every cut in cuts {
+        any comment in all_tokens { is_cut_of(cut, comment) }
+      }
+      and every token in all_tokens { has_marks_cut(token, cuts) }
+  }
+}
+
+spec fn has_marks_cut(token: Token, cuts: [Cut]) -> Bool {
+  token.kind != :comment or every from in 0..token.text.size {
+    not directives.begins_at(token.text, from) or is_cut(cuts, token.from + from)
   }
 }
 
