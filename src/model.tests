@@ -330,6 +330,7 @@ test "so does each line of every program of three steps" {
 // Whatever could begin or end something, in a source file or a handout, with ~ between them.
 const fragments: List<Text> = (
   "\n~\n~\r\n~ ~\t~é~x~1~\\~\"~'~'''~f\"~R\"(~)\"~//~/*~*/~*~#~\{~}~(~)~,~;~:~=~@~@@~else~case ~do~"
+    + " if ~ while ~ do ~ else ~ if (x)~"
     + "\n#if 0\n~\n#if A\n~\n#else\n~\n#endif\n~@@begin(r)~@@end(r)~@@callout(c)~/*@@begin(r)*/~"
     + "/*@@end(r)*/~`~```~<!--~-->~- ~> ~@@explain(c)~@@ref(c)~@@line(c)~\n@@excerpt(a.c)\n"
 ).split('~').map(fragment => copy fragment)
