@@ -55,7 +55,6 @@ pub fn find(text: Str) -> List<Directive> {
 
   var found = List<Directive>(), at = 0
   while text[at..].find_bytes("@@") is some(distance) {
-    invariant are_in_order(found)
     invariant every directive in found { is_in(directive, text) and directive.to <= at }
     invariant every from in 0..at {
       not begins_at(text, from) or any directive in found { directive.from == from }

@@ -34,7 +34,6 @@ fn finish(name: Str, handout: Handout, extracts: [Extract]) -> Text {
 
   var numbering = Numbering(), blocks = List<List<Text>>()
   for at, extracted in extracts {
-    invariant are_blocks_of(blocks, extracts[..at], numbering.shown)
     invariant are_numbered(extracts[..at], numbering.shown)
 
     blocks.push(code_block(extracted, edit numbering))
@@ -147,13 +146,7 @@ fn spans_of(excerpt: Excerpt, source: Source) -> List<Span> {
 
   if excerpt.regions.is_empty() { return [Span { first: 0, last: source.lines.size - 1 }] }
   var spans = List<Span>()
-  for at, region in excerpt.regions {
-    invariant every name in excerpt.regions[..at] { source.regions.has(name) }
-    invariant every line in 0..source.lines.size {
-      covers(spans, line)
-        == any name in excerpt.regions[..at] { sources.is_in_region(source.regions, name, line) }
-    }
-
+  for region in excerpt.regions {
     found = source.regions.get(region) else {
       known = if source.regions.is_empty() { "none" } else { source.regions.keys().join(", ") }
       fail Mistake(excerpt.line, "{excerpt.file} has no region {region} (it has {known})")

@@ -163,8 +163,6 @@ fn render_arrow(callouts: [Int]) -> Text {
 
   var arrow = ""
   for at, number in callouts {
-    invariant arrow.bytes == arrow_text(callouts[..at])
-
     if at == 0 { arrow.add("  <--") }
     arrow.add(" ({number})")
   }

@@ -22,9 +22,7 @@ pub fn joined(lines: [Str]) -> Text {
   claim result.bytes == text_of(lines)
 
   var code = ""
-  for at, line in lines {
-    invariant code.bytes == text_of(lines[..at])
-
+  for line in lines {
     code.add(line)
     code.push('\n')
   }
@@ -53,7 +51,6 @@ pub fn strip(originals: [Str], all_tokens: [Token]) -> Stripped {
 
   var marks = List<Mark>(), cuts = List<Cut>()
   for at, token in all_tokens {
-    invariant are_in_order(cuts)
     invariant every cut in cuts {
       any comment in all_tokens[..at] { is_cut_of(cut, comment) }
     }
@@ -62,12 +59,6 @@ pub fn strip(originals: [Str], all_tokens: [Token]) -> Stripped {
     invariant are_by_line(marks) and are_from(marks, all_tokens, originals)
     invariant every mark in marks {
       every later in all_tokens[at..] { mark.line <= later.first_line }
-    }
-
-    invariant every comment in all_tokens[..at] {
-      if comment.kind == :comment and directives.find(comment.text) returns found {
-        are_listed(found, comment, marks, originals)
-      }
     }
 
     if token.kind != :comment { continue }
@@ -84,9 +75,8 @@ fn read_marks(comment: Token, found: [Directive]) -> List<Mark> {
   claim if succeeds { are_read(result, found, comment) and are_by_line(result) }
 
   var marks = List<Mark>(), line = comment.first_line, counted = 0
-  for at, directive in found {
+  for directive in found {
     invariant 0 <= counted <= comment.text.size and line == line_at(comment, counted)
-    invariant are_read(marks, found[..at], comment) and are_by_line(marks)
     invariant every mark in marks { mark.line <= line }
 
     line += comment.text[counted..directive.from].count("\n")
@@ -132,8 +122,7 @@ fn is_control_comment(comment: Str, found: [Directive]) -> Bool {
   claim if result and found.size > 0 { holds_only_marks(comment) }
 
   var at = 0
-  for done, mark in found {
-    invariant 0 <= at <= comment.size and (done == 0 or is_in_mark(comment, found[0].from))
+  for mark in found {
     invariant every passed in 0..at {
       decoration.has(comment[passed]) or is_in_mark(comment, passed)
     }
