@@ -35,9 +35,13 @@ spec fn is_in_mark(text: [u8], at: Int) -> Bool {
   }
 }
 
+spec fn is_decoration(byte: u8) -> Bool {
+  not is_visible(byte) or byte is '/' | '*' | '!' | '<' | '#' | '\\'
+}
+
 spec fn holds_only_marks(comment: [u8]) -> Bool {
   any at in 0..comment.size { is_in_mark(comment, at) }
-    and every at, byte in comment { decoration.has(byte) or is_in_mark(comment, at) }
+    and every at, byte in comment { is_decoration(byte) or is_in_mark(comment, at) }
 }
 
 spec fn are_cut(lines: [Line], originals: [Str], cuts: [Cut]) -> Bool {

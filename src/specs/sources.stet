@@ -36,13 +36,15 @@ spec fn are_regions_of(regions: Map<Text, List<Span>>, found: [Mark], lines: [Li
   has_spans_of(regions, found, lines) and every name: Text { open_since(found, name) is none }
 }
 
+spec fn is_bare(line: Line) -> Bool { line.is_control or line.text.is_blank() }
+
 // The callout is on the first line, from its mark on, that has something on it.
 spec fn is_callout_of(callout: Callout, mark: Mark, lines: [Line]) -> Bool {
   mark.kind == :callout
     and callout.name == mark.name
     and 0 <= mark.line <= callout.line < lines.size
-    and lines[callout.line].has_content()
-    and every passed in mark.line..callout.line { not lines[passed].has_content() }
+    and not is_bare(lines[callout.line])
+    and every passed in mark.line..callout.line { is_bare(lines[passed]) }
 }
 
 spec fn are_callouts_of(callouts: [Callout], found: [Mark], lines: [Line]) -> Bool {
