@@ -37,6 +37,7 @@ Excerpts:
   `#if` with its branches, and the two ends of a long statement, macro, string or comment.
 - A loop or a condition is shown whole, with or without braces. In C, a statement that stands in
   place of braces is shown by its two ends, even in another branch of the same `if`.
+- A C macro call with no semicolon may be a loop, so it's shown as a header of what follows it.
 - A gap of only blank lines between shown lines is shown, in place of a notice.
 - A skip notice's range includes any lines in it that held only marks.
 - Tabs are kept, and never count as spaces when common indentation is removed.

@@ -61,19 +61,41 @@ Line 41 held only the callout's mark. [NOTES.md](NOTES.md) has the finer rules.
 ## What's proved, and what's tested
 
 **Proved,** for every input on which the program doesn't crash:
-- Given a file's lines with their marks removed, each row of an excerpt is the line that its number
-  says, less one shared run of spaces and tabs, though a blank line may be shown empty. Rows are in
-  order, and every line that held more than marks is either shown or inside a skip notice.
-- The lines chosen are those of the regions, the opening and closing lines of each block that was
-  found around them, and otherwise only blank lines or lines that held only marks.
-- Among the callouts and directives that were found, no callout has two numbers, and the check of
-  the prose passes exactly when each callout has one explanation and each name fits one callout.
-- Only the text from a successful fill is written, and `--check` writes no file.
+- **Removing marks.** A file keeps its count of lines. Given which of its text is comments, every
+  well-formed mark in a comment is removed, and a line that has no mark, and no part of a comment
+  with only marks, keeps its bytes. Any other line loses only those, and changes only the blanks
+  beside them, so a string is never touched. A line is dropped only if it's left with nothing, a
+  backslash or a star.
+- **Regions and callouts.** A mark counts on the line that it's really on. A region has just the
+  lines from each `@@begin` to its `@@end`. A callout is on the first line, from its mark on, that
+  has something on it, and no other in its file has its name.
+- **Excerpts.** An excerpt shows every line of the regions that it names, and the opening and closing
+  lines of each block that was found around them, apart from dropped lines. Anything else that it
+  shows is blank. Rows are in order, and every line that wasn't dropped is shown or is inside a skip
+  notice.
+- **Printing.** A row is printed with its line's real number and its text, less one shared run of
+  spaces and tabs, though a blank line may be shown empty. A notice is printed with its real range.
+- **Callouts.** Every callout on a shown line has a number of its own, which is printed on that row
+  and wherever the prose explains it or refers to it. A handout is filled only if each has exactly
+  one `@@explain` and each name in the prose fits one callout, and that check refuses nothing else.
+- **The whole handout.** Given the prose and the directives that were found in it, the output is
+  that prose, with each directive replaced by its own excerpt or number. There's none if a directive
+  was found faulty. Only that output is written, and `--check` writes no file.
 
-**Only tested:** telling comments from strings, removing marks, finding regions, blocks and
-directives, passing each step's answer to the next, printing the rows and numbers, and saving the
-output all or nothing. The tests compare whole excerpts with an independent model on generated C and
-Python, feed in jumbled files, and fill 500 excerpts from a 100,000-line file.
+**Only tested,** which is where the proofs stop:
+- telling comments from strings, and reading a directive's word and names
+- finding the blocks, so that an excerpt's function, loops and conditions are among them
+- splitting a handout into prose and directives, and noticing an explanation with no words
+- reading the file that an excerpt names, in the right language
+- that a sound handout is accepted, and what each mistake says
+- that callouts are numbered in the order shown, that all of the common indentation is removed, that
+  a blank gap is shown, and that the numbers line up
+- saving the output all or nothing
+
+The tests compare whole handouts with an independent model. Each has several excerpts of two
+generated C or Python files, with branches, loops with and without braces, `#if`, every style of
+comment, tabs and CR LF. They also check the blocks around each line of 18,522 small programs, feed
+in jumbled files, and fill 500 excerpts from a 100,000-line file.
 
 **Checked on every run:** the output isn't the handout or a source that it names, and no source is
 read from outside the sources folder.
