@@ -94,7 +94,7 @@ Line 41 held only the callout's mark. [NOTES.md](NOTES.md) has the finer rules.
 
 The tests compare whole handouts with an independent model. Each has several excerpts of two
 generated C or Python files, with branches, loops with and without braces, `#if`, every style of
-comment, tabs and CR LF. They also check the blocks around each line of 18,522 small programs, feed
+comment, tabs and CR LF. They also check the blocks around each line of 16,000 small programs, feed
 in jumbled files, and fill 500 excerpts from a 100,000-line file.
 
 **Checked on every run:** the output isn't the handout or a source that it names, and no source is

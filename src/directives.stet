@@ -11,12 +11,10 @@ pub data Directive {
 const letters = ascii_set_where(byte => byte.is_letter())
 const name_bytes = ascii_set_where(byte => byte.is_letter() or byte.is_digit() or byte is '-' | '_')
 
-// From `from` to `to`, the text runs from an @@ to the first ) after it, all on one line.
+// A directive begins at `from`, and its first ) is just before `to`.
 pub spec fn is_whole_directive(text: [u8], from: Int, to: Int) -> Bool {
-  0 <= from
+  begins_at(text, from)
     and from + 2 < to <= text.size
-    and text[from] == '@'
-    and text[from + 1] == '@'
     and text[to - 1] == ')'
     and every at in from..to - 1 { text[at] != ')' and text[at] != '\n' }
 }
