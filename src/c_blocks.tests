@@ -307,3 +307,62 @@ test "an #if and its #endif have to match" {
     message: "this #else has no #if",
   }
 }
+
+test "a label isn't shown with the line above it" {
+  check(:cpp, `
+    + switch (key) {
+    + case 'q':
+    >   quit(); break;
+    . case 'h': case '?':
+    .   help();
+    + }
+    > int count;
+    . class Led { public: int pin; };
+    `)
+}
+
+test "a label is shown with a statement that's beside the closing brace" {
+  check(:c, `
+    + switch (key) {
+    + case 'q':
+    .   save();
+    >   quit(); }
+    `)
+}
+
+test "a branch of an #if is shown with its own label" {
+  check(:c, `
+    + switch (event) {
+    . case IDLE:
+    .   break;
+    + #ifdef USB
+    . case USB_DATA:
+    .   read_usb();
+    + #else
+    + case UART_DATA:
+    .   wait();
+    >   read_uart();
+    + #endif
+    + }
+    `)
+}
+
+test "a label may follow a goto's label, or a macro with no semicolon" {
+  check(:cpp, `
+    + switch (state) {
+    . case IDLE:
+    .   break;
+    . broken:
+    + default:
+    .   log();
+    >   reset();
+    + }
+    + class Led {
+    . public:
+    .   NO_COPY(Led)
+    + private:
+    .   int port;
+    >   int pin;
+    + };
+    `)
+}
