@@ -7,26 +7,31 @@ import ./tokens { Token }
 // Every statement gets a block, which its else, its catch or its do's while goes on with.
 data Statement {
   block: Int,
-  keyword: Text,           // This is its first token.
   lines: List<Span> = [],  // These have its tokens, since it began or last had a brace or a header.
   depth: Int = 0,          // This counts the open parentheses and brackets.
   open_dos: Int = 0,       // This counts the `do`s that haven't had their `while`.
+  label: Label? = none,    // It has had a word such as `case`, so a colon would end a label.
   is_in_condition: Bool = false,
   is_controlled: Bool = false,  // It has had a header such as `if (a)` or `else`.
   has_parentheses: Bool = false,
   has_initializers: Bool = false,  // It has reached the colon in Led(int pin) : pin{pin} { … }.
 }
 
+data Label {
+  line: Int,
+  joins_previous: Bool,  // It has the same body as the label before it, as in `case 1: case 2:`.
+}
+
 data OpenBrace {
   owner: Statement,
   is_mid_statement: Bool,  // The owner goes on after it, as it does after a lambda in a call.
   is_list: Bool,           // It holds values between commas, and not statements.
-  label: Int? = none,      // This is the block of its latest case label.
 }
 
 // All that depends on the code that has been read so far.
 data Place {
   open: List<OpenBrace> = [],
+  labels: List<List<Span>> = [[]],  // The lines of the labels in force, at each depth of braces.
   statement: Statement? = none,
   finished: Statement? = none,
   previous: Text = "",
@@ -47,6 +52,11 @@ data Reader {
   found: List<Block> = [],
   place: Place = Place {},
   conditionals: List<Conditional> = [],
+
+  // An #if can interrupt a label's code, so each stretch under the same labels gets its own block.
+  stretches: List<Block> = [],
+  stretch_start: Int = 0,
+  previous_line: Int = 0,
 }
 
 pub fn find(all_tokens: [Token]) -> List<Block> {
@@ -72,7 +82,7 @@ pub fn find(all_tokens: [Token]) -> List<Block> {
     fail Mistake(reader.found[brace.owner.block].span.first, "this block's \{ is never closed")
   }
 
-  reader.found.filter(block => block.is_context())
+  reader.found.filter(block => block.is_context()) + reader.stretches
 }
 
 // A macro's braces needn't balance, so they aren't followed.
@@ -100,12 +110,13 @@ fn Reader.begin_conditional(edit self, lines: Span, is_disabled: Bool) {
   })
 
   @found.push(Block { span: lines, frame: [lines] })
-  if is_disabled { @place = Place { is_disabled } }
+  if is_disabled { @place = Place { is_disabled, labels: @place.labels } }
 }
 
 fn Reader.end_branch(edit self, word: Str, lines: Span) -> Conditional {
   var conditional = @conditionals.pop() else fail Mistake(lines.first, "this #{word} has no #if")
   @found[conditional.block].add_frame(lines)
+  @end_stretch(lines.last, next: lines.last + 1)
   if not conditional.is_branch_disabled { conditional.branch_ends.push(@place) }
   conditional
 }
@@ -121,6 +132,10 @@ fn Reader.join_branches(edit self, conditional: Conditional) {
   for end in ends {
     for depth in 0..min(end.open.size, @place.open.size) {
       @share_frame(end.open[depth].owner.block, @place.open[depth].owner.block, start)
+    }
+
+    for depth in 0..min(end.labels.size, @place.labels.size) {
+      for label in end.labels[depth] { @place.labels[depth].push_unique(label) }
     }
 
     other = end.statement else continue
@@ -148,11 +163,13 @@ fn Reader.read(edit self, token: Token) {
       @read_word_after_call(edit statement, token)
     }
 
+    if @may_begin_label(statement, token) { @read_label_word(edit statement, token) }
     statement.add_line(token.first_line)
     @continue_statement(statement, token)
   }
 
   @place.previous = token.text
+  @previous_line = token.last_line
 }
 
 // What came before may be the header of an old-style function, or a macro that stands for a loop.
@@ -164,7 +181,7 @@ fn Reader.read_word_after_call(edit self, edit statement: Statement, word: Token
 fn Reader.begin_statement(edit self, token: Token) -> Statement {
   var statement = @statement_continued_by(token.text) else {
     @found.push(Block.at(token.first_line))
-    Statement { block: @found.size - 1, keyword: token.text }
+    Statement { block: @found.size - 1 }
   }
 
   is_old_style_body = token.text == "\{" and @place.previous == ";" and @place.open.is_empty()
@@ -180,14 +197,13 @@ fn Reader.statement_continued_by(self, word: Str) -> Statement? {
   continues = match word {
     "else" | "catch" => true
     "while" => finished.open_dos > 0
-    "case" | "default" => @place.previous == ":"
     ";" => @place.previous == "}"
     else => false
   }
 
   if not continues { return none }
   open_dos = if word == "while" { finished.open_dos - 1 } else { finished.open_dos }
-  Statement { block: finished.block, keyword: word, open_dos }
+  Statement { block: finished.block, open_dos }
 }
 
 fn Statement.add_line(edit self, line: Int) {
@@ -204,7 +220,7 @@ fn Reader.continue_statement(edit self, take statement: Statement, token: Token)
     "\{" => return @open_brace(statement)
     ";" if is_outermost => return @end_statement(statement, token.first_line)
     "," if is_outermost and @is_in_list() => return
-    ":" if is_outermost and is_label(statement.keyword) => return @begin_label(statement)
+    ":" if is_outermost and statement.label is some(label) => return @end_label(label, token)
     ":" if is_outermost => statement.has_initializers = statement.has_parentheses
     "(" | "[" => {
       statement.depth += 1
@@ -233,10 +249,6 @@ fn Reader.end_control_header(edit self, edit statement: Statement) {
   statement.is_controlled = true
 }
 
-fn is_label(word: Str) -> Bool {
-  word is "case" | "default" | "public" | "protected" | "private"
-}
-
 fn Reader.is_in_list(self) -> Bool { @place.open.last() is some(brace) and brace.is_list }
 
 // A long statement is shown by its two ends.
@@ -252,15 +264,44 @@ fn Reader.frame_header(edit self, edit statement: Statement) {
   statement.lines.clear()
 }
 
-fn Reader.begin_label(edit self, take statement: Statement) {
-  first = statement.lines[0].first
-  @frame_header(edit statement)
-  if edit @place.open.last() is some(brace) {
-    if brace.label is some(earlier) { @found[earlier].reach(first - 1) }
-    brace.label = statement.block
+// A label may follow a goto's label or a macro with no semicolon, and so not begin its statement.
+// In C, a word such as `private` may be a name.
+fn Reader.may_begin_label(self, statement: Statement, word: Token) -> Bool {
+  statement.depth == 0 and not statement.is_controlled and match word.text {
+    "case" | "default" => true
+    "public" | "protected" | "private" =>
+      statement.lines.is_empty() or word.starts_line or @place.previous == ")"
+    else => false
+  }
+}
+
+fn Reader.read_label_word(edit self, edit statement: Statement, word: Token) {
+  joins_previous =
+    word.text is "case" | "default" and @place.previous == ":" and statement.lines.is_empty()
+  if not joins_previous { @end_stretch_before(word.first_line) }
+  statement.label = Label { line: word.first_line, joins_previous }
+}
+
+fn Reader.end_label(edit self, label: Label, colon: Token) {
+  edit labels = @place.labels[@place.labels.size - 1]
+  if not label.joins_previous { labels.clear() }
+  labels.push(Span(label.line, colon.first_line))
+  @place.finished = none
+}
+
+// Call this before the labels in force change.
+fn Reader.end_stretch(edit self, last: Int, next: Int) {
+  frame = @place.labels.flat_map(labels => labels)
+  if @stretch_start <= last and not frame.is_empty() {
+    @stretches.push(Block { span: Span(@stretch_start, last), frame })
   }
 
-  @place.finished = statement
+  @stretch_start = next
+}
+
+// If there's earlier code on the line, it's in both stretches.
+fn Reader.end_stretch_before(edit self, line: Int) {
+  @end_stretch(max(line - 1, @previous_line), next: line)
 }
 
 fn Reader.open_brace(edit self, take owner: Statement) {
@@ -272,13 +313,15 @@ fn Reader.open_brace(edit self, take owner: Statement) {
     owner,
   })
 
+  @place.labels.push([])
   @place.finished = none
 }
 
 fn Reader.close_brace(edit self, line: Int) {
   if @place.is_disabled and @place.open.is_empty() { return }
   brace = @place.open.pop() else fail Mistake(line, "this } closes nothing")
-  if brace.label is some(label) { @found[label].reach(line - 1) }
+  if not @place.labels[@place.labels.size - 1].is_empty() { @end_stretch_before(line) }
+  _ = @place.labels.pop()
   @found[brace.owner.block].add_frame(Span(line, line))
   @place.statement = if brace.is_mid_statement { copy brace.owner } else { none }
   @place.finished = brace.owner
