@@ -366,3 +366,41 @@ test "a label may follow a goto's label, or a macro with no semicolon" {
     + };
     `)
 }
+
+test "a statement keeps its condition past a value in braces" {
+  check(:cpp, `
+    + if (is_fast)
+    +   wait = Millis{5}.count();
+    + else
+    >   wait = 0;
+    + for (;;)
+    +   at = Point{1, 2} +
+    >     offset;
+    . after();
+    `)
+}
+
+test "a declaration goes on past braces that aren't its end" {
+  check(:cpp, `
+    + typedef struct {
+    >   int port;
+    + }
+    + pin_t;
+    + template <class T>
+    + void reset(T pin) requires requires { pin.low(); }
+    + {
+    >   pin.low();
+    + }
+    `)
+}
+
+test "a constructor that expands a pack ends at its brace" {
+  check(:cpp, `
+    . Bus(Pins... pins) : Pins(pins)... {
+    .   begin();
+    . }
+    + void write() {
+    >   send();
+    + }
+    `)
+}
