@@ -404,3 +404,49 @@ test "a constructor that expands a pack ends at its brace" {
     + }
     `)
 }
+
+const braced_values: List<Text> = [
+  "T\{1}",
+  "T<int>\{}",
+  "(struct t) \{ .a = \{1}, .b = 2 }",
+  "[]() \{ return 1; }",
+]
+
+const operators: List<Text> =
+  "+ - * / % & | ^ << >> < > == != && || . -> , ?a: (a)+ [0]+".words().map(word => copy word)
+
+test "whatever follows a value in braces is in the same statement" {
+  start = each("x =", "x +=", "return", "out <<", "x = a ? T\{} :")
+  for value in braced_values {
+    for operator in operators {
+      statement = "+   {start} {value} {operator}"
+      check(:cpp, "+ for (;;)\n{statement}\n>     b;\n. after();")
+      check(:cpp, "+ if (a)\n{statement} b;\n+ else\n>   c();\n. after();")
+    }
+  }
+}
+
+test "whatever follows a body in braces is a new statement" {
+  header =
+    each("", "if (a < b)", "if (a) x = 1; else", "for (i = 0;;)", "LOCKED(a)", "try \{} catch (E)")
+  next = each("f()", "*p = 1", "++i", "--i", "(void) a", "::f()", "[[maybe_unused]] int a", "\{}")
+  check(:cpp, ". {header} \{\n.   a = 1;\n. }\n> {next};")
+}
+
+test "whatever follows a function is a new declaration" {
+  header = each(
+    "void f() const",
+    "T &operator=(T t)",
+    "bool operator<(T t)",
+    "template <class T = int> void f()",
+    "template <class T> requires requires(T t) \{ t.a; } void f()",
+    "void f() requires A<T> && requires \{ a; }",
+    "void f() requires A<T>",
+    "T() : a\{1}, b(2)",
+    "T() : B\{b}...",
+    "T() : B(b)...",
+  )
+  next = each("void g()", "~T()", "::T g()", "[[nodiscard]] int g()")
+  check(:cpp, "+ {header}\n+ \{\n>   a();\n+ }\n. {next} \{\n.   b();\n. }")
+  check(:cpp, ". {header}\n. \{\n.   a();\n. }\n+ {next} \{\n>   b();\n+ }")
+}
