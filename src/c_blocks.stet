@@ -12,7 +12,9 @@ data Statement {
   open_dos: Int = 0,       // This counts the `do`s that haven't had their `while`.
   label: Label? = none,    // It has had a word such as `case`, so a colon would end a label.
   is_in_condition: Bool = false,
-  is_controlled: Bool = false,  // It has had a header such as `if (a)` or `else`.
+  is_controlled: Bool = false,   // It has had a header such as `if (a)` or `else`.
+  has_value: Bool = false,       // Since its header, it has had an `=`, a `return` or a `<<`.
+  outlasts_brace: Bool = false,  // Its next brace is a typedef's or a requires expression's.
   has_parentheses: Bool = false,
   has_initializers: Bool = false,  // It has reached the colon in Led(int pin) : pin{pin} { … }.
 }
@@ -194,16 +196,26 @@ fn Reader.begin_statement(edit self, token: Token) -> Statement {
 
 fn Reader.statement_continued_by(self, word: Str) -> Statement? {
   finished = try @place.finished
+  if @place.previous == "}" and finished.goes_on_after_brace(word) { return finished }
   continues = match word {
     "else" | "catch" => true
     "while" => finished.open_dos > 0
-    ";" => @place.previous == "}"
     else => false
   }
 
   if not continues { return none }
   open_dos = if word == "while" { finished.open_dos - 1 } else { finished.open_dos }
   Statement { block: finished.block, open_dos }
+}
+
+// The braces may have been a value's, as in `x = Point{1, 2} + offset`.
+fn Statement.goes_on_after_brace(self, symbol: Str) -> Bool {
+  match symbol {
+    ";" | "." | "?" | ":" | "<" | ">" | "=" | "/" | "%" | "&" | "|" | "^" => true
+    "+" | "-" | "*" | "!" | "(" => @has_value   // These can also begin a statement,
+    "," | "[" => @has_value and @is_controlled  // and these a table's next item or a declaration.
+    else => false
+  }
 }
 
 fn Statement.add_line(edit self, line: Int) {
@@ -231,6 +243,10 @@ fn Reader.continue_statement(edit self, take statement: Statement, token: Token)
       if statement.depth == 0 and statement.is_in_condition { @end_control_header(edit statement) }
     }
     "if" | "for" | "while" | "switch" if is_outermost => statement.is_in_condition = true
+    "=" | "<" | "return" if is_outermost => statement.has_value = true
+    "typedef" if is_outermost => statement.outlasts_brace = true
+    "requires" if is_outermost =>
+      statement.outlasts_brace = @place.previous is "requires" | "&" | "|"
     "else" if is_outermost => @end_control_header(edit statement)
     "do" if is_outermost => {
       statement.open_dos += 1
@@ -247,6 +263,7 @@ fn Reader.end_control_header(edit self, edit statement: Statement) {
   @frame_header(edit statement)
   statement.is_in_condition = false
   statement.is_controlled = true
+  statement.has_value = false
 }
 
 fn Reader.is_in_list(self) -> Bool { @place.open.last() is some(brace) and brace.is_list }
@@ -306,9 +323,10 @@ fn Reader.end_stretch_before(edit self, line: Int) {
 
 fn Reader.open_brace(edit self, take owner: Statement) {
   @frame_header(edit owner)
-  is_initializer = owner.has_initializers and @place.previous is not ")" | "}"
+  is_initializer = owner.has_initializers and @place.previous is not ")" | "}" | "."
+  outlasts_brace = replace(edit owner.outlasts_brace, false)
   @place.open.push(OpenBrace {
-    is_mid_statement: owner.depth > 0 or is_initializer,
+    is_mid_statement: owner.depth > 0 or is_initializer or outlasts_brace,
     is_list: @place.previous == "=" or (@is_in_list() and @place.previous is "," | "\{"),
     owner,
   })
