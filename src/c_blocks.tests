@@ -450,3 +450,20 @@ test "whatever follows a function is a new declaration" {
   check(:cpp, "+ {header}\n+ \{\n>   a();\n+ }\n. {next} \{\n.   b();\n. }")
   check(:cpp, ". {header}\n. \{\n.   a();\n. }\n+ {next} \{\n>   b();\n+ }")
 }
+
+test "an else after the #endif is shown with the if of each branch" {
+  check(:c, `
+    . #ifdef ACTIVE_LOW
+    + if (!pin) {
+    .   press();
+    + }
+    . #else
+    + if (pin) {
+    .   press();
+    + }
+    . #endif
+    + else {
+    >   release();
+    + }
+    `)
+}
