@@ -467,3 +467,33 @@ test "an else after the #endif is shown with the if of each branch" {
     + }
     `)
 }
+
+test "wherever an #endif splits a statement, the rest is shown with every branch's start" {
+  (start, rest) = each(
+    ("if (a)", "f();"),
+    ("if (a) \{", "f(); }"),
+    ("if (a) f();", "else g();"),
+    ("if (a) \{ f(); }", "else if (b) g();"),
+    ("if (a) f(); else", "g();"),
+    ("for (;;) if (a) f();", "else g();"),
+    ("do f();", "while (a);"),
+    ("do \{ f(); }", "while (a);"),
+    ("void f()", "\{ g(); }"),
+  )
+  branch = "+ {start}"
+  first = each(branch, ". #if C\n{branch}\n. #else\n{branch}\n. #endif")
+  others =
+    each("", ". #elif B\n{branch}\n", ". #elif B\n. #if C\n{branch}\n. #else\n{branch}\n. #endif\n")
+  check(:cpp, ". #if A\n{first}\n{others}. #else\n{branch}\n. #endif\n> {rest}\n. after();")
+}
+
+test "branches that an #endif doesn't split are kept apart" {
+  check(:c, `
+    + #if A
+    > if (a) f();
+    + #else
+    . if (b) g();
+    + #endif
+    > h();
+    `)
+}
