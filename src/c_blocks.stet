@@ -8,9 +8,10 @@ import ./tokens { Token }
 data Statement {
   block: Int,
   lines: List<Span> = [],  // These have its tokens, since it began or last had a brace or a header.
-  depth: Int = 0,          // This counts the open parentheses and brackets.
-  open_dos: Int = 0,       // This counts the `do`s that haven't had their `while`.
-  label: Label? = none,    // It has had a word such as `case`, so a colon would end a label.
+  depth: Int = 0,  // This counts the open parentheses and brackets.
+  open_dos: Int = 0,  // This counts the `do`s that haven't had their `while`.
+  label: Label? = none,  // It has had a word such as `case`, so a colon would end a label.
+  versions: List<Int> = [],  // The blocks that other branches of an #if ended with in its place.
   is_in_condition: Bool = false,
   is_controlled: Bool = false,   // It has had a header such as `if (a)` or `else`.
   has_value: Bool = false,       // Since its header, it has had an `=`, a `return` or a `<<`.
@@ -140,6 +141,13 @@ fn Reader.join_branches(edit self, conditional: Conditional) {
       for label in end.labels[depth] { @place.labels[depth].push_unique(label) }
     }
 
+    // They're only joined to it if an else or a do's while follows the #endif.
+    if end.finished is some(version)
+        and version.is_controlled
+        and edit @place.finished is some(kept) {
+      for block in [version.block] + version.versions { kept.versions.push_unique(block) }
+    }
+
     other = end.statement else continue
     if edit @place.statement is some(kept) {
       for span in other.lines.filter(span => span.first > start) { kept.lines.push_unique(span) }
@@ -181,7 +189,7 @@ fn Reader.read_word_after_call(edit self, edit statement: Statement, word: Token
 }
 
 fn Reader.begin_statement(edit self, token: Token) -> Statement {
-  var statement = @statement_continued_by(token.text) else {
+  var statement = @continue_finished(token.text) else {
     @found.push(Block.at(token.first_line))
     Statement { block: @found.size - 1 }
   }
@@ -194,7 +202,7 @@ fn Reader.begin_statement(edit self, token: Token) -> Statement {
   statement
 }
 
-fn Reader.statement_continued_by(self, word: Str) -> Statement? {
+fn Reader.continue_finished(edit self, word: Str) -> Statement? {
   finished = try @place.finished
   if @place.previous == "}" and finished.goes_on_after_brace(word) { return finished }
   continues = match word {
@@ -204,6 +212,7 @@ fn Reader.statement_continued_by(self, word: Str) -> Statement? {
   }
 
   if not continues { return none }
+  for version in finished.versions { @share_frame(version, finished.block, start: -1) }
   open_dos = if word == "while" { finished.open_dos - 1 } else { finished.open_dos }
   Statement { block: finished.block, open_dos }
 }
