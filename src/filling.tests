@@ -209,3 +209,21 @@ test "an indented mark doesn't bring in the function above it" {
   expect filled("@@excerpt(a.py, r)", source).lines()[2..]
     == ["  : ... lines 1-3 skipped ...", "4 | g()", "```"]
 }
+
+test "code that's wrapped onto another line doesn't hide the directive after it" {
+  code = each("`DDRB\n|= 1`", "`\n#define A`", "`f(a,\n2) + 1`")
+  expect filled(
+    "@@excerpt(a.c)\n@@explain(x) Put {code} on line @@line(x) of `f`.",
+    "a; // @@callout(x)",
+  ).ends_with("Put {code} on line 1 of `f`.")
+}
+
+test "nor does a backtick in the block above" {
+  above = each("# The ` key\n", "The ` key\n---\n", "The ` key\n> ")
+  expect problems("{above}See @@ref(x) in `f`.").size == 1
+}
+
+test "nor do two fences that aren't a pair" {
+  block = each("- 1. ```\n     a\n\n     ```", "> ```\n> a")
+  expect problems("{block}\n\n@@excerpt(gone.c)\n\n{block}").size == 1
+}
