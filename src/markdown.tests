@@ -46,3 +46,63 @@ test "what's never closed is refused" {
     message: "this comment is never closed",
   }
 }
+
+// Each is a block's first line, and what its other lines begin with.
+const containers: List<(Text, Text)> = [
+  ("", ""),
+  ("> ", "> "),
+  ("> ", ""),
+  ("- ", "  "),
+  ("- ", ""),
+  ("12. ", "    "),
+  ("> 1) ", ">    "),
+  ("- 1. ", "     "),
+]
+
+test "a span may be wrapped before any character that doesn't begin a block" {
+  (first, other) = each(containers)
+  for byte in u8(33)..127 {
+    if byte is '`' | '>' { continue }
+    char = Char(byte)
+    expect is_read_rightly("{first}Y `N\n{other}{char}N` Y `N`")
+    expect is_read_rightly("{first}Y `N\n{other}{char}= N` Y `N`")
+  }
+}
+
+test "or before a number, if it's in the same list item" {
+  (first, other) = each(containers.filter(pair => pair.0.size == pair.1.size))
+  expect is_read_rightly("{first}Y `N\n{other}{each("2)", "10.")} N` Y `N`")
+}
+
+// Each can follow any of the others, or a paragraph, with no blank line between them.
+const stray_blocks: List<Text> = [
+  "# Y ` Y",
+  "###### Y ` Y",
+  "***\nY ` Y",
+  "_ _ _\nY ` Y",
+  "- Y ` Y",
+  "+ Y\nY ` Y",
+  "1. Y ` Y\n2. Y ` Y",
+  "1) Y\nY ` Y\n2) Y ` Y",
+  "| Y ` | Y |\n|---|---|\n| Y ` | Y |",
+  "<!-- N -->\nY ` Y",
+  "```\nN `\n```\nY ` Y",
+  "- 1. ~~~\n     N\n\n     ~~~",
+  "\nY ` Y\n===\nY ` Y",
+  "\nY ` Y\n> Y ` Y\n> > Y ` Y",
+  "\n# Y ` Y\nY ` Y",
+]
+
+test "a backtick never pairs with one in another block" (picks: List<u8>, is_quoted: Bool) {
+  text = picks.map(pick => stray_blocks[Int(pick) % stray_blocks.size]).join("\n")
+  whole = "Y ` Y\n{text}"
+  expect is_read_rightly(if is_quoted { "> " + whole.replace("\n", "\n> ") } else { whole })
+}
+
+test "a fence may be in any list or quotation, and can't outlast the quotation" {
+  (first, other) = each(containers.filter(pair => pair.0.size == pair.1.size))
+  expect is_read_rightly("{first}```\n{other}N\n{other}\n{other}N\n{other}```\n\nY")
+  if first.has('>') {
+    expect prose_only("{first}```\n\nY\n\n{other}```") fails Mistake { line: 0, .. }
+  }
+}
