@@ -5,14 +5,16 @@ import ./mistakes { Mistake }
 pub const margin_bytes = ascii_set(" \t>")
 
 const digits = ascii_set("0123456789")
+const rule_bytes = ascii_set("-=*_|: \t")  // These draw a rule, or the line under a title.
 
 data Fence { column: Int, quote_depth: Int, run: Str }
 
 // Returns a text of the same size and lines, in which code has become backticks and <!-- comments
 // --> have become spaces. What's never closed is refused, since it would hide the rest.
 pub fn prose_only(text: Str) -> Text {
-  var prose = copy text.bytes, at = 0
+  var prose = copy text.bytes, at = 0, block_end = -1
   while at < text.size {
+    if at > block_end { block_end = paragraph_end(text, at) }
     if (at == 0 or text[at - 1] == '\n') and opening_fence(line_at(text, at)) is some(fence) {
       at = hide(edit prose, at, fence_end(text, at, fence), '`')
     } else if text.bytes[at..].starts_with("<!--") {
@@ -20,7 +22,7 @@ pub fn prose_only(text: Str) -> Text {
       at = hide(edit prose, at, at + 2 + size + "-->".size, ' ')
     } else if text[at] == '`' {
       run_end = text.bytes.skip(at, "`")
-      end = code_span_end(text, run_end, run_end - at) else run_end
+      end = code_span_end(text[..block_end], run_end, run_end - at) else run_end
       at = hide(edit prose, at, end, '`')
     } else if text[at] == '\\' and text.get(at + 1) is some('\\' | '`' | '<') {
       at += 2
@@ -47,26 +49,28 @@ fn never_closed(what: Str, text: Str, at: Int) -> Mistake {
 
 fn line_at(text: Str, from: Int) -> Str { text[from..].cut('\n').0 }
 
-// Returns where a line's text begins, after any margin and list marker.
+// Returns where a line's text begins, after any margin and list markers.
 fn content_start(line: Str) -> Int {
-  margin = line.bytes.skip(0, margin_bytes)
-  number_end = line.bytes.skip(margin, digits)
-  is_item = line.get(number_end + 1) is some(' ' | '\t')
-    and if number_end > margin {
-      line[number_end] is '.' | ')'
-    } else {
-      line[margin] is '-' | '*' | '+'
-    }
-
-  if is_item { line.bytes.skip(number_end + 1, margin_bytes) } else { margin }
+  var at = line.bytes.skip(0, margin_bytes)
+  loop {
+    number_end = line.bytes.skip(at, digits)
+    is_item = line.get(number_end + 1) is some(' ' | '\t')
+      and if number_end > at { line[number_end] is '.' | ')' } else { line[at] is '-' | '*' | '+' }
+    if not is_item { return at }
+    at = line.bytes.skip(number_end + 1, margin_bytes)
+  }
 }
+
+fn content_of(line: Str) -> Str { line[content_start(line)..].trim_end() }
+
+fn quote_depth(line: Str) -> Int { line[..content_start(line)].count(">") }
 
 fn opening_fence(line: Str) -> Fence? {
   column = content_start(line)
   is_backticks = line.get(column) == '`'
   end = if is_backticks { line.bytes.skip(column, "`") } else { line.bytes.skip(column, "~") }
   if end - column < 3 or (is_backticks and line[end..].has('`')) { return none }
-  Fence { column, quote_depth: line[..column].count(">"), run: line[column..end] }
+  Fence { column, quote_depth: quote_depth(line), run: line[column..end] }
 }
 
 fn fence_end(text: Str, from: Int, fence: Fence) -> Int {
@@ -75,6 +79,7 @@ fn fence_end(text: Str, from: Int, fence: Fence) -> Int {
     line = line_at(text, at + 1)
     at += 1 + line.size
     if fence.is_closed_by(line) { return at }
+    if quote_depth(line) < fence.quote_depth { break }
   }
 
   fail never_closed("code block", text, from)
@@ -89,11 +94,12 @@ fn Fence.is_closed_by(self, line: Str) -> Bool {
     and run.bytes.all(byte => byte == @run[0])
 }
 
-// A span ends at the next run of as many backticks, if there's one in the same paragraph.
+// A span ends at the next run of as many backticks, unless a directive begins a line before that.
+// So a stray backtick above can't hide one.
 fn code_span_end(text: Str, from: Int, backticks: Int) -> Int? {
   var at = from
   while at < text.size {
-    if text[at] == '\n' and ends_paragraph(line_at(text, at + 1)) { return none }
+    if text[at] == '\n' and content_of(line_at(text, at + 1)).starts_with("@@") { return none }
     run_end = text.bytes.skip(at, "`")
     if run_end - at == backticks { return run_end }
     at = max(run_end, at + 1)
@@ -102,12 +108,36 @@ fn code_span_end(text: Str, from: Int, backticks: Int) -> Int? {
   none
 }
 
-// A directive that begins a line counts too, so that a stray backtick above can't hide it.
-fn ends_paragraph(line: Str) -> Bool {
+// Returns where the paragraph, heading or other block that begins at `from` ends.
+fn paragraph_end(text: Str, from: Int) -> Int {
+  first = line_at(text, from)
+  var end = from + first.size
+  if stands_alone(first) or content_of(first).starts_with("|") { return end }
+  while end < text.size {
+    line = line_at(text, end + 1)
+    if stands_alone(line) or interrupts(line, first) { break }
+    end += 1 + line.size
+  }
+
+  end
+}
+
+// A blank line, a rule, a heading, a table's row, a comment and an excerpt are in no paragraph.
+fn stands_alone(line: Str) -> Bool {
+  content = content_of(line)
+  hashes = content.bytes.skip(0, "#")
+  content.bytes.skip(0, rule_bytes) == content.size
+    or (1 <= hashes <= 6 and content.get(hashes) is none | some(' ' | '\t'))
+    or (content.starts_with("|") and content.ends_with("|"))
+    or ["<!--", "@@excerpt", "@@snippet"].any(start => content.starts_with(start))
+}
+
+// Says whether a line begins a fence, a quotation or a list item, under a paragraph's `first` line.
+fn interrupts(line: Str, first: Str) -> Bool {
+  if opening_fence(line) is not none or quote_depth(line) > quote_depth(first) { return true }
   margin = line.bytes.skip(0, margin_bytes)
-  content = line[margin..].trim_end()
-  content.is_empty()
-    or content_start(line) > margin
-    or opening_fence(line) is not none
-    or ["#", "|", "<!--", "@@"].any(start => content.starts_with(start))
+
+  // A new list has to begin at 1, so another number can only be an outer list's next item.
+  content_start(line) > margin
+    and (line[margin..line.bytes.skip(margin, digits)] is "" | "1" or margin < content_start(first))
 }

@@ -62,7 +62,7 @@ const containers: List<(Text, Text)> = [
 test "a span may be wrapped before any character that doesn't begin a block" {
   (first, other) = each(containers)
   for byte in u8(33)..127 {
-    if byte is '`' | '>' { continue }
+    if byte is '`' | '>' | 'Y' { continue }
     char = Char(byte)
     expect is_read_rightly("{first}Y `N\n{other}{char}N` Y `N`")
     expect is_read_rightly("{first}Y `N\n{other}{char}= N` Y `N`")
