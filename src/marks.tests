@@ -87,3 +87,8 @@ test "any mix of code, strings and marks loses just the marks" (rows: List<List<
     expect result.marks.count(mark => mark.line == at) == marks
   }
 }
+
+test "a macro that ends with a mark doesn't swallow the next line" {
+  expect shown("#define F \\\n  f(); \\\n  /* @@end(a) */\nint next;")
+    == "#define F \\\n  f(); \\\n\nint next;"
+}
