@@ -92,3 +92,29 @@ test "a macro that ends with a mark doesn't swallow the next line" {
   expect shown("#define F \\\n  f(); \\\n  /* @@end(a) */\nint next;")
     == "#define F \\\n  f(); \\\n\nint next;"
 }
+
+// This is what the compiler reads: each token, and whether it begins a line.
+fn meaning(code: Str) -> List<(Text, Bool)> {
+  c_tokens.scan(code)
+    .filter(token => token.kind != :comment)
+    .map(token => (copy token.text, token.starts_line))
+}
+
+fn check_meaning(code: Str) {
+  kept = stripped(code).lines.filter(line => not line.is_control)
+  expect (code, meaning(kept.map(line => "{line.text}\n").join(""))) == (code, meaning(code))
+}
+
+test "the code that's shown compiles as the source does" (rows: List<(List<Piece>, Bool)>) {
+  var code = ""
+  for (pieces, is_joined) in rows {
+    code.add(pieces.map(piece => piece.written).join("") + if is_joined { " \\\n" } else { "\n" })
+  }
+
+  check_meaning(code)
+}
+
+test "so it does around a control comment of several lines" {
+  comment = "/* @@end(a){each("", " \\")}\n@@begin(b) */{each("", " \\")}"
+  check_meaning("#define F \\\n{comment}\nf()\n")
+}
