@@ -28,7 +28,8 @@ Source files:
 - An unknown `@@word` in a comment is a mistake, as are an empty region, a callout name used twice in
   a file, and a callout that stands alone just before an `@@end` or the end of the file.
 - A comment counts as only marks even with `/ * ! < # \` beside them. A line that's left with only a
-  macro's backslash or a long comment's star is removed too.
+  macro's backslash or a long comment's star is removed too. One that ends a macro, under a
+  backslash, is shown empty.
 - Where a mark or comment is removed, the blanks beside it are tidied, and tokens stay apart.
 
 Excerpts:

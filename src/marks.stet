@@ -139,7 +139,7 @@ fn cut_lines(originals: [Str], cuts: [Cut]) -> List<Line> {
   proved require are_in_order(cuts)
   claim are_cut(result, originals, cuts)
 
-  var lines = List<Line>(), from = 0, first_cut = 0
+  var lines = List<Line>(), from = 0, first_cut = 0, is_joined = false
   for at, original in originals {
     invariant from == line_start(originals, at) and are_cut(lines, originals[..at], cuts)
     invariant 0 <= first_cut <= cuts.size and every cut in cuts[..first_cut] { cut.to <= from }
@@ -147,7 +147,19 @@ fn cut_lines(originals: [Str], cuts: [Cut]) -> List<Line> {
     to = from + original.size
     while first_cut < cuts.size and cuts[first_cut].to <= from { first_cut += 1 }
     count = cuts[first_cut..].find_where(cut => cut.from >= to) else (cuts.size - first_cut)
-    lines.push(cut_line(original, from, cuts[first_cut..first_cut + count]))
+    touching = cuts[first_cut..first_cut + count]
+    var line = cut_line(original, from, touching)
+
+    // A line that ends a macro stays, or the backslash above would join the next one to it.
+    if is_joined
+        and line.is_control
+        and line.text.is_blank()
+        and touching.all(cut => cut.to <= to) {
+      line = Line { text: "" }
+    }
+
+    if not line.is_control { is_joined = line.text.trim_end().ends_with("\\") }
+    lines.push(line)
     from = to + 1
   }
 
