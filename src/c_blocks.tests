@@ -497,3 +497,14 @@ test "branches that an #endif doesn't split are kept apart" {
     > h();
     `)
 }
+
+test "a header that begins a long comment is shown with its end" {
+  check(:c, `
+    + void start(void) { /* Runs once,
+    .                       before the loop,
+    +                       at reset. */
+    .   setup();
+    >   enable();
+    + }
+    `)
+}
