@@ -1,6 +1,7 @@
 // Writes programs whose structure is known, and compares whole handouts with a slow model that
 // never reads the code.
 import tasks
+import ./c_tokens
 import ./filling { Rejected }
 import ./programs { PlainLine, Step }
 import ./selection
@@ -324,6 +325,37 @@ test "so does each line of every program of three steps" {
       check_each_line([first, second, third], is_python: false)
       check_each_line([first, second, third], is_python: true)
     }
+  }
+}
+
+fn code_tokens(code: Str, is_shown: fn(Int) -> Bool) -> List<Text> {
+  c_tokens.scan(code)
+    .filter(token => token.kind != :comment and is_shown(token.first_line))
+    .map(token => copy token.text)
+}
+
+test "what's code in the file is code in an excerpt, wherever long comments are" (
+  steps: List<Step>,
+  comments: List<(Bool, Bool)>,
+) {
+  var code = ""
+  for at, line in programs.write(steps, false, "  ") {
+    (before, after) = (if line.kind == :code { comments.get(at) } else { none }) else (false, false)
+    if before { code.add("/* one\n two\n */ ") }
+    code.add(line.text + if after { " /* three\n four */ /* five\n */\n" } else { "\n" })
+  }
+
+  lines = code.lines()
+  source = sources.parse(:c, code)
+  for at in 0..lines.size {
+    wanted = selection.with_frames(List.filled_by(lines.size, line => line == at), source.blocks)
+    var shown = ""
+    for line, text in lines {
+      if wanted[line] { shown.add("{text}\n") }
+    }
+
+    expected = code_tokens(code, line => wanted[line])
+    expect (shown, code_tokens(shown, _ => true)) == (shown, expected)
   }
 }
 
