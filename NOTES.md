@@ -36,6 +36,7 @@ Excerpts:
 - Regions are shown in the file's order, however they're listed, and each line is shown once.
 - Blocks include the other branches' headers of an `if` or `try`, a `case` or `public:` label, an
   `#if` with its branches, and the two ends of a long statement, macro, string or comment.
+- A block's line that begins or ends a long comment or string is shown with the other end.
 - Code after an `#endif` is shown with the label that each branch ended under.
 - A loop or a condition is shown whole, with or without braces. In C, a statement that stands in
   place of braces is shown by its two ends, even in another branch of the same `if`.

@@ -328,10 +328,11 @@ test "so does each line of every program of three steps" {
   }
 }
 
+// A long string counts by its first line, since its middle may be skipped.
 fn code_tokens(code: Str, is_shown: fn(Int) -> Bool) -> List<Text> {
   c_tokens.scan(code)
     .filter(token => token.kind != :comment and is_shown(token.first_line))
-    .map(token => copy token.text)
+    .map(token => copy token.text.cut('\n').0)
 }
 
 test "what's code in the file is code in an excerpt, wherever long comments are" (

@@ -60,12 +60,19 @@ pub fn parse(language: Language, contents: [u8]) -> Source {
   stripped = marks.strip(originals, all_tokens)
   regions = pair_regions(stripped.marks, stripped.lines)
   callouts = place_callouts(stripped.marks, stripped.lines)
-  all_blocks = long_tokens(all_tokens) + match language {
+  long = long_tokens(all_tokens)
+  found = long + match language {
     :c | :cpp => c_blocks.find(all_tokens)
     :python => python_blocks.find(code, all_tokens)
   }
 
-  Source { language, lines: stripped.lines, regions, callouts, blocks: all_blocks }
+  Source {
+    language,
+    lines: stripped.lines,
+    regions,
+    callouts,
+    blocks: with_token_ends(found, long),
+  }
 }
 
 fn scan(language: Language, code: Str) -> List<Token> {
@@ -80,6 +87,33 @@ fn long_tokens(all_tokens: [Token]) -> List<Block> {
   all_tokens
     .filter(token => token.first_line < token.last_line)
     .map(token => Block.between(token.first_line, token.last_line))
+}
+
+// A line of a frame may begin or end one of the `long` tokens, which then needs its other end. If
+// that line begins another, they count as one.
+fn with_token_ends(take found: List<Block>, long: [Block]) -> List<Block> {
+  var runs = List<Span>(), run_at = Map<Int, Int>()
+  for token in long {
+    if edit runs.last() is some(run) and run.last == token.span.first {
+      run.last = token.span.last
+    } else {
+      runs.push(token.span)
+    }
+
+    run_at[token.span.first] = runs.size - 1
+    run_at[token.span.last] = runs.size - 1
+  }
+
+  for edit block in found {
+    for lines in copy block.frame {
+      for line in [lines.first, lines.last] {
+        run = runs[run_at.get(line) else continue]
+        block.frame.extend([Span(run.first, run.first), Span(run.last, run.last)])
+      }
+    }
+  }
+
+  found
 }
 
 // Editors and compilers disagree on whether a lone CR ends a line, so no numbering would be right.
