@@ -79,3 +79,7 @@ test "brackets that don't match are refused" {
   code = each("a\nf(\nb", "a\n]")
   expect find(code, python_tokens.scan(code)) fails Mistake { line: 1, .. }
 }
+
+test "a tab is deeper than four spaces, as it is in MicroPython" {
+  check(:python, "+ class Led:\n+     def on(self):\n. \tsetup()\n> \tself.pin.high()")
+}
