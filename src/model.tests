@@ -328,6 +328,21 @@ test "so does each line of every program of three steps" {
   }
 }
 
+test "Python's blocks are the same however tabs and spaces reach each column" (
+  steps: List<Step>,
+  has_tabs: List<Bool>,
+) {
+  var spaced = "", mixed = ""
+  tab = each("\t", "   \t")
+  for at, line in programs.write(steps, true, "    ") {
+    spaced.add("{line.text}\n")
+    text = if has_tabs.get(at) == false { line.text } else { line.text.replace(" ".repeat(8), tab) }
+    mixed.add("{text}\n")
+  }
+
+  expect sources.parse(:python, mixed).blocks == sources.parse(:python, spaced).blocks
+}
+
 // A long string counts by its first line, since its middle may be skipped.
 fn code_tokens(code: Str, is_shown: fn(Int) -> Bool) -> List<Text> {
   c_tokens.scan(code)
