@@ -25,6 +25,7 @@ Source files:
 - The extension chooses the language: .c .h .cc .cpp .cxx .hh .hpp .ino or .py, in either case.
 - A file is refused if it isn't UTF-8, has a lone CR, or has an unclosed comment or multi-line
   string, or braces, `#if`s or Python brackets that don't match. A C macro's braces aren't followed.
+- In Python's indentation, a tab reaches the next multiple of eight columns.
 - An unknown `@@word` in a comment is a mistake, as are an empty region, a callout name used twice in
   a file, and a callout that stands alone just before an `@@end` or the end of the file.
 - A comment counts as only marks even with `/ * ! < # \` beside them. A line that's left with only a

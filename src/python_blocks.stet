@@ -3,6 +3,8 @@ import ./blocks { Block, Span }
 import ./mistakes { Mistake }
 import ./tokens { Token }
 
+const tab_width = 8  // This comes from Python's language reference.
+
 // A statement or the header of one, which brackets or backslashes may spread over several lines, or
 // else a comment that has a line to itself.
 data LogicalLine { lines: Span, indent: Int, keyword: Str, is_header: Bool, is_comment: Bool }
@@ -77,7 +79,13 @@ fn begins_header(keyword: Str) -> Bool {
   keyword is "@" | "def" | "async" | "class" | "if" | "elif" | "for" | "while" | "with" | "except"
 }
 
-// Python refuses a file whose meaning depends on a tab's width, so a tab can count as one.
+// CPython refuses a file whose meaning depends on a tab's width, but MicroPython doesn't.
 fn indent_before(code: [u8], at: Int) -> Int {
-  at - 1 - (code[..at].find_last_where(byte => byte is not ' ' | '\t') else -1)
+  from = 1 + (code[..at].find_last_where(byte => byte is not ' ' | '\t') else -1)
+  var column = 0
+  for byte in code[from..at] {
+    column = if byte == '\t' { (column + 1).round_up(tab_width) } else { column + 1 }
+  }
+
+  column
 }
