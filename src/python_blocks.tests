@@ -83,3 +83,22 @@ test "brackets that don't match are refused" {
 test "a tab is deeper than four spaces, as it is in MicroPython" {
   check(:python, "+ class Led:\n+     def on(self):\n. \tsetup()\n> \tself.pin.high()")
 }
+
+test "every kind of long header is shown whole when its statement is on its last line" {
+  (above, opening, closing) = each(
+    ("", "if (", ")"),
+    ("", "while (", ")"),
+    ("", "for a in (", ")"),
+    ("", "async with (", ")"),
+    ("", "def f(", ")"),
+    ("", "class A(", ")"),
+    ("+ if a: pass\n", "elif (", ")"),
+    ("+ try: pass\n", "except (", ")"),
+    ("+ match a:\n", "  case (", ") if b"),
+  )
+  check(:python, "{above}+ {opening}A,\n+     B,\n>     C{closing}: f()")
+}
+
+test "a long statement is shown by its ends, even if it begins like a header" {
+  check(:python, "+ case = \{\n.     1: 2,\n>     3: 4,\n+ }")
+}
