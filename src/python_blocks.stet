@@ -7,7 +7,14 @@ const tab_width = 8  // This comes from Python's language reference.
 
 // A statement or the header of one, which brackets or backslashes may spread over several lines, or
 // else a comment that has a line to itself.
-data LogicalLine { lines: Span, indent: Int, keyword: Str, is_header: Bool, is_comment: Bool }
+data LogicalLine {
+  lines: Span,
+  indent: Int,
+  keyword: Str,
+  has_colon: Bool,  // This leaves out any in brackets.
+  is_header: Bool,
+  is_comment: Bool,
+}
 
 data OpenBlock { block: Int, indent: Int }
 
@@ -55,6 +62,7 @@ fn logical_lines(code: Str, all_tokens: [Token]) -> List<LogicalLine> {
         lines: Span(token.first_line, token.last_line),
         indent: indent_before(code, token.from),
         keyword: token.text,
+        has_colon: false,
         is_header: false,
         is_comment: token.kind == :comment,
       })
@@ -63,7 +71,8 @@ fn logical_lines(code: Str, all_tokens: [Token]) -> List<LogicalLine> {
     if token.kind == :comment { continue }
     edit line = lines.last() else panic("the first token starts a line")
     line.lines.last = token.last_line
-    line.is_header = token.text == ":" or begins_header(line.keyword)
+    if token.text == ":" and brackets.is_empty() { line.has_colon = true }
+    line.is_header = token.text == ":" or line.begins_header()
     if token.text is "(" | "[" | "\{" { brackets.push(token.first_line) }
     if token.text is ")" | "]" | "}" and brackets.pop() is none {
       fail Mistake(token.first_line, "this {token.text} closes nothing")
@@ -75,8 +84,9 @@ fn logical_lines(code: Str, all_tokens: [Token]) -> List<LogicalLine> {
 }
 
 // Such a line needn't end with its colon, since its body may follow on the same line.
-fn begins_header(keyword: Str) -> Bool {
-  keyword is "@" | "def" | "async" | "class" | "if" | "elif" | "for" | "while" | "with" | "except"
+fn LogicalLine.begins_header(self) -> Bool {
+  if @keyword == "case" { return @has_colon }  // It may also be a variable's name.
+  @keyword is "@" | "def" | "async" | "class" | "if" | "elif" | "for" | "while" | "with" | "except"
 }
 
 // CPython refuses a file whose meaning depends on a tab's width, but MicroPython doesn't.
