@@ -227,3 +227,13 @@ test "nor do two fences that aren't a pair" {
   block = each("- 1. ```\n     a\n\n     ```", "> ```\n> a")
   expect problems("{block}\n\n@@excerpt(gone.c)\n\n{block}").size == 1
 }
+
+// Markdown takes one space after a > as part of the quotation, if there is one.
+test "the rows line up in any quotation" {
+  margin = each(">", "> ", ">>", "> >", "  >", ">   ")
+  rows = filled("{margin}@@excerpt(a.c)", "a;\n".repeat(10)).lines()[2..12]
+  for row in rows {
+    quoted = (row.cut_last('>').1 else panic("it's quoted")).trim_prefix(" ")
+    expect quoted.find('|') == (if margin == ">   " { 5 } else { 3 })
+  }
+}
