@@ -55,7 +55,7 @@ Handouts:
   before any next `@@explain`. Other directives don't count as its words. It stays where it was written.
 - A file is named from the sources folder, with no `.` or `..` part, commas or parentheses.
 - An excerpt keeps the spaces and `>` before it, so it can be in a list or a quotation. So indenting
-  a directive doesn't hide it, as a fence does.
+  a directive doesn't hide it, as a fence does. A space is added after a last `>` that has none.
 - A code fence or a `<!--` that's never closed is a mistake. A fence in a quotation closes in it.
 - Code in backticks may be wrapped, but ends with its paragraph, or at a directive that begins a line.
 - The handout's line endings are kept, and a byte-order mark is dropped.

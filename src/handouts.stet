@@ -115,5 +115,8 @@ fn read_excerpt(directive: Directive, text: Str, line: Int) -> Excerpt {
   }
 
   has_context = directive.word == "excerpt"
-  Excerpt { line, margin, file: arguments[0], regions: arguments[1..], has_context }
+
+  // Markdown drops a space after a >, which mustn't be one of those that line up the rows.
+  padded = if margin.ends_with(">") { "{margin} " } else { copy margin }
+  Excerpt { line, margin: padded, file: arguments[0], regions: arguments[1..], has_context }
 }
