@@ -107,6 +107,13 @@ fn extract_all(
 }
 
 fn load(name: Str, excerpt: Excerpt, read_source: fn(Str) -> List<u8> fails Unreadable) -> Source {
+  // It's what `parse` made, in the language that the file's name gives.
+  claim if succeeds {
+    last sources.parse(read_as, _) returned source
+      and sources.language_of(excerpt.file) == read_as
+      and identical(source, result)
+  }
+
   file = excerpt.file
   language = sources.language_of(file) else fail rejected(name, [
     Mistake(excerpt.line, "{file} isn't named like a C, C++ or Python file"),
