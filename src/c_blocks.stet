@@ -16,6 +16,7 @@ data Statement {
   is_controlled: Bool = false,   // It has had a header such as `if (a)` or `else`.
   has_value: Bool = false,       // Since its header, it has had an `=`, a `return` or a `<<`.
   outlasts_brace: Bool = false,  // Its next brace is a typedef's or a requires expression's.
+  has_constraint: Bool = false,
   has_parentheses: Bool = false,
   has_initializers: Bool = false,  // It has reached the colon in Led(int pin) : pin{pin} { … }.
 }
@@ -254,8 +255,12 @@ fn Reader.continue_statement(edit self, take statement: Statement, token: Token)
     "if" | "for" | "while" | "switch" if is_outermost => statement.is_in_condition = true
     "=" | "<" | "return" if is_outermost => statement.has_value = true
     "typedef" if is_outermost => statement.outlasts_brace = true
-    "requires" if is_outermost =>
-      statement.outlasts_brace = @place.previous is "requires" | "&" | "|"
+    "requires" if is_outermost => {
+      // The first begins a clause, in which any other begins an expression.
+      statement.outlasts_brace =
+        statement.has_constraint and @place.previous is "requires" | "&" | "|"
+      statement.has_constraint = true
+    }
     "else" if is_outermost => @end_control_header(edit statement)
     "do" if is_outermost => {
       statement.open_dos += 1

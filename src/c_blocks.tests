@@ -442,6 +442,8 @@ test "whatever follows a function is a new declaration" {
     "template <class T> requires requires(T t) \{ t.a; } void f()",
     "void f() requires A<T> && requires \{ a; }",
     "void f() requires A<T>",
+    "void f() const & requires A<T>",
+    "void f() && requires (A<T>)",
     "T() : a\{1}, b(2)",
     "T() : B\{b}...",
     "T() : B(b)...",
