@@ -10,6 +10,24 @@ SPEC.md is a short brief, so these were decided here. The owner may want them ot
 - **Is a line that held only marks a skipped stretch?** No. It's a removed mark, so the line numbers
   jump over it without a notice.
 
+These are known to give a poor result, and SPEC.md doesn't say what to do instead.
+- **Should a directive that's printed unfilled be a mistake?** Today it's left with no warning after
+  a `<!--` in mid-line, up to a `-->` paragraphs later; after `\\`; between two indented lines of
+  backticks; and after a fence that only the end of its list item closes. Near misses such as
+  `@ref(x)` pass too. Refusing them all would also refuse a handout that teaches the directives.
+- **Is HTML an explanation?** `@@explain(x) &nbsp;<br>` passes, since it has letters. Ignoring tags
+  would refuse an explanation that's only an `<img>`.
+- **Should a number be kept apart from the prose?** `buf[i]@@ref(x)` becomes `buf[i](1)`, which
+  Markdown shows as a link. Today the author has to leave a space.
+- **Should a mark after a backslash be refused?** `// __/--\ @@begin(r)` is shown as `// __/--\`,
+  which comments out the next line if a student types it into a C file.
+- **Should two separate `#if`s be able to open the same block?** `#ifdef AVR` and `#ifdef ARM`, each
+  with a header and its `{`, are refused as an unclosed brace. `#elif` or `#else` works.
+- **Should a mark on a `#warning Don't` line count?** The lone apostrophe hides the comment, as it
+  does from gcc, so the mark is printed.
+- **Is a table's long item, or a loop inside a macro, a block?** Neither is, so a region in one is
+  shown with just the two ends of the table or the macro.
+
 ## Rules that must always hold
 1. The code that a student reads is the code in the file, apart from removed marks, callouts and
    common indentation.

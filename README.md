@@ -61,11 +61,11 @@ Line 41 held only the callout's mark. [NOTES.md](NOTES.md) has the finer rules.
 ## What's proved, and what's tested
 
 **Proved,** for every input on which the program doesn't crash:
-- **Removing marks.** A file keeps its count of lines. Given which of its text is comments, every
-  well-formed mark in a comment is removed, and a line that has no mark, and no part of a comment
-  with only marks, keeps its bytes. Any other line loses only those, and changes only the blanks
-  beside them, so a string is never touched. A line is dropped only if it's left with nothing, a
-  backslash or a star.
+- **Removing marks.** A file is read in the language that its name gives, and keeps its count of
+  lines. Given which of its text is comments, every well-formed mark in a comment is removed, and a
+  line that has no mark, and no part of a comment with only marks, keeps its bytes. Any other line
+  loses only those, and changes only the blanks beside them, so a string is never touched. A line is
+  dropped only if it's left with nothing, a backslash or a star.
 - **Regions and callouts.** A mark counts on the line that it's really on. A region has just the
   lines from each `@@begin` to its `@@end`. A callout is on the first line, from its mark on, that
   has something on it, and no other in its file has its name.
@@ -80,22 +80,26 @@ Line 41 held only the callout's mark. [NOTES.md](NOTES.md) has the finer rules.
   one `@@explain` and each name in the prose fits one callout, and that check refuses nothing else.
 - **The whole handout.** Given the prose and the directives that were found in it, the output is
   that prose, with each directive replaced by its own excerpt or number. There's none if a directive
-  was found faulty. Only that output is written, and `--check` writes no file.
+  was found faulty. Only that output is passed on to be saved or printed, and `--check` writes no
+  file.
 
 **Only tested,** which is where the proofs stop:
 - telling comments from strings, and reading a directive's word and names
-- finding the blocks, so that an excerpt's function, loops and conditions are among them
+- that a comment with only marks goes altogether, and that removing one never runs two words or a
+  macro's lines together
+- finding the blocks, so that an excerpt's function, loops, conditions and labels are among them
 - splitting a handout into prose and directives, and noticing an explanation with no words
-- reading the file that an excerpt names, in the right language
+- reading the file that an excerpt names, and which extension means which language
 - that a sound handout is accepted, and what each mistake says
 - that callouts are numbered in the order shown, that all of the common indentation is removed, that
   a blank gap is shown, and that the numbers line up
-- saving the output all or nothing
+- writing the output unchanged, and all or nothing, and noticing that a saved one is out of date
 
 The tests compare whole handouts with an independent model. Each has several excerpts of two
 generated C or Python files, with branches, loops with and without braces, `#if`, every style of
-comment, tabs and CR LF. They also check the blocks around each line of 16,000 small programs, feed
-in jumbled files, and fill 500 excerpts from a 100,000-line file.
+comment, tabs and CR LF. They also check the blocks around each line of 16,000 small programs and
+the labels of generated switches, try Markdown's blocks in any order, feed in jumbled files, and
+fill 500 excerpts from a 100,000-line file.
 
 **Checked on every run:** the output isn't the handout or a source that it names, and no source is
 read from outside the sources folder.
