@@ -237,3 +237,45 @@ test "the rows line up in any quotation" {
     expect quoted.find('|') == (if margin == ">   " { 5 } else { 3 })
   }
 }
+
+const starter = """
+  int main(void)
+  \{
+      // @@begin(r)
+      go(); // @@callout(x)
+      // @@end(r)
+  }
+  """
+
+// These are the lines of a handout that show `starter`, and what they become.
+const lesson = "@@excerpt(a.c, r)\n\n@@explain(x) Starts it.\n"
+const filled_lesson = """
+  ```c
+  a.c
+  1 | int main(void)
+  2 | \{
+  4 |     go();  <-- (1)
+  6 | }
+  ```
+
+  **(1)** Starts it.
+
+  """
+
+test "a fence that's forgotten in a list of steps doesn't swallow an excerpt" {
+  first_step = "1. Flash it:\n   ```\n   make flash\n"
+  second_step = "2. Watch it:\n   ```sh\n   make monitor\n   ```\n"
+  expect problems("{first_step}\n{lesson}\n{second_step}", starter)
+    == ["lab.md:2: this code block is never closed"]
+}
+
+test "nor do two indented lines of backticks" {
+  expect problems("Open a block with:\n\n    ```\n\n{lesson}\nClose it with:\n\n    ```\n", starter)
+    == ["lab.md:3: this code block is never closed"]
+}
+
+test "an indented fence may hold directives, or lines to its left" {
+  steps = "1. Write:\n   ```\n   @@ref(none)\n\n   @@excerpt(no.c)\n   ```\n\n"
+    + "Then run:\n\n  ```\nmake flash\n  ```\n\n"
+  expect filled(steps + lesson, starter) == steps + filled_lesson
+}
