@@ -106,3 +106,53 @@ test "a fence may be in any list or quotation, and can't outlast the quotation" 
     expect prose_only("{first}```\n\nY\n\n{other}```") fails Mistake { line: 0, .. }
   }
 }
+
+// What may come before a line's text, and the column that it reaches. A tab stops at each fourth.
+table Indent    | text: Str | column: Int {
+  flush         | ""        | 0
+  two           | "  "      | 2
+  three         | "   "     | 3
+  four          | "    "    | 4
+  five          | "     "   | 5
+  tab           | "\t"      | 4
+  spaced_tab    | "  \t"    | 4
+  tight_quote   | ">"       | 1
+  quote         | "> "      | 2
+  quoted_tab    | ">\t"     | 4
+  quoted_deeper | ">    "   | 5
+}
+
+table Content | text: Str           | has_directive: Bool {
+  blank       | ""                  | false
+  command     | "make"              | false
+  item        | "2. Watch it:"      | false
+  lookalikes  | `\@@ref(x) @ref(x)` | false
+  excerpt     | "@@excerpt(a.c)"    | true
+  reference   | "See `@@ref(x)`."   | true
+  misspelled  | "@@exerpt(a.c)"     | true
+}
+
+type FewRows = List<(Indent, Content)> where it.size <= 5
+
+test "a fence hides directives only until a line begins to its left" (rows: FewRows) {
+  indent = each(Indent.all)
+  marker = each("", "- ", "12. ")
+  newline = each("\n", "\r\n")
+  run = each("```", "~~~~")
+
+  var lines: List<Text> = ["Y", "{indent.text}{marker}{run}"], has_strayed = false, is_sound = true
+  for (margin, content) in rows {
+    if indent.text.has('>') and not margin.text.has('>') { continue }
+    lines.push("{margin.text}{content.text}")
+    if content != :blank and margin.column < indent.column + marker.size { has_strayed = true }
+    if has_strayed and content.has_directive { is_sound = false }
+  }
+
+  lines.extend(["{indent.text}{" ".repeat(marker.size)}{run}", "Y"])
+  text = lines.join(newline)
+  if is_sound {
+    expect is_read_rightly(text) and not prose_only(text).has('@')
+  } else {
+    expect prose_only(text) fails Mistake { line: 1, message: "this code block is never closed" }
+  }
+}
