@@ -1,4 +1,5 @@
 // Knows just enough Markdown to tell a handout's prose from its code and comments.
+import ./directives
 import ./mistakes { Mistake }
 
 // What may come before a block that's in a list or a quotation.
@@ -7,7 +8,10 @@ pub const margin_bytes = ascii_set(" \t>")
 const digits = ascii_set("0123456789")
 const rule_bytes = ascii_set("-=*_|: \t")  // These draw a rule, or the line under a title.
 
-data Fence { column: Int, quote_depth: Int, run: Str }
+const tab_stop = 4
+
+// `offset` counts the bytes before the run, and `column` is how far they reach.
+data Fence { offset: Int, column: Int, quote_depth: Int, run: Str }
 
 // Returns a text of the same size and lines, in which code has become backticks and <!-- comments
 // --> have become spaces. What's never closed is refused, since it would hide the rest.
@@ -65,31 +69,55 @@ fn content_of(line: Str) -> Str { line[content_start(line)..].trim_end() }
 
 fn quote_depth(line: Str) -> Int { line[..content_start(line)].count(">") }
 
-fn opening_fence(line: Str) -> Fence? {
-  column = content_start(line)
-  is_backticks = line.get(column) == '`'
-  end = if is_backticks { line.bytes.skip(column, "`") } else { line.bytes.skip(column, "~") }
-  if end - column < 3 or (is_backticks and line[end..].has('`')) { return none }
-  Fence { column, quote_depth: quote_depth(line), run: line[column..end] }
+fn width(margin: Str) -> Int {
+  var column = 0
+  for byte in margin.bytes {
+    column += if byte == '\t' { tab_stop - column % tab_stop } else { 1 }
+  }
+
+  column
 }
 
+// Returns the column where a line's text or list marker begins, or none if it has only a margin.
+fn indentation(line: Str) -> Int? {
+  margin = line.bytes.skip(0, margin_bytes)
+  if line[margin..].is_blank() { none } else { width(line[..margin]) }
+}
+
+fn opening_fence(line: Str) -> Fence? {
+  offset = content_start(line)
+  is_backticks = line.get(offset) == '`'
+  end = if is_backticks { line.bytes.skip(offset, "`") } else { line.bytes.skip(offset, "~") }
+  if end - offset < 3 or (is_backticks and line[end..].has('`')) { return none }
+  Fence {
+    offset,
+    column: width(line[..offset]),
+    quote_depth: quote_depth(line),
+    run: line[offset..end],
+  }
+}
+
+// A line to the fence's left suggests that its author took it for closed, so it can't hide a
+// directive from there on.
 fn fence_end(text: Str, from: Int, fence: Fence) -> Int {
-  var at = from + line_at(text, from).size
+  var at = from + line_at(text, from).size, may_have_ended = false
   while at < text.size {
     line = line_at(text, at + 1)
     at += 1 + line.size
     if fence.is_closed_by(line) { return at }
     if quote_depth(line) < fence.quote_depth { break }
+    if indentation(line) is some(column) and column < fence.column { may_have_ended = true }
+    if may_have_ended and not directives.find(line).is_empty() { break }
   }
 
   fail never_closed("code block", text, from)
 }
 
 fn Fence.is_closed_by(self, line: Str) -> Bool {
-  column = line.bytes.skip(0, margin_bytes)
-  run = line[column..].trim_end()
-  column <= @column + 3
-    and line[..column].count(">") == @quote_depth
+  offset = line.bytes.skip(0, margin_bytes)
+  run = line[offset..].trim_end()
+  offset <= @offset + 3
+    and line[..offset].count(">") == @quote_depth
     and run.starts_with(@run)
     and run.bytes.all(byte => byte == @run[0])
 }
