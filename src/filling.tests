@@ -279,3 +279,15 @@ test "an indented fence may hold directives, or lines to its left" {
     + "Then run:\n\n  ```\nmake flash\n  ```\n\n"
   expect filled(steps + lesson, starter) == steps + filled_lesson
 }
+
+test "a mistyped comment doesn't hide the paragraphs up to an arrow" {
+  expect problems("# Lab\n\nWire it. <!-- check the pin ->\n\n{lesson}\nPB5 --> LED\n", starter)
+    == ["lab.md:3: this comment is never closed"]
+}
+
+test "a comment may be wrapped, and one that begins its line may hide paragraphs" {
+  comments = "Wire it. <!-- was\nat @@ref(none) --> Then look.\n\n"
+    + "<!-- Last year:\n\n@@excerpt(no.c)\n\n-->\n\n"
+  expect filled("{comments}{lesson}\nPB5 --> LED\n", starter)
+    == "{comments}{filled_lesson}\nPB5 --> LED\n"
+}
