@@ -156,3 +156,46 @@ test "a fence hides directives only until a line begins to its left" (rows: FewR
     expect prose_only(text) fails Mistake { line: 1, message: "this code block is never closed" }
   }
 }
+
+// What may come between a comment's first line and its last, and whether a paragraph ends there.
+table Between     | lines: Str     | ends_paragraph: Bool {
+  words           | "N"            | false
+  reference       | "@@ref(N)"     | false
+  stray_backtick  | "` N"          | false
+  hanging_item    | "    - N"      | false
+  hanging_heading | "\t\t# N"      | false
+  blank           | ""             | true
+  deep_blank      | "        "     | true
+  heading         | "# N"          | true
+  rule            | "***"          | true
+  item            | "- N"          | true
+  indented_item   | "   1. N"      | true
+  quotation       | "> N"          | true
+  fence           | "```\nN\n```"  | true
+  comment         | "<!-- N"       | true
+  excerpt         | "@@excerpt(N)" | true
+}
+
+type FewBetween = List<Between> where it.size <= 3
+
+test "a comment outlasts its paragraph only if it begins its line" (middle: FewBetween) {
+  (first, other) = each(containers.filter(pair => pair.0.size == pair.1.size))
+  before = each("", "Y ", "`N`", "Y\nY ", "Y\n", "Y <!-- N\n      - N --> ")
+  newline = each("\n", "\r\n")
+
+  comment = "<!-- N\n" + middle.map(between => "{between.lines}\n").join("") + "N -->"
+  text = "Y\n\n{first}" + "{before}{comment} Y".replace("\n", "\n{other}")
+  begins_line = before is "" | "Y\n"
+  if begins_line or not middle.any(between => between.ends_paragraph) {
+    expect is_read_rightly(text.replace("\n", newline))
+  } else {
+    expect prose_only(text.replace("\n", newline)) fails mistake
+      and mistake == Mistake(2 + before.count("\n"), "this comment is never closed")
+  }
+}
+
+test "one in a heading, a table's row or a comment's line has to close on that line" {
+  before = each("# Y", "| Y |", "<!-- N -->")
+  expect is_read_rightly("{before} <!-- N --> Y\nY")
+  expect prose_only("{before} <!-- N\n{each("", "      ")}N -->") fails Mistake { line: 0, .. }
+}
