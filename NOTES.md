@@ -12,7 +12,7 @@ SPEC.md is a short brief, so these were decided here. The owner may want them ot
 
 These are known to give a poor result, and SPEC.md doesn't say what to do instead.
 - **Should a directive that's printed unfilled be a mistake?** Today it's left with no warning after
-  a `<!--` in mid-line, up to a `-->` paragraphs later, and after `\\`. Near misses such as
+  `\\`. Near misses such as
   `@ref(x)` pass too. Refusing them all would also refuse a handout that teaches the directives.
 - **Is HTML an explanation?** `@@explain(x) &nbsp;<br>` passes, since it has letters. Ignoring tags
   would refuse an explanation that's only an `<img>`.
@@ -77,6 +77,10 @@ Handouts:
 - A fence counts as never closed if a directive is in it, on or after a line whose text begins to the
   left of the opening fence. That includes one that's misspelled or in backticks. A `>` counts as
   indentation, and a tab reaches the next multiple of four columns.
+- A `<!--` that follows other text on its line counts as never closed unless it closes in its own
+  paragraph, heading or table row. An `@@excerpt` or `@@snippet` line ends a paragraph, but no line
+  does that's indented four columns past the paragraph's text. A `<!--` that begins its line, after
+  any indentation, `>` or list marker, may hide several paragraphs.
 - Code in backticks may be wrapped, but ends with its paragraph, or at a directive that begins a line.
 - The handout's line endings are kept, and a byte-order mark is dropped.
 - A source file reports only its first mistake, and callouts are only checked once every directive

@@ -16,17 +16,17 @@ data Fence { offset: Int, column: Int, quote_depth: Int, run: Str }
 // Returns a text of the same size and lines, in which code has become backticks and <!-- comments
 // --> have become spaces. What's never closed is refused, since it would hide the rest.
 pub fn prose_only(text: Str) -> Text {
-  var prose = copy text.bytes, at = 0, block_end = -1
+  var prose = copy text.bytes, at = 0, span_limit = -1, comment_limit = -1
   while at < text.size {
-    if at > block_end { block_end = paragraph_end(text, at) }
+    if at > span_limit { span_limit = paragraph_end(text, at, may_hang: false) }
+    if at > comment_limit { comment_limit = paragraph_end(text, at, may_hang: true) }
     if (at == 0 or text[at - 1] == '\n') and opening_fence(line_at(text, at)) is some(fence) {
       at = hide(edit prose, at, fence_end(text, at, fence), '`')
     } else if text.bytes[at..].starts_with("<!--") {
-      size = text[at + 2..].find_bytes("-->") else fail never_closed("comment", text, at)
-      at = hide(edit prose, at, at + 2 + size + "-->".size, ' ')
+      at = hide(edit prose, at, comment_end(text, at, comment_limit), ' ')
     } else if text[at] == '`' {
       run_end = text.bytes.skip(at, "`")
-      end = code_span_end(text[..block_end], run_end, run_end - at) else run_end
+      end = code_span_end(text[..span_limit], run_end, run_end - at) else run_end
       at = hide(edit prose, at, end, '`')
     } else if text[at] == '\\' and text.get(at + 1) is some('\\' | '`' | '<') {
       at += 2
@@ -122,6 +122,20 @@ fn Fence.is_closed_by(self, line: Str) -> Bool {
     and run.bytes.all(byte => byte == @run[0])
 }
 
+// Only a comment that begins its line may go on past `limit`, where its paragraph ends.
+fn comment_end(text: Str, from: Int, limit: Int) -> Int {
+  size = text[from + 2..].find_bytes("-->") else fail never_closed("comment", text, from)
+  end = from + 2 + size + "-->".size
+  if end > limit and not begins_line(text, from) { fail never_closed("comment", text, from) }
+  end
+}
+
+fn begins_line(text: Str, at: Int) -> Bool {
+  (first_line, last_line) = text[..at].cut_last('\n')
+  before = last_line else first_line
+  content_start(before) == before.size
+}
+
 // A span ends at the next run of as many backticks, unless a directive begins a line before that.
 // So a stray backtick above can't hide one.
 fn code_span_end(text: Str, from: Int, backticks: Int) -> Int? {
@@ -136,18 +150,27 @@ fn code_span_end(text: Str, from: Int, backticks: Int) -> Int? {
   none
 }
 
-// Returns where the paragraph, heading or other block that begins at `from` ends.
-fn paragraph_end(text: Str, from: Int) -> Int {
+// Returns where the paragraph, heading or other block that begins at `from` ends. With `may_hang`,
+// a line that hangs under its first is part of it, whatever that line looks like.
+fn paragraph_end(text: Str, from: Int, may_hang: Bool) -> Int {
   first = line_at(text, from)
   var end = from + first.size
   if stands_alone(first) or content_of(first).starts_with("|") { return end }
   while end < text.size {
     line = line_at(text, end + 1)
-    if stands_alone(line) or interrupts(line, first) { break }
+    looks_new = stands_alone(line) or interrupts(line, first)
+    if looks_new and not (may_hang and hangs_under(line, first)) { break }
     end += 1 + line.size
   }
 
   end
+}
+
+// No block can begin four columns to the right of a paragraph's text.
+fn hangs_under(line: Str, first: Str) -> Bool {
+  indentation(line) is some(column)
+    and column >= width(first[..content_start(first)]) + 4
+    and quote_depth(line) <= quote_depth(first)
 }
 
 // A blank line, a rule, a heading, a table's row, a comment and an excerpt are in no paragraph.

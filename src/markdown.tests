@@ -32,7 +32,10 @@ test "a stray backtick hides nothing" {
 }
 
 test "a comment isn't prose" {
-  expect is_read_rightly(each("Y <!-- N `\n\n```\nN --> Y `", "<!--> Y", "\\<!-- Y"))
+  expect is_read_rightly(
+    each("<!-- N `\n\n```\nN --> Y `", "Y <!-- N ` --> Y `", "<!--> Y", "\\<!-- Y")
+  )
+  expect prose_only("Y <!-- N `\n\n```\nN --> Y `") fails Mistake { line: 0, .. }
 }
 
 test "what's never closed is refused" {
