@@ -118,3 +118,40 @@ test "so it does around a control comment of several lines" {
   comment = "/* @@end(a){each("", " \\")}\n@@begin(b) */{each("", " \\")}"
   check_meaning("#define F \\\n{comment}\nf()\n")
 }
+
+table CommentPiece | written: Str {
+  word             | "é"
+  backslash        | "\\ "
+  star             | "*"
+  tab              | "\t"
+  mark             | "@@end(a)"
+}
+
+type CommentRow = List<CommentPiece> where it.size <= 4
+type JoinedRows = List<CommentRow> where it.size <= 2
+
+fn written(row: [CommentPiece]) -> Text { row.map(piece => piece.written).join("") }
+
+test "a // comment is refused if it would swallow the next line, and otherwise compiles alike" (
+  joined_rows: JoinedRows,
+  last_row: CommentRow,
+) {
+  comment = joined_rows.map(row => "{written(row)}\\\n").join("") + written(last_row)
+  code = "first();\n{each("", "f(); ", "#define F 1 ", "/* a\n */ ")}//{comment}\nnext();\n"
+
+  // A line with only marks and a star is dropped, which leaves the backslash above it.
+  left = last_row.filter(piece => piece is not :tab | :mark)
+  would_join = left.last() == :backslash
+    or (left == [:star] and last_row.has(:mark) and not joined_rows.is_empty())
+  if would_join and comment.contains("é") and not comment.trim_end().ends_with("\\") {
+    expect stripped(code) fails mistake
+      and mistake.line == code.lines().size - 2
+      and mistake.message.ends_with("put the mark on a line of its own")
+  } else {
+    check_meaning(code)
+  }
+}
+
+test "a backslash may be left at the end of a line in a /* comment */" {
+  expect shown("/* --\\ @@begin(a)\n */ f();") == "/* --\\\n */ f();"
+}
