@@ -18,8 +18,6 @@ These are known to give a poor result, and SPEC.md doesn't say what to do instea
   would refuse an explanation that's only an `<img>`.
 - **Should a number be kept apart from the prose?** `buf[i]@@ref(x)` becomes `buf[i](1)`, which
   Markdown shows as a link. Today the author has to leave a space.
-- **Should a mark after a backslash be refused?** `// __/--\ @@begin(r)` is shown as `// __/--\`,
-  which comments out the next line if a student types it into a C file.
 - **Should two separate `#if`s be able to open the same block?** `#ifdef AVR` and `#ifdef ARM`, each
   with a header and its `{`, are refused as an unclosed brace. `#elif` or `#else` works.
 - **Should a mark on a `#warning Don't` line count?** The lone apostrophe hides the comment, as it
@@ -48,6 +46,8 @@ Source files:
 - A comment counts as only marks even with `/ * ! < # \` beside them. A line that's left with only a
   macro's backslash or a long comment's star is removed too. One that ends a macro, under a
   backslash, is shown empty.
+- In C, C++ and Arduino files, it's a mistake if a `//` comment would end with a backslash only
+  because marks were removed, even where no excerpt shows it. A comment with only marks goes whole.
 - Where a mark or comment is removed, the blanks beside it are tidied, and tokens stay apart.
 
 Excerpts:

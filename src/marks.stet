@@ -50,6 +50,7 @@ pub fn strip(originals: [Str], all_tokens: [Token]) -> Stripped {
   }
 
   var marks = List<Mark>(), cuts = List<Cut>()
+  var shortened = List<Token>()  // These // comments lose marks, and keep their words.
   for at, token in all_tokens {
     invariant every cut in cuts {
       any comment in all_tokens[..at] { is_cut_of(cut, comment) }
@@ -65,11 +66,30 @@ pub fn strip(originals: [Str], all_tokens: [Token]) -> Stripped {
     found = directives.find(token.text)
     proof lines_in_token(originals, all_tokens, at)
     marks.append(read_marks(token, found))
-    cuts.append(cuts_in(token, found))
+    own_cuts = cuts_in(token, found)
+    if token.text.starts_with("//") and own_cuts.any(cut => not cut.is_whole_comment) {
+      shortened.push(token)
+    }
+
+    cuts.append(own_cuts)
   }
 
-  Stripped { lines: cut_lines(originals, cuts), marks }
+  lines = cut_lines(originals, cuts)
+  for comment in shortened { check_comment_end(comment, originals, lines) }
+  Stripped { lines, marks }
 }
+
+// In C, a backslash that ends a // comment makes the next line part of it.
+fn check_comment_end(comment: Token, originals: [Str], lines: [Line]) {
+  shown = lines[comment.first_line..comment.last_line + 1].last_where(line => not line.is_control)
+    else panic("the line with the // is shown")
+  if ends_with_backslash(shown.text) and not ends_with_backslash(originals[comment.last_line]) {
+    harm = "without its marks, this comment would end with a backslash and swallow the next line"
+    fail Mistake(comment.last_line, "{harm}: put the mark on a line of its own")
+  }
+}
+
+fn ends_with_backslash(line: Str) -> Bool { line.trim_end().ends_with("\\") }
 
 fn read_marks(comment: Token, found: [Directive]) -> List<Mark> {
   claim if succeeds { are_read(result, found, comment) and are_by_line(result) }
@@ -158,7 +178,7 @@ fn cut_lines(originals: [Str], cuts: [Cut]) -> List<Line> {
       line = Line { text: "" }
     }
 
-    if not line.is_control { is_joined = line.text.trim_end().ends_with("\\") }
+    if not line.is_control { is_joined = ends_with_backslash(line.text) }
     lines.push(line)
     from = to + 1
   }

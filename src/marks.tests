@@ -152,6 +152,7 @@ test "a // comment is refused if it would swallow the next line, and otherwise c
   }
 }
 
-test "a backslash may be left at the end of a line in a /* comment */" {
+test "a backslash may be left at the end of a line that's not in a // comment" {
+  expect shown("#define F \\ // @@begin(a)") == "#define F \\"
   expect shown("/* --\\ @@begin(a)\n */ f();") == "/* --\\\n */ f();"
 }
