@@ -311,3 +311,10 @@ test "a backslash before a mark is harmless in Python, in mid-comment, or with o
   expect filled("@@excerpt(a.c, r)\n", c)
     == "```c\na.c\n1 | void pulse(void) \{\n2 |     // SCK __/--\\__\n3 |     PORTB |= 1;\n5 | }\n```\n"
 }
+
+test "a reference after a bracket doesn't become a link" {
+  prose = "Fills buf[i]@@ref(x), buf[j] @@ref(x) and `buf[k]`@@ref(x), at [line]@@line(x)."
+  expected = "Fills buf[i] (1), buf[j] (1) and `buf[k]`(1), at [line]4."
+  expect filled(lesson.replace("Starts it.", prose), starter)
+    == filled_lesson.replace("Starts it.", expected)
+}
