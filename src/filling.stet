@@ -203,7 +203,8 @@ fn render(handout: Handout, blocks: [List<Text>], numbering: Numbering) -> Text 
 
     match part {
       :prose(text) => pieces.push(text)
-      :mention(mention) => pieces.push(render_mention(mention, numbering))
+      :mention(mention) =>
+        pieces.push(render_mention(mention, handout.parts.get(at - 1), numbering))
       :excerpt(excerpt) => {
         pieces.push(blocks[shown].join(handout.newline + excerpt.margin))
         shown += 1
@@ -214,8 +215,8 @@ fn render(handout: Handout, blocks: [List<Text>], numbering: Numbering) -> Text 
   pieces.join("")
 }
 
-fn render_mention(mention: Mention, numbering: Numbering) -> Text {
-  claim is_mention_text(result, mention, numbering.shown)
+fn render_mention(mention: Mention, before: Part?, numbering: Numbering) -> Text {
+  claim is_mention_text(result, mention, before, numbering.shown)
 
   number = numbering.number_of(mention)
   match mention.kind {

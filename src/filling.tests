@@ -318,3 +318,28 @@ test "a reference after a bracket doesn't become a link" {
   expect filled(lesson.replace("Starts it.", prose), starter)
     == filled_lesson.replace("Starts it.", expected)
 }
+
+// A piece of prose, and what it becomes by itself.
+table Phrase      | written: Str    | shown: Str {
+  word            | "é"             | "é"
+  space           | " "             | " "
+  line_break      | "\nand"         | "\nand"
+  index           | "[i]"           | "[i]"
+  escaped_bracket | `\]`            | `\]`
+  opening_bracket | "["             | "["
+  code            | " `a[k]`"       | " `a[k]`"
+  comment         | "<!--]-->"      | "<!--]-->"
+  reference       | "@@ref(x)"      | "(1)"
+  full_reference  | "@@ref(a.c, x)" | "(1)"
+  line_number     | "@@line(x)"     | "4"
+}
+
+test "no number ever makes a link, and no other space is added" (
+  before: List<Phrase>,
+  after: List<Phrase>,
+) {
+  written = [before, after].map(side => side.map(phrase => phrase.written).join(""))
+  shown = [before, after].map(side => side.map(phrase => phrase.shown).join(""))
+  result = filled("@@excerpt(a.c, r)\n\n{written.join("@@explain(x) So")}", starter)
+  expect result.ends_with("```\n\n" + shown.join("**(1)** So").replace("](", "] ("))
+}

@@ -116,11 +116,14 @@ spec fn are_blocks_of(blocks: [List<Text>], extracts: [Extract], shown: [Point])
     and every at, block in blocks { is_block_of(block, extracts[at], shown) }
 }
 
-spec fn is_mention_text(text: [u8], mention: Mention, shown: [Point]) -> Bool {
+// Markdown reads ]( as the middle of a link, so a reference is kept apart from a bracket.
+spec fn is_mention_text(text: [u8], mention: Mention, before: Part?, shown: [Point]) -> Bool {
+  follows_bracket = before is some(:prose(prose)) and prose.bytes.last() == ']'
   any at, point in shown {
     callouts.is_about(mention, point)
       and text == match mention.kind {
         :explain => "**(" + signed_decimal(at + 1) + ")**"
+        :ref if follows_bracket => " (" + signed_decimal(at + 1) + ")"
         :ref => "(" + signed_decimal(at + 1) + ")"
         :line => signed_decimal(point.source_line + 1)
       }
@@ -138,7 +141,7 @@ spec fn is_piece(
 
   match handout.parts[at] {
     :prose(text) => piece == text
-    :mention(mention) => is_mention_text(piece, mention, shown)
+    :mention(mention) => is_mention_text(piece, mention, handout.parts.get(at - 1), shown)
     :excerpt(excerpt) => blocks.get(excerpts_in(handout.parts[..at]).size) is some(lines)
       and piece.bytes == lines.join(handout.newline.bytes + excerpt.margin.bytes)
   }
