@@ -16,8 +16,6 @@ These are known to give a poor result, and SPEC.md doesn't say what to do instea
   `@ref(x)` pass too. Refusing them all would also refuse a handout that teaches the directives.
 - **Is HTML an explanation?** `@@explain(x) &nbsp;<br>` passes, since it has letters. Ignoring tags
   would refuse an explanation that's only an `<img>`.
-- **Should a number be kept apart from the prose?** `buf[i]@@ref(x)` becomes `buf[i](1)`, which
-  Markdown shows as a link. Today the author has to leave a space.
 - **Should two separate `#if`s be able to open the same block?** `#ifdef AVR` and `#ifdef ARM`, each
   with a header and its `{`, are refused as an unclosed brace. `#elif` or `#else` works.
 - **Should a mark on a `#warning Don't` line count?** The lone apostrophe hides the comment, as it

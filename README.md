@@ -31,7 +31,7 @@ loses its marks. Strings are never touched.
 | `@@excerpt(FILE, REGION, ...)`, on a line of its own | The regions, with the opening and closing lines of the blocks around them. With no region, the whole file. |
 | `@@snippet(FILE, REGION, ...)` | The same, without the blocks around them. |
 | `@@explain(NAME) Some words` | `**(1)** Some words`. Each callout that's shown needs exactly one. |
-| `@@ref(NAME)` | `(1)` |
+| `@@ref(NAME)` | `(1)`, with a space before it if it comes just after a `]`, so that Markdown doesn't make a link. |
 | `@@line(NAME)` | The callout's line number. |
 
 If two files show callouts with one name, say which, as in `@@explain(button.c, period)`. Directives
@@ -79,9 +79,9 @@ Line 41 held only the callout's mark. [NOTES.md](NOTES.md) has the finer rules.
   and wherever the prose explains it or refers to it. A handout is filled only if each has exactly
   one `@@explain` and each name in the prose fits one callout, and that check refuses nothing else.
 - **The whole handout.** Given the prose and the directives that were found in it, the output is
-  that prose, with each directive replaced by its own excerpt or number. There's none if a directive
-  was found faulty. Only that output is passed on to be saved or printed, and `--check` writes no
-  file.
+  that prose, with each directive replaced by its own excerpt or number. An `@@ref`'s number gets a
+  space before it just when it follows a `]`. There's no output if a directive was found faulty.
+  Only that output is passed on to be saved or printed, and `--check` writes no file.
 
 **Only tested,** which is where the proofs stop:
 - telling comments from strings, and reading a directive's word and names

@@ -221,6 +221,8 @@ fn render_mention(mention: Mention, before: Part?, numbering: Numbering) -> Text
   number = numbering.number_of(mention)
   match mention.kind {
     :explain => "**({number})**"
+    // Markdown would show buf[i](1) as a link.
+    :ref if before is some(:prose(text)) and text.ends_with("]") => " ({number})"
     :ref => "({number})"
     :line => "{numbering.shown[number - 1].source_line + 1}"
   }
