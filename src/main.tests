@@ -115,3 +115,19 @@ test "two runs at once act as if one ran after the other" with scenarios {
   second = each("lab.md code -o out.md", "lab.md code -o out.md --check")
   with_tool(() => check_concurrent("lab.md code -o out.md", second))
 }
+
+test "a handout that would mislead is never printed, saved or passed by --check" with scenarios {
+  (prose, code, place) = each(
+    ("1. Run:\n   ```\n\n{handout}\n   ```\n", copy source, "lab.md:2: "),
+    ("Wire it. <!-- check ->\n\n{handout}\nPB5 --> LED\n", copy source, "lab.md:1: "),
+    (copy handout, "// --\\ @@begin(b)\nint b; // @@end(b)\n", "lab1/a.c:1: "),
+  )
+  options = each("", " --check", " -o out.md")
+  with_tool(() => {
+    write_file("lab.md", prose)
+    write_file("code/lab1/a.c", code)
+    result = run_command("lab.md code{options}")
+    expect result.exit_code == 1 and result.stdout == "" and result.stderr.starts_with(place)
+    expect read_file("out.md") is none
+  })
+}
