@@ -1,27 +1,11 @@
 # Notes
 
 ## Open questions
-SPEC.md is a short brief, so these were decided here. The owner may want them otherwise.
-- **Which languages?** C, C++, Arduino sketches and Python (for MicroPython). Any other file, such as
-  assembly, is refused, since its strings can't be told from its comments without knowing its syntax.
-- **What format is a handout?** Markdown, both going in and coming out.
-- **How much surrounding code is enough?** The opening and closing lines of every block around a
-  region, and not only of its function, so that code in a loop or a branch doesn't look unconditional.
-- **Is a line that held only marks a skipped stretch?** No. It's a removed mark, so the line numbers
-  jump over it without a notice.
-
-These are known to give a poor result, and SPEC.md doesn't say what to do instead.
-- **Should a directive that's printed unfilled be a mistake?** Today it's left with no warning after
-  `\\`. Near misses such as
-  `@ref(x)` pass too. Refusing them all would also refuse a handout that teaches the directives.
-- **Is HTML an explanation?** `@@explain(x) &nbsp;<br>` passes, since it has letters. Ignoring tags
-  would refuse an explanation that's only an `<img>`.
-- **Should two separate `#if`s be able to open the same block?** `#ifdef AVR` and `#ifdef ARM`, each
-  with a header and its `{`, are refused as an unclosed brace. `#elif` or `#else` works.
-- **Should a mark on a `#warning Don't` line count?** The lone apostrophe hides the comment, as it
-  does from gcc, so the mark is printed.
-- **Is a table's long item, or a loop inside a macro, a block?** Neither is, so a region in one is
-  shown with just the two ends of the table or the macro.
+- **Does an excerpt's line end a comment's paragraph?** Here it does, since it becomes a code block.
+  So `Wire it. <!-- old:` with an `@@excerpt` and a `-->` straight under it is refused, though
+  Markdown would hide it. Otherwise a mistyped comment could still swallow an excerpt.
+- **Should a backslash in code be refused before a comment with only marks?** That comment goes
+  whole, so `#define A \ // @@begin(r)` is shown as `#define A \`, which takes in the next line.
 
 ## Rules that must always hold
 1. The code that a student reads is the code in the file, apart from removed marks, callouts and
@@ -35,9 +19,12 @@ These are known to give a poor result, and SPEC.md doesn't say what to do instea
 
 ## Other rules
 Source files:
-- The extension chooses the language: .c .h .cc .cpp .cxx .hh .hpp .ino or .py, in either case.
+- The extension chooses the language: .c .h .cc .cpp .cxx .hh .hpp .ino or .py, in either case. Any
+  other file, such as assembly, is refused.
 - A file is refused if it isn't UTF-8, has a lone CR, or has an unclosed comment or multi-line
   string, or braces, `#if`s or Python brackets that don't match. A C macro's braces aren't followed.
+- Two separate `#if`s that open one block are refused as an unclosed brace. `#elif` or `#else` works.
+- A mark after a lone apostrophe, as on a `#warning Don't` line, isn't in a comment, so it's printed.
 - In Python's indentation, a tab reaches the next multiple of eight columns.
 - An unknown `@@word` in a comment is a mistake, as are an empty region, a callout name used twice in
   a file, and a callout that stands alone just before an `@@end` or the end of the file.
@@ -50,6 +37,8 @@ Source files:
 
 Excerpts:
 - Regions are shown in the file's order, however they're listed, and each line is shown once.
+- Every block around a region is shown by its opening and closing lines, and not only its function.
+  A table's long item and a loop inside a macro aren't blocks.
 - Blocks include the other branches' headers of an `if` or `try`, a `case` or `public:` label, an
   `#if` with its branches, and the two ends of a long statement, macro, string or comment.
 - A block's line that begins or ends a long comment or string is shown with the other end.
@@ -58,7 +47,7 @@ Excerpts:
   place of braces is shown by its two ends, even in another branch of the same `if`.
 - A C macro call with no semicolon may be a loop, so it's shown as a header of what follows it.
 - A gap of only blank lines between shown lines is shown, in place of a notice.
-- A skip notice's range includes any lines in it that held only marks.
+- A line that held only marks gets no skip notice, though a notice's range includes any that are in it.
 - Tabs are kept, and never count as spaces when common indentation is removed.
 
 Handouts:
@@ -68,6 +57,8 @@ Handouts:
   doesn't use isn't, since several handouts may share a file.
 - An explanation has to begin on the line of its `@@explain`, with a letter, a digit or some code
   before any next `@@explain`. Other directives don't count as its words. It stays where it was written.
+  HTML counts, even `&nbsp;<br>`.
+- A backslash just before `@@` hides the directive, even after another backslash. `@ref(x)` is prose.
 - A file is named from the sources folder, with no `.` or `..` part, commas or parentheses.
 - An excerpt keeps the spaces and `>` before it, so it can be in a list or a quotation. So indenting
   a directive doesn't hide it, as a fence does. A space is added after a last `>` that has none.
@@ -76,9 +67,11 @@ Handouts:
   left of the opening fence. That includes one that's misspelled or in backticks. A `>` counts as
   indentation, and a tab reaches the next multiple of four columns.
 - A `<!--` that follows other text on its line counts as never closed unless it closes in its own
-  paragraph, heading or table row. An `@@excerpt` or `@@snippet` line ends a paragraph, but no line
-  does that's indented four columns past the paragraph's text. A `<!--` that begins its line, after
-  any indentation, `>` or list marker, may hide several paragraphs.
+  paragraph, heading or table row. One that begins its line, after any indentation, `>` or list
+  marker, may hide several paragraphs.
+- A comment's paragraph ends at a blank line, a heading, a rule, a fence, a new list item or quotation,
+  a row with a `|` at each end, or a line that begins with `<!--`, `@@excerpt` or `@@snippet`. It
+  doesn't end at other HTML, or at a line that's indented four columns or more past its text.
 - Code in backticks may be wrapped, but ends with its paragraph, or at a directive that begins a line.
 - The handout's line endings are kept, and a byte-order mark is dropped.
 - A source file reports only its first mistake, and callouts are only checked once every directive

@@ -22,7 +22,8 @@ command line or an unreadable handout, and 3 if the output can't be written.
 | `@@callout(NAME)` | Marks a point of interest: its own line, or the next one if it stands alone. |
 
 Names have letters, digits, `-` and `_`. A comment with only marks is removed, and any other just
-loses its marks. Strings are never touched.
+loses its marks. Strings are never touched. If that would leave a `//` comment ending with a
+backslash, as in `// SCK __/--\ @@begin(r)`, it's a mistake: put the mark on a line of its own.
 
 ## Writing a handout
 
@@ -36,6 +37,11 @@ loses its marks. Strings are never touched.
 
 If two files show callouts with one name, say which, as in `@@explain(button.c, period)`. Directives
 in backticks, fenced code and `<!-- comments -->` are left alone, as is one written `\@@`.
+
+A fence or a comment that's never closed is a mistake. So is a directive in a fence once a line has
+begun to the left of that fence, and a `<!--` after other text that doesn't close in its paragraph.
+One limit remains: a directive is still left alone, with no warning, inside a fence, or a comment
+that begins its line, which was closed later than its author meant.
 
 [example/lab2.md](example/lab2.md) and [button.c](example/code/button.c) make
 [lab2.filled.md](example/lab2.filled.md), where `@@excerpt(button.c, toggle)` has become:
@@ -87,8 +93,10 @@ Line 41 held only the callout's mark. [NOTES.md](NOTES.md) has the finer rules.
 - telling comments from strings, and reading a directive's word and names
 - that a comment with only marks goes altogether, and that removing one never runs two words or a
   macro's lines together
+- refusing a `//` comment that would be left ending with a backslash
 - finding the blocks, so that an excerpt's function, loops, conditions and labels are among them
-- splitting a handout into prose and directives, and noticing an explanation with no words
+- splitting a handout into prose and directives, and noticing a fence or a comment that was left
+  open, or an explanation with no words
 - reading the file that an excerpt names, and which extension means which language
 - that a sound handout is accepted, and what each mistake says
 - that callouts are numbered in the order shown, that all of the common indentation is removed, that
@@ -98,8 +106,8 @@ Line 41 held only the callout's mark. [NOTES.md](NOTES.md) has the finer rules.
 The tests compare whole handouts with an independent model. Each has several excerpts of two
 generated C or Python files, with branches, loops with and without braces, `#if`, every style of
 comment, tabs and CR LF. They also check the blocks around each line of 16,000 small programs and
-the labels of generated switches, try Markdown's blocks in any order, feed in jumbled files, and
-fill 500 excerpts from a 100,000-line file.
+the labels of generated switches, try Markdown's blocks in any order and its fences and comments in
+lists and quotations, feed in jumbled files, and fill 500 excerpts from a 100,000-line file.
 
 **Checked on every run:** the output isn't the handout or a source that it names, and no source is
 read from outside the sources folder.
