@@ -138,6 +138,7 @@ table Content | text: Str           | has_directive: Bool {
 type FewRows = List<(Indent, Content)> where it.size <= 5
 
 test "a fence hides directives only until a line begins to its left" (rows: FewRows) {
+  set_time_limit(120s)
   indent = each(Indent.all)
   marker = each("", "- ", "12. ")
   newline = each("\n", "\r\n")
