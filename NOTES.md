@@ -1,21 +1,27 @@
 # Notes
 
 ## Open questions
-- **Does an excerpt's line end a comment's paragraph?** Here it does, since it becomes a code block.
-  So `Wire it. <!-- old:` with an `@@excerpt` and a `-->` straight under it is refused, though
-  Markdown would hide it. Otherwise a mistyped comment could still swallow an excerpt.
-- **Should a backslash in code be refused before a comment with only marks?** That comment goes
-  whole, so `#define A \ // @@begin(r)` is shown as `#define A \`, which takes in the next line.
+- **Should an answer that's commented out be refused?** Like any directive, `@@answer` is left alone
+  in a fence, or in a comment that begins its line. So it opens no answer there, and the text under
+  it is in the students' Markdown. Refusing it would stop a handout from showing the syntax.
+- **Is a solution inside a macro a mistake if a larger solution takes the whole macro?** Here it is,
+  since each opening mark is judged by itself, though nothing would leak.
 
 ## Rules that must always hold
-1. The code that a student reads is the code in the file, apart from removed marks, callouts and
-   common indentation.
-2. Every printed line number is that line's real number in its file.
-3. No code is left out silently: every skipped stretch is shown.
-4. An excerpt has all of the regions that it names, and the lines of the functions around them.
-5. Something that looks like a mark inside a string is left alone.
-6. Every callout that's shown has a number of its own and exactly one explanation.
-7. A handout with a mistake in it is never written, and a run never overwrites its own inputs.
+1. No text from a solution or an answer reaches the students' edition or a starter. This outranks
+   every rule that would show it.
+2. The code that a student reads is the code in the file, apart from removed marks, callouts, common
+   indentation and tasks.
+3. Every printed line number is that line's real number in its file, and in that file's starter.
+4. No code is left out silently: every skipped stretch is shown, and every task that's held back.
+5. An excerpt has all of the regions that it names, and the lines of the functions around them. For
+   students, a task's notice stands for any of those that are secret.
+6. Something that looks like a mark inside a string is left alone.
+7. Every callout that's shown has a number of its own, which is the same in both editions, and
+   exactly one explanation in each edition that shows it.
+8. With no solutions or answers, the two editions are the same.
+9. A handout with a mistake in either edition is never written, nor is a starter of a source with
+   one, and a run never overwrites its own inputs.
 
 ## Other rules
 Source files:
@@ -32,8 +38,20 @@ Source files:
   macro's backslash or a long comment's star is removed too. One that ends a macro, under a
   backslash, is shown empty.
 - In C, C++ and Arduino files, it's a mistake if a `//` comment would end with a backslash only
-  because marks were removed, even where no excerpt shows it. A comment with only marks goes whole.
+  because marks were removed, even where no excerpt shows it.
+- A comment with only marks goes whole, so `#define A \ // @@begin(r)` is shown as `#define A \`.
 - Where a mark or comment is removed, the blanks beside it are tidied, and tokens stay apart.
+
+Solutions and starters:
+- A scattered region is secret only in the stretches that `@@solution` opens.
+- A solution can't take only some lines of any `#` line that's continued, such as a long `#if`. A
+  comment has words if it has anything but marks and `/ * ! < # \`. Lines of only marks don't count.
+- A blank line between two solutions parts their tasks. One inside a solution counts, even at its end.
+- A line of only marks that's shown empty, under a backslash, doesn't count at a task's end either.
+- A blank line beside a task's notice is shown only if the instructor's edition shows it.
+- A starter keeps a byte-order mark. A line of only marks keeps its backslash wherever it continues
+  the line above, as in a continued `//` comment, unless it's inside a task.
+- A starter's `-o` that names its own source exits 2, as does giving a handout too.
 
 Excerpts:
 - Regions are shown in the file's order, however they're listed, and each line is shown once.
@@ -51,8 +69,13 @@ Excerpts:
 - Tabs are kept, and never count as spaces when common indentation is removed.
 
 Handouts:
-- Callouts are numbered through the whole handout, as they're first shown. One that's shown again
-  keeps its number, and one on a function's header counts even if that's only shown as context.
+- Callouts are numbered through the students' edition, as they're first shown, and then through the
+  instructor's. One that's shown again keeps its number, and one on a function's header counts even
+  if that's only shown as context.
+- A mistake that both editions have is listed once. One that only the students' has says so.
+- A name that fits two callouts in the instructor's edition needs its file outside answers too.
+- `@@answer` and `@@end` may have spaces and `>` before them, which go with their line. Answers may
+  share a name, and may be empty.
 - Explaining or referring to a callout that no excerpt shows is a mistake. A mark that the handout
   doesn't use isn't, since several handouts may share a file.
 - An explanation has to begin on the line of its `@@explain`, with a letter, a digit or some code
@@ -72,6 +95,7 @@ Handouts:
 - A comment's paragraph ends at a blank line, a heading, a rule, a fence, a new list item or quotation,
   a row with a `|` at each end, or a line that begins with `<!--`, `@@excerpt` or `@@snippet`. It
   doesn't end at other HTML, or at a line that's indented four columns or more past its text.
+- It also ends at a line that has only an `@@answer` or an `@@end`, however far that's indented.
 - Code in backticks may be wrapped, but ends with its paragraph, or at a directive that begins a line.
 - The handout's line endings are kept, and a byte-order mark is dropped.
 - A source file reports only its first mistake, and callouts are only checked once every directive
