@@ -6,7 +6,7 @@ import ./listing { Line }
 import ./mistakes { Mistake }
 import ./tokens { Token }
 
-pub type MarkKind = begin | end | callout
+pub type MarkKind = begin | solution | end | callout
 pub data Mark { kind: MarkKind, name: Text, line: Int }
 pub data Stripped { lines: List<Line>, marks: List<Mark> }
 
@@ -110,8 +110,11 @@ fn read_marks(comment: Token, found: [Directive]) -> List<Mark> {
 fn read_mark(directive: Directive, line: Int) -> Mark {
   claim if succeeds { is_read(result, directive) and result.line == line }
 
-  kind = MarkKind.from_name(directive.word)
-    else fail Mistake(line, "@@{directive.word} isn't a mark: use @@begin, @@end or @@callout")
+  kind = MarkKind.from_name(directive.word) else {
+    known = "@@begin, @@solution, @@end or @@callout"
+    fail Mistake(line, "@@{directive.word} isn't a mark: use {known}")
+  }
+
   some([name]) = directive.arguments else fail Mistake(line, "expected @@{kind.name}(NAME)")
   directives.check_name(name, line)
   Mark { kind, name, line }

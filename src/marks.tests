@@ -52,7 +52,7 @@ test "strings and comments without marks are untouched" {
 test "a mark that's misspelled or malformed is refused" {
   expect stripped("\n// @@calout(a)") fails Mistake {
     line: 1,
-    message: "@@calout isn't a mark: use @@begin, @@end or @@callout",
+    message: "@@calout isn't a mark: use @@begin, @@solution, @@end or @@callout",
   }
 
   expect stripped(each("// @@begin a", "// @@begin(a, b)")) fails Mistake {

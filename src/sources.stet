@@ -10,6 +10,7 @@ import ./mistakes { Mistake }
 import ./python_blocks
 import ./python_tokens
 import ./selection { covers }
+import ./solutions
 import ./tokens { Token }
 
 pub table Language | tag: Str {
@@ -35,6 +36,7 @@ pub type Source {
   pub readonly regions: Map<Text, List<Span>>,  // A scattered region has several spans.
   pub readonly callouts: List<Callout>,         // These are in the file's order.
   pub readonly blocks: List<Block>,
+  pub readonly in_task: List<Bool>,  // This flags the lines that are kept from students.
 }
   // A callout is on a line that can be shown, and no other in the file has its name.
   claim are_on_code(@callouts, @lines) and have_own_names(@callouts)
@@ -51,6 +53,7 @@ pub fn parse(language: Language, contents: [u8]) -> Source {
       and if marks.strip(text.lines(), all_tokens) returns stripped {
         are_regions_of(result.regions, stripped.marks, result.lines)
           and are_callouts_of(result.callouts, stripped.marks, result.lines)
+          and solutions.are_tasks_of(result.in_task, stripped.marks, result.lines, text.lines())
       }
   }
 
@@ -72,6 +75,7 @@ pub fn parse(language: Language, contents: [u8]) -> Source {
     regions,
     callouts,
     blocks: with_token_ends(found, long),
+    in_task: solutions.find_tasks(stripped, originals),
   }
 }
 
@@ -143,7 +147,7 @@ fn pair_regions(found: [Mark], lines: [Line]) -> Map<Text, List<Span>> {
     invariant has_spans_of(regions, found[..at], lines)
 
     match mark.kind {
-      :begin => {
+      :begin | :solution => {
         if open.get(mark.name) is some(first) {
           fail Mistake(mark.line, "region {mark.name} is already open, since line {first + 1}")
         }
@@ -164,7 +168,9 @@ fn pair_regions(found: [Mark], lines: [Line]) -> Map<Text, List<Span>> {
   }
 
   if open.entry_list().min_by(entry => entry.value) is some(unclosed) {
-    fail Mistake(unclosed.value, "@@begin({unclosed.key}) has no @@end")
+    opener = found.last_where(mark => mark.name == unclosed.key and mark.kind != :callout)
+      else panic("a mark opened it")
+    fail Mistake(opener.line, "@@{opener.kind.name}({opener.name}) has no @@end")
   }
 
   regions
@@ -217,7 +223,7 @@ fn place_callouts(found: [Mark], lines: [Line]) -> List<Callout> {
         line = marked_at.get(latest.name) else panic("every callout's mark is recorded")
         fail points_at_nothing(latest.name, line)
       }
-      :begin => {}
+      :begin | :solution => {}
     }
   }
 

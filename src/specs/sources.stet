@@ -1,15 +1,15 @@
 // What a file's marks mean. Only claims use this.
 part of sources
 
-// The line of the region's latest @@begin, unless an @@end has followed it.
+// The line of the region's latest @@begin or @@solution, unless an @@end has followed it.
 spec fn open_since(found: [Mark], name: Text) -> Int? {
   last = found.last() else return none
-  if last.name == name and last.kind == :begin { return last.line }
+  if last.name == name and last.kind is :begin | :solution { return last.line }
   if last.name == name and last.kind == :end { return none }
   open_since(found[..found.size - 1], name)
 }
 
-// The line is between one of the region's @@begins and the @@end that follows it.
+// The line is between a mark that opens the region and the @@end that follows it.
 spec fn is_marked(found: [Mark], name: Text, line: Int) -> Bool {
   last = found.last() else return false
   earlier = found[..found.size - 1]
