@@ -140,6 +140,12 @@ fn cuts_in(comment: Token, found: [Directive]) -> List<Cut> {
   })
 }
 
+// Says whether a comment has anything in it but well-formed marks and what may stand beside them.
+pub fn has_words(comment: Token) -> Bool {
+  found = directives.find(comment.text)
+  found.any(mark => mark.arguments is none) or not is_control_comment(comment.text, found)
+}
+
 fn is_control_comment(comment: Str, found: [Directive]) -> Bool {
   proved require every mark in found { is_whole_directive(comment, mark.from, mark.to) }
   claim if result and found.size > 0 { holds_only_marks(comment) }

@@ -4,12 +4,22 @@ part specs/solutions
 import ./blocks { Span }
 import ./listing { Line }
 import ./marks { Mark, Stripped }
+import ./mistakes { Mistake }
 import ./selection { covers }
+import ./tokens { Token }
+
+// A string, a macro or a comment, which a solution has to take whole or not at all.
+data Whole { what: Str, lines: Span }
 
 // Returns a flag for each line. Tasks never touch, so each run of flags is one task.
-pub fn find_tasks(stripped: Stripped, originals: [Str]) -> List<Bool> {
+pub fn find_tasks(stripped: Stripped, originals: [Str], all_tokens: [Token]) -> List<Bool> {
   require stripped.lines.size == originals.size
-  claim are_tasks_of(result, stripped.marks, stripped.lines, originals)
+  claim if succeeds {
+    are_tasks_of(result, stripped.marks, stripped.lines, originals)
+  }
+
+  spans = spans_of(stripped.marks)
+  if spans.is_empty() { return List.filled(originals.size, false) }
 
   // A line of only marks is shown empty if it's under a backslash, and is otherwise a control line.
   only_marks = List.filled_by(originals.size, at => {
@@ -17,7 +27,8 @@ pub fn find_tasks(stripped: Stripped, originals: [Str]) -> List<Bool> {
     line.is_control or (line.text.is_blank() and not originals[at].is_blank())
   })
 
-  join_runs(selection.lines_in(spans_of(stripped.marks), originals.size), only_marks)
+  check_edges(spans, wholes_in(all_tokens), only_marks)
+  join_runs(selection.lines_in(spans, originals.size), only_marks)
 }
 
 // Each span runs from the line of an @@solution to that of its @@end.
@@ -37,6 +48,50 @@ fn spans_of(found: [Mark]) -> List<Span> {
   }
 
   spans
+}
+
+// Any # line counts as a macro, with the comments and the continued lines that are part of it.
+fn wholes_in(all_tokens: [Token]) -> List<Whole> {
+  var wholes = List<Whole>(), macro_start: Int? = none
+  for at, token in all_tokens {
+    if token.first_line < token.last_line and (token.kind == :string or marks.has_words(token)) {
+      wholes.push(Whole { what: token.kind.name, lines: Span(token.first_line, token.last_line) })
+    }
+
+    if token.starts_line and token.kind == :symbol and token.text == "#" {
+      macro_start = token.first_line
+    }
+
+    if all_tokens.get(at + 1)?.starts_line != false and macro_start.take() is some(first) {
+      wholes.push(Whole { what: "macro", lines: Span(first, token.last_line) })
+    }
+  }
+
+  wholes
+}
+
+fn check_edges(spans: [Span], wholes: [Whole], only_marks: [Bool]) {
+  // This has each line that something ties to the next.
+  var ties = Map<Int, Str>()
+  for whole in wholes {
+    lines = trimmed(whole.lines, only_marks)
+    for line in lines.first..lines.last { ties[line] = whole.what }
+  }
+
+  for span in spans.sorted_by(span => span.first) {
+    lines = trimmed(span, only_marks)
+    if (ties.get(lines.first - 1) else ties.get(lines.last)) is some(what) {
+      fail Mistake(span.first, "this solution takes only some lines of a {what}: take all or none")
+    }
+  }
+}
+
+// Leaves off the lines of only marks at each end. The span has to have some other line.
+fn trimmed(span: Span, only_marks: [Bool]) -> Span {
+  var lines = span
+  while only_marks[lines.first] { lines.first += 1 }
+  while only_marks[lines.last] { lines.last -= 1 }
+  lines
 }
 
 // A line of only marks is in a task just when it's between two of that task's other lines.

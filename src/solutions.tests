@@ -55,3 +55,73 @@ test "a blank line counts in a solution, and parts two tasks" {
     "b; // @@solution(t) @@end(t)",
   ]) == ".###..#"
 }
+
+test "a solution can't take only some lines of a macro" {
+  macro = "#define PULSE() do \{ \\\n    /* @@solution(s) */ \\\n    on(); \\\n"
+    + "    /* @@end(s) */ \\\n} while (0)\n"
+  expect tasks([macro]) fails Mistake {
+    line: 1,
+    message: "this solution takes only some lines of a macro: take all or none",
+  }
+}
+
+test "the mistake is at the first opening mark that has one, even inside another solution" {
+  expect tasks([
+    "// @@solution(outer)",
+    "/* one",
+    "   two @@solution(first)",
+    "   three @@solution(second) @@end(second)",
+    "*/",
+    "// @@end(first) @@end(outer)",
+  ]) fails Mistake { line: 2, .. }
+}
+
+// Each has two lines or more. A mark can go at the < on its first, and at the > on its last.
+table Long         | text: Str                              | language: Language | what: Str? {
+  raw_string       | "/*<*/ s = R\"(\n\n)\"; /*>*/"         | :cpp               | "string"
+  joined_string    | "/*<*/ s = \"a\\\nb\"; /*>*/"          | :c                 | "string"
+  macro            | "#define A /*<*/ \\\n  1 /*>*/"        | :c                 | "macro"
+  condition        | "#if A /*<*/ \\\n  && B /*>*/\n#endif" | :c                 | "macro"
+  macro_comment    | "#define A /*<*/ \\\n  // why >"       | :c                 | "macro"
+  macro_of_comment | "#define A /*<\n>*/ 1"                 | :c                 | "macro"
+  comment          | "/* why <\n * so >*/"                  | :c                 | "comment"
+  comment_ends     | "/*<\n * why\n >*/"                    | :c                 | "comment"
+  joined_comment   | "// why < \\\n so >"                   | :c                 | "comment"
+  control_comment  | "a; /*<\n>*/ b;"                       | :c                 | none
+  bare_comment     | "a; /*<*/ /*\n*/ b; /*>*/"             | :c                 | none
+  statement        | "f(1, /*<*/ \\\n  2); /*>*/"           | :c                 | none
+  two_strings      | "s = \"a\" /*<*/\n  \"b\"; /*>*/"      | :c                 | none
+  two_macros       | "#define A /*<*/\n#define B /*>*/"     | :c                 | none
+  two_comments     | "// why <\n// so >"                    | :c                 | none
+  python_comments  | "# why < \\\n# so >"                   | :python            | none
+}
+
+test "a solution may take all of anything, and either end of what isn't one piece" {
+  long = each(Long.all)
+  (first, last) = each(
+    (" @@solution(s) @@end(s) ", ""),
+    ("", " @@solution(s) @@end(s) "),
+    (" @@solution(s) ", " @@end(s) "),
+  )
+  code = "a\n" + long.text.replace("<", first).replace(">", last)
+  if long.what is some(what) and (first.is_empty() or last.is_empty()) {
+    expect tasks([code], long.language) fails mistake
+      and mistake.line == code.cut_text("@@solution").0.count("\n")
+      and mistake.message.contains("only some lines of a {what}")
+  } else {
+    expect tasks([code], long.language).has('#')
+  }
+}
+
+test "a Python string is taken whole too" {
+  strings = "s = '''a\n''' + '''b\n'''"
+  expect tasks(["# @@solution(s)", strings, "# @@end(s)"], :python) == ".###."
+  expect tasks(["a", "{strings}  # @@solution(s)", "b  # @@end(s)"], :python) fails Mistake {
+    line: 3,
+    ..,
+  }
+}
+
+test "a solution may begin on a line of only marks that ends a macro" {
+  expect tasks(["#define A \\", "  1 \\", "  /* @@solution(s) */", "b; // @@end(s)"]) == "...#"
+}

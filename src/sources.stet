@@ -75,7 +75,7 @@ pub fn parse(language: Language, contents: [u8]) -> Source {
     regions,
     callouts,
     blocks: with_token_ends(found, long),
-    in_task: solutions.find_tasks(stripped, originals),
+    in_task: solutions.find_tasks(stripped, originals, all_tokens),
   }
 }
 
