@@ -135,7 +135,7 @@ fn extract(excerpt: Excerpt, source: Source) -> Extract {
   Extract {
     file: excerpt.file,
     language: source.language,
-    listing: listing.lay_out(source.lines, wanted),
+    listing: listing.lay_out(source.lines, wanted, List.filled(wanted.size, false)),
     points: source.callouts.filter(callout => wanted[callout.line]).map(callout => Point {
       file: excerpt.file,
       name: callout.name,

@@ -1,4 +1,5 @@
-// Lays out chosen lines of a file as a numbered listing, with a notice for each skipped stretch.
+// Lays out chosen lines of a file as a numbered listing, with a notice for each skipped stretch,
+// and for each task that's held back.
 
 // A line of a source file, after its marks have been removed.
 pub data Line {
@@ -9,7 +10,10 @@ pub data Line {
 pub fn Line.has_content(self) -> Bool { not @is_control and not @text.is_blank() }
 
 // Line numbers start at 1, and a stretch includes both of its ends.
-pub type Row = code(number: Int, text: Text) | skipped(first: Int, last: Int)
+pub type Row =
+  | code(number: Int, text: Text)
+  | skipped(first: Int, last: Int)
+  | task(first: Int, last: Int)
 
 pub data Listing { indent: Text, rows: List<Row> }
 
@@ -18,28 +22,39 @@ const blanks = ascii_set(" \t")
 pub spec fn first_number(row: Row) -> Int {
   match row {
     :code(number, _) => number
-    :skipped(first, _) => first
+    :skipped(first, _) | :task(first, _) => first
   }
 }
 
 spec fn last_number(row: Row) -> Int {
   match row {
     :code(number, _) => number
-    :skipped(_, last) => last
+    :skipped(_, last) | :task(_, last) => last
   }
 }
 
-spec fn is_truthful(row: Row, lines: [Line], wanted: [Bool], indent: Str) -> Bool {
-  require wanted.size == lines.size
+spec fn is_truthful(row: Row, lines: [Line], wanted: [Bool], hidden: [Bool], indent: Str) -> Bool {
+  require wanted.size == lines.size == hidden.size
 
   match row {
     :code(number, text) => 1 <= number <= lines.size
       and wanted[number - 1]
+      and not hidden[number - 1]
       and not lines[number - 1].is_control
       and is_dedented(text, lines[number - 1].text, indent)
     :skipped(first, last) => 1 <= first <= last <= lines.size
       and every at in first - 1..last { lines[at].is_control or not wanted[at] }
+    :task(first, last) => is_whole_task(hidden, first, last)
+      and any at in first - 1..last { wanted[at] and not lines[at].is_control }
   }
+}
+
+// The lines with these numbers are hidden, and those on either side aren't.
+pub spec fn is_whole_task(hidden: [Bool], first: Int, last: Int) -> Bool {
+  1 <= first <= last <= hidden.size
+    and every at in first - 1..last { hidden[at] }
+    and (first == 1 or not hidden[first - 2])
+    and (last == hidden.size or not hidden[last])
 }
 
 // A blank line may be shorter than the indentation, and is then shown as empty.
@@ -49,6 +64,10 @@ spec fn is_dedented(shown: Str, original: Str, indent: Str) -> Bool {
 
 pub spec fn shows(listing: Listing, line: Int) -> Bool {
   any row in listing.rows { row is :code(number, _) and number == line + 1 }
+}
+
+pub spec fn holds_back(listing: Listing, line: Int) -> Bool {
+  any row in listing.rows { row is :task(first, last) and first <= line + 1 <= last }
 }
 
 // Each numbered row is that line of the file, less one shared indentation. The rows are in order,
@@ -69,37 +88,56 @@ pub spec fn is_faithful(listing: Listing, lines: [Line]) -> Bool {
     }
 }
 
-// `wanted` says for each line whether to show it.
-pub fn lay_out(lines: [Line], wanted: [Bool]) -> Listing {
-  require wanted.size == lines.size
+// `wanted` says for each line whether to show it. Each run of `hidden` lines is a task, which
+// becomes one notice if any of it is wanted.
+pub fn lay_out(lines: [Line], wanted: [Bool], hidden: [Bool]) -> Listing {
+  require wanted.size == lines.size == hidden.size
   claim is_faithful(result, lines)
-  claim every at, line in lines { shows(result, at) == (wanted[at] and not line.is_control) }
+  claim every at, line in lines {
+    shows(result, at) == (wanted[at] and not line.is_control and not hidden[at])
+  }
 
-  // Each numbered row is that line of the file, and no notice hides a line that was wanted.
-  claim every row in result.rows { is_truthful(row, lines, wanted, result.indent) }
+  claim every at, line in lines {
+    if wanted[at] and not line.is_control and hidden[at] { holds_back(result, at) }
+  }
 
-  indent = common_indent(lines, wanted)
+  // Each numbered row is that line of the file, and no skip notice hides a line that was wanted.
+  claim every row in result.rows { is_truthful(row, lines, wanted, hidden, result.indent) }
+
+  indent = common_indent(lines, wanted, hidden)
   var rows = List<Row>(), done = 0
   for at, line in lines {
     invariant every passed in done..at { lines[passed].is_control or not wanted[passed] }
 
-    if line.is_control or not wanted[at] { continue }
-    if has_source(lines[done..at]) { rows.push(:skipped(done + 1, at)) }
-    rows.push(:code(at + 1, dedent(line.text, indent)))
-    done = at + 1
+    if line.is_control or not wanted[at] or at < done { continue }
+    (from, to) = if hidden[at] { task_around(hidden, at) } else { (at, at + 1) }
+    if has_source(lines[done..from]) { rows.push(:skipped(done + 1, from)) }
+    rows.push(if hidden[at] { :task(from + 1, to) } else { :code(to, dedent(line.text, indent)) })
+    done = to
   }
 
   if has_source(lines[done..]) { rows.push(:skipped(done + 1, lines.size)) }
   Listing { indent, rows }
 }
 
+// Returns the index of the task's first line, and the one after its last.
+fn task_around(hidden: [Bool], at: Int) -> (Int, Int) {
+  require 0 <= at < hidden.size and hidden[at]
+  claim result.0 <= at < result.1 and is_whole_task(hidden, result.0 + 1, result.1)
+
+  var from = at, to = at + 1
+  while from > 0 and hidden[from - 1] { from -= 1 }
+  while to < hidden.size and hidden[to] { to += 1 }
+  (from, to)
+}
+
 fn has_source(lines: [Line]) -> Bool { lines.any(line => not line.is_control) }
 
 // Tabs and spaces are compared as they are, since a tab's width isn't known.
-fn common_indent(lines: [Line], wanted: [Bool]) -> Text {
+fn common_indent(lines: [Line], wanted: [Bool], hidden: [Bool]) -> Text {
   var common: Text? = none
   for at, line in lines {
-    if not wanted[at] or not line.has_content() { continue }
+    if not wanted[at] or hidden[at] or not line.has_content() { continue }
     indent = line.text[..line.text.bytes.skip(0, blanks)]
     common = if common is some(so_far) { copy indent.common_prefix(so_far) } else { copy indent }
   }
@@ -119,6 +157,13 @@ spec fn row_text(row: Row, callouts: [Int]) -> [u8] {
       + " |"
       + (if text.is_empty() { "" } else { " " + text.bytes })
       + arrow_text(callouts)
+    :task(first, last) if first == last =>
+      ": ... line " + signed_decimal(first) + " is yours to write ..."
+    :task(first, last) => ": ... lines "
+      + signed_decimal(first)
+      + "-"
+      + signed_decimal(last)
+      + " are yours to write ..."
     :skipped(first, last) if first == last => ": ... line " + signed_decimal(first) + " skipped ..."
     :skipped(first, last) =>
       ": ... lines " + signed_decimal(first) + "-" + signed_decimal(last) + " skipped ..."
@@ -147,6 +192,7 @@ pub fn Listing.render(self, callouts: Map<Int, List<Int>>) -> List<Text> {
   @rows.map(row => match row {
     :code(number, text) => render_code(number, text, callouts.get(number) else [], width)
     :skipped(first, last) => render_notice(first, last, width)
+    :task(first, last) => render_task(first, last, width)
   })
 }
 
@@ -175,6 +221,13 @@ fn render_notice(first: Int, last: Int, width: Int) -> Text {
 
   stretch = if first == last { "line {first}" } else { "lines {first}-{last}" }
   "{"".pad_start(width)} : ... {stretch} skipped ..."
+}
+
+fn render_task(first: Int, last: Int, width: Int) -> Text {
+  claim is_printed(result, :task(first, last), [])
+
+  stretch = if first == last { "line {first} is" } else { "lines {first}-{last} are" }
+  "{"".pad_start(width)} : ... {stretch} yours to write ..."
 }
 
 // Code with tabs has to start on a tab stop, or it wouldn't line up as it does in an editor.

@@ -1,8 +1,10 @@
 // Each line begins with + if it's wanted, - if it isn't, or @ if it's a wanted control line.
+// A task's lines end with a !.
 fn printed(lines: [Str], callouts: Map<Int, List<Int>> = Map()) -> List<Text> {
   listing = lay_out(
     lines.map(line => Line { text: line[1..], is_control: line.starts_with("@") }),
     lines.map(line => not line.starts_with("-")),
+    lines.map(line => line.ends_with("!")),
   )
   listing.render(callouts)
 }
@@ -39,3 +41,20 @@ test "numbers line up, and callouts follow their line" {
 }
 
 test "an empty file has no rows" { expect printed([]).is_empty() }
+
+test "a task with a wanted line becomes one notice, and any other is skipped" {
+  expect printed(["-a", "-b!", "+c!", "@!", "+d!", "-e!", "+f", "-g!", "@!", "-h!", "-i", "+j!"])
+    == [
+      "  : ... line 1 skipped ...",
+      "  : ... lines 2-6 are yours to write ...",
+      "7 | f",
+      "  : ... lines 8-11 skipped ...",
+      "  : ... line 12 is yours to write ...",
+    ]
+}
+
+test "a task's indentation, tabs and numbers don't change the lines that are printed" {
+  var lines: List<Str> = ["+    a"]
+  for _ in 0..10 { lines.push("+\tb!") }
+  expect printed(lines) == ["1 | a", "  : ... lines 2-11 are yours to write ..."]
+}
