@@ -1,4 +1,5 @@
-// Turns a handout into the finished one, or into the list of its mistakes. It uses no ports.
+// Turns a handout into its two finished editions, or into the list of its mistakes. It uses no
+// ports.
 part specs/filling
 
 import ./blocks { Span }
@@ -14,81 +15,104 @@ pub data Rejected { problems: List<Text> }
 
 pub data Unreadable { reason: Text }
 
+// Both are always made, so that they can't disagree, and a mistake in either refuses both.
+pub data Filled { students: Text, instructors: Text }
+
+type Edition = students | instructors
+
+// One edition, which has a text unless its prose and its callouts disagree.
+data Draft { numbering: Numbering, mistakes: List<Mistake>, text: Text? }
+
 data Extract { file: Text, language: Language, listing: Listing, points: List<Point> }
 
-pub fn fill(name: Str, contents: [u8], read_source: fn(Str) -> List<u8> fails Unreadable) -> Text {
-  // The steps are joined up: what's returned is this handout, finished with its own extracts.
+pub fn fill(
+  name: Str,
+  contents: [u8],
+  read_source: fn(Str) -> List<u8> fails Unreadable,
+) -> Filled {
+  // The steps are joined up: what's returned is this handout, finished with its own sources.
   claim if succeeds {
     last handouts.parse(contents) returned handout
-      and last extract_all(_, asked, _) returned extracts
+      and last load_all(_, asked, _) returned loaded
       and identical(asked, handout)
-      and is_finished(result, handout, extracts)
+      and are_editions(result, handout, loaded)
   }
 
   handout = handouts.parse(contents) catch e { fail rejected(name, [e]) }
-  finish(name, handout, extract_all(name, handout, read_source))
+  finish(name, handout, load_all(name, handout, read_source))
 }
 
-fn finish(name: Str, handout: Handout, extracts: [Extract]) -> Text {
-  claim if succeeds { is_finished(result, handout, extracts) }
+fn finish(name: Str, handout: Handout, loaded: Map<Text, Source>) -> Filled {
+  claim if succeeds { are_editions(result, handout, loaded) }
 
-  var numbering = Numbering(), blocks = List<List<Text>>()
+  students = draft(handout, loaded, :students, Numbering())
+  instructors = if loaded.any((_, source) => source.in_task.has(true)) {
+    draft(handout, loaded, :instructors, students.numbering)
+  } else {
+    students
+  }
+
+  if students.text is some(for_students) and instructors.text is some(for_instructors) {
+    return Filled { students: for_students, instructors: for_instructors }
+  }
+
+  found = instructors.mistakes
+    + students.mistakes
+      .filter(mistake => not instructors.mistakes.has(mistake))
+      .map(mistake => Mistake(mistake.line, "in the students' edition, {mistake.message}"))
+  fail rejected(name, found.sorted_by(mistake => mistake.line))
+}
+
+// Callouts that are in `earlier` keep their numbers, and the rest follow as they're shown.
+fn draft(
+  handout: Handout,
+  loaded: Map<Text, Source>,
+  edition: Edition,
+  earlier: Numbering,
+) -> Draft {
+  claim if result.text is some(text) {
+    is_edition(text, handout, loaded, edition, earlier.shown, result.numbering.shown)
+  }
+
+  extracts = extract_all(handout, loaded, edition)
+  var numbering = earlier, blocks = List<List<Text>>()
   for at, extracted in extracts {
-    invariant are_numbered(extracts[..at], numbering.shown)
+    invariant are_numbered(extracts[..at], earlier.shown, numbering.shown)
 
     blocks.push(code_block(extracted, edit numbering))
   }
 
   found = numbering.check(handout.mentions())
-  if not found.is_empty() {
-    fail rejected(name, found.sorted_by(mistake => mistake.line))
-  }
-
-  render(handout, blocks, numbering)
+  text = if found.is_empty() { render(handout, blocks, numbering) } else { none }
+  Draft { numbering, mistakes: found, text }
 }
 
 fn rejected(file: Str, found: [Mistake]) -> Rejected {
   Rejected { problems: found.map(mistake => mistake.describe(file)) }
 }
 
-// Returns an extract for each excerpt, in order. Each file is read once, and if it's broken, that's
-// reported once.
-fn extract_all(
+// Returns the files that the excerpts name, which have the regions that they name. Each is read
+// once, and if it's broken, that's reported once.
+fn load_all(
   name: Str,
   handout: Handout,
   read_source: fn(Str) -> List<u8> fails Unreadable,
-) -> List<Extract> {
+) -> Map<Text, Source> {
+  claim if succeeds { handout.mistakes.is_empty() }
   claim if succeeds {
-    handout.mistakes.is_empty() and result.size == excerpts_in(handout.parts).size
-  }
-
-  claim if succeeds {
-    every at, excerpt in excerpts_in(handout.parts) {
-      any load(_, asked, _) returned source {
-        asked.file == excerpt.file and is_extract_of(result[at], excerpt, source)
-      }
+    every file, source in result {
+      any load(_, asked, _) returned read { asked.file == file and identical(read, source) }
     }
   }
 
   var problems = rejected(name, handout.mistakes).problems
-  var tried = Set<Text>(), loaded = Map<Text, Source>(), extracts = List<Extract>()
-  for done, part in handout.parts {
-    spec excerpts = excerpts_in(handout.parts[..done])
-
+  var tried = Set<Text>(), loaded = Map<Text, Source>()
+  for part in handout.parts {
     invariant every file, source in loaded {
       any load(_, asked, _) returned read { asked.file == file and identical(read, source) }
     }
 
-    invariant if problems.is_empty() {
-      handout.mistakes.is_empty()
-        and every file in tried { loaded.has(file) }
-        and extracts.size == excerpts.size
-        and every at, excerpt in excerpts {
-          loaded.get(excerpt.file) is some(source) and is_extract_of(extracts[at], excerpt, source)
-        }
-    }
-
-    invariant every file, _ in loaded { tried.has(file) }
+    invariant if problems.is_empty() { handout.mistakes.is_empty() }
 
     :excerpt(excerpt) = part else continue
     if not tried.has(excerpt.file) {
@@ -99,11 +123,14 @@ fn extract_all(
     }
 
     source = loaded.get(excerpt.file) else continue
-    extracts.push(extract(excerpt, source)) catch e { problems.push(e.describe(name)) }
+    _ = spans_of(excerpt, source) catch e {
+      problems.push(e.describe(name))
+      continue
+    }
   }
 
   if not problems.is_empty() { fail Rejected { problems } }
-  extracts
+  loaded
 }
 
 fn load(name: Str, excerpt: Excerpt, read_source: fn(Str) -> List<u8> fails Unreadable) -> Source {
@@ -125,18 +152,36 @@ fn load(name: Str, excerpt: Excerpt, read_source: fn(Str) -> List<u8> fails Unre
   sources.parse(language, contents) catch e { fail rejected(file, [e]) }
 }
 
-fn extract(excerpt: Excerpt, source: Source) -> Extract {
+// Returns an extract for each excerpt, in order.
+fn extract_all(handout: Handout, loaded: Map<Text, Source>, edition: Edition) -> List<Extract> {
+  claim are_extracts_of(result, excerpts_in(handout.parts), loaded, edition)
+
+  var extracts = List<Extract>()
+  for done, part in handout.parts {
+    invariant are_extracts_of(extracts, excerpts_in(handout.parts[..done]), loaded, edition)
+
+    :excerpt(excerpt) = part else continue
+    source = loaded.get(excerpt.file) else panic("its file was loaded")
+    extracts.push(extract(excerpt, source, edition)) catch _ { panic("its regions were found") }
+  }
+
+  extracts
+}
+
+fn extract(excerpt: Excerpt, source: Source, edition: Edition) -> Extract {
   claim succeeds == every name in excerpt.regions { source.regions.has(name) }
-  claim if succeeds { is_extract_of(result, excerpt, source) }
+  claim if succeeds { is_extract_of(result, excerpt, source, edition) }
 
   marked = selection.lines_in(spans_of(excerpt, source), source.lines.size)
   framed = if excerpt.has_context { selection.with_frames(marked, source.blocks) } else { marked }
   wanted = selection.with_blank_gaps(framed, source.lines)
+  hidden = if edition == :students { source.in_task } else { List.filled(wanted.size, false) }
+  shown = source.callouts.filter(callout => wanted[callout.line] and not hidden[callout.line])
   Extract {
     file: excerpt.file,
     language: source.language,
-    listing: listing.lay_out(source.lines, wanted, List.filled(wanted.size, false)),
-    points: source.callouts.filter(callout => wanted[callout.line]).map(callout => Point {
+    listing: listing.lay_out(source.lines, wanted, hidden),
+    points: shown.map(callout => Point {
       file: excerpt.file,
       name: callout.name,
       source_line: callout.line,

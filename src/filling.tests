@@ -11,7 +11,7 @@ const blink = """
   int button; // @@begin(pins) @@end(pins)
   """
 
-fn filled(handout: Str, source: Str = blink) -> Text {
+fn editions(handout: Str, source: Str) -> Filled {
   fill("lab.md", handout, file => match file {
     "a.c" | "a.py" => copy source.bytes
     "broken.c" => copy "\n// @@end(x)".bytes
@@ -19,8 +19,15 @@ fn filled(handout: Str, source: Str = blink) -> Text {
   })
 }
 
+// This is for a handout with no solutions or answers.
+fn filled(handout: Str, source: Str = blink) -> Text {
+  both = editions(handout, source)
+  expect both.instructors == both.students
+  both.students
+}
+
 fn problems(handout: Str, source: Str = blink) -> List<Text> {
-  _ = filled(handout, source) catch e { return e.problems }
+  _ = editions(handout, source) catch e { return e.problems }
   []
 }
 
@@ -342,4 +349,52 @@ test "no number ever makes a link, and no other space is added" (
   shown = [before, after].map(side => side.map(phrase => phrase.shown).join(""))
   result = filled("@@excerpt(a.c, r)\n\n{written.join("@@explain(x) So")}", starter)
   expect result.ends_with("```\n\n" + shown.join("**(1)** So").replace("](", "] ("))
+}
+
+test "a task is held back even as an enclosing block's line, and another is only skipped" {
+  source = `
+    void setup(void) {
+        init(); // @@solution(a) @@end(a)
+    }
+    void loop(void) {
+        // @@solution(b)
+        int level = adc_read();
+        if (level > 512) {
+        // @@end(b)
+            alarm(); // @@begin(r) @@end(r)
+        }
+    }
+    `
+  both = editions("@@excerpt(a.c, r)\n", source)
+  expect both.students == """
+    ```c
+    a.c
+       : ... lines 1-3 skipped ...
+     4 | void loop(void) \{
+       : ... lines 6-7 are yours to write ...
+     9 |         alarm();
+    10 |     }
+    11 | }
+    ```
+
+    """
+  expect both.instructors == filled("@@excerpt(a.c, r)\n", source.replace("@@solution", "@@begin"))
+}
+
+test "a blank line beside a task's notice is shown only if the excerpt chose it" {
+  source = "if a:  # @@solution(s)\n  b  # @@end(s)\n\n  c  # @@begin(r) @@end(r)\n"
+  expect editions("@@excerpt(a.py, r)", source).students.lines()[2..5]
+    == ["  : ... lines 1-2 are yours to write ...", "  : ... line 3 skipped ...", "4 | c"]
+  expect editions("@@excerpt(a.py, r, s)", source).students.lines()[2..5]
+    == ["  : ... lines 1-2 are yours to write ...", "3 |", "4 | c"]
+}
+
+test "the students' prose can't be about a callout in a task" {
+  source = "// @@callout(x)\n// @@solution(s)\na;\n// @@end(s)\n"
+  expect problems("@@excerpt(a.c)\n@@explain(x) Why.", source)
+    == ["lab.md:2: in the students' edition, no excerpt shows a callout named x"]
+  expect problems("@@excerpt(a.c)\n@@ref(y)", source) == [
+    "lab.md:1: callout x (a.c:3) has no @@explain",
+    "lab.md:2: no excerpt shows a callout named y",
+  ]
 }

@@ -13,6 +13,7 @@ data Options {
   handout: cli.File,  // the Markdown file to fill
   sources: cli.File,  // the folder that has the source files
   out: cli.File?,     // save the filled handout here, in place of printing it
+  solutions: Bool,    // make the instructor's edition, in place of the students'
   check: Bool,        // write nothing; with --out, also fail if that file is out of date
 }
 
@@ -61,7 +62,11 @@ fn compare(options: Options, filled: Str) -> u8 {
 
 fn run(options: Options) -> u8 {
   // Only a handout that has passed every check is written, and --check never writes.
-  claim before write(_, text) { last filling.fill returned checked and checked == text }
+  claim before write(_, text) {
+    last filling.fill returned checked
+      and text == if options.solutions { checked.instructors } else { checked.students }
+  }
+
   claim if options.check { write never called }
   claim never uses files except [files.read, write]
 
@@ -79,7 +84,8 @@ fn run(options: Options) -> u8 {
     return exit_mistakes
   }
 
-  if options.check { compare(options, filled) } else { write(options, filled) }
+  text = if options.solutions { filled.instructors } else { filled.students }
+  if options.check { compare(options, text) } else { write(options, text) }
 }
 
 fn main() -> u8 {

@@ -131,3 +131,17 @@ test "a handout that would mislead is never printed, saved or passed by --check"
     expect read_file("out.md") is none
   })
 }
+
+test "solutions are printed, saved and checked only with --solutions" with scenarios {
+  with_tool(() => {
+    write_file("code/lab1/a.c", source.replace("@@begin", "@@solution"))
+    held_back = filled.replace("2 | int b;", "  : ... line 2 is yours to write ...")
+    expect run_command("lab.md code") == CommandResult { stdout: held_back }
+    expect run_command("lab.md code --solutions") == CommandResult { stdout: filled }
+    expect run_command("lab.md code --solutions -o out.md") == CommandResult {}
+    expect read_file("out.md") == filled
+    expect run_command("lab.md code --solutions -o out.md --check") == CommandResult {}
+    expect run_command("lab.md code -o out.md --check")
+      == CommandResult { exit_code: 1, stderr: "excerpts: out.md is out of date\n" }
+  })
+}

@@ -2,7 +2,7 @@
 // never reads the code.
 import tasks
 import ./c_tokens
-import ./filling { Rejected }
+import ./filling { Filled, Rejected }
 import ./programs { PlainLine, Step }
 import ./selection
 import ./sources
@@ -179,7 +179,7 @@ fn Lab.joined(self, lines: [Text]) -> Text {
   lines.map(line => line + if @is_from_windows { "\r\n" } else { "\n" }).join("")
 }
 
-fn Lab.fill(self, handout: [Text]) -> Text {
+fn Lab.fill(self, handout: [Text]) -> Filled {
   filling.fill("lab.md", @joined(handout), name => {
     @program(if name == @name_of(:first) { :first } else { :second }).contents()
   })
@@ -277,7 +277,8 @@ fn Lab.expected(self) -> Expected {
 
 test "a filled handout matches the model" (lab: Lab) {
   expected = lab.expected()
-  expect lab.fill(lab.in_order(expected.handout)) == lab.joined(lab.in_order(expected.filled))
+  text = lab.joined(lab.in_order(expected.filled))
+  expect lab.fill(lab.in_order(expected.handout)) == Filled { students: text, instructors: text }
 }
 
 test "whichever explanation is left out or repeated, the handout is refused" (
@@ -389,7 +390,7 @@ fn jumble(picks: [u8]) -> Text {
 
 fn fill_or_refuse(handout: Str, source: Str) {
   tasks.isolated(limits: tasks.Limits { cpu: :total(1s), memory: 1 << 28 }, () => {
-    _ = filling.fill("lab.md", handout, _ => copy source.bytes) catch Rejected(_) { "" }
+    _ = filling.fill("lab.md", handout, _ => copy source.bytes) catch Rejected(_) { return }
   })
 }
 

@@ -40,6 +40,7 @@ pub type Source {
 }
   // A callout is on a line that can be shown, and no other in the file has its name.
   claim are_on_code(@callouts, @lines) and have_own_names(@callouts)
+  claim @in_task.size == @lines.size
 
 pub fn parse(language: Language, contents: [u8]) -> Source {
   claim if succeeds {

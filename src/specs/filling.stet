@@ -14,13 +14,31 @@ spec fn is_context(excerpt: Excerpt, source: Source, line: Int) -> Bool {
   }
 }
 
+spec fn is_hidden(source: Source, edition: Edition, line: Int) -> Bool {
+  edition == :students and source.in_task.get(line) == true
+}
+
 // It shows the lines of its regions and the blocks around them, and otherwise only blank lines.
-spec fn shows_its_lines(rows: Listing, excerpt: Excerpt, source: Source) -> Bool {
+// Students are shown no line of a task, and get a notice in its place.
+spec fn shows_its_lines(rows: Listing, excerpt: Excerpt, source: Source, edition: Edition) -> Bool {
   every at, line in source.lines {
-    if is_named(excerpt, source, at) or is_context(excerpt, source, at) {
+    is_chosen = is_named(excerpt, source, at) or is_context(excerpt, source, at)
+    if is_hidden(source, edition, at) {
+      not listing.shows(rows, at)
+        and (not is_chosen or listing.holds_back(rows, at) or line.is_control)
+    } else if is_chosen {
       listing.shows(rows, at) or line.is_control
     } else {
       not listing.shows(rows, at) or line.text.is_blank()
+    }
+  }
+}
+
+// A task's notice is for a whole task, and only students get one.
+spec fn has_whole_tasks(rows: Listing, source: Source, edition: Edition) -> Bool {
+  every row in rows.rows {
+    if row is :task(first, last) {
+      edition == :students and listing.is_whole_task(source.in_task, first, last)
     }
   }
 }
@@ -41,11 +59,29 @@ spec fn has_its_callouts(extracted: Extract, source: Source) -> Bool {
     }
 }
 
-spec fn is_extract_of(extracted: Extract, excerpt: Excerpt, source: Source) -> Bool {
+spec fn is_extract_of(
+  extracted: Extract,
+  excerpt: Excerpt,
+  source: Source,
+  edition: Edition,
+) -> Bool {
   extracted.file == excerpt.file
     and listing.is_faithful(extracted.listing, source.lines)
-    and shows_its_lines(extracted.listing, excerpt, source)
+    and shows_its_lines(extracted.listing, excerpt, source, edition)
+    and has_whole_tasks(extracted.listing, source, edition)
     and has_its_callouts(extracted, source)
+}
+
+spec fn are_extracts_of(
+  extracts: [Extract],
+  excerpts: [Excerpt],
+  loaded: Map<Text, Source>,
+  edition: Edition,
+) -> Bool {
+  extracts.size == excerpts.size and every at, excerpt in excerpts {
+    loaded.get(excerpt.file) is some(source)
+      and is_extract_of(extracts[at], excerpt, source, edition)
+  }
 }
 
 spec fn excerpts_in(parts: [Part]) -> [Excerpt] {
@@ -54,15 +90,40 @@ spec fn excerpts_in(parts: [Part]) -> [Excerpt] {
   if last is :excerpt(excerpt) { earlier + [excerpt] } else { earlier }
 }
 
+// The instructor's numbers begin with the students', so a callout has the same one in both.
+spec fn are_editions(filled: Filled, handout: Handout, loaded: Map<Text, Source>) -> Bool {
+  any first: Numbering {
+    is_edition(filled.students, handout, loaded, :students, [], first.shown)
+      and if has_secrets(loaded) {
+        any all: Numbering {
+          is_edition(filled.instructors, handout, loaded, :instructors, first.shown, all.shown)
+        }
+      } else {
+        filled.instructors == filled.students
+      }
+  }
+}
+
+spec fn has_secrets(loaded: Map<Text, Source>) -> Bool {
+  any _, source in loaded { source.in_task.has(true) }
+}
+
 // The text is the handout with each directive filled in, and the prose agrees with the callouts.
-// A callout's number is its place in `numbering.shown`, where none is twice.
-spec fn is_finished(text: [u8], handout: Handout, extracts: [Extract]) -> Bool {
-  any numbering: Numbering {
-    are_numbered(extracts, numbering.shown)
-      and callouts.agree(handouts.mentions_in(handout.parts), numbering.shown)
+// A callout's number is its place in `shown`, which is a Numbering's, so none is in it twice.
+spec fn is_edition(
+  text: [u8],
+  handout: Handout,
+  loaded: Map<Text, Source>,
+  edition: Edition,
+  earlier: [Point],
+  shown: [Point],
+) -> Bool {
+  any extracts: List<Extract> {
+    are_extracts_of(extracts, excerpts_in(handout.parts), loaded, edition)
+      and are_numbered(extracts, earlier, shown)
+      and callouts.agree(handouts.mentions_in(handout.parts), shown)
       and any blocks: List<List<Text>> {
-        are_blocks_of(blocks, extracts, numbering.shown)
-          and is_rendered(text, handout, blocks, numbering.shown)
+        are_blocks_of(blocks, extracts, shown) and is_rendered(text, handout, blocks, shown)
       }
   }
 }
@@ -71,13 +132,15 @@ spec fn has_callout(points: [Point], point: Point) -> Bool {
   any other in points { callouts.is_same_callout(other, point) }
 }
 
-// The callouts that have numbers are just those that the extracts show.
-spec fn are_numbered(extracts: [Extract], shown: [Point]) -> Bool {
-  every extracted in extracts {
-    every point in extracted.points { has_callout(shown, point) }
-  }
-    and every point in shown {
-      any extracted in extracts { extracted.points.has(point) }
+// The callouts that have numbers are just the `earlier` ones, and then those that the extracts
+// show.
+spec fn are_numbered(extracts: [Extract], earlier: [Point], shown: [Point]) -> Bool {
+  earlier.is_prefix_of(shown)
+    and every extracted in extracts {
+      every point in extracted.points { has_callout(shown, point) }
+    }
+    and every at in earlier.size..shown.size {
+      any extracted in extracts { extracted.points.has(shown[at]) }
     }
 }
 
