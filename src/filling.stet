@@ -45,8 +45,10 @@ pub fn fill(
 fn finish(name: Str, handout: Handout, loaded: Map<Text, Source>) -> Filled {
   claim if succeeds { are_editions(result, handout, loaded) }
 
-  students = draft(handout, loaded, :students, Numbering())
-  instructors = if loaded.any((_, source) => source.in_task.has(true)) {
+  students = draft(handout.without_answers(), loaded, :students, Numbering())
+  editions_differ = handout.parts.any(part => part is :boundary(_))
+    or loaded.any((_, source) => source.in_task.has(true))
+  instructors = if editions_differ {
     draft(handout, loaded, :instructors, students.numbering)
   } else {
     students
@@ -248,6 +250,7 @@ fn render(handout: Handout, blocks: [List<Text>], numbering: Numbering) -> Text 
 
     match part {
       :prose(text) => pieces.push(text)
+      :boundary(_) => pieces.push("")
       :mention(mention) =>
         pieces.push(render_mention(mention, handout.parts.get(at - 1), numbering))
       :excerpt(excerpt) => {

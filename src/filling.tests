@@ -74,7 +74,8 @@ test "one run reports all of the mistakes" {
     @@excerpt(broken.c, x)
     """)
     == [
-      "lab.md:1: @@exerpt isn't a directive: use @@excerpt, @@snippet, @@explain, @@ref or @@line",
+      "lab.md:1: @@exerpt isn't a directive: use @@excerpt, @@snippet, @@explain, @@ref,"
+        + " @@line, @@answer or @@end",
       "lab.md:2: expected @@excerpt(FILE, REGION, ...)",
       "lab.md:3: @@excerpt needs a line of its own",
       "lab.md:4: a.c has no region pin (it has pins, timing)",
@@ -397,4 +398,157 @@ test "the students' prose can't be about a callout in a task" {
     "lab.md:1: callout x (a.c:3) has no @@explain",
     "lab.md:2: no excerpt shows a callout named y",
   ]
+}
+
+const adc = `
+  int adc_read(void)
+  {
+      // @@begin(read)
+      ADMUX = 64; // @@callout(mux)
+      // @@solution(convert)
+      ADCSRA |= 64; // @@callout(start)
+      while (ADCSRA & 64) {
+      }
+      // @@end(convert)
+      return ADC; // 10 bits @@callout(result)
+      // @@end(read)
+  }
+  `
+
+const adc_lab = """
+  @@excerpt(a.c, read)
+
+  - @@explain(mux) Picks the reference.
+  - @@explain(result) Is read last.
+  @@answer(one)
+  - @@explain(start) Starts it, on line @@line(start).
+  @@end(one)
+
+  Finish it before @@ref(result).
+
+  """
+
+test "students get no answers, and their callouts keep their numbers for the instructor" {
+  both = editions(adc_lab, adc)
+  expect both.students == """
+    ```c
+    a.c
+     1 | int adc_read(void)
+     2 | \{
+     4 |     ADMUX = 64;  <-- (1)
+       : ... lines 6-8 are yours to write ...
+    10 |     return ADC; // 10 bits  <-- (2)
+    12 | }
+    ```
+
+    - **(1)** Picks the reference.
+    - **(2)** Is read last.
+
+    Finish it before (2).
+
+    """
+  expect both.instructors == """
+    ```c
+    a.c
+     1 | int adc_read(void)
+     2 | \{
+     4 |     ADMUX = 64;  <-- (1)
+     6 |     ADCSRA |= 64;  <-- (3)
+     7 |     while (ADCSRA & 64) \{
+     8 |     }
+    10 |     return ADC; // 10 bits  <-- (2)
+    12 | }
+    ```
+
+    - **(1)** Picks the reference.
+    - **(2)** Is read last.
+    - **(3)** Starts it, on line 6.
+
+    Finish it before (2).
+
+    """
+}
+
+test "a hint can't give away where a secret callout is" {
+  expect problems("{adc_lab}\nHint: look at line @@line(start).\n", adc)
+    == ["lab.md:11: in the students' edition, no excerpt shows a callout named start"]
+}
+
+test "a callout that students see is explained once, outside the answers" {
+  (excerpt, answer) = ("@@excerpt(a.c)\n", "@@answer(a)\n@@explain(x) Why.\n@@end(a)\n")
+  source = "a; // @@callout(x)"
+  expect problems("{excerpt}{answer}", source)
+    == ["lab.md:1: in the students' edition, callout x (a.c:1) has no @@explain"]
+  expect problems("{excerpt}@@explain(x) So.\n{answer}", source)
+    == ["lab.md:4: callout x (a.c:1) is already explained on line 2"]
+}
+
+test "an excerpt in an answer is left out, and touching solutions are one task" {
+  source = `
+    class Led:
+        def blink(self):
+            # @@begin(r)
+            for _ in range(3):  # @@solution(a) @@end(a)
+                self.on()
+                # @@solution(b)
+                sleep(1)
+                # @@end(b)
+                self.off()  # @@solution(c) @@end(c)
+            # @@end(r)
+    `
+  answer = "@@answer(all)\nIn full:\n\n@@snippet(a.py)\n\n@@end(all)\n"
+  expect editions("@@snippet(a.py, r)\n\n{answer}@@snippet(a.py, b)", source).students == """
+    ```python
+    a.py
+      : ... lines 1-3 skipped ...
+      : ... line 4 is yours to write ...
+    5 | self.on()
+      : ... lines 7-9 are yours to write ...
+    ```
+
+    ```python
+    a.py
+      : ... lines 1-6 skipped ...
+      : ... lines 7-9 are yours to write ...
+    ```
+    """
+}
+
+test "an answer's two lines go whole, wherever they are" {
+  margin = each("", "  ", "> ", "\t")
+  newline = each("\n", "\r\n", " \n")
+  (open, end) = ("{margin}@@answer(a){newline}", "{margin}@@end(a)")
+  expect editions("{open}One\n{end}{newline}Two\n{open}{end}{newline}{open}Three\n{end}", "")
+    == Filled { students: "Two\n", instructors: "One\nTwo\nThree\n" }
+}
+
+test "answers have to be well formed and paired, and a mistake in one refuses both editions" {
+  expect problems("""
+    @@end(a)
+    @@answer(a)
+    @@answer(b)
+    @@end(b)
+    @@end(c)
+    @@excerpt(gone.c)
+    @@end(a)
+    @@answer(d)
+    So @@end(d)
+    @@answer(e) 42
+    @@answer
+    """)
+    == [
+      "lab.md:1: @@end(a) has no @@answer before it",
+      "lab.md:3: this answer is inside answer a, which is open since line 2",
+      "lab.md:5: @@end(c) has no @@answer before it",
+      "lab.md:8: @@answer(d) has no @@end",
+      "lab.md:9: @@end needs a line of its own",
+      "lab.md:10: @@answer needs a line of its own",
+      "lab.md:11: expected @@answer(NAME)",
+      "lab.md:6: can't read gone.c: it's missing",
+    ]
+}
+
+test "an answer's directives are left alone in code and comments, like any others" {
+  handout = "```\n@@answer(a)\n```\n<!--\n@@end(a)\n-->\n`@@answer(a)`\n\\@@end(a)\n"
+  expect filled(handout) == handout
 }

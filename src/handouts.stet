@@ -1,4 +1,5 @@
-// Splits a handout into the prose that's copied and the directives that are filled in.
+// Splits a handout into the prose that's copied and the directives that are filled in, and
+// takes out its answers for the students.
 import unicode
 import ./callouts { Mention, MentionKind }
 import ./directives { Directive }
@@ -15,7 +16,10 @@ pub data Excerpt {
   has_context: Bool,
 }
 
-pub type Part = prose(Text) | excerpt(Excerpt) | mention(Mention)
+// The line of an @@answer or of its @@end, which is never printed.
+pub data Boundary { is_opening: Bool, name: Text, line: Int }
+
+pub type Part = prose(Text) | excerpt(Excerpt) | mention(Mention) | boundary(Boundary)
 
 pub data Handout { parts: List<Part>, newline: Text, mistakes: List<Mistake> }
 
@@ -23,21 +27,99 @@ pub data Handout { parts: List<Part>, newline: Text, mistakes: List<Mistake> }
 pub fn parse(contents: [u8]) -> Handout {
   text = sources.decode(contents).trim_prefix("\u{feff}")
   prose = markdown.prose_only(text)
-  var parts = List<Part>(), found_mistakes = List<Mistake>(), copied = 0, line = 0
+  var parts = List<Part>(), found_mistakes = List<Mistake>(), copied = 0, counted = 0, line = 0
   found = directives.find(prose)
   for at, directive in found {
-    between = text[copied..directive.from]
-    line += between.count("\n")
-    copied = directive.to
-    parts.push(:prose(between))
-    parts.push(read_part(directive, found[at + 1..], text, prose, line)) catch mistake {
+    line += text[counted..directive.from].count("\n")
+    counted = directive.from
+    part = read_part(directive, found[at + 1..], text, prose, line) catch mistake {
       found_mistakes.push(mistake)
+      continue
     }
+
+    (from, to) = if part is :boundary(_) {
+      line_around(directive, text)
+    } else {
+      (directive.from, directive.to)
+    }
+
+    parts.push(:prose(text[copied..from]))
+    parts.push(part)
+    copied = to
   }
 
   parts.push(:prose(text[copied..]))
   newline = if text.cut('\n').0.ends_with("\r") { "\r\n" } else { "\n" }
-  Handout { parts, newline, mistakes: found_mistakes }
+  found_mistakes.append(check_answers(parts))
+  Handout { parts, newline, mistakes: found_mistakes.sorted_by(mistake => mistake.line) }
+}
+
+// Returns where the directive's line begins, and where the next one does.
+fn line_around(directive: Directive, text: Str) -> (Int, Int) {
+  from = 1 + (text[..directive.from].find_last('\n') else -1)
+  to = if text[directive.to..].find('\n') is some(rest) {
+    directive.to + rest + 1
+  } else {
+    text.size
+  }
+
+  (from, to)
+}
+
+// An answer inside another is still paired with its @@end, so that it's only one mistake.
+fn check_answers(parts: [Part]) -> List<Mistake> {
+  var found = List<Mistake>(), open = List<Boundary>()
+  for part in parts {
+    :boundary(boundary) = part else continue
+    if boundary.is_opening {
+      if open.last() is some(outer) {
+        since = "which is open since line {outer.line + 1}"
+        found.push(Mistake(boundary.line, "this answer is inside answer {outer.name}, {since}"))
+      }
+
+      open.push(boundary)
+    } else if open.find_last_where(answer => answer.name == boundary.name) is some(at) {
+      _ = open.remove(at)
+    } else {
+      found.push(Mistake(boundary.line, "@@end({boundary.name}) has no @@answer before it"))
+    }
+  }
+
+  found + open.map(answer => Mistake(answer.line, "@@answer({answer.name}) has no @@end"))
+}
+
+// An @@answer is among these parts, with no @@end after it.
+spec fn ends_in_answer(parts: [Part]) -> Bool {
+  last = parts.last() else return false
+  if last is :boundary(boundary) {
+    boundary.is_opening
+  } else {
+    ends_in_answer(parts[..parts.size - 1])
+  }
+}
+
+pub spec fn outside_answers(parts: [Part]) -> [Part] {
+  last = parts.last() else return []
+  earlier = outside_answers(parts[..parts.size - 1])
+  if last is :boundary(_) or ends_in_answer(parts) { earlier } else { earlier + [last] }
+}
+
+pub fn Handout.without_answers(self) -> Handout {
+  claim result.parts == outside_answers(@parts) and result.newline == @newline
+
+  var parts = List<Part>(), is_in_answer = false
+  for at, part in @parts {
+    invariant parts == outside_answers(@parts[..at])
+    invariant is_in_answer == ends_in_answer(@parts[..at])
+
+    if part is :boundary(boundary) {
+      is_in_answer = boundary.is_opening
+    } else if not is_in_answer {
+      parts.push(part)
+    }
+  }
+
+  Handout { parts, newline: @newline, mistakes: @mistakes }
 }
 
 pub spec fn mentions_in(parts: [Part]) -> [Mention] {
@@ -57,8 +139,10 @@ fn read_part(directive: Directive, later: [Directive], text: Str, prose: Str, li
     return :excerpt(read_excerpt(directive, text, line))
   }
 
+  if directive.word is "answer" | "end" { return :boundary(read_boundary(directive, text, line)) }
+
   kind = MentionKind.from_name(directive.word) else {
-    known = "@@excerpt, @@snippet, @@explain, @@ref or @@line"
+    known = "@@excerpt, @@snippet, @@explain, @@ref, @@line, @@answer or @@end"
     fail Mistake(line, "@@{directive.word} isn't a directive: use {known}")
   }
 
@@ -107,16 +191,29 @@ fn read_excerpt(directive: Directive, text: Str, line: Int) -> Excerpt {
 
   for region in arguments[1..] { directives.check_name(region, line) }
 
-  (first_line, last_line) = text[..directive.from].cut_last('\n')
-  margin = last_line else first_line
-  rest = text[directive.to..].cut('\n').0
-  if margin.bytes.skip(0, markdown.margin_bytes) < margin.size or not rest.trim().is_empty() {
-    fail Mistake(line, "@@{directive.word} needs a line of its own")
-  }
-
+  margin = margin_of(directive, text, line)
   has_context = directive.word == "excerpt"
 
   // Markdown drops a space after a >, which mustn't be one of those that line up the rows.
   padded = if margin.ends_with(">") { "{margin} " } else { copy margin }
   Excerpt { line, margin: padded, file: arguments[0], regions: arguments[1..], has_context }
+}
+
+fn read_boundary(directive: Directive, text: Str, line: Int) -> Boundary {
+  some([name]) = directive.arguments else fail Mistake(line, "expected @@{directive.word}(NAME)")
+  directives.check_name(name, line)
+  _ = margin_of(directive, text, line)
+  Boundary { is_opening: directive.word == "answer", name, line }
+}
+
+// Fails unless the margin is all that shares the directive's line.
+fn margin_of(directive: Directive, text: Str, line: Int) -> Str {
+  (from, to) = line_around(directive, text)
+  margin = text[from..directive.from]
+  rest = text[directive.to..to]
+  if margin.bytes.skip(0, markdown.margin_bytes) < margin.size or not rest.trim().is_empty() {
+    fail Mistake(line, "@@{directive.word} needs a line of its own")
+  }
+
+  margin
 }

@@ -93,8 +93,12 @@ spec fn excerpts_in(parts: [Part]) -> [Excerpt] {
 // The instructor's numbers begin with the students', so a callout has the same one in both.
 spec fn are_editions(filled: Filled, handout: Handout, loaded: Map<Text, Source>) -> Bool {
   any first: Numbering {
-    is_edition(filled.students, handout, loaded, :students, [], first.shown)
-      and if has_secrets(loaded) {
+    any lesson: Handout {
+      lesson.parts == handouts.outside_answers(handout.parts)
+        and lesson.newline == handout.newline
+        and is_edition(filled.students, lesson, loaded, :students, [], first.shown)
+    }
+      and if has_secrets(handout, loaded) {
         any all: Numbering {
           is_edition(filled.instructors, handout, loaded, :instructors, first.shown, all.shown)
         }
@@ -104,8 +108,9 @@ spec fn are_editions(filled: Filled, handout: Handout, loaded: Map<Text, Source>
   }
 }
 
-spec fn has_secrets(loaded: Map<Text, Source>) -> Bool {
-  any _, source in loaded { source.in_task.has(true) }
+spec fn has_secrets(handout: Handout, loaded: Map<Text, Source>) -> Bool {
+  any part in handout.parts { part is :boundary(_) }
+    or any _, source in loaded { source.in_task.has(true) }
 }
 
 // The text is the handout with each directive filled in, and the prose agrees with the callouts.
@@ -204,6 +209,7 @@ spec fn is_piece(
 
   match handout.parts[at] {
     :prose(text) => piece == text
+    :boundary(_) => piece.is_empty()
     :mention(mention) => is_mention_text(piece, mention, handout.parts.get(at - 1), shown)
     :excerpt(excerpt) => blocks.get(excerpts_in(handout.parts[..at]).size) is some(lines)
       and piece.bytes == lines.join(handout.newline.bytes + excerpt.margin.bytes)
