@@ -552,3 +552,16 @@ test "an answer's directives are left alone in code and comments, like any other
   handout = "```\n@@answer(a)\n```\n<!--\n@@end(a)\n-->\n`@@answer(a)`\n\\@@end(a)\n"
   expect filled(handout) == handout
 }
+
+test "a mistyped comment can't pass an answer on to the students" {
+  margin = each("", "        ")
+  answer = "{margin}@@answer(a)\n{margin}42\n{margin}@@end(a)\n"
+  expect problems("Wire it. <!-- check ->\n{answer}PB5 --> LED\n")
+    == ["lab.md:1: this comment is never closed"]
+}
+
+test "a comment may be wrapped in the paragraph under an answer's line" {
+  comment = "So <!-- was\n@@ref(none) --> it is.\n"
+  expect editions("@@answer(a)\n{comment}@@end(a)\n{comment}", "")
+    == Filled { students: comment, instructors: comment + comment }
+}

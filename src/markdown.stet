@@ -166,14 +166,22 @@ fn paragraph_end(text: Str, from: Int, may_hang: Bool) -> Int {
   end
 }
 
-// No block can begin four columns to the right of a paragraph's text.
+// No block can begin four columns to the right of a paragraph's text. An answer can, or a mistyped
+// comment would pass it on to the students.
 fn hangs_under(line: Str, first: Str) -> Bool {
   indentation(line) is some(column)
     and column >= width(first[..content_start(first)]) + 4
     and quote_depth(line) <= quote_depth(first)
+    and not is_answer_boundary(content_of(line))
 }
 
-// A blank line, a rule, a heading, a table's row, a comment and an excerpt are in no paragraph.
+fn is_answer_boundary(content: Str) -> Bool {
+  (content.starts_with("@@answer(") or content.starts_with("@@end("))
+    and content.find(')') == content.size - 1
+}
+
+// A blank line, a rule, a heading, a table's row, a comment, an excerpt and the lines that open and
+// close an answer are in no paragraph.
 fn stands_alone(line: Str) -> Bool {
   content = content_of(line)
   hashes = content.bytes.skip(0, "#")
@@ -181,6 +189,7 @@ fn stands_alone(line: Str) -> Bool {
     or (1 <= hashes <= 6 and content.get(hashes) is none | some(' ' | '\t'))
     or (content.starts_with("|") and content.ends_with("|"))
     or ["<!--", "@@excerpt", "@@snippet"].any(start => content.starts_with(start))
+    or is_answer_boundary(content)
 }
 
 // Says whether a line begins a fence, a quotation or a list item, under a paragraph's `first` line.

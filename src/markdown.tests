@@ -162,22 +162,29 @@ test "a fence hides directives only until a line begins to its left" (rows: FewR
 }
 
 // What may come between a comment's first line and its last, and whether a paragraph ends there.
-table Between     | lines: Str     | ends_paragraph: Bool {
-  words           | "N"            | false
-  reference       | "@@ref(N)"     | false
-  stray_backtick  | "` N"          | false
-  hanging_item    | "    - N"      | false
-  hanging_heading | "\t\t# N"      | false
-  blank           | ""             | true
-  deep_blank      | "        "     | true
-  heading         | "# N"          | true
-  rule            | "***"          | true
-  item            | "- N"          | true
-  indented_item   | "   1. N"      | true
-  quotation       | "> N"          | true
-  fence           | "```\nN\n```"  | true
-  comment         | "<!-- N"       | true
-  excerpt         | "@@excerpt(N)" | true
+table Between     | lines: Str           | ends_paragraph: Bool {
+  words           | "N"                  | false
+  reference       | "@@ref(N)"           | false
+  stray_backtick  | "` N"                | false
+  hanging_item    | "    - N"            | false
+  hanging_heading | "\t\t# N"            | false
+  blank           | ""                   | true
+  deep_blank      | "        "           | true
+  heading         | "# N"                | true
+  rule            | "***"                | true
+  item            | "- N"                | true
+  indented_item   | "   1. N"            | true
+  quotation       | "> N"                | true
+  fence           | "```\nN\n```"        | true
+  comment         | "<!-- N"             | true
+  excerpt         | "@@excerpt(N)"       | true
+  answer          | "@@answer(N)"        | true
+  answer_end      | "@@end(N) "          | true
+  hanging_answer  | "      @@answer(N)"  | true
+  hanging_end     | "\t\t@@end(N)"       | true
+  hanging_excerpt | "      @@excerpt(N)" | false
+  longer_word     | "@@endif(N)"         | false
+  words_after_end | "@@end(N) (N)"       | false
 }
 
 type FewBetween = List<Between> where it.size <= 3
