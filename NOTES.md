@@ -49,8 +49,9 @@ Solutions and starters:
 - A blank line between two solutions parts their tasks. One inside a solution counts, even at its end.
 - A line of only marks that's shown empty, under a backslash, doesn't count at a task's end either.
 - A blank line beside a task's notice is shown only if the instructor's edition shows it.
-- A starter keeps a byte-order mark. A line of only marks keeps its backslash wherever it continues
-  the line above, as in a continued `//` comment, unless it's inside a task.
+- A starter keeps a byte-order mark. Outside a task, a line of only marks keeps a backslash that's
+  not in a comment with only marks, even outside a macro. A macro's line that's inside a long comment
+  with only marks gets one.
 - A starter's `-o` that names its own source exits 2, as does giving a handout too.
 
 Excerpts:

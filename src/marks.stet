@@ -89,7 +89,7 @@ fn check_comment_end(comment: Token, originals: [Str], lines: [Line]) {
   }
 }
 
-fn ends_with_backslash(line: Str) -> Bool { line.trim_end().ends_with("\\") }
+pub fn ends_with_backslash(line: Str) -> Bool { line.trim_end().ends_with("\\") }
 
 fn read_marks(comment: Token, found: [Directive]) -> List<Mark> {
   claim if succeeds { are_read(result, found, comment) and are_by_line(result) }
