@@ -145,3 +145,66 @@ test "solutions are printed, saved and checked only with --solutions" with scena
       == CommandResult { exit_code: 1, stderr: "excerpts: out.md is out of date\n" }
   })
 }
+
+const solved = "int a;\nint b; // @@solution(b) @@end(b)\n"
+const starter = "int a;\n// Your code here.\n"
+
+test "a starter is printed, saved and checked" with scenarios {
+  with_tool(() => {
+    command = "--starter lab1/a.c code"
+    write_file("code/lab1/a.c", solved)
+    expect run_command(command) == CommandResult { stdout: starter }
+    expect run_command("{command} --check") == CommandResult {}
+    expect run_command("{command} -o a.c --check")
+      == CommandResult { exit_code: 1, stderr: "excerpts: a.c hasn't been made yet\n" }
+    expect run_command("{command} -o a.c") == CommandResult {}
+    expect run_command("{command} -o a.c --check") == CommandResult {}
+    write_file("code/lab1/a.c", "\n" + solved)
+    expect run_command("{command} -o a.c --check")
+      == CommandResult { exit_code: 1, stderr: "excerpts: a.c is out of date\n" }
+    expect read_file("a.c") == starter
+  })
+}
+
+test "a source with a mistake has no starter, and exits with 1" with scenarios {
+  options = each("", " --check", " -o a.c")
+  with_tool(() => {
+    write_file("code/lab1/a.c", "int a; // @@solution(a)\n")
+    expect run_command("--starter lab1/a.c code{options}")
+      == CommandResult { exit_code: 1, stderr: "lab1/a.c:1: @@solution(a) has no @@end\n" }
+    expect read_file("a.c") is none
+  })
+}
+
+test "a starter that can't be asked for exits with 2, and leaves its source alone" with scenarios {
+  (arguments, message) = each(
+    ("gone.c code", "can't read gone.c: code/gone.c: no such file or folder"),
+    ("../secret.c code", "can't read ../secret.c: name it from the sources folder"),
+    ("lab.md .", "lab.md isn't named like a C, C++ or Python file"),
+    ("lab1/a.c code -o code/lab1/a.c", "can't read lab1/a.c: --out would overwrite it"),
+    ("lab1/a.c code --solutions", "a starter has no solutions"),
+    ("lab1/a.c lab.md code", "expected HANDOUT SOURCES, or --starter FILE SOURCES"),
+  )
+  with_tool(() => {
+    result = run_command("--starter {arguments}")
+    expect result.exit_code == 2 and result.stdout == ""
+    expect result.stderr.starts_with("excerpts: {message}")
+    expect read_file("code/lab1/a.c") == source
+  })
+}
+
+test "whatever fails, the saved starter is the old one or the new one" with scenarios {
+  with_tool(() => {
+    write_file("a.c", "last term's")
+    check_all_or_nothing("--starter lab1/a.c code -o a.c")
+  })
+}
+
+test "a source that only an answer names isn't overwritten by the students' edition"
+    with scenarios {
+  with_tool(() => {
+    write_file("lab.md", "@@answer(a)\n{handout}@@end(a)\n")
+    expect run_command("lab.md code -o code/lab1/a.c").exit_code == 1
+    expect read_file("code/lab1/a.c") == source
+  })
+}
