@@ -6,6 +6,7 @@ import ./filling { Filled, Rejected }
 import ./programs { PlainLine, Step }
 import ./selection
 import ./sources
+import ./starters
 
 type Region = a | b
 
@@ -19,7 +20,13 @@ type Style =
   | before
   | in_words
 
-data Marking { style: Style, begins: Region?, ends: Region?, has_callout: Bool }
+data Marking {
+  style: Style,
+  begins: Region?,
+  ends: Region?,
+  has_callout: Bool,
+  is_solution: Bool,  // Whatever begins here is opened by @@solution.
+}
 
 data Program {
   steps: List<Step>,
@@ -36,23 +43,36 @@ data Written {
   frame_of: Int? = none,
   regions: List<Region> = [],
   callout: Text? = none,
+  is_secret: Bool = false,
 }
 
 fn Program.lines(self) -> List<Written> {
   plain = programs.write(@steps, @is_python, if @has_tabs { "\t" } else { "  " })
-  var lines = List<Written>(), open = List<Region>()
+  var lines = List<Written>(), open = List<Region>(), solutions = List<Region>()
   for at, line in plain {
     chosen = if @markings.is_empty() { none } else { @markings[at % @markings.size] }
-    marking = (if line.kind == :unmarkable { none } else { chosen })
-      else Marking { style: :after, begins: none, ends: none, has_callout: false }
+    marking = (if line.kind == :unmarkable { none } else { chosen }) else Marking {
+      style: :after,
+      begins: none,
+      ends: none,
+      has_callout: false,
+      is_solution: false,
+    }
 
     // The last line is in every region, so that each has been begun and is ended.
     is_last = at == plain.size - 1
     begun =
       Region.all.filter(region => (is_last or marking.begins == region) and not open.has(region))
     open.extend(begun)
-    ended = open.filter(region => is_last or marking.ends == region)
-    var opening = begun.map(region => "@@begin({region.name})")
+
+    // A solution can't begin or end inside a comment, which solutions.tests tries.
+    can_split = line.kind != :inside_comment
+    word = if marking.is_solution and can_split { "solution" } else { "begin" }
+    if word == "solution" { solutions.extend(begun) }
+    ended = open
+      .filter(region => is_last or marking.ends == region)
+      .filter(region => can_split or not solutions.has(region))
+    var opening = begun.map(region => "@@{word}({region.name})")
     if marking.has_callout { opening.push("@@callout(c{at})") }
     closing = ended.map(region => "@@end({region.name})")
 
@@ -65,10 +85,12 @@ fn Program.lines(self) -> List<Written> {
       frame_of: line.frame_of,
       regions: open,
       callout: if marking.has_callout { "c{at}" } else { none },
+      is_secret: not solutions.is_empty(),
     })
 
     lines.extend(below.map(text => Written { source: text }))
     open.retain(region => not ended.has(region))
+    solutions.retain(region => not ended.has(region))
   }
 
   lines
@@ -114,10 +136,23 @@ fn Program.control_lines(self, line: PlainLine, style: Style, marks: [Text]) -> 
   }
 }
 
-fn Program.contents(self) -> List<u8> {
-  lines = @lines().map(line => line.source)
-  text = if @is_from_windows { "\u{feff}" + lines.join("\r\n") } else { lines.join("\n") + "\n" }
-  copy text.bytes
+fn Program.contents(self) -> List<u8> { copy @as_file(@lines().map(line => line.source)).bytes }
+
+fn Program.as_file(self, lines: [Text]) -> Text {
+  if @is_from_windows { "\u{feff}" + lines.join("\r\n") } else { lines.join("\n") + "\n" }
+}
+
+// Returns the indexes of each task's first and last lines.
+fn tasks_in(lines: [Written]) -> List<(Int, Int)> {
+  var found = List<(Int, Int)>(), was_secret = false
+  for at, line in lines {
+    if line.shown is none { continue }
+    if line.is_secret and not was_secret { found.push((at, at)) }
+    if line.is_secret { found[found.size - 1].1 = at }
+    was_secret = line.is_secret
+  }
+
+  found
 }
 
 fn Written.is_in(self, regions: [Region]) -> Bool {
@@ -136,7 +171,24 @@ fn shown_lines(lines: [Written], regions: [Region], has_context: Bool) -> List<I
   shown
 }
 
+fn with_blank_gaps(lines: [Written], shown: [Int]) -> List<Int> {
+  var all = List<Int>()
+  for at in shown {
+    if all.last() is some(previous)
+        and lines[previous + 1..at].all(line => line.shown is none or line.shown == "") {
+      for blank in previous + 1..at {
+        if lines[blank].shown is not none { all.push(blank) }
+      }
+    }
+
+    all.push(at)
+  }
+
+  all
+}
+
 fn common_indent(texts: [Text]) -> Text {
+  if texts.is_empty() { return "" }
   var indent = ""
   while ["\t", " "].first_where(blank => texts.all(text => text.starts_with(indent + blank)))
       is some(blank) {
@@ -149,7 +201,13 @@ fn common_indent(texts: [Text]) -> Text {
 type File = first | second
 
 // A line of a handout that asks for an excerpt.
-data Request { file: File, regions: List<Region>, has_context: Bool, margin: Margin }
+data Request {
+  file: File,
+  regions: List<Region>,
+  has_context: Bool,
+  margin: Margin,
+  is_answer: Bool,
+}
 
 table Margin | text: Str {
   plain      | ""
@@ -189,23 +247,29 @@ fn Lab.fill(self, handout: [Text]) -> Filled {
 fn Lab.expected_rows(
   self,
   request_at: Int,
+  for_students: Bool,
   edit callouts: List<ShownCallout>,
 ) -> List<(Text, Text)> {
   request = @requests[request_at]
   lines = @program(request.file).lines()
-  shown = shown_lines(lines, request.regions, request.has_context)
+  chosen = with_blank_gaps(lines, shown_lines(lines, request.regions, request.has_context))
+  held_back =
+    tasks_in(lines).filter(task => for_students and chosen.any(at => task.0 <= at <= task.1))
+  shown = chosen.filter(at => not (for_students and lines[at].is_secret))
   indent = common_indent(shown.filter_map(at => lines[at].shown).filter(text => text != ""))
   var rows = List<(Text, Text)>(), next = 0
-  for at in copy shown + [lines.size] {
+  for at in (shown + held_back.map(task => task.0) + [lines.size]).sorted() {
     gap = lines[next..at]
-    is_between = next > 0 and at < lines.size
-    if is_between and gap.all(line => line.shown is none or line.shown == "") {
-      for offset, line in gap {
-        if line.shown is not none { rows.push(("{next + offset + 1}", " |")) }
-      }
-    } else if gap.any(line => line.shown is not none) {
+    if gap.any(line => line.shown is not none) {
       stretch = if gap.size == 1 { "line {at}" } else { "lines {next + 1}-{at}" }
       rows.push(("", " : ... {stretch} skipped ..."))
+    }
+
+    if held_back.first_where(task => task.0 == at) is some((_, last)) {
+      stretch = if last == at { "line {at + 1} is" } else { "lines {at + 1}-{last + 1} are" }
+      rows.push(("", " : ... {stretch} yours to write ..."))
+      next = last + 1
+      continue
     }
 
     line = lines.get(at) else break
@@ -237,27 +301,53 @@ fn padded(rows: [(Text, Text)]) -> List<Text> {
 // A handout has the lines of its excerpts, and a line of prose for each callout.
 data Halves { excerpts: List<Text> = [], prose: List<Text> = [] }
 
-data Expected { handout: Halves, filled: Halves, callouts: List<ShownCallout> }
+data Expected {
+  handout: Halves,
+  students: Halves,
+  instructors: Halves,
+  callouts: List<ShownCallout>,
+}
 
 fn Lab.in_order(self, halves: Halves) -> List<Text> {
   if @explains_first { halves.prose + halves.excerpts } else { halves.excerpts + halves.prose }
 }
 
+fn Lab.expected_block(
+  self,
+  request_at: Int,
+  for_students: Bool,
+  edit callouts: List<ShownCallout>,
+) -> List<Text> {
+  request = @requests[request_at]
+  var block: List<Text> = [
+    if @program(request.file).is_python { "```python" } else { "```c" },
+    @name_of(request.file),
+  ]
+  block.append(padded(@expected_rows(request_at, for_students, edit callouts)))
+  block.push("```")
+  block.map(line => "{request.margin.text}{line}")
+}
+
+fn as_written(line: Text, is_answer: Bool) -> List<Text> {
+  if is_answer { ["@@answer(key)", line, "@@end(key)"] } else { [line] }
+}
+
 fn Lab.expected(self) -> Expected {
-  var handout = Halves {}, filled = Halves {}, callouts = List<ShownCallout>()
+  var handout = Halves {}, students = Halves {}, instructors = Halves {}
+  var callouts = List<ShownCallout>()
   for at, request in @requests {
-    file = @name_of(request.file)
+    if not request.is_answer {
+      students.excerpts.append(@expected_block(at, true, edit callouts))
+    }
+  }
+
+  seen_by_students = callouts.size
+  for at, request in @requests {
     word = if request.has_context { "excerpt" } else { "snippet" }
     regions = request.regions.map(region => ", {region.name}").join("")
-    handout.excerpts.push("{request.margin.text}@@{word}({file}{regions})")
-
-    var block: List<Text> = [
-      if @program(request.file).is_python { "```python" } else { "```c" },
-      file,
-    ]
-    block.append(padded(@expected_rows(at, edit callouts)))
-    block.push("```")
-    filled.excerpts.append(block.map(line => "{request.margin.text}{line}"))
+    directive = "{request.margin.text}@@{word}({@name_of(request.file)}{regions})"
+    handout.excerpts.append(as_written(directive, request.is_answer))
+    instructors.excerpts.append(@expected_block(at, false, edit callouts))
   }
 
   for at, callout in callouts {
@@ -268,24 +358,60 @@ fn Lab.expected(self) -> Expected {
       full
     }
 
-    handout.prose.push("@@explain({short}) See line @@line({full}), at @@ref({short}).")
-    filled.prose.push("**({at + 1})** See line {callout.line}, at ({at + 1}).")
+    explanation = "@@explain({short}) See line @@line({full}), at @@ref({short})."
+    handout.prose.append(as_written(explanation, is_answer: at >= seen_by_students))
+    instructors.prose.push("**({at + 1})** See line {callout.line}, at ({at + 1}).")
   }
 
-  Expected { handout, filled, callouts }
+  students.prose = instructors.prose[..seen_by_students]
+  Expected { handout, students, instructors, callouts }
 }
 
-test "a filled handout matches the model" (lab: Lab) {
-  expected = lab.expected()
-  text = lab.joined(lab.in_order(expected.filled))
-  expect lab.fill(lab.in_order(expected.handout)) == Filled { students: text, instructors: text }
+fn Program.without_solutions(self) -> Program {
+  plain = @markings.map(chosen => chosen.map(marking => Marking { ..marking, is_solution: false }))
+  Program { ..self, markings: plain }
+}
+
+fn Lab.without_secrets(self) -> Lab {
+  Lab {
+    ..self,
+    first: @first.without_solutions(),
+    second: @second.without_solutions(),
+    requests: @requests.map(request => Request { ..request, is_answer: false }),
+  }
+}
+
+fn Lab.check(self) {
+  expected = @expected()
+  expect @fill(@in_order(expected.handout)) == Filled {
+    students: @joined(@in_order(expected.students)),
+    instructors: @joined(@in_order(expected.instructors)),
+  }
+}
+
+test "a filled handout matches the model" (lab: Lab) { lab.without_secrets().check() }
+
+test "so do both editions of one with solutions and answers" (lab: Lab) { lab.check() }
+
+test "so does a starter" (program: Program) {
+  lines = program.lines()
+  var expected = lines.map(line => if line.is_secret { "" } else { copy line.shown else "" })
+  for (first, _) in tasks_in(lines) {
+    code = lines[first..].filter_map(line => line.shown).first_where(text => text != "")
+      else panic("a task has code")
+    comment = if program.is_python { "#" } else { "//" }
+    expected[first] = "{code.trim_suffix(code.trim_start())}{comment} Your code here."
+  }
+
+  language = if program.is_python { sources.Language.python } else { :c }
+  expect starters.make(language, program.contents()) == program.as_file(expected)
 }
 
 test "whichever explanation is left out or repeated, the handout is refused" (
   generated: Lab,
   pick: u8,
 ) {
-  lab = Lab { ..generated, explains_first: false }
+  lab = Lab { ..generated.without_secrets(), explains_first: false }
   expected = lab.expected()
   if expected.callouts.is_empty() { return }
   at = Int(pick) % expected.callouts.size
@@ -380,8 +506,9 @@ test "what's code in the file is code in an excerpt, wherever long comments are"
 const fragments: List<Text> = (
   "\n~\n~\r\n~ ~\t~é~x~1~\\~\"~'~'''~f\"~R\"(~)\"~//~/*~*/~*~#~\{~}~(~)~,~;~:~=~@~@@~else~case ~do~"
     + " if ~ while ~ do ~ else ~ if (x)~"
-    + "\n#if 0\n~\n#if A\n~\n#else\n~\n#endif\n~@@begin(r)~@@end(r)~@@callout(c)~/*@@begin(r)*/~"
-    + "/*@@end(r)*/~`~```~<!--~-->~- ~> ~@@explain(c)~@@ref(c)~@@line(c)~\n@@excerpt(a.c)\n"
+    + "\n#if 0\n~\n#if A\n~\n#else\n~\n#endif\n~@@begin(r)~@@solution(r)~/*@@solution(r)*/~@@end(r)~@@callout(c)~/*@@begin(r)*/~"
+    + "/*@@end(r)*/~`~```~<!--~-->~- ~> ~@@explain(c)~@@ref(c)~@@line(c)~\n@@excerpt(a.c)\n~"
+    + "\n@@answer(r)\n~\n@@end(r)\n"
 ).split('~').map(fragment => copy fragment)
 
 fn jumble(picks: [u8]) -> Text {
@@ -401,4 +528,37 @@ test "a jumbled source is shown or refused, with no crash or hang" (picks: List<
 
 test "a jumbled handout is filled or refused, with no crash or hang" (picks: List<u8>) {
   fill_or_refuse(jumble(picks), "a; // @@callout(c)")
+}
+
+// Pieces of a solution's middle. Each KEY has to be kept from students.
+const secret_fragments: List<Text> = (
+  "\n~\n~\r\n~ ~KEY~KEY~ \\~\"~'''~R\"(~)\"~//~/*~*/~#~\n#define KEY ~\{~}~;~:~ if (KEY) ~ else ~"
+    + "/*@@begin(r)*/~/*@@end(r)*/~\n// @@callout(c)\n"
+).split('~').map(fragment => copy fragment)
+
+test "whatever is in and around a solution, it's refused or none of it gets out" (
+  before: List<u8>,
+  inside: List<u8>,
+  after: List<u8>,
+) {
+  [above, middle, below] = [before, inside, after].map(picks => {
+    picks.first_items(6).map(pick => secret_fragments[Int(pick) % secret_fragments.size]).join("")
+  }) else panic("there are three")
+
+  (file, comment) = each(("a.c", "//"), ("a.py", "#"))
+  secret = "{comment} @@solution(s)\nKEY {middle}\n{comment} @@end(s)\n"
+  code = "{above.replace("KEY", "x")}\n{secret}{below.replace("KEY", "x")}"
+  language = sources.language_of(file) else panic("it's a source")
+
+  // The marks may have landed in a string, and then there's no solution.
+  source = sources.parse(language, code) catch _ { return }
+  if not source.regions.has("s") { return }
+
+  starter = starters.make(language, code)
+  expect not starter.contains("KEY") and starter.count("\n") == code.count("\n")
+  for regions in ["", ", s", ", r"] {
+    handout = "@@excerpt({file}{regions})"
+    both = filling.fill("lab.md", handout, _ => copy code.bytes) catch Rejected(_) { continue }
+    expect not both.students.contains("KEY")
+  }
 }
