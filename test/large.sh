@@ -19,3 +19,18 @@ test "$(grep -c -- '<-- (' filled.md)" = 5000
 test "$(grep -c '| void f' filled.md)" = 5000
 grep -qxF ' 99998 |   step(4999);  <-- (5000)' filled.md
 grep -qxF -- '- **(5000)** On line 99998.' filled.md
+
+# Each step becomes a solution, and each explanation an answer.
+sed 's/@@begin/@@solution/' big.c > solved.c
+awk '/@@explain/ { print "@@answer(a)"; print; print "@@end(a)"; next } 1' lab.md |
+  sed 's/big\.c/solved.c/' > key.md
+
+"$PROGRAM" key.md . --solutions | sed 's/^solved\.c$/big.c/' | cmp - filled.md
+"$PROGRAM" key.md . --out students.md
+test "$(grep -c 'is yours to write' students.md)" = 5000
+test "$(grep -c -e 'step(' -e 'On line' students.md)" = 0
+
+"$PROGRAM" --starter solved.c . --out starter.c
+test "$(wc -l < starter.c)" -eq 100000
+test "$(grep -c 'step(' starter.c)" = 0
+test "$(sed -n 99998p starter.c)" = '  // Your code here.'

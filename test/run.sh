@@ -32,6 +32,9 @@ expect_exit 1 "$PROGRAM" link.md code
 expect_text err "link.md:1: can't read link.c"
 test ! -s out
 
+expect_exit 2 "$PROGRAM" --starter link.c code
+test ! -s out
+
 expect_exit 2 "$PROGRAM" missing.md code
 expect_text err 'no such file or folder'
 
@@ -43,3 +46,6 @@ expect_exit 3 "$PROGRAM" lab.md code --out no-folder/filled.md
 ln -s lab.md alias.md
 expect_exit 2 "$PROGRAM" lab.md code --out alias.md
 expect_text lab.md '@@excerpt'
+ln -s code/a.c alias.c
+expect_exit 2 "$PROGRAM" --starter a.c code --out alias.c
+expect_text code/a.c '@@begin'
