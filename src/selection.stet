@@ -12,7 +12,7 @@ spec fn has_selected_line(block: Block, selected: [Bool]) -> Bool {
   }
 }
 
-fn select(edit selected: List<Bool>, spans: [Span]) {
+pub fn select(edit selected: List<Bool>, spans: [Span]) {
   claim selected.size == (old selected).size
   claim every line in 0..selected.size {
     selected[line] == ((old selected)[line] or covers(spans, line))

@@ -102,10 +102,16 @@ fn join_runs(secret: [Bool], only_marks: [Bool]) -> List<Bool> {
 
   var in_task = List.filled(secret.size, false), run_end: Int? = none
   for at in 0..secret.size {
-    if only_marks[at] { continue }
-    if secret[at] {
-      for line in (run_end else at)..at + 1 { in_task[line] = true }
+    invariant every line in 0..secret.size {
+      only_marks[line] or in_task[line] == (line < at and secret[line])
     }
+
+    invariant if run_end is some(first) {
+      0 <= first <= at and every line in first..at { only_marks[line] }
+    }
+
+    if only_marks[at] { continue }
+    if secret[at] { selection.select(edit in_task, [Span(run_end else at, at)]) }
 
     run_end = if secret[at] { at + 1 } else { none }
   }
