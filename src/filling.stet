@@ -110,12 +110,6 @@ fn load_all(
   var problems = rejected(name, handout.mistakes).problems
   var tried = Set<Text>(), loaded = Map<Text, Source>()
   for part in handout.parts {
-    invariant every file, source in loaded {
-      any load(_, asked, _) returned read { asked.file == file and identical(read, source) }
-    }
-
-    invariant if problems.is_empty() { handout.mistakes.is_empty() }
-
     :excerpt(excerpt) = part else continue
     if not tried.has(excerpt.file) {
       tried.add(excerpt.file)

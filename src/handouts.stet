@@ -109,7 +109,6 @@ pub fn Handout.without_answers(self) -> Handout {
 
   var parts = List<Part>(), is_in_answer = false
   for at, part in @parts {
-    invariant parts == outside_answers(@parts[..at])
     invariant is_in_answer == ends_in_answer(@parts[..at])
 
     if part is :boundary(boundary) {

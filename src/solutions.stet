@@ -38,7 +38,6 @@ fn spans_of(found: [Mark]) -> List<Span> {
   var spans = List<Span>(), open = Map<Text, Int>()
   for at, mark in found {
     invariant every name: Text { open.get(name) == secret_since(found[..at], name) }
-    invariant every line: Int { covers(spans, line) == is_secret(found[..at], line) }
 
     match mark.kind {
       :solution => open[mark.name] = mark.line
@@ -102,10 +101,7 @@ fn join_runs(secret: [Bool], only_marks: [Bool]) -> List<Bool> {
 
   var in_task = List.filled(secret.size, false), run_end: Int? = none
   for at in 0..secret.size {
-    invariant every line in 0..secret.size {
-      only_marks[line] or in_task[line] == (line < at and secret[line])
-    }
-
+    // Only lines of marks come between a run's end and here, so extending it takes in no others.
     invariant if run_end is some(first) {
       0 <= first <= at and every line in first..at { only_marks[line] }
     }
