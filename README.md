@@ -2,23 +2,28 @@
 
 Fills a Markdown lab handout with marked regions of real C, C++, Arduino and Python files. Each
 excerpt has the file's real line numbers, the function and blocks around it, a notice for all that
-it skips, and numbered callouts that the prose has to explain.
+it skips, and numbered callouts that the prose has to explain. The same handout and sources make the
+students' edition, the instructor's edition, and starter files without the solutions.
 
 Build it with `stet release -o out/excerpts`, and then:
 
     out/excerpts example/lab2.md example/code                         # prints the filled handout
     out/excerpts example/lab2.md example/code -o out/lab2.md          # saves it
     out/excerpts example/lab2.md example/code -o out/lab2.md --check  # fails if that's out of date
+    out/excerpts example/lab2.md example/code --solutions             # prints the instructor's edition
+    out/excerpts --starter button.c example/code                      # prints a starter file
 
-The second operand is the folder of source files. Mistakes are listed as `FILE:LINE: message`, and
-then nothing is written. The exit code is 1 for mistakes or an out-of-date file, 2 for a wrong
-command line or an unreadable handout, and 3 if the output can't be written.
+The last operand is the folder of source files. `-o` and `--check` work for both editions and for
+starters. Mistakes are listed as `FILE:LINE: message`, and then nothing is written. The exit code is
+1 for mistakes or an out-of-date file, and 3 if the output can't be written. It's 2 for a wrong
+command line, an unreadable handout, or a starter's source that's unreadable or of another kind.
 
 ## Marking a source file
 
 | In a comment | What it does |
 |-|-|
 | `@@begin(NAME)`, `@@end(NAME)` | Marks a region. Regions may overlap, and a name may be used again for a scattered one. A mark beside code includes that line. |
+| `@@solution(NAME)`, `@@end(NAME)` | Marks a region whose lines are secret. It can't take only some lines of a string, a macro, or a comment that has words. |
 | `@@callout(NAME)` | Marks a point of interest: its own line, or the next one if it stands alone. |
 
 Names have letters, digits, `-` and `_`. A comment with only marks is removed, and any other just
@@ -34,6 +39,7 @@ backslash, as in `// SCK __/--\ @@begin(r)`, it's a mistake: put the mark on a l
 | `@@explain(NAME) Some words` | `**(1)** Some words`. Each callout that's shown needs exactly one. |
 | `@@ref(NAME)` | `(1)`, with a space before it if it comes just after a `]`, so that Markdown doesn't make a link. |
 | `@@line(NAME)` | The callout's line number. |
+| `@@answer(NAME)`, `@@end(NAME)`, each on a line of its own | Nothing. The lines between them, which may hold directives, are only for instructors. Answers don't nest. |
 
 If two files show callouts with one name, say which, as in `@@explain(button.c, period)`. Directives
 in backticks, fenced code and `<!-- comments -->` are left alone, as is one written `\@@`.
@@ -41,7 +47,8 @@ in backticks, fenced code and `<!-- comments -->` are left alone, as is one writ
 A fence or a comment that's never closed is a mistake. So is a directive in a fence once a line has
 begun to the left of that fence, and a `<!--` after other text that doesn't close in its paragraph.
 One limit remains: a directive is still left alone, with no warning, inside a fence, or a comment
-that begins its line, which was closed later than its author meant.
+that begins its line, which was closed later than its author meant. That goes for `@@answer` too, so
+**an answer that's wholly inside a fence or a comment isn't one, and students get its text.**
 
 [example/lab2.md](example/lab2.md) and [button.c](example/code/button.c) make
 [lab2.filled.md](example/lab2.filled.md), where `@@excerpt(button.c, toggle)` has become:
@@ -64,6 +71,20 @@ button.c
 
 Line 41 held only the callout's mark. [NOTES.md](NOTES.md) has the finer rules.
 
+## Keeping solutions from students
+
+A *task* is a whole run of secret lines. Lines of only marks don't break it, or count at its ends.
+
+- **The students' edition** is the default. It leaves out the answers. If an excerpt would show any
+  line of a task, the whole task becomes a notice: `: ... lines 6-8 are yours to write ...`.
+- **The instructor's edition,** with `--solutions`, keeps the answers and shows solutions like any region.
+- **A starter** is one source without its marks, in which every line keeps its number and its ending.
+  A task becomes `// Your code here.` (`#` in Python) and empty lines, so it may not compile.
+
+Callouts that students see are numbered first, and keep their numbers in the instructor's edition.
+Explain those outside the answers, and explain and mention any other only inside them. A mistake in
+either edition refuses both.
+
 ## What's proved, and what's tested
 
 **Proved,** for every input on which the program doesn't crash:
@@ -73,41 +94,54 @@ Line 41 held only the callout's mark. [NOTES.md](NOTES.md) has the finer rules.
   loses only those, and changes only the blanks beside them, so a string is never touched. A line is
   dropped only if it's left with nothing, a backslash or a star.
 - **Regions and callouts.** A mark counts on the line that it's really on. A region has just the
-  lines from each `@@begin` to its `@@end`. A callout is on the first line, from its mark on, that
+  lines from each `@@begin` or `@@solution` to its `@@end`. A callout is on the first line, from its mark on, that
   has something on it, and no other in its file has its name.
 - **Excerpts.** An excerpt shows every line of the regions that it names, and the opening and closing
-  lines of each block that was found around them, apart from dropped lines. Anything else that it
-  shows is blank. Rows are in order, and every line that wasn't dropped is shown or is inside a skip
-  notice.
+  lines of each block that was found around them, apart from dropped lines and, for students,
+  tasks. Anything else that it shows is blank. Rows are in order, and every line that wasn't dropped
+  is shown or is inside a notice.
+- **Solutions.** Leaving aside lines of only marks, the tasks have just the lines from each
+  `@@solution` to its `@@end`. The students' edition shows no line of a task, and no callout on one.
+  Where a region or a block calls for such a line, it has a notice for that whole task.
 - **Printing.** A row is printed with its line's real number and its text, less one shared run of
   spaces and tabs, though a blank line may be shown empty. A notice is printed with its real range.
 - **Callouts.** Every callout on a shown line has a number of its own, which is printed on that row
-  and wherever the prose explains it or refers to it. A handout is filled only if each has exactly
-  one `@@explain` and each name in the prose fits one callout, and that check refuses nothing else.
+  and wherever the prose explains it or refers to it. It's the same number in both editions. A
+  handout is filled only if, in both, each callout has exactly one `@@explain` and each name in the
+  prose fits one callout, and that check refuses nothing else.
 - **The whole handout.** Given the prose and the directives that were found in it, the output is
   that prose, with each directive replaced by its own excerpt or number. An `@@ref`'s number gets a
   space before it just when it follows a `]`. There's no output if a directive was found faulty.
-  Only that output is passed on to be saved or printed, and `--check` writes no file.
+  The students' edition is made without what lies between each `@@answer` and `@@end` that was found.
+  With no tasks or answers, the editions are the same. Only the one that was asked for is passed on
+  to be saved or printed, and `--check` writes no file.
+- **Starters.** Before its line endings are put back, a starter has a line for each of its source's.
+  A task leaves only the prompt, on its first line, and a dropped line at most a backslash. Every
+  other line is the one that has that number in an excerpt, with its indentation.
 
 **Only tested,** which is where the proofs stop:
 - telling comments from strings, and reading a directive's word and names
 - that a comment with only marks goes altogether, and that removing one never runs two words or a
   macro's lines together
 - refusing a `//` comment that would be left ending with a backslash
+- refusing a solution that takes part of a string, a macro or a comment, and which lines of only
+  marks are in a task
 - finding the blocks, so that an excerpt's function, loops, conditions and labels are among them
 - splitting a handout into prose and directives, and noticing a fence or a comment that was left
-  open, or an explanation with no words
+  open, an explanation with no words, or answers that aren't paired
+- a starter's line endings, how far its prompts are indented, and which lines keep a backslash
 - reading the file that an excerpt names, and which extension means which language
 - that a sound handout is accepted, and what each mistake says
 - that callouts are numbered in the order shown, that all of the common indentation is removed, that
   a blank gap is shown, and that the numbers line up
 - writing the output unchanged, and all or nothing, and noticing that a saved one is out of date
 
-The tests compare whole handouts with an independent model. Each has several excerpts of two
-generated C or Python files, with branches, loops with and without braces, `#if`, every style of
-comment, tabs and CR LF. They also check the blocks around each line of 16,000 small programs and
-the labels of generated switches, try Markdown's blocks in any order and its fences and comments in
-lists and quotations, feed in jumbled files, and fill 500 excerpts from a 100,000-line file.
+The tests compare both editions, and starters, with an independent model. Each handout has several
+excerpts of two generated C or Python files, with branches, loops with and without braces, `#if`,
+every style of comment, tabs and CR LF. They also check the blocks around each line of 16,000 small
+programs and the labels of generated switches, try Markdown's blocks in any order and its fences and
+comments in lists and quotations, feed in jumbled files, and fill 500 excerpts from a 100,000-line
+file.
 
 **Checked on every run:** the output isn't the handout or a source that it names, and no source is
 read from outside the sources folder.
