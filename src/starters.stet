@@ -46,23 +46,14 @@ fn starter_lines(source: Source, originals: [Str]) -> List<Text> {
 
   var lines = List<Text>()
   for at, line in source.lines {
-    lines.push(
-      if source.in_task[at] {
-        if source.in_task.get(at - 1) == true {
-          ""
-        } else {
-          prompt(source.lines[at..], source.language)
-        }
-      } else if line.is_control {
-        if is_continued(line, lines.last() else "") {
-          indented_like(originals[at], "\\")
-        } else {
-          ""
-        }
-      } else {
-        line.text
-      }
-    )
+    if source.in_task[at] {
+      is_first = at == 0 or not source.in_task[at - 1]
+      lines.push(if is_first { prompt(source.lines[at..], source.language) } else { "" })
+    } else if line.is_control and is_continued(line, lines.last() else "") {
+      lines.push(indented_like(originals[at], "\\"))
+    } else {
+      lines.push(if line.is_control { "" } else { line.text })
+    }
   }
 
   lines
