@@ -565,3 +565,46 @@ test "a comment may be wrapped in the paragraph under an answer's line" {
   expect editions("@@answer(a)\n{comment}@@end(a)\n{comment}", "")
     == Filled { students: comment, instructors: comment + comment }
 }
+
+// Both lines count from 1.
+fn enclosed_answer(line: Int, opens_on: Int) -> Text {
+  "lab.md:{line}: this @@answer would be ignored: put the answer's two lines outside the fence or"
+    + " comment that opens on line {opens_on}"
+}
+
+test "an answer in fenced code is refused" {
+  expect problems("Finish this:\n\n```c\n@@answer(top)\nOCR0A = 249;\n@@end(top)\n```\n")
+    == [enclosed_answer(4, opens_on: 3)]
+}
+
+test "so is one that's commented out with its question" {
+  expect problems(
+    "# Lab\n\n<!-- What is the top?\n\n@@answer(top)\nIt is 249.\n@@end(top) -->\n\nDone.\n"
+  ) == [enclosed_answer(5, opens_on: 3)]
+}
+
+test "so is one that's marked as a source would be" {
+  expect problems("What is the top?\n\n<!-- @@answer(top) -->\nIt is 249.\n<!-- @@end(top) -->\n")
+    == [enclosed_answer(3, opens_on: 3)]
+}
+
+test "so is one under a forgotten fence that a later block closes" {
+  question = "What is the top?\n\n@@answer(top)\nIt is 249.\n@@end(top)\n"
+  expect problems("```\nmake flash\n\n{question}\n```sh\nmake clean\n```\n")
+    == [enclosed_answer(6, opens_on: 1)]
+}
+
+test "a fence that's forgotten in one answer doesn't drop the next question" {
+  first = "What is the top?\n@@answer(q)\n```c\nOCR0A = 249;\n@@end(q)\n"
+  second = "What is the mode?\n@@answer(q)\n```c\nTCCR0A = 2;\n```\n@@end(q)\n"
+  expect problems("{first}\n{second}") == [enclosed_answer(8, opens_on: 3)]
+}
+
+test "a handout may show an answer's syntax, and an answer may hold fences and comments" {
+  syntax =
+    "Write `@@answer(q)` above it.\n\n```\n\\@@answer(q)\nx(); // @@end(r)\n@@end(q)\n```\n\n"
+      + "<!-- \\@@answer(q) @@ref(old) -->\n\nWhat is the top?\n"
+  answer = "```c\nOCR0A = 249;\n```\n<!-- 250 counts -->\n"
+  expect editions("{syntax}@@answer(top)\n{answer}@@end(top)\nDone.\n", "")
+    == Filled { students: "{syntax}Done.\n", instructors: "{syntax}{answer}Done.\n" }
+}

@@ -120,9 +120,10 @@ test "a handout that would mislead is never printed, saved or passed by --check"
   (prose, code, place) = each(
     ("1. Run:\n   ```\n\n{handout}\n   ```\n", copy source, "lab.md:2: "),
     ("Wire it. <!-- check ->\n\n{handout}\nPB5 --> LED\n", copy source, "lab.md:1: "),
+    ("```c\n@@answer(top)\nOCR0A = 249;\n@@end(top)\n```\n", copy source, "lab.md:2: "),
     (copy handout, "// --\\ @@begin(b)\nint b; // @@end(b)\n", "lab1/a.c:1: "),
   )
-  options = each("", " --check", " -o out.md")
+  options = each("", " --check", " -o out.md", " --solutions", " --solutions -o out.md")
   with_tool(() => {
     write_file("lab.md", prose)
     write_file("code/lab1/a.c", code)
