@@ -1,0 +1,152 @@
+// Writes handouts whose author's meaning is known, with answers in and around fences and comments.
+import ./filling { Filled, Rejected }
+
+fn fill(handout: Str) -> Filled {
+  filling.fill("lab.md", handout, _ => panic("there are no excerpts"))
+}
+
+table Container | first: Str | other: Str {
+  top           | ""         | ""
+  quotation     | "> "       | "> "
+  item          | "1. "      | "   "
+  quoted_item   | "> - "     | ">   "
+}
+
+fn Container.hold(self, lines: [Text], newline: Str) -> Text {
+  "{@first}Lab{newline}" + lines.map(line => "{@other}{line}{newline}").join("")
+}
+
+// A line that may begin or end a fence or a comment, whether or not another line pairs with it.
+table Stray     | text: Str {
+  blank         | ""
+  backticks     | "```"
+  tagged        | "```c"
+  longer        | "````"
+  indented      | "  ```"
+  tildes        | "~~~"
+  comment       | "<!--"
+  late_comment  | "So <!-- check"
+  comment_end   | "-->"
+  whole_comment | "<!-- check -->"
+  backtick      | "The ` key"
+}
+
+// How an author may write an answer's two lines.
+table Style | before: Str | after: Str {
+  plain     | ""          | ""
+  indented  | "    "      | ""
+  commented | "<!-- "     | " -->"
+  tight     | "<!--"      | "-->"
+  as_code   | "x(); // "  | ""
+}
+
+data Question { above: Stray, below: Stray, inside: Stray, style: Style? }
+
+type FewQuestions = List<Question> where it.size <= 3
+
+test "whatever is opened or closed around it, no answer gets out and no question is lost" (
+  questions: FewQuestions,
+  last: Stray,
+  container: Container,
+) {
+  var lines = List<Text>()
+  for at, question in questions {
+    style = question.style else :plain
+    (open, end) = ("{style.before}@@answer(q){style.after}", "{style.before}@@end(q){style.after}")
+    lines.extend([question.above.text, "Question {at}?", question.below.text])
+    lines.extend([open, question.inside.text, "KEY {at}.", end])
+  }
+
+  lines.push(last.text)
+  both = fill(container.hold(lines, each("\n", "\r\n"))) catch Rejected(_) { return }
+  expect not both.students.contains("KEY")
+  for at in 0..questions.size {
+    expect both.students.contains("Question {at}?") and both.instructors.contains("KEY {at}.")
+  }
+}
+
+// A line in a fence or a comment.
+table Enclosed | text: Str                       | is_mistake: Bool {
+  words        | "é answer"                      | false
+  end          | "@@end(q)"                      | false
+  others       | "@@ref(answer) @@excerpt(no.c)" | false
+  escaped      | `\@@answer(q) \\@@answer(q)`    | false
+  lookalikes   | "@answer(q) @@ answer(q)"       | false
+  longer_words | "@@answers(q) @@answer_key"     | false
+  longer_names | "@@answer2 @@answer-key"        | false
+  answer       | "@@answer(q)"                   | true
+  after_code   | "é(); // @@answer(q) so"        | true
+  in_backticks | "`@@answer(q)`"                 | true
+  bare         | "@@answer"                      | true
+  unfinished   | "@@answer(q"                    | true
+  joined       | "x-@@answer q"                  | true
+  after_at     | "@@@answer(q)"                  | true
+  in_another   | "@@ref(@@answer)"               | true
+  after_escape | `\@@answer(q) @@answer(q)`      | true
+  twice        | "@@answer(q) @@answer(r)"       | true
+}
+
+// The enclosed line goes between `before` and `after`.
+table Enclosure | before: Str           | after: Str {
+  backticks     | "```c\n"              | "\n```"
+  tildes        | "~~~\n\n"             | "\n\n~~~"
+  nested        | "````\n```\n"         | "\n```\n````"
+  fence_title   | "~~~c "               | "\n~~~"
+  fenced_note   | "```\n<!--"           | "-->\n```"
+  comment       | "<!--\n\n"            | "\n\n-->"
+  noted_fence   | "<!--\n```\n"         | "\n```\n-->"
+  one_line      | "<!--"                | "-->"
+  after_words   | "So <!-- was\nthis "  | " --> it is."
+  between_spans | "`@@answer(q)` <!-- " | " --> `@@answer(q)` \\@@answer(q)"
+}
+
+data Block { enclosure: Enclosure, line: Enclosed, is_in_answer: Bool }
+
+// Compares the run with a model that knows where each block was put, and never reads the handout.
+fn check(blocks: [Block], container: Container, newline: Str) {
+  var written = List<Text>(), students = List<Text>(), instructors = List<Text>()
+  var expected = List<Text>()
+  for block in blocks {
+    text = "{block.enclosure.before}{block.line.text}{block.enclosure.after}"
+    lines = text.lines().map(line => copy line)
+    if block.is_in_answer { written.push("@@answer(a)") } else { students.extend(lines) }
+    if block.line.is_mistake {
+      opens_on = written.size + 2  // The container has a line of its own.
+      expected.push(
+        "lab.md:{opens_on + block.enclosure.before.count("\n")}: this @@answer would be ignored:"
+          + " put the answer's two lines outside the fence or comment that opens on line {opens_on}"
+      )
+    }
+
+    written.extend(lines)
+    instructors.extend(lines)
+    if block.is_in_answer { written.push("@@end(a)") }
+  }
+
+  handout = container.hold(written, newline)
+  if expected.is_empty() {
+    expect fill(handout) == Filled {
+      students: container.hold(students, newline),
+      instructors: container.hold(instructors, newline),
+    }
+  } else {
+    expect fill(handout) fails Rejected { problems } and problems == expected
+  }
+}
+
+test "a fence or a comment is refused just if it has an @@answer, at that line" {
+  block = Block {
+    enclosure: each(Enclosure.all),
+    line: each(Enclosed.all),
+    is_in_answer: each(false, true),
+  }
+
+  for container in Container.all {
+    for newline in ["\n", "\r\n"] { check([block], container, newline) }
+  }
+}
+
+test "so is each of several" (blocks: List<Block>, container: Container) {
+  check(blocks, container, "\n")
+  check(blocks.filter(block => not block.line.is_mistake), container, "\n")
+}
