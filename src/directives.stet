@@ -97,6 +97,21 @@ fn read_at(text: Str, from: Int) -> Directive? {
   Directive { from, to: word_end, word, arguments: none }
 }
 
+// Says whether @@word is anywhere in the text, with no backslash before it and no more of a name
+// after it. Unlike `find`, it looks inside other directives, and right up to a <!-- or a -->.
+pub fn has_word(text: Str, word: Str) -> Bool {
+  var at = 0
+  while text[at..].find_bytes("@@") is some(distance) {
+    from = at + distance
+    at = from + 1
+    rest = text[from + 2..].strip_prefix(word) else continue
+    is_longer = rest.get(0) is some(next) and name_bytes.has(next) and not rest.starts_with("--")
+    if not is_longer and text.get(from - 1) != '\\' { return true }
+  }
+
+  false
+}
+
 // Fails unless `name` could name a region or a callout.
 pub fn check_name(name: Str, line: Int) {
   if name.is_empty() or not name.bytes.all(byte => name_bytes.has(byte)) {

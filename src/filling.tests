@@ -548,8 +548,8 @@ test "answers have to be well formed and paired, and a mistake in one refuses bo
     ]
 }
 
-test "an answer's directives are left alone in code and comments, like any others" {
-  handout = "```\n@@answer(a)\n```\n<!--\n@@end(a)\n-->\n`@@answer(a)`\n\\@@end(a)\n"
+test "an @@end is left alone in code and comments, and an @@answer in backticks or escaped" {
+  handout = "```\n\\@@answer(a)\n```\n<!--\n@@end(a)\n-->\n`@@answer(a)`\n\\@@end(a)\n"
   expect filled(handout) == handout
 }
 
@@ -598,6 +598,20 @@ test "a fence that's forgotten in one answer doesn't drop the next question" {
   first = "What is the top?\n@@answer(q)\n```c\nOCR0A = 249;\n@@end(q)\n"
   second = "What is the mode?\n@@answer(q)\n```c\nTCCR0A = 2;\n```\n@@end(q)\n"
   expect problems("{first}\n{second}") == [enclosed_answer(8, opens_on: 3)]
+}
+
+test "an answer under a forgotten fence is listed with the one that's then never closed" {
+  expect problems("```\nmake\n\n@@answer(q)\n249\n@@end(q)\n\n```\nmake clean\n```\n")
+    == [enclosed_answer(4, opens_on: 1), "lab.md:10: this code block is never closed"]
+}
+
+test "an answer in a fence or a comment is listed with the other mistakes" {
+  expect problems("@@ref\n<!-- @@answer(q) -->\n249\n@@end(q)\n@@excerpt(gone.c)\n") == [
+    "lab.md:1: expected @@ref(NAME) or @@ref(FILE, NAME)",
+    enclosed_answer(2, opens_on: 2),
+    "lab.md:4: @@end(q) has no @@answer before it",
+    "lab.md:5: can't read gone.c: it's missing",
+  ]
 }
 
 test "a handout may show an answer's syntax, and an answer may hold fences and comments" {

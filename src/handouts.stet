@@ -3,7 +3,7 @@
 import unicode
 import ./callouts { Mention, MentionKind }
 import ./directives { Directive }
-import ./markdown
+import ./markdown { Enclosure }
 import ./mistakes { Mistake }
 import ./sources
 
@@ -26,8 +26,16 @@ pub data Handout { parts: List<Part>, newline: Text, mistakes: List<Mistake> }
 // A bad directive is listed in `mistakes`, so that one run reports them all.
 pub fn parse(contents: [u8]) -> Handout {
   text = sources.decode(contents).trim_prefix("\u{feff}")
-  prose = markdown.prose_only(text)
-  var parts = List<Part>(), found_mistakes = List<Mistake>(), copied = 0, counted = 0, line = 0
+  newline = if text.cut('\n').0.ends_with("\r") { "\r\n" } else { "\n" }
+  var enclosures = List<Enclosure>()
+  prose = markdown.prose_only(text, edit enclosures) catch never_closed {
+    // An answer in an earlier fence may show which one was really left open.
+    mistakes = enclosed_answers(text, enclosures) + [never_closed]
+    return Handout { parts: [], newline, mistakes }
+  }
+
+  var found_mistakes = enclosed_answers(text, enclosures)
+  var parts = List<Part>(), copied = 0, counted = 0, line = 0
   found = directives.find(prose)
   for at, directive in found {
     line += text[counted..directive.from].count("\n")
@@ -49,9 +57,26 @@ pub fn parse(contents: [u8]) -> Handout {
   }
 
   parts.push(:prose(text[copied..]))
-  newline = if text.cut('\n').0.ends_with("\r") { "\r\n" } else { "\n" }
   found_mistakes.append(check_answers(parts))
   Handout { parts, newline, mistakes: found_mistakes.sorted_by(mistake => mistake.line) }
+}
+
+// Other directives are left alone in a fence or a comment, but that would give students an answer.
+fn enclosed_answers(text: Str, enclosures: [Enclosure]) -> List<Mistake> {
+  var found = List<Mistake>(), counted = 0, first_line = 0
+  for enclosure in enclosures {
+    first_line += text[counted..enclosure.from].count("\n")
+    counted = enclosure.from
+    for at, line in text[enclosure.from..enclosure.to].lines() {
+      if not directives.has_word(line, "answer") { continue }
+      advice = "put the answer's two lines outside the fence or comment that opens on line"
+      found.push(
+        Mistake(first_line + at, "this @@answer would be ignored: {advice} {first_line + 1}")
+      )
+    }
+  }
+
+  found
 }
 
 // Returns where the directive's line begins, and where the next one does.

@@ -13,17 +13,25 @@ const tab_stop = 4
 // `offset` counts the bytes before the run, and `column` is how far they reach.
 data Fence { offset: Int, column: Int, quote_depth: Int, run: Str }
 
+// The bytes of a whole fenced block or comment, with what opens and closes it.
+pub data Enclosure { from: Int, to: Int }
+
 // Returns a text of the same size and lines, in which code has become backticks and <!-- comments
-// --> have become spaces. What's never closed is refused, since it would hide the rest.
-pub fn prose_only(text: Str) -> Text {
+// --> have become spaces. Each fence and comment is added to `enclosures` as it closes. What's
+// never closed is refused, since it would hide the rest.
+pub fn prose_only(text: Str, edit enclosures: List<Enclosure>) -> Text {
   var prose = copy text.bytes, at = 0, span_limit = -1, comment_limit = -1
   while at < text.size {
     if at > span_limit { span_limit = paragraph_end(text, at, may_hang: false) }
     if at > comment_limit { comment_limit = paragraph_end(text, at, may_hang: true) }
     if (at == 0 or text[at - 1] == '\n') and opening_fence(line_at(text, at)) is some(fence) {
-      at = hide(edit prose, at, fence_end(text, at, fence), '`')
+      end = fence_end(text, at, fence)
+      enclosures.push(Enclosure { from: at, to: end })
+      at = hide(edit prose, at, end, '`')
     } else if text.bytes[at..].starts_with("<!--") {
-      at = hide(edit prose, at, comment_end(text, at, comment_limit), ' ')
+      end = comment_end(text, at, comment_limit)
+      enclosures.push(Enclosure { from: at, to: end })
+      at = hide(edit prose, at, end, ' ')
     } else if text[at] == '`' {
       run_end = text.bytes.skip(at, "`")
       end = code_span_end(text[..span_limit], run_end, run_end - at) else run_end

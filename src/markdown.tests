@@ -1,6 +1,11 @@
+fn prose_of(text: Str) -> Text {
+  var enclosures = List<Enclosure>()
+  prose_only(text, edit enclosures)
+}
+
 // In these cases, Y is in the prose, and N is in code or a comment.
 fn is_read_rightly(text: Str) -> Bool {
-  prose = prose_only(text)
+  prose = prose_of(text)
   prose.size == text.size
     and prose.count("\n") == text.count("\n")
     and prose.count("Y") == text.count("Y")
@@ -35,19 +40,16 @@ test "a comment isn't prose" {
   expect is_read_rightly(
     each("<!-- N `\n\n```\nN --> Y `", "Y <!-- N ` --> Y `", "<!--> Y", "\\<!-- Y")
   )
-  expect prose_only("Y <!-- N `\n\n```\nN --> Y `") fails Mistake { line: 0, .. }
+  expect prose_of("Y <!-- N `\n\n```\nN --> Y `") fails Mistake { line: 0, .. }
 }
 
 test "what's never closed is refused" {
-  expect prose_only("a\n```\nb\n") fails Mistake {
+  expect prose_of("a\n```\nb\n") fails Mistake {
     line: 1,
     message: "this code block is never closed",
   }
 
-  expect prose_only("a\n\n<!-- b") fails Mistake {
-    line: 2,
-    message: "this comment is never closed",
-  }
+  expect prose_of("a\n\n<!-- b") fails Mistake { line: 2, message: "this comment is never closed" }
 }
 
 // Each is a block's first line, and what its other lines begin with.
@@ -106,7 +108,7 @@ test "a fence may be in any list or quotation, and can't outlast the quotation" 
   (first, other) = each(containers.filter(pair => pair.0.size == pair.1.size))
   expect is_read_rightly("{first}```\n{other}N\n{other}\n{other}N\n{other}```\n\nY")
   if first.has('>') {
-    expect prose_only("{first}```\n\nY\n\n{other}```") fails Mistake { line: 0, .. }
+    expect prose_of("{first}```\n\nY\n\n{other}```") fails Mistake { line: 0, .. }
   }
 }
 
@@ -155,9 +157,9 @@ test "a fence hides directives only until a line begins to its left" (rows: FewR
   lines.extend(["{indent.text}{" ".repeat(marker.size)}{run}", "Y"])
   text = lines.join(newline)
   if is_sound {
-    expect is_read_rightly(text) and not prose_only(text).has('@')
+    expect is_read_rightly(text) and not prose_of(text).has('@')
   } else {
-    expect prose_only(text) fails Mistake { line: 1, message: "this code block is never closed" }
+    expect prose_of(text) fails Mistake { line: 1, message: "this code block is never closed" }
   }
 }
 
@@ -200,7 +202,7 @@ test "a comment outlasts its paragraph only if it begins its line" (middle: FewB
   if begins_line or not middle.any(between => between.ends_paragraph) {
     expect is_read_rightly(text.replace("\n", newline))
   } else {
-    expect prose_only(text.replace("\n", newline)) fails mistake
+    expect prose_of(text.replace("\n", newline)) fails mistake
       and mistake == Mistake(2 + before.count("\n"), "this comment is never closed")
   }
 }
@@ -208,5 +210,5 @@ test "a comment outlasts its paragraph only if it begins its line" (middle: FewB
 test "one in a heading, a table's row or a comment's line has to close on that line" {
   before = each("# Y", "| Y |", "<!-- N -->")
   expect is_read_rightly("{before} <!-- N --> Y\nY")
-  expect prose_only("{before} <!-- N\n{each("", "      ")}N -->") fails Mistake { line: 0, .. }
+  expect prose_of("{before} <!-- N\n{each("", "      ")}N -->") fails Mistake { line: 0, .. }
 }
