@@ -40,29 +40,52 @@ table Style | before: Str | after: Str {
   as_code   | "x(); // "  | ""
 }
 
-data Question { above: Stray, below: Stray, inside: Stray, style: Style? }
+fn question(number: Int, style: Style) -> List<Text> {
+  [
+    "Question {number}?",
+    "{style.before}@@answer(q){style.after}",
+    "KEY {number}.",
+    "{style.before}@@end(q){style.after}",
+  ]
+}
 
-type FewQuestions = List<Question> where it.size <= 3
+fn with_stray(lines: [Text], at: Int, stray: Stray) -> List<Text> {
+  var result = copy lines
+  result.insert(at, stray.text)
+  result
+}
 
+// Most strays make a mistake, so every place is tried for the last two, to find those that don't.
 test "whatever is opened or closed around it, no answer gets out and no question is lost" (
-  questions: FewQuestions,
-  last: Stray,
+  styles: (Style?, Style?),
+  earlier: (u8, Stray)?,
+  opening: Stray,
+  closing: Stray,
   container: Container,
+  has_crlf: Bool,
 ) {
-  var lines = List<Text>()
-  for at, question in questions {
-    style = question.style else :plain
-    (open, end) = ("{style.before}@@answer(q){style.after}", "{style.before}@@end(q){style.after}")
-    lines.extend([question.above.text, "Question {at}?", question.below.text])
-    lines.extend([open, question.inside.text, "KEY {at}.", end])
-  }
+  var lines = question(1, styles.0 else :plain) + question(2, styles.1 else :plain)
+  if earlier is some((at, stray)) { lines = with_stray(lines, Int(at) % (lines.size + 1), stray) }
 
-  lines.push(last.text)
-  both = fill(container.hold(lines, each("\n", "\r\n"))) catch Rejected(_) { return }
-  expect not both.students.contains("KEY")
-  for at in 0..questions.size {
-    expect both.students.contains("Question {at}?") and both.instructors.contains("KEY {at}.")
+  // Two backticks could make these lines a code span in prose, which the next test is about.
+  backticks = [earlier?.1 else :blank, opening, closing].count(stray => stray == :backtick)
+  if backticks >= 2 and (styles.0 == :as_code or styles.1 == :as_code) { return }
+
+  for to in 0..=lines.size {
+    for from in 0..=to {
+      written = with_stray(with_stray(lines, to, closing), from, opening)
+      handout = container.hold(written, if has_crlf { "\r\n" } else { "\n" })
+      both = fill(handout) catch Rejected(_) { continue }
+      expect not both.students.contains("KEY")
+      expect both.students.count("Question") == 2 and both.instructors.count("KEY") == 2
+    }
   }
+}
+
+test "an @@answer in a wrapped code span is left as written, unless it begins its line" {
+  span = "The ` key\n{question(1, :as_code).join("\n")}\nThe ` key"
+  expect fill(span) == Filled { students: span, instructors: span }
+  expect fill(span.replace("x(); // ", "")).students == "The ` key\nQuestion 1?\nThe ` key"
 }
 
 // A line in a fence or a comment.
