@@ -65,6 +65,19 @@ test "a solution can't take only some lines of a macro" {
   }
 }
 
+test "not even inside a solution that takes all of the macro" {
+  expect tasks([
+    "// @@solution(all)",
+    "#define PULSE() do \{ \\",
+    "    on(); /* @@solution(s) @@end(s) */ \\",
+    "} while (0)",
+    "// @@end(all)",
+  ]) fails Mistake {
+    line: 2,
+    message: "this solution takes only some lines of a macro: take all or none",
+  }
+}
+
 test "the mistake is at the first opening mark that has one, even inside another solution" {
   expect tasks([
     "// @@solution(outer)",

@@ -30,6 +30,15 @@ awk '/@@explain/ { print "@@answer(a)"; print; print "@@end(a)"; next } 1' lab.m
 test "$(grep -c 'is yours to write' students.md)" = 5000
 test "$(grep -c -e 'step(' -e 'On line' students.md)" = 0
 
+# Each answer is commented out, and each is reported.
+sed 's/^@@answer/<!-- &/; s/^@@end.*/& -->/' key.md > hidden.md
+code=0
+"$PROGRAM" hidden.md . --out leaked.md 2> errors || code=$?
+test "$code" = 1
+test ! -e leaked.md
+test "$(grep -c 'outside the fence or comment' errors)" = 5000
+grep -q '^hidden.md:15998: ' errors
+
 "$PROGRAM" --starter solved.c . --out starter.c
 test "$(wc -l < starter.c)" -eq 100000
 test "$(grep -c 'step(' starter.c)" = 0
