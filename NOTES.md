@@ -1,15 +1,13 @@
 # Notes
 
 ## Open questions
-- **Should an answer that's commented out be refused?** Like any directive, `@@answer` is left alone
-  in a fence, or in a comment that begins its line. So it opens no answer there, and the text under
-  it is in the students' Markdown. Refusing it would stop a handout from showing the syntax.
-- **Is a solution inside a macro a mistake if a larger solution takes the whole macro?** Here it is,
-  since each opening mark is judged by itself, though nothing would leak.
+- **Should a code span that's wrapped over several lines be able to hold an `@@answer`?** Here it can,
+  as backticks in prose always do. So two stray backticks in one paragraph hide an `@@answer` between
+  them that doesn't begin its line, which would otherwise be refused, and students get the text.
 
 ## Rules that must always hold
 1. No text from a solution or an answer reaches the students' edition or a starter. This outranks
-   every rule that would show it.
+   every rule that would show it. A fence or a comment never passes an answer on to the students.
 2. The code that a student reads is the code in the file, apart from removed marks, callouts, common
    indentation and tasks.
 3. Every printed line number is that line's real number in its file, and in that file's starter.
@@ -46,6 +44,7 @@ Solutions and starters:
 - A scattered region is secret only in the stretches that `@@solution` opens.
 - A solution can't take only some lines of any `#` line that's continued, such as a long `#if`. A
   comment has words if it has anything but marks and `/ * ! < # \`. Lines of only marks don't count.
+- A solution that takes part of a macro is a mistake, even inside a larger one that takes all of it.
 - A blank line between two solutions parts their tasks. One inside a solution counts, even at its end.
 - A line of only marks that's shown empty, under a backslash, doesn't count at a task's end either.
 - A blank line beside a task's notice is shown only if the instructor's edition shows it.
@@ -77,6 +76,9 @@ Handouts:
 - A name that fits two callouts in the instructor's edition needs its file outside answers too.
 - `@@answer` and `@@end` may have spaces and `>` before them, which go with their line. Answers may
   share a name, and may be empty.
+- In a fence or a comment, `@@answer` is a mistake with or without its `(NAME)`, even on the fence's
+  opening line, and is listed once for each line. A longer word, such as `@@answers` or
+  `@@answer_key`, is left alone, as is a misspelled one.
 - Explaining or referring to a callout that no excerpt shows is a mistake. A mark that the handout
   doesn't use isn't, since several handouts may share a file.
 - An explanation has to begin on the line of its `@@explain`, with a letter, a digit or some code
@@ -87,6 +89,7 @@ Handouts:
 - An excerpt keeps the spaces and `>` before it, so it can be in a list or a quotation. So indenting
   a directive doesn't hide it, as a fence does. A space is added after a last `>` that has none.
 - A code fence or a `<!--` that's never closed is a mistake. A fence in a quotation closes in it.
+  The only other mistakes listed with it are any `@@answer`s in the fences and comments above it.
 - A fence counts as never closed if a directive is in it, on or after a line whose text begins to the
   left of the opening fence. That includes one that's misspelled or in backticks. A `>` counts as
   indentation, and a tab reaches the next multiple of four columns.

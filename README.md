@@ -44,11 +44,15 @@ backslash, as in `// SCK __/--\ @@begin(r)`, it's a mistake: put the mark on a l
 If two files show callouts with one name, say which, as in `@@explain(button.c, period)`. Directives
 in backticks, fenced code and `<!-- comments -->` are left alone, as is one written `\@@`.
 
+The exception is `@@answer`. **In fenced code or a comment, it's a mistake,** wherever it stands on
+its line, even in backticks there or inside a real answer. Put the answer's two lines outside the
+fence or comment: an answer may hold whole ones. To show the syntax in a handout, write `\@@answer`,
+which is left as written everywhere, or put it in backticks in ordinary prose.
+
 A fence or a comment that's never closed is a mistake. So is a directive in a fence once a line has
 begun to the left of that fence, and a `<!--` after other text that doesn't close in its paragraph.
-One limit remains: a directive is still left alone, with no warning, inside a fence, or a comment
-that begins its line, which was closed later than its author meant. That goes for `@@answer` too, so
-**an answer that's wholly inside a fence or a comment isn't one, and students get its text.**
+One limit remains: a directive other than `@@answer` is left alone, with no warning, inside a fence,
+or a comment that begins its line, which was closed later than its author meant.
 
 [example/lab2.md](example/lab2.md) and [button.c](example/code/button.c) make
 [lab2.filled.md](example/lab2.filled.md), where `@@excerpt(button.c, toggle)` has become:
@@ -129,6 +133,7 @@ either edition refuses both.
 - finding the blocks, so that an excerpt's function, loops, conditions and labels are among them
 - splitting a handout into prose and directives, and noticing a fence or a comment that was left
   open, an explanation with no words, or answers that aren't paired
+- refusing an `@@answer` in a fence or a comment, so that neither passes an answer on to students
 - a starter's line endings, how far its prompts are indented, and which lines keep a backslash
 - reading the file that an excerpt names, and which extension means which language
 - that a sound handout is accepted, and what each mistake says
@@ -140,8 +145,8 @@ The tests compare both editions, and starters, with an independent model. Each h
 excerpts of two generated C or Python files, with branches, loops with and without braces, `#if`,
 every style of comment, tabs and CR LF. They also check the blocks around each line of 16,000 small
 programs and the labels of generated switches, try Markdown's blocks in any order and its fences and
-comments in lists and quotations, feed in jumbled files, and fill 500 excerpts from a 100,000-line
-file.
+comments in lists and quotations, open and close them anywhere around answers, feed in jumbled files,
+and fill 500 excerpts from a 100,000-line file.
 
 **Checked on every run:** the output isn't the handout or a source that it names, and no source is
 read from outside the sources folder.
