@@ -77,8 +77,8 @@ Handouts:
 - `@@answer` and `@@end` may have spaces and `>` before them, which go with their line. Answers may
   share a name, and may be empty.
 - In a fence or a comment, `@@answer` is a mistake with or without its `(NAME)`, even on the fence's
-  opening line, and is listed once for each line. A longer word, such as `@@answers` or
-  `@@answer_key`, is left alone, as is a misspelled one.
+  opening line. A longer word, such as `@@answers` or `@@answer_key`, is left alone, as is a
+  misspelled one.
 - Explaining or referring to a callout that no excerpt shows is a mistake. A mark that the handout
   doesn't use isn't, since several handouts may share a file.
 - An explanation has to begin on the line of its `@@explain`, with a letter, a digit or some code
