@@ -1,9 +1,14 @@
 # Notes
 
 ## Open questions
-- **Should a code span that's wrapped over several lines be able to hold an `@@answer`?** Here it can,
-  as backticks in prose always do. So two stray backticks in one paragraph hide an `@@answer` between
-  them that doesn't begin its line, which would otherwise be refused, and students get the text.
+- **May `@@value` quote a `#define` that's in a solution?** The ticket says that one can be quoted
+  wherever it is, but rule 1 outranks that. Here it can be quoted only inside an answer, and anywhere
+  else it's a mistake.
+- **Should a mark in the middle of a value be quoted?** Here it is, by rule 10, so
+  `(A /* @@callout(a) */ + B)` reaches the reader as that, though an excerpt shows `(A + B)`.
+- **Are the handouts' tables read as GitHub reads them?** Here they are, so a value's `|` is written
+  `\|` in a table, or it would end the cell and cut the value short. A renderer that doesn't split
+  cells inside code may show that backslash.
 
 ## Rules that must always hold
 1. No text from a solution or an answer reaches the students' edition or a starter. This outranks
@@ -20,6 +25,8 @@
 8. With no solutions or answers, the two editions are the same.
 9. A handout with a mistake in either edition is never written, nor is a starter of a source with
    one, and a run never overwrites its own inputs.
+10. A quoted value is the one in the source file, character for character.
+11. A handout with no `@@value` is filled exactly as it was before there was one.
 
 ## Other rules
 Source files:
@@ -68,6 +75,22 @@ Excerpts:
 - A line that held only marks gets no skip notice, though a notice's range includes any that are in it.
 - Tabs are kept, and never count as spaces when common indentation is removed.
 
+Values:
+- Every `#define` of a name counts, even one under `#if 0`, one that repeats the same value, or one
+  after an `#undef`. An `#include` isn't followed, and a Python file has no `#define`.
+- A comment may stand wherever a blank may. One in the middle of a value is part of it, and so is all
+  that follows a lone apostrophe.
+- A `#define` has parameters only if a `(` touches its name.
+- A `#define` goes on to another line if its code does, or if a backslash follows its value, even
+  with only comments or an empty line after that. A comment after the value may go on.
+- A file with a mistake is refused for a value, as it is for an excerpt.
+- A value that has backticks is put between longer runs of them, with a space inside each if it
+  begins or ends with one. A space parts a value from a backtick or another value that touches it.
+- A table is a row such as `|-|-|`, the line above it, and those below it up to a blank line or
+  another block. An answer's two lines don't end it.
+- An unpaired backtick earlier in a value's paragraph has to be written `` \` ``, or Markdown pairs it
+  with the value's.
+
 Handouts:
 - Callouts are numbered through the students' edition, as they're first shown, and then through the
   instructor's. One that's shown again keeps its number, and one on a function's header counts even
@@ -101,6 +124,8 @@ Handouts:
   doesn't end at other HTML, or at a line that's indented four columns or more past its text.
 - It also ends at a line that has only an `@@answer` or an `@@end`, however far that's indented.
 - Code in backticks may be wrapped, but ends with its paragraph, or at a directive that begins a line.
+  So two stray backticks in one paragraph hide an `@@answer` between them that doesn't begin its line.
+  That's no answer, and students get its text.
 - The handout's line endings are kept, and a byte-order mark is dropped.
-- A source file reports only its first mistake, and callouts are only checked once every directive
-  and excerpt is sound.
+- A source file reports only its first mistake, and callouts and secret values are only checked once
+  every directive and excerpt is sound.

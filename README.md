@@ -51,8 +51,12 @@ which is left as written everywhere, or put it in backticks in ordinary prose.
 
 A fence or a comment that's never closed is a mistake. So is a directive in a fence once a line has
 begun to the left of that fence, and a `<!--` after other text that doesn't close in its paragraph.
-One limit remains: a directive other than `@@answer` is left alone, with no warning, inside a fence,
-or a comment that begins its line, which was closed later than its author meant.
+Two limits remain, and neither gives a warning:
+- A directive other than `@@answer` is left alone inside a fence, or a comment that begins its line,
+  which was closed later than its author meant.
+- Code in backticks may be wrapped over several lines. So two stray backticks in one paragraph hide
+  any directive between them, unless one begins a line there. If that's an `@@answer`, as in
+  `x(); // @@answer(q)`, **students get its text.** Give each `@@answer` a line of its own.
 
 [example/lab2.md](example/lab2.md) and [button.c](example/code/button.c) make
 [lab2.filled.md](example/lab2.filled.md), where `@@excerpt(button.c, toggle)` has become:
