@@ -13,6 +13,8 @@ pub data Token {
   starts_line: Bool,  // Only comments come between it and a line break that no backslash joins.
 }
 
+pub fn Token.end(self) -> Int { @from + @text.size }
+
 // The failure of a token reader that reaches the end of the file.
 pub data Unclosed { what: Text }
 

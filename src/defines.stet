@@ -1,0 +1,57 @@
+// Finds the #defines of a C or C++ file, and the values that a handout may quote from them.
+import ./tokens { Token }
+
+const blanks = ascii_set(" \t")
+
+// Why a #define can't be quoted.
+pub table Flaw | reason: Str {
+  parameters   | "has parameters"
+  no_value     | "has no value"
+  continued    | "goes on to another line"
+}
+
+pub type Body = value(Text) | flawed(Flaw)
+
+pub data Define { line: Int, body: Body }
+
+// Returns each name's #defines, in the file's order. No #if is worked out, so they all count.
+pub fn find(code: Str, all_tokens: [Token]) -> Map<Text, List<Define>> {
+  var found = Map<Text, List<Define>>()
+  for at, token in all_tokens {
+    if not token.starts_line or token.text != "#" { continue }
+    size = all_tokens[at + 1..].find_where(next => next.starts_line) else (all_tokens.size - at - 1)
+    if read(code, all_tokens[at..at + 1 + size]) is some((name, define)) {
+      found.get_or_insert(name, []).push(define)
+    }
+  }
+
+  found
+}
+
+// `directive` has the tokens of a # line, with its comments and the lines that are joined to it.
+fn read(code: Str, directive: [Token]) -> (Text, Define)? {
+  words = directive.filter(token => token.kind != :comment)
+  if words.size < 3 or words[1].text != "define" or words[2].kind != :word { return none }
+
+  (hash, name, last) = (words[0], words[2], words[words.size - 1])
+  body: Body = if code.get(name.end()) == '(' {
+    :flawed(:parameters)
+  } else if code[hash.from..last.end()].has('\n') or ends_with_backslash(code, directive, last) {
+    :flawed(:continued)
+  } else if words.get(3) is some(first) {
+    // A lone apostrophe's token runs to the end of its line, blanks and all.
+    :value(code[first.from..last.end()].trim_end())
+  } else {
+    :flawed(:no_value)
+  }
+
+  (copy name.text, Define { line: hash.first_line, body })
+}
+
+// One that joins two lines is between tokens. One before a comment is the `last` of the code, and
+// joins them once a comment of only marks is removed.
+fn ends_with_backslash(code: Str, directive: [Token], last: Token) -> Bool {
+  last.text == "\\" or directive.any(token => {
+    token.from >= last.from and code[token.end()..].trim_start_chars(blanks).starts_with("\\")
+  })
+}
