@@ -4,8 +4,9 @@ part specs/filling
 
 import ./blocks { Span }
 import ./callouts { Mention, Numbering, Point }
-import ./handouts { Excerpt, Handout, Part }
+import ./handouts { Excerpt, Handout, Part, Quote }
 import ./listing { Listing }
+import ./markdown
 import ./mistakes { Mistake }
 import ./selection { covers }
 import ./sources { Language, Source }
@@ -20,8 +21,10 @@ pub data Filled { students: Text, instructors: Text }
 
 type Edition = students | instructors
 
-// One edition, which has a text unless its prose and its callouts disagree.
+// One edition, which has a text unless its prose and its callouts disagree, or it quotes a secret.
 data Draft { numbering: Numbering, mistakes: List<Mistake>, text: Text? }
+
+data Value { text: Text, source_line: Int }
 
 data Extract { file: Text, language: Language, listing: Listing, points: List<Point> }
 
@@ -85,7 +88,8 @@ fn draft(
   }
 
   found = numbering.check(handout.mentions())
-  text = if found.is_empty() { render(handout, blocks, numbering) } else { none }
+    + handout.parts.filter_map(part => check_secret(part, loaded, edition))
+  text = if found.is_empty() { render(handout, loaded, blocks, numbering) } else { none }
   Draft { numbering, mistakes: found, text }
 }
 
@@ -93,8 +97,8 @@ fn rejected(file: Str, found: [Mistake]) -> Rejected {
   Rejected { problems: found.map(mistake => mistake.describe(file)) }
 }
 
-// Returns the files that the excerpts name, which have the regions that they name. Each is read
-// once, and if it's broken, that's reported once.
+// Returns the files that the directives name, which have the regions and values that they name.
+// Each is read once, and if it's broken, that's reported once.
 fn load_all(
   name: Str,
   handout: Handout,
@@ -103,25 +107,30 @@ fn load_all(
   claim if succeeds { handout.mistakes.is_empty() }
   claim if succeeds {
     every file, source in result {
-      any load(_, asked, _) returned read { asked.file == file and identical(read, source) }
+      any load(_, asked, _, _) returned read { asked == file and identical(read, source) }
     }
   }
 
   var problems = rejected(name, handout.mistakes).problems
   var tried = Set<Text>(), loaded = Map<Text, Source>()
   for part in handout.parts {
-    :excerpt(excerpt) = part else continue
-    if not tried.has(excerpt.file) {
-      tried.add(excerpt.file)
-      loaded.put(excerpt.file, load(name, excerpt, read_source)) catch e {
-        problems.extend(e.problems)
-      }
+    (file, line) = match part {
+      :excerpt(excerpt) => (excerpt.file[..], excerpt.line)
+      :quote(quote) => (quote.file[..], quote.line)
+      :prose(_) | :mention(_) | :boundary(_) => continue
     }
 
-    source = loaded.get(excerpt.file) else continue
-    _ = spans_of(excerpt, source) catch e {
+    if not tried.has(file) {
+      tried.add(file)
+      loaded.put(file, load(name, file, line, read_source)) catch e { problems.extend(e.problems) }
+    }
+
+    source = loaded.get(file) else continue
+    {
+      if part is :excerpt(excerpt) { _ = spans_of(excerpt, source) }
+      if part is :quote(quote) { _ = value_of(quote, source) }
+    } catch e {
       problems.push(e.describe(name))
-      continue
     }
   }
 
@@ -129,20 +138,24 @@ fn load_all(
   loaded
 }
 
-fn load(name: Str, excerpt: Excerpt, read_source: fn(Str) -> List<u8> fails Unreadable) -> Source {
+// `line` is the first in the handout that names the file.
+fn load(
+  name: Str,
+  file: Str,
+  line: Int,
+  read_source: fn(Str) -> List<u8> fails Unreadable,
+) -> Source {
   // It's what `parse` made, in the language that the file's name gives.
   claim if succeeds {
     last sources.parse(read_as, _) returned source
-      and sources.language_of(excerpt.file) == read_as
+      and sources.language_of(file) == read_as
       and identical(source, result)
   }
 
-  file = excerpt.file
-  language = sources.language_of(file) else fail rejected(name, [
-    Mistake(excerpt.line, "{file} isn't named like a C, C++ or Python file"),
-  ])
+  language = sources.language_of(file)
+    else fail rejected(name, [Mistake(line, "{file} isn't named like a C, C++ or Python file")])
   contents = read_source(file) catch e {
-    fail rejected(name, [Mistake(excerpt.line, "can't read {file}: {e.reason}")])
+    fail rejected(name, [Mistake(line, "can't read {file}: {e.reason}")])
   }
 
   sources.parse(language, contents) catch e { fail rejected(file, [e]) }
@@ -206,6 +219,39 @@ fn spans_of(excerpt: Excerpt, source: Source) -> List<Span> {
   spans
 }
 
+fn value_of(quote: Quote, source: Source) -> Value {
+  found = source.defines.get(quote.name)
+    else fail Mistake(quote.line, "{quote.file} has no #define {quote.name}")
+  [define] = found else {
+    lines = "lines {found[0].line + 1} and {found[1].line + 1}"
+    fail Mistake(quote.line, "{quote.file} has more than one #define {quote.name}, as on {lines}")
+  }
+
+  match define.body {
+    :value(text) => Value { text, source_line: define.line }
+    :flawed(flaw) => fail cant_quote(quote, define.line, flaw.reason)
+  }
+}
+
+fn cant_quote(quote: Quote, source_line: Int, reason: Str) -> Mistake {
+  Mistake(quote.line, "{quote.name} ({quote.file}:{source_line + 1}) can't be quoted: it {reason}")
+}
+
+fn loaded_value(quote: Quote, loaded: Map<Text, Source>) -> Value {
+  source = loaded.get(quote.file) else panic("its file was loaded")
+  value_of(quote, source) catch _ { panic("its value was found") }
+}
+
+// A value in a task is part of a solution, so only an answer may quote it.
+fn check_secret(part: Part, loaded: Map<Text, Source>, edition: Edition) -> Mistake? {
+  :quote(quote) = part else return none
+  if edition == :instructors { return none }
+  source = loaded.get(quote.file) else panic("its file was loaded")
+  line = loaded_value(quote, loaded).source_line
+  if not source.in_task[line] { return none }
+  cant_quote(quote, line, "is in a solution, so put this @@value in an answer")
+}
+
 // Every row begins with a number or a colon, so no line of code can close the fence.
 fn code_block(extracted: Extract, edit numbering: Numbering) -> List<Text> {
   claim is_block_of(result, extracted, numbering.shown)
@@ -232,7 +278,12 @@ fn code_block(extracted: Extract, edit numbering: Numbering) -> List<Text> {
 }
 
 // `blocks` has the lines of each excerpt, in order.
-fn render(handout: Handout, blocks: [List<Text>], numbering: Numbering) -> Text {
+fn render(
+  handout: Handout,
+  loaded: Map<Text, Source>,
+  blocks: [List<Text>],
+  numbering: Numbering,
+) -> Text {
   claim is_rendered(result, handout, blocks, numbering.shown)
 
   var pieces = List<Text>(), shown = 0
@@ -247,6 +298,7 @@ fn render(handout: Handout, blocks: [List<Text>], numbering: Numbering) -> Text 
       :boundary(_) => pieces.push("")
       :mention(mention) =>
         pieces.push(render_mention(mention, handout.parts.get(at - 1), numbering))
+      :quote(quote) => pieces.push(markdown.code_span(loaded_value(quote, loaded).text))
       :excerpt(excerpt) => {
         pieces.push(blocks[shown].join(handout.newline + excerpt.margin))
         shown += 1

@@ -75,7 +75,7 @@ test "one run reports all of the mistakes" {
     """)
     == [
       "lab.md:1: @@exerpt isn't a directive: use @@excerpt, @@snippet, @@explain, @@ref,"
-        + " @@line, @@answer or @@end",
+        + " @@line, @@value, @@answer or @@end",
       "lab.md:2: expected @@excerpt(FILE, REGION, ...)",
       "lab.md:3: @@excerpt needs a line of its own",
       "lab.md:4: a.c has no region pin (it has pins, timing)",

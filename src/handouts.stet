@@ -16,10 +16,18 @@ pub data Excerpt {
   has_context: Bool,
 }
 
+// An @@value, which quotes a #define.
+pub data Quote { line: Int, file: Text, name: Text }
+
 // The line of an @@answer or of its @@end, which is never printed.
 pub data Boundary { is_opening: Bool, name: Text, line: Int }
 
-pub type Part = prose(Text) | excerpt(Excerpt) | mention(Mention) | boundary(Boundary)
+pub type Part =
+  | prose(Text)
+  | excerpt(Excerpt)
+  | mention(Mention)
+  | quote(Quote)
+  | boundary(Boundary)
 
 pub data Handout { parts: List<Part>, newline: Text, mistakes: List<Mistake> }
 
@@ -164,9 +172,10 @@ fn read_part(directive: Directive, later: [Directive], text: Str, prose: Str, li
   }
 
   if directive.word is "answer" | "end" { return :boundary(read_boundary(directive, text, line)) }
+  if directive.word == "value" { return :quote(read_quote(directive, line)) }
 
   kind = MentionKind.from_name(directive.word) else {
-    known = "@@excerpt, @@snippet, @@explain, @@ref, @@line, @@answer or @@end"
+    known = "@@excerpt, @@snippet, @@explain, @@ref, @@line, @@value, @@answer or @@end"
     fail Mistake(line, "@@{directive.word} isn't a directive: use {known}")
   }
 
@@ -187,6 +196,14 @@ fn read_mention(kind: MentionKind, directive: Directive, line: Int) -> Mention {
 
   directives.check_name(mention.name, line)
   mention
+}
+
+fn read_quote(directive: Directive, line: Int) -> Quote {
+  if directive.arguments is not some([file, name]) or file.is_empty() or name.is_empty() {
+    fail Mistake(line, "expected @@value(FILE, NAME)")
+  }
+
+  Quote { line, file, name }
 }
 
 // Punctuation, comments and other directives explain nothing, and nor do the words of the next

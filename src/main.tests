@@ -90,6 +90,32 @@ test "--check notices when the sources have drifted from the saved handout" with
   })
 }
 
+test "--check notices when a quoted value has changed" with scenarios {
+  with_tool(() => {
+    write_file("lab.md", "Wait @@value(button.c, DEBOUNCE_MS) ms.\n")
+    write_file("code/button.c", "#define DEBOUNCE_MS 20\n")
+    expect run_command("lab.md code -o out.md") == CommandResult {}
+    expect run_command("lab.md code -o out.md --check") == CommandResult {}
+    write_file("code/button.c", "#define DEBOUNCE_MS 30\n")
+    expect run_command("lab.md code -o out.md --check")
+      == CommandResult { exit_code: 1, stderr: "excerpts: out.md is out of date\n" }
+    expect run_command("lab.md code") == CommandResult { stdout: "Wait `30` ms.\n" }
+  })
+}
+
+test "a value's file has to be in the sources, and is never overwritten" with scenarios {
+  (file, reason) = each(
+    ("../secret.c", "name it from the sources folder, without . or .."),
+    ("lab1/a.c", "--out would overwrite it"),
+  )
+  with_tool(() => {
+    write_file("lab.md", "@@value({file}, A)")
+    expect run_command("lab.md code -o code/lab1/a.c")
+      == CommandResult { exit_code: 1, stderr: "lab.md:1: can't read {file}: {reason}\n" }
+    expect read_file("code/lab1/a.c") == source
+  })
+}
+
 test "an input is never overwritten" with scenarios {
   with_tool(() => {
     expect run_command("lab.md code -o ./lab.md")

@@ -46,6 +46,14 @@ pub fn prose_only(text: Str, edit enclosures: List<Enclosure>) -> Text {
   prose.into_text() else panic("only whole characters are hidden")
 }
 
+// Writes one line of text as code. Markdown drops a space from each end, if both have one.
+pub fn code_span(text: Str) -> Text {
+  var run = "`"
+  while text.contains(run) { run.push('`') }
+  padding = if text.starts_with("`") or text.ends_with("`") { " " } else { "" }
+  "{run}{padding}{text}{padding}{run}"
+}
+
 // Returns `to`, where the scan goes on.
 fn hide(edit prose: List<u8>, from: Int, to: Int, filler: u8) -> Int {
   for at in from..to {

@@ -1,9 +1,10 @@
-// A source file, read once into all that its excerpts need.
+// A source file, read once into all that its excerpts and quoted values need.
 part specs/sources
 
 import ./blocks { Block, Span }
 import ./c_blocks
 import ./c_tokens
+import ./defines { Define }
 import ./listing { Line }
 import ./marks { Mark }
 import ./mistakes { Mistake }
@@ -37,6 +38,7 @@ pub type Source {
   pub readonly callouts: List<Callout>,         // These are in the file's order.
   pub readonly blocks: List<Block>,
   pub readonly in_task: List<Bool>,  // This flags the lines that are kept from students.
+  pub readonly defines: Map<Text, List<Define>>,
 }
   // A callout is on a line that can be shown, and no other in the file has its name.
   claim are_on_code(@callouts, @lines) and have_own_names(@callouts)
@@ -77,6 +79,7 @@ pub fn parse(language: Language, contents: [u8]) -> Source {
     callouts,
     blocks: with_token_ends(found, long),
     in_task: solutions.find_tasks(stripped, originals, all_tokens),
+    defines: if language == :python { Map() } else { defines.find(code, all_tokens) },
   }
 }
 

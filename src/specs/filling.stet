@@ -211,6 +211,7 @@ spec fn is_piece(
     :prose(text) => piece == text
     :boundary(_) => piece.is_empty()
     :mention(mention) => is_mention_text(piece, mention, handout.parts.get(at - 1), shown)
+    :quote(_) => piece.bytes.has('`')
     :excerpt(excerpt) => blocks.get(excerpts_in(handout.parts[..at]).size) is some(lines)
       and piece.bytes == lines.join(handout.newline.bytes + excerpt.margin.bytes)
   }
