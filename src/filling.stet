@@ -298,7 +298,8 @@ fn render(
       :boundary(_) => pieces.push("")
       :mention(mention) =>
         pieces.push(render_mention(mention, handout.parts.get(at - 1), numbering))
-      :quote(quote) => pieces.push(markdown.code_span(loaded_value(quote, loaded).text))
+      :quote(quote) =>
+        pieces.push(markdown.code_span(loaded_value(quote, loaded).text, quote.beside))
       :excerpt(excerpt) => {
         pieces.push(blocks[shown].join(handout.newline + excerpt.margin))
         shown += 1

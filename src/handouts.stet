@@ -3,7 +3,7 @@
 import unicode
 import ./callouts { Mention, MentionKind }
 import ./directives { Directive }
-import ./markdown { Enclosure }
+import ./markdown { Enclosure, Neighbors }
 import ./mistakes { Mistake }
 import ./sources
 
@@ -17,7 +17,7 @@ pub data Excerpt {
 }
 
 // An @@value, which quotes a #define.
-pub data Quote { line: Int, file: Text, name: Text }
+pub data Quote { line: Int, file: Text, name: Text, beside: Neighbors }
 
 // The line of an @@answer or of its @@end, which is never printed.
 pub data Boundary { is_opening: Bool, name: Text, line: Int }
@@ -172,7 +172,7 @@ fn read_part(directive: Directive, later: [Directive], text: Str, prose: Str, li
   }
 
   if directive.word is "answer" | "end" { return :boundary(read_boundary(directive, text, line)) }
-  if directive.word == "value" { return :quote(read_quote(directive, line)) }
+  if directive.word == "value" { return :quote(read_quote(directive, text, line)) }
 
   kind = MentionKind.from_name(directive.word) else {
     known = "@@excerpt, @@snippet, @@explain, @@ref, @@line, @@value, @@answer or @@end"
@@ -198,12 +198,18 @@ fn read_mention(kind: MentionKind, directive: Directive, line: Int) -> Mention {
   mention
 }
 
-fn read_quote(directive: Directive, line: Int) -> Quote {
+fn read_quote(directive: Directive, text: Str, line: Int) -> Quote {
   if directive.arguments is not some([file, name]) or file.is_empty() or name.is_empty() {
     fail Mistake(line, "expected @@value(FILE, NAME)")
   }
 
-  Quote { line, file, name }
+  rest = text[directive.to..]
+  beside = Neighbors {
+    follows_backtick: text[..directive.from].ends_with("`"),
+    precedes_backtick: rest.starts_with("`") or rest.starts_with("@@value("),
+  }
+
+  Quote { line, file, name, beside }
 }
 
 // Punctuation, comments and other directives explain nothing, and nor do the words of the next

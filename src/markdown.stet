@@ -16,6 +16,9 @@ data Fence { offset: Int, column: Int, quote_depth: Int, run: Str }
 // The bytes of a whole fenced block or comment, with what opens and closes it.
 pub data Enclosure { from: Int, to: Int }
 
+// What's around the place where some code is to be written.
+pub data Neighbors { follows_backtick: Bool, precedes_backtick: Bool }
+
 // Returns a text of the same size and lines, in which code has become backticks and <!-- comments
 // --> have become spaces. Each fence and comment is added to `enclosures` as it closes. What's
 // never closed is refused, since it would hide the rest.
@@ -46,12 +49,15 @@ pub fn prose_only(text: Str, edit enclosures: List<Enclosure>) -> Text {
   prose.into_text() else panic("only whole characters are hidden")
 }
 
-// Writes one line of text as code. Markdown drops a space from each end, if both have one.
-pub fn code_span(text: Str) -> Text {
+// Writes one line of text as code. Markdown drops a space from each end, if both have one, and
+// would read backticks that touch as one run.
+pub fn code_span(text: Str, beside: Neighbors) -> Text {
   var run = "`"
   while text.contains(run) { run.push('`') }
   padding = if text.starts_with("`") or text.ends_with("`") { " " } else { "" }
-  "{run}{padding}{text}{padding}{run}"
+  before = if beside.follows_backtick { " " } else { "" }
+  after = if beside.precedes_backtick { " " } else { "" }
+  "{before}{run}{padding}{text}{padding}{run}{after}"
 }
 
 // Returns `to`, where the scan goes on.

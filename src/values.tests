@@ -121,6 +121,16 @@ test "a value's backticks don't end its code" {
   expect filled("@@value(x.c, A)", "#define A {value}") == code
 }
 
+test "a space parts a value from code that touches it, and from nothing else" {
+  (written, shown) = each(
+    ("`n`@V", "`n` `1`"),
+    ("@V`u`", "`1` `u`"),
+    ("@V@V@V", "`1` `1` `1`"),
+    ("(@V)x@Vms, **@V**<!---->@V\n`n`", "(`1`)x`1`ms, **`1`**<!---->`1`\n`n`"),
+  )
+  expect filled(written.replace("@V", "@@value(x.c, A)"), "#define A 1") == shown
+}
+
 test "a value in a solution can be quoted only in an answer" {
   source = "#define A 1\n"
     + each(
