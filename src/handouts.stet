@@ -45,10 +45,12 @@ pub fn parse(contents: [u8]) -> Handout {
   var found_mistakes = enclosed_answers(text, enclosures)
   var parts = List<Part>(), copied = 0, counted = 0, line = 0
   found = directives.find(prose)
+  has_quotes = found.any(directive => directive.word == "value")
+  table_lines = if has_quotes { markdown.table_lines(text, prose) } else { Set<Int>() }
   for at, directive in found {
     line += text[counted..directive.from].count("\n")
     counted = directive.from
-    part = read_part(directive, found[at + 1..], text, prose, line) catch mistake {
+    part = read_part(directive, found[at + 1..], text, prose, line, table_lines) catch mistake {
       found_mistakes.push(mistake)
       continue
     }
@@ -166,13 +168,22 @@ pub fn Handout.mentions(self) -> List<Mention> {
   @parts.filter_map(part => if part is :mention(mention) { copy mention } else { none })
 }
 
-fn read_part(directive: Directive, later: [Directive], text: Str, prose: Str, line: Int) -> Part {
+fn read_part(
+  directive: Directive,
+  later: [Directive],
+  text: Str,
+  prose: Str,
+  line: Int,
+  table_lines: Set<Int>,
+) -> Part {
   if directive.word is "excerpt" | "snippet" {
     return :excerpt(read_excerpt(directive, text, line))
   }
 
   if directive.word is "answer" | "end" { return :boundary(read_boundary(directive, text, line)) }
-  if directive.word == "value" { return :quote(read_quote(directive, text, line)) }
+  if directive.word == "value" {
+    return :quote(read_quote(directive, text, line, table_lines.has(line)))
+  }
 
   kind = MentionKind.from_name(directive.word) else {
     known = "@@excerpt, @@snippet, @@explain, @@ref, @@line, @@value, @@answer or @@end"
@@ -198,7 +209,7 @@ fn read_mention(kind: MentionKind, directive: Directive, line: Int) -> Mention {
   mention
 }
 
-fn read_quote(directive: Directive, text: Str, line: Int) -> Quote {
+fn read_quote(directive: Directive, text: Str, line: Int, is_in_table: Bool) -> Quote {
   if directive.arguments is not some([file, name]) or file.is_empty() or name.is_empty() {
     fail Mistake(line, "expected @@value(FILE, NAME)")
   }
@@ -207,6 +218,7 @@ fn read_quote(directive: Directive, text: Str, line: Int) -> Quote {
   beside = Neighbors {
     follows_backtick: text[..directive.from].ends_with("`"),
     precedes_backtick: rest.starts_with("`") or rest.starts_with("@@value("),
+    is_in_table,
   }
 
   Quote { line, file, name, beside }

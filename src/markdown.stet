@@ -6,7 +6,8 @@ import ./mistakes { Mistake }
 pub const margin_bytes = ascii_set(" \t>")
 
 const digits = ascii_set("0123456789")
-const rule_bytes = ascii_set("-=*_|: \t")  // These draw a rule, or the line under a title.
+const rule_bytes = ascii_set("-=*_|: \t")       // These draw a rule, or the line under a title.
+const under_header_bytes = ascii_set("-|: \t")  // These draw the row under a table's header.
 
 const tab_stop = 4
 
@@ -17,7 +18,7 @@ data Fence { offset: Int, column: Int, quote_depth: Int, run: Str }
 pub data Enclosure { from: Int, to: Int }
 
 // What's around the place where some code is to be written.
-pub data Neighbors { follows_backtick: Bool, precedes_backtick: Bool }
+pub data Neighbors { follows_backtick: Bool, precedes_backtick: Bool, is_in_table: Bool }
 
 // Returns a text of the same size and lines, in which code has become backticks and <!-- comments
 // --> have become spaces. Each fence and comment is added to `enclosures` as it closes. What's
@@ -50,14 +51,15 @@ pub fn prose_only(text: Str, edit enclosures: List<Enclosure>) -> Text {
 }
 
 // Writes one line of text as code. Markdown drops a space from each end, if both have one, and
-// would read backticks that touch as one run.
+// would read backticks that touch as one run. In a table, a bare | ends a cell even inside code.
 pub fn code_span(text: Str, beside: Neighbors) -> Text {
   var run = "`"
   while text.contains(run) { run.push('`') }
   padding = if text.starts_with("`") or text.ends_with("`") { " " } else { "" }
   before = if beside.follows_backtick { " " } else { "" }
   after = if beside.precedes_backtick { " " } else { "" }
-  "{before}{run}{padding}{text}{padding}{run}{after}"
+  code = if beside.is_in_table { text.replace("|", "\\|") } else { copy text }
+  "{before}{run}{padding}{code}{padding}{run}{after}"
 }
 
 // Returns `to`, where the scan goes on.
@@ -222,4 +224,37 @@ fn interrupts(line: Str, first: Str) -> Bool {
   // A new list has to begin at 1, so another number can only be an outer list's next item.
   content_start(line) > margin
     and (line[margin..line.bytes.skip(margin, digits)] is "" | "1" or margin < content_start(first))
+}
+
+// Returns the index of each line that's in a table. `prose` is what `prose_only` made of the text.
+pub fn table_lines(text: Str, prose: Str) -> Set<Int> {
+  lines = text.split('\n').list()
+  var found = Set<Int>(), open_depth: Int? = none
+  for at, visible in prose.split('\n').list() {
+    line = lines[at]
+    if is_answer_boundary(content_of(line)) { continue }  // It's in neither edition.
+    if open_depth == quote_depth(line) and may_be_row(line) {
+      found.add(at)
+    } else if at > 0 and is_under_header(visible) {
+      open_depth = quote_depth(line)
+      found.extend([at - 1, at])
+    } else {
+      open_depth = none
+    }
+  }
+
+  found
+}
+
+fn is_under_header(line: Str) -> Bool {
+  content = content_of(line)
+  content.has('|') and content.has('-') and content.bytes.all(byte => under_header_bytes.has(byte))
+}
+
+// A table goes on until another block begins, even through lines that have no |.
+fn may_be_row(line: Str) -> Bool {
+  is_list_item = content_start(line) > line.bytes.skip(0, margin_bytes)
+  not is_list_item
+    and opening_fence(line) is none
+    and (content_of(line).starts_with("|") or not stands_alone(line))
 }

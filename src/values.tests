@@ -131,6 +131,41 @@ test "a space parts a value from code that touches it, and from nothing else" {
   expect filled(written.replace("@V", "@@value(x.c, A)"), "#define A 1") == shown
 }
 
+// In these, @T is a value that's in a table, and @P is one that isn't.
+fn check_pipes(handout: Str) {
+  for margin in ["", "> ", "   "] {
+    for newline in ["\n", "\r\n"] {
+      lines = handout.lines().map(line => "{margin}{line}{newline}").join("")
+      written = lines.replace("@T", "@@value(x.c, A)").replace("@P", "@@value(x.c, A)")
+      shown = lines.replace("@T", "`(B \\| C)`").replace("@P", "`(B | C)`")
+      expect filled(written, "#define A (B | C)") == shown
+    }
+  }
+}
+
+test "a value's | doesn't end a table's cell" {
+  check_pipes(
+    each(
+      "@P\n| @T | b |\n|-|-|\n| @T | @T |\n| | |\n|-|-|\n| @T |",
+      "@T | b\n:-- | --:\n`a` | @T\n@T",
+      "1. | a |\n   | - |\n   | @T |",
+    )
+  )
+}
+
+test "it's left bare after the table, and where there's none" {
+  end = each("\n@P", "# @P", "- @P", "2. @P", "> @P", "```\n```\n@P", "<!-- a -->\n@P", "---\n@P")
+  check_pipes("| a |\n|-|\n| @T |\n{end}")
+  check_pipes("| @P | b |\n| @P | d |\n\n@P\n---\n@P\n<!--\n|-|\n-->\n@P")
+}
+
+test "an answer's lines don't end a table" {
+  (top, row) = ("| a |\n|-|\n", "| @@value(x.c, A) |\n")
+  shown = "| `B\\|C` |\n"
+  expect editions("{top}@@answer(q)\n{row}@@end(q)\n{row}", "#define A B|C")
+    == Filled { students: "{top}{shown}", instructors: "{top}{shown}{shown}" }
+}
+
 test "a value in a solution can be quoted only in an answer" {
   source = "#define A 1\n"
     + each(
