@@ -3,7 +3,7 @@
 import tasks
 import ./c_tokens
 import ./filling { Filled, Rejected }
-import ./programs { PlainLine, Step }
+import ./programs { Define, PlainLine, Step }
 import ./selection
 import ./sources
 import ./starters
@@ -44,6 +44,7 @@ data Written {
   regions: List<Region> = [],
   callout: Text? = none,
   is_secret: Bool = false,
+  define: Define? = none,
 }
 
 fn Program.lines(self) -> List<Written> {
@@ -86,6 +87,7 @@ fn Program.lines(self) -> List<Written> {
       regions: open,
       callout: if marking.has_callout { "c{at}" } else { none },
       is_secret: not solutions.is_empty(),
+      define: line.define,
     })
 
     lines.extend(below.map(text => Written { source: text }))
@@ -298,7 +300,7 @@ fn padded(rows: [(Text, Text)]) -> List<Text> {
   rows.map(row => " ".repeat(width - row.0.size) + row.0 + row.1)
 }
 
-// A handout has the lines of its excerpts, and a line of prose for each callout.
+// A handout has the lines of its excerpts, and a line of prose for each callout and #define.
 data Halves { excerpts: List<Text> = [], prose: List<Text> = [] }
 
 data Expected {
@@ -364,6 +366,16 @@ fn Lab.expected(self) -> Expected {
   }
 
   students.prose = instructors.prose[..seen_by_students]
+  for file in File.all {
+    for line in @program(file).lines() {
+      define = line.define else continue
+      sentence = "It's @@value({@name_of(file)}, {define.name}) here."
+      handout.prose.append(as_written(sentence, is_answer: line.is_secret))
+      instructors.prose.push("It's `{define.value}` here.")
+      if not line.is_secret { students.prose.push("It's `{define.value}` here.") }
+    }
+  }
+
   Expected { handout, students, instructors, callouts }
 }
 
@@ -424,6 +436,23 @@ test "whichever explanation is left out or repeated, the handout is refused" (
     and problems == ["lab.md:{callout.request + 1}: {subject} has no @@explain"]
   expect lab.fill(whole + [whole[line]]) fails Rejected { problems }
     and problems == ["lab.md:{whole.size + 1}: {subject} is already explained on line {line + 1}"]
+}
+
+test "outside an answer, just the secret values are refused" (program: Program) {
+  var handout = "", expected = List<Text>()
+  for at, line in program.lines() {
+    define = line.define else continue
+    handout.add("@@value(a.c, {define.name})\n")
+    if not line.is_secret { continue }
+    expected.push(
+      "lab.md:{handout.count("\n")}: in the students' edition, {define.name} (a.c:{at + 1}) can't"
+        + " be quoted: it is in a solution, so put this @@value in an answer"
+    )
+  }
+
+  if expected.is_empty() { return }
+  expect filling.fill("lab.md", handout, _ => program.contents()) fails Rejected { problems }
+    and problems == expected
 }
 
 // Takes each line in turn as the region, since a wrong edge of a block only shows from that line.
@@ -508,7 +537,7 @@ const fragments: List<Text> = (
     + " if ~ while ~ do ~ else ~ if (x)~"
     + "\n#if 0\n~\n#if A\n~\n#else\n~\n#endif\n~@@begin(r)~@@solution(r)~/*@@solution(r)*/~@@end(r)~@@callout(c)~/*@@begin(r)*/~"
     + "/*@@end(r)*/~`~```~<!--~-->~- ~> ~@@explain(c)~@@ref(c)~@@line(c)~\n@@excerpt(a.c)\n~"
-    + "\n@@answer(r)\n~\n@@end(r)\n"
+    + "\n@@answer(r)\n~\n@@end(r)\n~\n#define A~define~@@value(a.c, A)~|~\n|-|\n"
 ).split('~').map(fragment => copy fragment)
 
 fn jumble(picks: [u8]) -> Text {
@@ -524,10 +553,12 @@ fn fill_or_refuse(handout: Str, source: Str) {
 test "a jumbled source is shown or refused, with no crash or hang" (picks: List<u8>) {
   fill_or_refuse("@@excerpt(a.c)\n@@excerpt(a.py)", jumble(picks))
   fill_or_refuse("@@excerpt(a.c, r)\n@@excerpt(a.py, r)", jumble(picks))
+  fill_or_refuse("@@value(a.c, A) @@value(a.py, A)", jumble(picks))
+  fill_or_refuse("@@value(a.c, A)", "#define A{jumble(picks)}")
 }
 
 test "a jumbled handout is filled or refused, with no crash or hang" (picks: List<u8>) {
-  fill_or_refuse(jumble(picks), "a; // @@callout(c)")
+  fill_or_refuse(jumble(picks), "a; // @@callout(c)\n#define A '`' | 1")
 }
 
 // Pieces of a solution's middle. Each KEY has to be kept from students.
@@ -561,4 +592,6 @@ test "whatever is in and around a solution, it's refused or none of it gets out"
     both = filling.fill("lab.md", handout, _ => copy code.bytes) catch Rejected(_) { continue }
     expect not both.students.contains("KEY")
   }
+
+  expect filling.fill("lab.md", "@@value({file}, KEY)", _ => copy code.bytes) fails Rejected(_)
 }

@@ -17,6 +17,7 @@ pub type Step =
   | comment
   | long_comment
   | blank
+  | define
 
 pub fn all_steps() -> List<Step> {
   var steps = Construct.all.map(construct => Step.open(construct))
@@ -31,14 +32,23 @@ pub fn all_steps() -> List<Step> {
     :comment,
     :long_comment,
     :blank,
+    :define,
   ]
 }
 
 // What a line is, as far as putting a mark on it goes.
 pub type LineKind = code | comment | inside_comment | unmarkable
 
+pub data Define { name: Text, value: Text }
+
 // A block is named by the index of its first line.
-pub data PlainLine { text: Text, kind: LineKind, inside: List<Int>, frame_of: Int? }
+pub data PlainLine {
+  text: Text,
+  kind: LineKind,
+  inside: List<Int>,
+  frame_of: Int?,
+  define: Define?,
+}
 
 data Open { construct: Construct, block: Int, label: Int? = none, has_body: Bool = false }
 
@@ -70,6 +80,7 @@ fn Writer.add(edit self, code: Str, block: Int?, is_frame: Bool = true, kind: Li
     kind,
     inside,
     frame_of: if is_frame { block } else { none },
+    define: none,
   })
 }
 
@@ -104,6 +115,15 @@ table bare_header(header: BareHeader) -> (Str, Str) {
   :long_condition => ("if (a &&\n  b &&\n  c)", "if (a and\n  b and\n  c): f()")
   :otherwise      => ("if (a)\n  f();\nelse", "if a: f()\nelse: g()")
 }
+
+// What stands before a #define's name, and its value.
+const spellings: List<(Text, Text)> = [
+  ("#define", "30"),
+  ("#  define", "(F_CPU  /\t64 /* é */ | 1)"),
+  ("# /* why */ define", `"http://lab/a @@end(a) "`),
+  ("#\tdefine", "'\{'"),
+  ("#define", "16'000"),
+]
 
 fn Writer.take_step(edit self, step: Step) {
   end = if @is_python { "" } else { ";" }
@@ -156,6 +176,13 @@ fn Writer.take_step(edit self, step: Step) {
     }
     :blank => {
       @add("", none, kind: :unmarkable)
+      @take_step(:statement)
+    }
+    :define => if not @is_python {
+      at = @lines.size
+      (start, value) = spellings[at % spellings.size]
+      @add("{start} V{at} {value}", none)
+      @lines[at].define = Define { name: "V{at}", value }
       @take_step(:statement)
     }
   }
