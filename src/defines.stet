@@ -1,4 +1,6 @@
 // Finds the #defines of a C or C++ file, and the values that a handout may quote from them.
+part specs/defines
+
 import ./tokens { Token }
 
 const blanks = ascii_set(" \t")
@@ -16,11 +18,18 @@ pub data Define { line: Int, body: Body }
 
 // Returns each name's #defines, in the file's order. No #if is worked out, so they all count.
 pub fn find(code: Str, all_tokens: [Token]) -> Map<Text, List<Define>> {
+  proved require tokens.are_tokens_of(all_tokens, code)
+  claim are_defines_of(result, code, all_tokens)
+
   var found = Map<Text, List<Define>>()
   for at, token in all_tokens {
-    if not token.starts_line or token.text != "#" { continue }
+    invariant are_defines_of(found, code, all_tokens)
+
+    if not token.starts_line or token.kind != :symbol or token.text != "#" { continue }
     size = all_tokens[at + 1..].find_where(next => next.starts_line) else (all_tokens.size - at - 1)
+    prove is_whole_line(all_tokens, at, at + 1 + size)
     if read(code, all_tokens[at..at + 1 + size]) is some((name, define)) {
+      prove is_define_of(define, name, code, all_tokens)
       found.get_or_insert(name, []).push(define)
     }
   }
@@ -30,6 +39,10 @@ pub fn find(code: Str, all_tokens: [Token]) -> Map<Text, List<Define>> {
 
 // `directive` has the tokens of a # line, with its comments and the lines that are joined to it.
 fn read(code: Str, directive: [Token]) -> (Text, Define)? {
+  proved require tokens.are_tokens_of(directive, code)
+  proved require directive.first() is some(start) and start.kind == :symbol and start.text == "#"
+  claim if result is some((name, define)) { is_read(define, name, code, directive) }
+
   words = directive.filter(token => token.kind != :comment)
   if words.size < 3 or words[1].text != "define" or words[2].kind != :word { return none }
 
@@ -39,6 +52,9 @@ fn read(code: Str, directive: [Token]) -> (Text, Define)? {
   } else if code[hash.from..last.end()].has('\n') or ends_with_backslash(code, directive, last) {
     :flawed(:continued)
   } else if words.get(3) is some(first) {
+    prove tokens.is_placed(hash, code) and hash.from <= first.from <= last.end() <= code.size
+    proof on_one_line(code, hash.from, first.from, last.end())
+
     // A lone apostrophe's token runs to the end of its line, blanks and all.
     :value(code[first.from..last.end()].trim_end())
   } else {

@@ -220,6 +220,8 @@ fn spans_of(excerpt: Excerpt, source: Source) -> List<Span> {
 }
 
 fn value_of(quote: Quote, source: Source) -> Value {
+  claim succeeds == (source.defines.get(quote.name) is some([only]) and only.body is :value(_))
+
   found = source.defines.get(quote.name)
     else fail Mistake(quote.line, "{quote.file} has no #define {quote.name}")
   [define] = found else {
@@ -244,6 +246,8 @@ fn loaded_value(quote: Quote, loaded: Map<Text, Source>) -> Value {
 
 // A value in a task is part of a solution, so only an answer may quote it.
 fn check_secret(part: Part, loaded: Map<Text, Source>, edition: Edition) -> Mistake? {
+  claim (result is not none) == gives_away(part, loaded, edition)
+
   :quote(quote) = part else return none
   if edition == :instructors { return none }
   source = loaded.get(quote.file) else panic("its file was loaded")
@@ -284,13 +288,13 @@ fn render(
   blocks: [List<Text>],
   numbering: Numbering,
 ) -> Text {
-  claim is_rendered(result, handout, blocks, numbering.shown)
+  claim is_rendered(result, handout, loaded, blocks, numbering.shown)
 
   var pieces = List<Text>(), shown = 0
   for at, part in handout.parts {
     invariant shown == excerpts_in(handout.parts[..at]).size and pieces.size == at
     invariant every done, piece in pieces {
-      is_piece(piece, handout, done, blocks, numbering.shown)
+      is_piece(piece, handout, loaded, done, blocks, numbering.shown)
     }
 
     match part {

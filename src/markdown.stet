@@ -50,11 +50,41 @@ pub fn prose_only(text: Str, edit enclosures: List<Enclosure>) -> Text {
   prose.into_text() else panic("only whole characters are hidden")
 }
 
+// The text is whole, between two runs of backticks that it doesn't have, and nothing touches those.
+pub spec fn is_code_span(written: [u8], text: Str, beside: Neighbors) -> Bool {
+  code = if beside.is_in_table { text.replace("|", "\\|").bytes } else { text.bytes }
+  padding = space_if(text.starts_with("`") or text.ends_with("`"))
+  any run: Text {
+    run.size > 0
+      and every byte in run.bytes { byte == '`' }
+      and not text.contains(run)
+      and written
+        == space_if(beside.follows_backtick)
+          + run.bytes
+          + padding
+          + code
+          + padding
+          + run.bytes
+          + space_if(beside.precedes_backtick)
+  }
+}
+
+spec fn space_if(is_needed: Bool) -> [u8] {
+  if is_needed { " " } else { "" }
+}
+
 // Writes one line of text as code. Markdown drops a space from each end, if both have one, and
 // would read backticks that touch as one run. In a table, a bare | ends a cell even inside code.
 pub fn code_span(text: Str, beside: Neighbors) -> Text {
+  claim is_code_span(result, text, beside)
+
   var run = "`"
-  while text.contains(run) { run.push('`') }
+  while text.contains(run) {
+    invariant run.size > 0 and every byte in run.bytes { byte == '`' }
+
+    run.push('`')
+  }
+
   padding = if text.starts_with("`") or text.ends_with("`") { " " } else { "" }
   before = if beside.follows_backtick { " " } else { "" }
   after = if beside.precedes_backtick { " " } else { "" }

@@ -53,6 +53,7 @@ pub fn parse(language: Language, contents: [u8]) -> Source {
       and contents.utf8() is some(text)
       and scan(language, marks.joined(text.lines())) returns all_tokens {
     marks.loses_just_its_marks(result.lines, text.lines(), all_tokens)
+      and defines.are_defines_of(result.defines, marks.text_of(text.lines()), all_tokens)
       and if marks.strip(text.lines(), all_tokens) returns stripped {
         are_regions_of(result.regions, stripped.marks, result.lines)
           and are_callouts_of(result.callouts, stripped.marks, result.lines)

@@ -127,8 +127,9 @@ spec fn is_edition(
     are_extracts_of(extracts, excerpts_in(handout.parts), loaded, edition)
       and are_numbered(extracts, earlier, shown)
       and callouts.agree(handouts.mentions_in(handout.parts), shown)
+      and every part in handout.parts { not gives_away(part, loaded, edition) }
       and any blocks: List<List<Text>> {
-        are_blocks_of(blocks, extracts, shown) and is_rendered(text, handout, blocks, shown)
+        are_blocks_of(blocks, extracts, shown) and is_rendered(text, handout, loaded, blocks, shown)
       }
   }
 }
@@ -198,9 +199,25 @@ spec fn is_mention_text(text: [u8], mention: Mention, before: Part?, shown: [Poi
   }
 }
 
+// The file has just one #define of this name, and the text is its value, as code.
+spec fn is_quote_text(text: [u8], quote: Quote, source: Source) -> Bool {
+  source.defines.get(quote.name) is some([define])
+    and define.body is :value(value)
+    and markdown.is_code_span(text, value, quote.beside)
+}
+
+// The part quotes a name that's defined on a line which this edition mustn't show.
+spec fn gives_away(part: Part, loaded: Map<Text, Source>, edition: Edition) -> Bool {
+  part is :quote(quote)
+    and loaded.get(quote.file) is some(source)
+    and source.defines.get(quote.name) is some(found)
+    and any define in found { is_hidden(source, edition, define.line) }
+}
+
 spec fn is_piece(
   piece: Text,
   handout: Handout,
+  loaded: Map<Text, Source>,
   at: Int,
   blocks: [List<Text>],
   shown: [Point],
@@ -211,16 +228,22 @@ spec fn is_piece(
     :prose(text) => piece == text
     :boundary(_) => piece.is_empty()
     :mention(mention) => is_mention_text(piece, mention, handout.parts.get(at - 1), shown)
-    :quote(_) => piece.bytes.has('`')
+    :quote(quote) => loaded.get(quote.file) is some(source) and is_quote_text(piece, quote, source)
     :excerpt(excerpt) => blocks.get(excerpts_in(handout.parts[..at]).size) is some(lines)
       and piece.bytes == lines.join(handout.newline.bytes + excerpt.margin.bytes)
   }
 }
 
-spec fn is_rendered(text: [u8], handout: Handout, blocks: [List<Text>], shown: [Point]) -> Bool {
+spec fn is_rendered(
+  text: [u8],
+  handout: Handout,
+  loaded: Map<Text, Source>,
+  blocks: [List<Text>],
+  shown: [Point],
+) -> Bool {
   any pieces: List<Text> {
     text == pieces.join("")
       and pieces.size == handout.parts.size
-      and every at, piece in pieces { is_piece(piece, handout, at, blocks, shown) }
+      and every at, piece in pieces { is_piece(piece, handout, loaded, at, blocks, shown) }
   }
 }

@@ -1,0 +1,55 @@
+// What it means for a value to be a file's own. Only claims use this.
+part of defines
+
+pub spec fn are_defines_of(
+  found: Map<Text, List<Define>>,
+  code: [u8],
+  all_tokens: [Token],
+) -> Bool {
+  every name, defines in found {
+    every define in defines { is_define_of(define, name, code, all_tokens) }
+  }
+}
+
+spec fn is_define_of(define: Define, name: Text, code: [u8], all_tokens: [Token]) -> Bool {
+  any from in 0..all_tokens.size {
+    any to in from + 1..=all_tokens.size {
+      is_whole_line(all_tokens, from, to) and is_read(define, name, code, all_tokens[from..to])
+    }
+  }
+}
+
+spec fn is_whole_line(all_tokens: [Token], from: Int, to: Int) -> Bool {
+  0 <= from < to <= all_tokens.size
+    and all_tokens[from].starts_line
+    and (to == all_tokens.size or all_tokens[to].starts_line)
+    and every at in from + 1..to { not all_tokens[at].starts_line }
+}
+
+// Comments aside, the line is `# define NAME`, and then any value.
+spec fn is_read(define: Define, name: Text, code: [u8], directive: [Token]) -> Bool {
+  words = directive.filter(token => token.kind != :comment)
+  words.size >= 3
+    and words[0].text == "#"
+    and words[1].text == "define"
+    and words[2].text == name
+    and if define.body is :value(value) {
+      words.size > 3
+        and is_copied(value, define.line, code, words[3].from, tokens.end_of(words[words.size - 1]))
+    }
+}
+
+// The value is the file's bytes in this range, but for blanks at its end, and is all on its line.
+spec fn is_copied(value: [u8], line: Int, code: [u8], from: Int, to: Int) -> Bool {
+  0 <= from <= from + value.size <= to <= code.size
+    and value == code[from..from + value.size]
+    and every at in from + value.size..to { code[at].is_space() }
+    and tokens.line_breaks(code[..from]) == line
+    and tokens.line_breaks(code[..to]) == line
+}
+
+proof fn on_one_line(code: [u8], from: Int, at: Int, to: Int) {
+  require 0 <= from <= at <= to <= code.size and not code[from..to].has('\n')
+  claim tokens.line_breaks(code[..at]) == tokens.line_breaks(code[..from])
+  claim tokens.line_breaks(code[..to]) == tokens.line_breaks(code[..from])
+}
