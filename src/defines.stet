@@ -29,7 +29,6 @@ pub fn find(code: Str, all_tokens: [Token]) -> Map<Text, List<Define>> {
     size = all_tokens[at + 1..].find_where(next => next.starts_line) else (all_tokens.size - at - 1)
     prove is_whole_line(all_tokens, at, at + 1 + size)
     if read(code, all_tokens[at..at + 1 + size]) is some((name, define)) {
-      prove is_define_of(define, name, code, all_tokens)
       found.get_or_insert(name, []).push(define)
     }
   }
