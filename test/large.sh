@@ -43,3 +43,15 @@ grep -q '^hidden.md:15998: ' errors
 test "$(wc -l < starter.c)" -eq 100000
 test "$(grep -c 'step(' starter.c)" = 0
 test "$(sed -n 99998p starter.c)" = '  // Your code here.'
+
+# A table quotes each of 100,000 values.
+awk 'BEGIN { for (v = 0; v < 100000; v++) printf "#define V%d (%d | 1) // why\n", v, v }' > pins.h
+awk 'BEGIN {
+  print "| Value |"
+  print "|-|"
+  for (v = 0; v < 100000; v++) printf "| @@value(pins.h, V%d) |\n", v
+}' > table.md
+
+"$PROGRAM" table.md . --out values.md
+test "$(grep -c '^| `([0-9]* \\| 1)` |$' values.md)" = 100000
+test "$(tail -n 1 values.md)" = '| `(99999 \| 1)` |'
