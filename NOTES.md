@@ -83,6 +83,7 @@ Values:
 - A `#define` has parameters only if a `(` touches its name.
 - A `#define` goes on to another line if its code does, or if a backslash follows its value, even
   with only comments or an empty line after that. A comment after the value may go on.
+- A name that a backslash splits over two lines counts as a `#define` of its first part.
 - A file with a mistake is refused for a value, as it is for an excerpt.
 - A value that has backticks is put between longer runs of them, with a space inside each if it
   begins or ends with one. A space parts a value from a backtick or another value that touches it.

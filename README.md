@@ -2,8 +2,9 @@
 
 Fills a Markdown lab handout with marked regions of real C, C++, Arduino and Python files. Each
 excerpt has the file's real line numbers, the function and blocks around it, a notice for all that
-it skips, and numbered callouts that the prose has to explain. The same handout and sources make the
-students' edition, the instructor's edition, and starter files without the solutions.
+it skips, and numbered callouts that the prose has to explain. The prose can also quote a constant's
+value. The same handout and sources make the students' edition, the instructor's edition, and starter
+files without the solutions.
 
 Build it with `stet release -o out/excerpts`, and then:
 
@@ -39,7 +40,13 @@ backslash, as in `// SCK __/--\ @@begin(r)`, it's a mistake: put the mark on a l
 | `@@explain(NAME) Some words` | `**(1)** Some words`. Each callout that's shown needs exactly one. |
 | `@@ref(NAME)` | `(1)`, with a space before it if it comes just after a `]`, so that Markdown doesn't make a link. |
 | `@@line(NAME)` | The callout's line number. |
+| `@@value(FILE, NAME)` | The value of that file's `#define NAME`, as code: `` `30` ``. No excerpt has to show it. |
 | `@@answer(NAME)`, `@@end(NAME)`, each on a line of its own | Nothing. The lines between them, which may hold directives, are only for instructors. Answers don't nest. |
+
+A value is what follows the name, without the blanks and comments at its ends, and isn't worked out.
+It's a mistake if the file has no such `#define`, or more than one, even under `#if`. So is quoting
+one that has parameters, has no value or goes on to another line. In a table, a value's `|` is
+written `\|`, which GitHub's Markdown shows as `|`.
 
 If two files show callouts with one name, say which, as in `@@explain(button.c, period)`. Directives
 in backticks, fenced code and `<!-- comments -->` are left alone, as is one written `\@@`.
@@ -84,7 +91,8 @@ Line 41 held only the callout's mark. [NOTES.md](NOTES.md) has the finer rules.
 A *task* is a whole run of secret lines. Lines of only marks don't break it, or count at its ends.
 
 - **The students' edition** is the default. It leaves out the answers. If an excerpt would show any
-  line of a task, the whole task becomes a notice: `: ... lines 6-8 are yours to write ...`.
+  line of a task, the whole task becomes a notice: `: ... lines 6-8 are yours to write ...`. A
+  `#define` in a task can be quoted only inside an answer.
 - **The instructor's edition,** with `--solutions`, keeps the answers and shows solutions like any region.
 - **A starter** is one source without its marks, in which every line keeps its number and its ending.
   A task becomes `// Your code here.` (`#` in Python) and empty lines, so it may not compile.
@@ -117,9 +125,13 @@ either edition refuses both.
   and wherever the prose explains it or refers to it. It's the same number in both editions. A
   handout is filled only if, in both, each callout has exactly one `@@explain` and each name in the
   prose fits one callout, and that check refuses nothing else.
+- **Values.** Given the file's comments, strings and `#` lines, a quoted value is the file's own bytes,
+  from the first to the last of the code after `#define NAME`, and is all on one line. It's quoted
+  only if just one such `#define` was found, and never to students if its line is in a task. It's
+  printed whole, between runs of backticks that it doesn't have, and unchanged but for `\|` in a table.
 - **The whole handout.** Given the prose and the directives that were found in it, the output is
-  that prose, with each directive replaced by its own excerpt or number. An `@@ref`'s number gets a
-  space before it just when it follows a `]`. There's no output if a directive was found faulty.
+  that prose, with each directive replaced by its own excerpt, number or value. An `@@ref`'s number
+  gets a space before it just when it follows a `]`. There's no output if a directive was found faulty.
   The students' edition is made without what lies between each `@@answer` and `@@end` that was found.
   With no tasks or answers, the editions are the same. Only the one that was asked for is passed on
   to be saved or printed, and `--check` writes no file.
@@ -138,8 +150,11 @@ either edition refuses both.
 - splitting a handout into prose and directives, and noticing a fence or a comment that was left
   open, an explanation with no words, or answers that aren't paired
 - refusing an `@@answer` in a fence or a comment, so that neither passes an answer on to students
+- finding every `#define` and where its line ends, and refusing one with parameters or a backslash
+  after its value
+- noticing that a value is in a table, or touches other code
 - a starter's line endings, how far its prompts are indented, and which lines keep a backslash
-- reading the file that an excerpt names, and which extension means which language
+- reading the file that an excerpt or a value names, and which extension means which language
 - that a sound handout is accepted, and what each mistake says
 - that callouts are numbered in the order shown, that all of the common indentation is removed, that
   a blank gap is shown, and that the numbers line up
@@ -147,10 +162,10 @@ either edition refuses both.
 
 The tests compare both editions, and starters, with an independent model. Each handout has several
 excerpts of two generated C or Python files, with branches, loops with and without braces, `#if`,
-every style of comment, tabs and CR LF. They also check the blocks around each line of 16,000 small
-programs and the labels of generated switches, try Markdown's blocks in any order and its fences and
-comments in lists and quotations, open and close them anywhere around answers, feed in jumbled files,
-and fill 500 excerpts from a 100,000-line file.
+every style of comment, tabs and CR LF, and quotes their `#define`s. They also check the blocks around
+each line of 18,000 small programs and the labels of generated switches, try Markdown's blocks in any
+order and its fences and comments in lists and quotations, open and close them anywhere around
+answers, feed in jumbled files, fill 500 excerpts from a 100,000-line file, and quote 100,000 values.
 
 **Checked on every run:** the output isn't the handout or a source that it names, and no source is
 read from outside the sources folder.

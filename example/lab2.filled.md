@@ -29,7 +29,8 @@ button.c
 - **(1)** The interrupt changes this, so the compiler must read it afresh each time.
 - **(2)** 16 MHz / 64 / 250 gives 1,000 interrupts a second.
 
-The main loop reads the counter from (1), and acts once on each press.
+The main loop reads the counter from (1), and acts once on each press that has lasted
+`20` ms.
 
 ```c
 button.c

@@ -7,7 +7,8 @@ A timer samples the button once a millisecond.
 - @@explain(volatile) The interrupt changes this, so the compiler must read it afresh each time.
 - @@explain(period) 16 MHz / 64 / 250 gives 1,000 interrupts a second.
 
-The main loop reads the counter from @@ref(volatile), and acts once on each press.
+The main loop reads the counter from @@ref(volatile), and acts once on each press that has lasted
+@@value(button.c, DEBOUNCE_MS) ms.
 
 @@excerpt(button.c, toggle)
 
