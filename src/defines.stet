@@ -63,8 +63,8 @@ fn read(code: Str, directive: [Token]) -> (Text, Define)? {
   (copy name.text, Define { line: hash.first_line, body })
 }
 
-// One that joins two lines is between tokens. One before a comment is the `last` of the code, and
-// joins them once a comment of only marks is removed.
+// A backslash that joins two lines is no token, so it's looked for after each one. If a comment
+// follows it, it's the `last` token of the code, and would join them once a mark's comment is gone.
 fn ends_with_backslash(code: Str, directive: [Token], last: Token) -> Bool {
   last.text == "\\" or directive.any(token => {
     token.from >= last.from and code[token.end()..].trim_start_chars(blanks).starts_with("\\")
