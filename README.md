@@ -103,44 +103,48 @@ either edition refuses both.
 
 ## What's proved, and what's tested
 
+The proofs begin once a source has been split into comments, strings, words and `#` lines, and a
+handout into prose and directives. That splitting is only tested, and every rule here relies on it.
+
 **Proved,** for every input on which the program doesn't crash:
 - **Removing marks.** A file is read in the language that its name gives, and keeps its count of
-  lines. Given which of its text is comments, every well-formed mark in a comment is removed, and a
-  line that has no mark, and no part of a comment with only marks, keeps its bytes. Any other line
-  loses only those, and changes only the blanks beside them, so a string is never touched. A line is
-  dropped only if it's left with nothing, a backslash or a star.
+  lines. Every well-formed mark in a comment is removed. A line loses nothing but its marks and any
+  comment that has only marks, and only the blanks beside those change. So a string is never touched.
+  A line is *dropped* only if this leaves it with nothing, a backslash or a star.
 - **Regions and callouts.** A mark counts on the line that it's really on. A region has just the
-  lines from each `@@begin` or `@@solution` to its `@@end`. A callout is on the first line, from its mark on, that
-  has something on it, and no other in its file has its name.
-- **Excerpts.** An excerpt shows every line of the regions that it names, and the opening and closing
-  lines of each block that was found around them, apart from dropped lines and, for students,
-  tasks. Anything else that it shows is blank. Rows are in order, and every line that wasn't dropped
-  is shown or is inside a notice.
+  lines from each `@@begin` or `@@solution` to its `@@end`. A callout is on the first line, from its
+  mark on, that has something on it. No two callouts in a file have the same name.
+- **Excerpts.** An excerpt shows every line of its regions, and the opening and closing lines of each
+  block that was found around them. The exceptions are dropped lines and, for students, tasks. Any
+  other line that it shows is blank. Lines are in order, and each one that wasn't dropped is either
+  shown or covered by a notice.
 - **Solutions.** Leaving aside lines of only marks, the tasks have just the lines from each
   `@@solution` to its `@@end`. The students' edition shows no line of a task, and no callout on one.
-  Where a region or a block calls for such a line, it has a notice for that whole task.
-- **Printing.** A row is printed with its line's real number and its text, less one shared run of
-  spaces and tabs, though a blank line may be shown empty. A notice is printed with its real range.
-- **Callouts.** Every callout on a shown line has a number of its own, which is printed on that row
-  and wherever the prose explains it or refers to it. It's the same number in both editions. A
-  handout is filled only if, in both, each callout has exactly one `@@explain` and each name in the
-  prose fits one callout, and that check refuses nothing else.
-- **Values.** Given the file's comments, strings and `#` lines, a quoted value is the file's own bytes,
-  from the first to the last of the code after `#define NAME`, and is all on one line. It's quoted
-  only if just one such `#define` was found, and never to students if its line is in a task. It's
-  printed whole, between runs of backticks that it doesn't have, and unchanged but for `\|` in a table.
-- **The whole handout.** Given the prose and the directives that were found in it, the output is
-  that prose, with each directive replaced by its own excerpt, number or value. An `@@ref`'s number
-  gets a space before it just when it follows a `]`. There's no output if a directive was found faulty.
-  The students' edition is made without what lies between each `@@answer` and `@@end` that was found.
-  With no tasks or answers, the editions are the same. Only the one that was asked for is passed on
+  Where an excerpt would show such a line, it has a notice for that whole task.
+- **Printing.** A line is printed with its real number and its text, less indentation that the whole
+  excerpt shares. A blank line may be shown empty. A notice is printed with its real range.
+- **Callouts.** Every callout on a shown line has a number of its own, which is the same in both
+  editions. It's printed on that line, and wherever the prose explains it or refers to it. A handout
+  is filled only if, in both editions, each callout has exactly one `@@explain` and each name in the
+  prose fits one callout. That check refuses nothing else.
+- **Values.** A quoted value is what follows `#define NAME`, copied byte for byte from one line of
+  the file. It's quoted only if just one such `#define` was found, and never to students if that line
+  is in a task. It's printed whole, between backticks. The only change is that `|` becomes `\|` on a
+  line that was taken for a table's row. **That guess can be wrong,** and the reader then sees a
+  stray backslash or only part of the value.
+- **The whole handout.** The output is the handout's prose, with each directive replaced by its own
+  excerpt, number or value. An `@@ref`'s number gets a space before it just when it follows a `]`.
+  There's no output if a directive was found faulty. Only the edition that was asked for is passed on
   to be saved or printed, and `--check` writes no file.
-- **Starters.** Before its line endings are put back, a starter has a line for each of its source's.
-  A task leaves only the prompt, on its first line, and a dropped line at most a backslash. Every
-  other line is the one that has that number in an excerpt, with its indentation.
+- **Answers.** The students' edition leaves out everything from each `@@answer` to the next `@@end`.
+  With no tasks or answers, the two editions are the same.
+- **Starters.** Line endings aside, a starter has a line for each of its source's. A task leaves only
+  the "Your code here" comment, on its first line, and a dropped line leaves at most a backslash.
+  Every other line is as an excerpt shows it, with its indentation.
 
-**Only tested,** which is where the proofs stop:
-- telling comments from strings, and reading a directive's word and names
+**Only tested,** which is where the proofs stop. [REVIEWS.md](REVIEWS.md) has the known bugs in these:
+- splitting a source into comments, strings, words and `#` lines, and so where a value begins and ends
+- reading a directive's word and names
 - that a comment with only marks goes altogether, and that removing one never runs two words or a
   macro's lines together
 - refusing a `//` comment that would be left ending with a backslash
@@ -148,11 +152,10 @@ either edition refuses both.
   marks are in a task
 - finding the blocks, so that an excerpt's function, loops, conditions and labels are among them
 - splitting a handout into prose and directives, and noticing a fence or a comment that was left
-  open, an explanation with no words, or answers that aren't paired
+  open, an explanation with no words, or answers that are nested or aren't paired
 - refusing an `@@answer` in a fence or a comment, so that neither passes an answer on to students
-- finding every `#define` and where its line ends, and refusing one with parameters or a backslash
-  after its value
-- noticing that a value is in a table, or touches other code
+- finding every `#define`, and refusing one with parameters or a backslash after its value
+- noticing whether a value is in a table or touches other code, and so how Markdown will show it
 - a starter's line endings, how far its prompts are indented, and which lines keep a backslash
 - reading the file that an excerpt or a value names, and which extension means which language
 - that a sound handout is accepted, and what each mistake says
