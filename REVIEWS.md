@@ -9,6 +9,8 @@ All of it ran through the built tool. Markdown was rendered by rustdoc, and not 
   loops and conditions that Python's own parser gives, and each starter parsed as its source did.
 - **Handouts:** 2,000 drawn from lists, quotations, tables, fences, comments and answers leaked no
   answer and left no directive unfilled. Without values, they filled as they did before the ticket.
+  About 30, all with blocks that touch, rendered a value wrongly. The shortest were read, and were
+  the handout's own fault or rustdoc's way with tables.
 - **Odd sources:** 8,000 jumbled files caused no panic. Empty files, byte-order marks and CR LF work.
 - **Files:** links out of the sources folder, and an `-o` that's an input by another name, are refused.
 - **Size:** 50,000 values, 5,000 callouts, 20,000 `else if`s and a 200,000-line table each took under
@@ -97,8 +99,8 @@ README.md, NOTES.md or the ticket allows each of these. Each was tried, and none
 
 **A reader can get a wrong or missing value, and `--check` won't notice:**
 - An unpaired backtick earlier in the paragraph garbles a value. In
-  ``Press ` and wait @@value(x.c, P) ms.``, the value `(2*N*3)` is rendered as (2*N*3), without its
-  stars. NOTES.md gives this limit, but README.md doesn't.
+  ``Press ` and wait @@value(x.c, P) ms.``, the value `(2*N*3)` is rendered as `(2N3)`, with the N in
+  italics. NOTES.md gives this limit, but README.md doesn't.
 - Backticks mean nothing in an HTML block, such as a `<td>`, or `<details>` with no blank line after
   it. So `(1<<PB5)` goes into the page unescaped there, where `<PB5)` begins a tag.
 - A value is left as `@@value(…)` between two table cells that each hold one backtick, and after a
