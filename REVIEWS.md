@@ -109,3 +109,109 @@ README.md, NOTES.md or the ticket allows each of these. Each was tried, and none
 - A mark inside a value is printed, as in `(1 /* @@callout(a) */ + 2)`.
 
 The other two open questions in NOTES.md, on values in solutions and on tables, also still stand.
+
+## 2027-01-09, of b459489
+This is a second look at the same code, so the three bugs above still stand.
+
+### What was tried
+All of it ran through the built tool. Markdown was rendered by Go's rsc.io/markdown, and not by GitHub.
+- **C and C++ blocks:** 172,835 lines from 6,090 real files were each excerpted, and compared with
+  the blocks that their indentation suggests. Ten blocks seemed to be missing, but each was odd
+  indentation or an `if` in a macro's arguments. The bugs below came from cases written by hand.
+- **Removing marks:** 1,468 real files got up to 200 callouts each, in code, comments and macros.
+  Blanks aside, gcc read each starter as it read its source.
+- **Real Markdown:** 273 documents came through unchanged, but for six that were refused for a word
+  such as `@@toStringTag`. Of 110,224 values put in them, leaving aside lines with HTML, link labels,
+  images or indented code, nine weren't rendered as code. Those looked at were after a stray backtick,
+  in a `<style>`, or on a fence's opening line.
+- **Secrets:** 5,300 answers put anywhere in those documents were each removed exactly, or refused.
+  A small handout and source, cut short at every byte, leaked nothing.
+- **The command:** piping it into itself, `>>` onto the handout, a full disk, a named pipe as a source,
+  links within the sources folder, and saving over a private file all did as they should.
+- **Size:** 3,000 `#ifdef`s in one switch, table or `else` chain, a 5 MB line, a 20 MB image, and
+  50,000 answers or solutions each took under a second.
+
+### Bugs, worst first
+All three show code with the wrong lines around it, and none loses data or gives away a secret. In
+each, the handout is `@@excerpt(FILE, r)`, and the program exits 0 with no warning.
+
+#### 4. A label in an `#ifdef` with no `#else` replaces the label above it
+
+    class Led {
+    private:
+    #ifdef UNIT_TEST
+    public:
+    #endif
+      int pin; // @@begin(r) @@end(r)
+    };
+
+`pin` is private in an ordinary build, so `private:` should be shown too. NOTES.md says that code
+after an `#endif` is shown with each branch's label, and both are shown if an empty `#else` is added.
+The excerpt skips `private:` and the `#ifdef`, so students read that `pin` is public:
+
+    1 | class Led {
+      : ... lines 2-3 skipped ...
+    4 | public:
+      : ... line 5 skipped ...
+    6 |   int pin;
+    7 | };
+
+A switch does the same. Here `reboot();` is shown under `case 2:` alone, which an ordinary build
+doesn't have:
+
+    void f(int s) {
+      switch (s) {
+      case 1:
+        save();
+    #ifdef LEGACY
+      case 2:
+    #endif
+        reboot(); // @@begin(r) @@end(r)
+      }
+    }
+
+#### 5. A `case` is missed after an `if` whose body is a macro with no semicolon
+This is rare.
+
+    #define LOG(x) puts(x);
+    void f(int s, int verbose) {
+      switch (s) {
+      case 1:
+        if (verbose) LOG("one")
+      case 2:
+        a();
+        b(); // @@begin(r) @@end(r)
+      }
+    }
+
+`b();` should be shown under `case 2:`, as it is without the `if (verbose)`. The excerpt shows it
+under `case 1:`, and skips lines 5-7.
+
+#### 6. Code under `#if 0` loses a function or a loop that closes after the `#endif`
+This is rare too.
+
+    #if 0
+    void wait(void) {
+      poll(); // @@begin(r) @@end(r)
+    #else
+    void wait(int ms) {
+      nap(ms);
+    #endif
+    }
+
+Lines 2 and 8 should be shown, by rule 5 in NOTES.md, as they are with `#ifdef POLL` on line 1. The
+excerpt has only `#if 0`, `poll();`, `#else` and `#endif`, with no function. A `while (!ready()) {`
+that's opened in the same way is skipped too.
+
+### For the owner to decide
+The spec, README.md or NOTES.md allows each of these. Each was tried, and none gives a warning.
+- **Students get a solution that's pasted into a handout's fence,** between its `// @@solution(s)`
+  and `// @@end(s)`. An `@@answer` there is refused, so an author may expect this to be.
+- **Students get a Python solution that's been turned off with `"""`,** since its marks are then in a
+  string. It's in the starter, marks and all.
+- `--starter a.c code -o code/b.c` overwrites b.c and its solutions. Only the run's own inputs are safe.
+- A value in indented code shows its backticks, as in ``screen /dev/ttyACM0 `9600` ``, which a shell
+  would run as a command. In a fence it's left alone, so a command in a code block can't quote one.
+- An excerpt just under `<details><summary>Hint</summary>`, with no blank line between, is read as
+  HTML, where `<avr/io.h>` is a tag.
+- `@@explain(a)Starts it.`, with no space, is rendered as `**(1)**Starts it.`, stars and all.
