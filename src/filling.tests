@@ -622,3 +622,21 @@ test "a handout may show an answer's syntax, and an answer may hold fences and c
   expect editions("{syntax}@@answer(top)\n{answer}@@end(top)\nDone.\n", "")
     == Filled { students: "{syntax}Done.\n", instructors: "{syntax}{answer}Done.\n" }
 }
+
+// Both lines count from 1.
+fn enclosed_solution(line: Int, opens_on: Int) -> Text {
+  "lab.md:{line}: this @@solution would be ignored: use an excerpt or an answer instead of the"
+    + " fence or comment that opens on line {opens_on}"
+}
+
+test "a solution that's pasted into a fence is refused" {
+  code = "void setup(void) \{\n  // @@solution(s)\n  OCR0A = 249;\n  // @@end(s)\n}\n"
+  expect problems("Start from this:\n\n```c\n{code}```\n") == [enclosed_solution(5, opens_on: 3)]
+}
+
+test "a handout may show a solution's syntax, and other marks in a fence" {
+  handout = "Write `// @@solution(s)` above it.\n\n"
+    + "```c\n// \\@@solution(s)\n// @@begin(r)\nblink();\n// @@end(r)\n```\n\n"
+    + "<!-- \\@@solution(s) -->\n"
+  expect filled(handout) == handout
+}
