@@ -1,4 +1,4 @@
-// Writes handouts whose author's meaning is known, with answers in and around fences and comments.
+// Writes handouts whose author's meaning is known, with secrets in and around fences and comments.
 import ./filling { Filled, Rejected }
 
 fn fill(handout: Str) -> Filled {
@@ -31,7 +31,13 @@ table Stray     | text: Str {
   backtick      | "The ` key"
 }
 
-// How an author may write an answer's two lines.
+// The word that opens a secret, and what its author is told to do if it's in a fence or a comment.
+table Secret | advice: Str {
+  answer     | "put the answer's two lines outside"
+  solution   | "use an excerpt or an answer instead of"
+}
+
+// How an author may write a secret's two lines.
 table Style | before: Str | after: Str {
   plain     | ""          | ""
   indented  | "    "      | ""
@@ -40,10 +46,10 @@ table Style | before: Str | after: Str {
   as_code   | "x(); // "  | ""
 }
 
-fn question(number: Int, style: Style) -> List<Text> {
+fn question(number: Int, style: Style, secret: Secret = :answer) -> List<Text> {
   [
     "Question {number}?",
-    "{style.before}@@answer(q){style.after}",
+    "{style.before}@@{secret.name}(q){style.after}",
     "KEY {number}.",
     "{style.before}@@end(q){style.after}",
   ]
@@ -56,7 +62,7 @@ fn with_stray(lines: [Text], at: Int, stray: Stray) -> List<Text> {
 }
 
 // Most strays make a mistake, so every place is tried for the last two, to find those that don't.
-test "whatever is opened or closed around it, no answer gets out and no question is lost" (
+test "whatever is opened or closed around it, no secret gets out and no question is lost" (
   styles: (Style?, Style?),
   earlier: (u8, Stray)?,
   opening: Stray,
@@ -64,7 +70,8 @@ test "whatever is opened or closed around it, no answer gets out and no question
   container: Container,
   has_crlf: Bool,
 ) {
-  var lines = question(1, styles.0 else :plain) + question(2, styles.1 else :plain)
+  var lines =
+    question(1, styles.0 else :plain, each(Secret.all)) + question(2, styles.1 else :plain)
   if earlier is some((at, stray)) { lines = with_stray(lines, Int(at) % (lines.size + 1), stray) }
 
   // Two backticks could make these lines a code span in prose, which the next test is about.
@@ -88,11 +95,12 @@ test "an @@answer in a wrapped code span is left as written, unless it begins it
   expect fill(span.replace("x(); // ", "")).students == "The ` key\nQuestion 1?\nThe ` key"
 }
 
-// A line in a fence or a comment.
+// A line in a fence or a comment. For a solution, that word takes the place of "answer".
 table Enclosed | text: Str                       | is_mistake: Bool {
   words        | "é answer"                      | false
   end          | "@@end(q)"                      | false
   others       | "@@ref(answer) @@excerpt(no.c)" | false
+  other_marks  | "// @@begin(q) @@callout(q)"    | false
   escaped      | `\@@answer(q) \\@@answer(q)`    | false
   lookalikes   | "@answer(q) @@ answer(q)"       | false
   longer_words | "@@answers(q) @@answer_key"     | false
@@ -123,7 +131,7 @@ table Enclosure | before: Str           | after: Str {
   between_spans | "`@@answer(q)` <!-- " | " --> `@@answer(q)` \\@@answer(q)"
 }
 
-data Block { enclosure: Enclosure, line: Enclosed, is_in_answer: Bool }
+data Block { enclosure: Enclosure, line: Enclosed, secret: Secret, is_in_answer: Bool }
 
 // Compares the run with a model that knows where each block was put, and never reads the handout.
 fn check(blocks: [Block], container: Container, newline: Str) {
@@ -131,13 +139,13 @@ fn check(blocks: [Block], container: Container, newline: Str) {
   var expected = List<Text>()
   for block in blocks {
     text = "{block.enclosure.before}{block.line.text}{block.enclosure.after}"
-    lines = text.lines().map(line => copy line)
+    lines = text.lines().map(line => line.replace("answer", block.secret.name))
     if block.is_in_answer { written.push("@@answer(a)") } else { students.extend(lines) }
     if block.line.is_mistake {
       opens_on = written.size + 2  // The container has a line of its own.
       expected.push(
-        "lab.md:{opens_on + block.enclosure.before.count("\n")}: this @@answer would be ignored:"
-          + " put the answer's two lines outside the fence or comment that opens on line {opens_on}"
+        "lab.md:{opens_on + block.enclosure.before.count("\n")}: this @@{block.secret.name} would"
+          + " be ignored: {block.secret.advice} the fence or comment that opens on line {opens_on}"
       )
     }
 
@@ -157,10 +165,11 @@ fn check(blocks: [Block], container: Container, newline: Str) {
   }
 }
 
-test "a fence or a comment is refused just if it has an @@answer, at that line" {
+test "a fence or a comment is refused just if it opens a secret, at that line" {
   block = Block {
     enclosure: each(Enclosure.all),
     line: each(Enclosed.all),
+    secret: each(Secret.all),
     is_in_answer: each(false, true),
   }
 
