@@ -12,7 +12,8 @@
 
 ## Rules that must always hold
 1. No text from a solution or an answer reaches the students' edition or a starter. This outranks
-   every rule that would show it. A fence or a comment never passes an answer on to the students.
+   every rule that would show it. A fence or a comment never passes a marked solution or answer on
+   to the students.
 2. The code that a student reads is the code in the file, apart from removed marks, callouts, common
    indentation and tasks.
 3. Every printed line number is that line's real number in its file, and in that file's starter.
@@ -100,9 +101,9 @@ Handouts:
 - A name that fits two callouts in the instructor's edition needs its file outside answers too.
 - `@@answer` and `@@end` may have spaces and `>` before them, which go with their line. Answers may
   share a name, and may be empty.
-- In a fence or a comment, `@@answer` is a mistake with or without its `(NAME)`, even on the fence's
-  opening line. A longer word, such as `@@answers` or `@@answer_key`, is left alone, as is a
-  misspelled one.
+- In a fence or a comment, `@@answer` and `@@solution` are mistakes with or without their `(NAME)`,
+  even on the fence's opening line. A longer word, such as `@@solutions` or `@@answer_key`, is left
+  alone, as is a misspelled one.
 - Explaining or referring to a callout that no excerpt shows is a mistake. A mark that the handout
   doesn't use isn't, since several handouts may share a file.
 - An explanation has to begin on the line of its `@@explain`, with a letter, a digit or some code
@@ -113,7 +114,8 @@ Handouts:
 - An excerpt keeps the spaces and `>` before it, so it can be in a list or a quotation. So indenting
   a directive doesn't hide it, as a fence does. A space is added after a last `>` that has none.
 - A code fence or a `<!--` that's never closed is a mistake. A fence in a quotation closes in it.
-  The only other mistakes listed with it are any `@@answer`s in the fences and comments above it.
+  The only other mistakes listed with it are any `@@answer`s and `@@solution`s in the fences and
+  comments above it.
 - A fence counts as never closed if a directive is in it, on or after a line whose text begins to the
   left of the opening fence. That includes one that's misspelled or in backticks. A `>` counts as
   indentation, and a tab reaches the next multiple of four columns.
@@ -125,8 +127,8 @@ Handouts:
   doesn't end at other HTML, or at a line that's indented four columns or more past its text.
 - It also ends at a line that has only an `@@answer` or an `@@end`, however far that's indented.
 - Code in backticks may be wrapped, but ends with its paragraph, or at a directive that begins a line.
-  So two stray backticks in one paragraph hide an `@@answer` between them that doesn't begin its line.
-  That's no answer, and students get its text.
+  So two stray backticks in one paragraph hide an `@@answer` or a `@@solution` between them that
+  doesn't begin its line. That opens no secret, and students get its text.
 - The handout's line endings are kept, and a byte-order mark is dropped.
 - A source file reports only its first mistake, and callouts and secret values are only checked once
   every directive and excerpt is sound.

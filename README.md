@@ -51,19 +51,21 @@ written `\|`, which GitHub's Markdown shows as `|`.
 If two files show callouts with one name, say which, as in `@@explain(button.c, period)`. Directives
 in backticks, fenced code and `<!-- comments -->` are left alone, as is one written `\@@`.
 
-The exception is `@@answer`. **In fenced code or a comment, it's a mistake,** wherever it stands on
-its line, even in backticks there or inside a real answer. Put the answer's two lines outside the
-fence or comment: an answer may hold whole ones. To show the syntax in a handout, write `\@@answer`,
-which is left as written everywhere, or put it in backticks in ordinary prose.
+The exceptions are `@@answer` and `@@solution`. **In fenced code or a comment, each is a mistake,**
+wherever it stands on its line, even in backticks there or inside a real answer. Put an answer's two
+lines outside the fence or comment: an answer may hold whole ones. In place of a pasted solution, use
+an excerpt or an answer. To show the syntax in a handout, write `\@@answer` or `\@@solution`, which
+is left as written everywhere, or put it in backticks in ordinary prose.
 
 A fence or a comment that's never closed is a mistake. So is a directive in a fence once a line has
 begun to the left of that fence, and a `<!--` after other text that doesn't close in its paragraph.
 Two limits remain, and neither gives a warning:
-- A directive other than `@@answer` is left alone inside a fence, or a comment that begins its line,
+- A directive other than those two is left alone inside a fence, or a comment that begins its line,
   which was closed later than its author meant.
 - Code in backticks may be wrapped over several lines. So two stray backticks in one paragraph hide
-  any directive between them, unless one begins a line there. If that's an `@@answer`, as in
-  `x(); // @@answer(q)`, **students get its text.** Give each `@@answer` a line of its own.
+  any directive between them, unless one begins a line there. If that's an `@@answer` or a
+  `@@solution`, as in `x(); // @@answer(q)`, **students get its text.** Give each `@@answer` a line
+  of its own.
 
 [example/lab2.md](example/lab2.md) and [button.c](example/code/button.c) make
 [lab2.filled.md](example/lab2.filled.md), where `@@excerpt(button.c, toggle)` has become:
@@ -153,7 +155,7 @@ handout into prose and directives. That splitting is only tested, and every rule
 - finding the blocks, so that an excerpt's function, loops, conditions and labels are among them
 - splitting a handout into prose and directives, and noticing a fence or a comment that was left
   open, an explanation with no words, or answers that are nested or aren't paired
-- refusing an `@@answer` in a fence or a comment, so that neither passes an answer on to students
+- refusing an `@@answer` or a `@@solution` in a fence or a comment, so that students don't get it
 - finding every `#define`, and refusing one with parameters or a backslash after its value
 - noticing whether a value is in a table or touches other code, and so how Markdown will show it
 - a starter's line endings, how far its prompts are indented, and which lines keep a backslash
@@ -168,7 +170,7 @@ excerpts of two generated C or Python files, with branches, loops with and witho
 every style of comment, tabs and CR LF, and quotes their `#define`s. They also check the blocks around
 each line of 18,000 small programs and the labels of generated switches, try Markdown's blocks in any
 order and its fences and comments in lists and quotations, open and close them anywhere around
-answers, feed in jumbled files, fill 500 excerpts from a 100,000-line file, and quote 100,000 values.
+secrets, feed in jumbled files, fill 500 excerpts from a 100,000-line file, and quote 100,000 values.
 
 **Checked on every run:** the output isn't the handout or a source that it names, and no source is
 read from outside the sources folder.

@@ -37,12 +37,12 @@ pub fn parse(contents: [u8]) -> Handout {
   newline = if text.cut('\n').0.ends_with("\r") { "\r\n" } else { "\n" }
   var enclosures = List<Enclosure>()
   prose = markdown.prose_only(text, edit enclosures) catch never_closed {
-    // An answer in an earlier fence may show which one was really left open.
-    mistakes = enclosed_answers(text, enclosures) + [never_closed]
+    // A secret in an earlier fence may show which one was really left open.
+    mistakes = enclosed_secrets(text, enclosures) + [never_closed]
     return Handout { parts: [], newline, mistakes }
   }
 
-  var found_mistakes = enclosed_answers(text, enclosures)
+  var found_mistakes = enclosed_secrets(text, enclosures)
   var parts = List<Part>(), copied = 0, counted = 0, line = 0
   found = directives.find(prose)
   has_quotes = found.any(directive => directive.word == "value")
@@ -71,18 +71,24 @@ pub fn parse(contents: [u8]) -> Handout {
   Handout { parts, newline, mistakes: found_mistakes.sorted_by(mistake => mistake.line) }
 }
 
-// Other directives are left alone in a fence or a comment, but that would give students an answer.
-fn enclosed_answers(text: Str, enclosures: [Enclosure]) -> List<Mistake> {
+// Other directives and marks are left alone in a fence or a comment, but that would give students
+// what these open.
+table Secret | advice: Str {
+  answer     | "put the answer's two lines outside"
+  solution   | "use an excerpt or an answer instead of"
+}
+
+fn enclosed_secrets(text: Str, enclosures: [Enclosure]) -> List<Mistake> {
   var found = List<Mistake>(), counted = 0, first_line = 0
   for enclosure in enclosures {
     first_line += text[counted..enclosure.from].count("\n")
     counted = enclosure.from
     for at, line in text[enclosure.from..enclosure.to].lines() {
-      if not directives.has_word(line, "answer") { continue }
-      advice = "put the answer's two lines outside the fence or comment that opens on line"
-      found.push(
-        Mistake(first_line + at, "this @@answer would be ignored: {advice} {first_line + 1}")
-      )
+      for secret in Secret.all {
+        if not directives.has_word(line, secret.name) { continue }
+        advice = "{secret.advice} the fence or comment that opens on line {first_line + 1}"
+        found.push(Mistake(first_line + at, "this @@{secret.name} would be ignored: {advice}"))
+      }
     }
   }
 
