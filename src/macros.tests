@@ -1,5 +1,9 @@
+import ./c_tokens
 import ./filling
+import ./listing { Line }
+import ./marks
 import ./mistakes { Mistake }
+import ./sources
 import ./starters
 
 // Returns the rows of an excerpt of the whole file.
@@ -27,4 +31,76 @@ test "one that cuts nothing short is accepted, and code after it keeps its line'
   expect rows_of(code)
     == ["1 | #define A 1", "3 | void f(void) \{", "4 |   a();", "5 |   b();", "6 | }"]
   expect starters.make(:c, code) == "#define A 1\n\nvoid f(void) \{\n  a();\n  b();\n}\n"
+}
+
+// Each M becomes a mark.
+table Piece    | written: Str {
+  word         | "x"
+  plus         | "+"
+  parenthesis  | "("
+  semicolon    | ";"
+  space        | " "
+  join         | "\\\n"
+  line_break   | "\n"
+  mark         | "/*M*/"
+  line_mark    | "// M\n"
+  long_mark    | "/*M\n*/"
+  late_mark    | "/*\n\n M */"
+  joined_mark  | "/*M \\\n */"
+  long_words   | "/* é\n * M\n*/"
+  long_nothing | "/*\n*/"
+}
+
+// This is what the compiler reads, once it has joined the lines: each token, whether it begins a
+// line, and whether it makes a ++ or a macro's parameters with the one before.
+fn meaning(code: Str) -> List<(Text, Bool, Bool)> {
+  joined = code.replace("\\\n", "")
+  all_tokens = c_tokens.scan(joined).filter(token => token.kind != :comment)
+  var found = List<(Text, Bool, Bool)>()
+  for at, token in all_tokens {
+    is_bound = all_tokens.get(at - 1) is some(before)
+      and before.end() == token.from
+      and (before.text == token.text == "+" or (before.kind == :word and token.text == "("))
+    found.push((copy token.text, token.starts_line, is_bound))
+  }
+
+  found
+}
+
+// Returns just the part of the meaning that's in the first line of code.
+fn first_line(code: Str) -> List<(Text, Bool, Bool)> {
+  all = meaning(code)
+  all[..1 + (all[1..].find_where(token => token.1) else panic("another line follows"))]
+}
+
+fn shown(lines: [Line]) -> Text {
+  lines.filter(line => not line.is_control).map(line => "{line.text}\n").join("")
+}
+
+fn check_meaning(start: Str, pieces: [Piece]) {
+  var code = copy start
+  for at, piece in pieces { code.add(piece.written.replace("M", "@@callout(c{at})")) }
+  code.add("\n\nnext;\n")
+
+  if first_line(shown(marks.strip(code.lines(), c_tokens.scan(code)).lines)) == first_line(code) {
+    expect (code, first_line(shown(sources.parse(:c, code).lines))) == (code, first_line(code))
+    expect (code, first_line(starters.make(:c, code))) == (code, first_line(code))
+  } else {
+    expect sources.parse(:c, code) fails Mistake { .. }
+  }
+}
+
+test "a # line means the same without its marks, and is refused only if it couldn't" (
+  pieces: List<Piece>,
+) {
+  check_meaning(each("#define A", "  #pragma", "#"), pieces)
+}
+
+test "so does each one of four pieces" {
+  first = each(Piece.all)
+  for second in Piece.all {
+    for third in Piece.all {
+      for fourth in Piece.all { check_meaning("#define A", [first, second, third, fourth]) }
+    }
+  }
 }

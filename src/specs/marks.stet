@@ -62,6 +62,7 @@ spec fn is_cut_line(line: Line, original: [u8], start: Int, cuts: [Cut]) -> Bool
     left = visible(line.text)
     left == uncut(original, start, cuts, original.size)
       and keeps_stretches(line.text, original, start, cuts, original.size)
+      and (left == "" or keeps_indentation(line.text, original))
       and (not line.is_control or left == "" or left == "\\" or left == "*")
   } else {
     line.text.bytes == original and not line.is_control
@@ -90,7 +91,7 @@ spec fn uncut(original: [u8], start: Int, cuts: [Cut], size: Int) -> [u8] {
   if is_visible(last) and not is_cut(cuts, start + size - 1) { before + [last] } else { before }
 }
 
-// Blanks only change beside a cut: not in the indentation, a string or the rest of the code.
+// Blanks only change beside a cut: not in a string or the rest of the code.
 spec fn keeps_stretches(text: [u8], original: [u8], start: Int, cuts: [Cut], size: Int) -> Bool {
   require size <= original.size
 
@@ -102,6 +103,11 @@ spec fn keeps_stretches(text: [u8], original: [u8], start: Int, cuts: [Cut], siz
       }
     }
   }
+}
+
+// A line keeps its indentation even if it begins inside a comment that's removed.
+spec fn keeps_indentation(text: [u8], original: [u8]) -> Bool {
+  text.starts_with(original[..original.skip(0, blanks)])
 }
 
 spec fn has_part(text: [u8], part: [u8]) -> Bool {
