@@ -46,7 +46,8 @@ Source files:
 - In C, C++ and Arduino files, it's a mistake if a `//` comment would end with a backslash only
   because marks were removed, even where no excerpt shows it.
 - A comment with only marks goes whole, so `#define A \ // @@begin(r)` is shown as `#define A \`.
-- Where a mark or comment is removed, the blanks beside it are tidied, and tokens stay apart.
+- Where a mark or comment is removed, the blanks beside it are tidied, and tokens stay apart. Code
+  after the end of a long comment keeps the indentation of the line that it's on.
 
 Solutions and starters:
 - A scattered region is secret only in the stretches that `@@solution` opens.

@@ -112,7 +112,8 @@ handout into prose and directives. That splitting is only tested, and every rule
 - **Removing marks.** A file is read in the language that its name gives, and keeps its count of
   lines. Every well-formed mark in a comment is removed. A line loses nothing but its marks and any
   comment that has only marks, and only the blanks beside those change. So a string is never touched.
-  A line is *dropped* only if this leaves it with nothing, a backslash or a star.
+  What's left keeps its line's indentation. A line is *dropped* only if it's left with nothing, a
+  backslash or a star.
 - **Regions and callouts.** A mark counts on the line that it's really on. A region has just the
   lines from each `@@begin` or `@@solution` to its `@@end`. A callout is on the first line, from its
   mark on, that has something on it. No two callouts in a file have the same name.

@@ -201,13 +201,14 @@ fn cut_line(original: Str, start: Int, cuts: [Cut]) -> Line {
   claim is_cut_line(result, original, start, cuts)
 
   first = cuts.first() else return Line { text: original }
-  var text = copy original[..max(first.from - start, 0)]
-  proof uncut_stretch(original, start, cuts, 0, text.size)
+  var text = copy original[..max(first.from - start, original.bytes.skip(0, blanks))]
+  proof uncut_stretch(original, start, cuts, 0, max(first.from - start, 0))
   for at, cut in cuts {
     spec done = if at < cuts.size { max(cuts[at].from - start, 0) } else { original.size }
 
     invariant visible(text) == uncut(original, start, cuts, done)
     invariant keeps_stretches(text, original, start, cuts, done)
+    invariant keeps_indentation(text, original)
 
     from = min(cut.to - start, original.size)
     end = if at + 1 < cuts.size { cuts[at + 1].from - start } else { original.size }
@@ -228,7 +229,7 @@ fn cut_line(original: Str, start: Int, cuts: [Cut]) -> Line {
 // never runs two tokens together.
 fn close_gap(edit text: Text, rest: Str, is_last: Bool) {
   claim visible(text) == visible(old text) + visible(rest)
-  claim is_extended(old text, text, rest)
+  claim is_extended(old text, text, rest) and keeps_indentation(text, old text)
 
   if text.bytes.skip(0, blanks) == text.size {
     text.add(rest.trim_start_chars(blanks))

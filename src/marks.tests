@@ -18,7 +18,7 @@ test "marks are listed with their lines" {
 test "a comment with only marks is removed" {
   expect shown("  // @@begin(a) @@begin(b)\n\nf();  ///< @@callout(c)") == "~\n\nf();"
   expect shown("/**\n * @@begin(a)\n\n */\nf();") == "~\n~\n~\n~\nf();"
-  expect shown("f(); /* @@end(a)\n @@begin(b) */ g();") == "f();\ng();"
+  expect shown("f(); /* @@end(a)\n @@begin(b) */ g();") == "f();\n g();"
   expect shown("#define F \\\n  /* @@begin(a) */ \\\n  f() /* @@end(a) */ \\\n  g()")
     == "#define F \\\n~\n  f() \\\n  g()"
 }
