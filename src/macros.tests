@@ -33,6 +33,14 @@ test "one that cuts nothing short is accepted, and code after it keeps its line'
   expect starters.make(:c, code) == "#define A 1\n\nvoid f(void) \{\n  a();\n  b();\n}\n"
 }
 
+test "a comment that's all that keeps two of a macro's words apart is refused" {
+  rest = each("/* @@callout(a) */\\\nX(A)", "/* @@callout(a) */ (1)", "  /* @@callout(a)\n*/ X")
+  message = "removing this comment would run two lines together: put a space before the \\ above it"
+  expect sources.parse(:c, "#define PINS\\\n{rest}\n") fails mistake
+    and mistake == Mistake(1, message)
+  expect sources.parse(:c, "#define PINS \\\n{rest}\n") succeeds
+}
+
 // Each M becomes a mark.
 table Piece    | written: Str {
   word         | "x"
