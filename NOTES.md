@@ -1,6 +1,13 @@
 # Notes
 
 ## Open questions
+- **May a starter add a backslash where a long comment of only marks begins a macro's line?** With
+  `#define F \`, then `/* @@begin(r)`, then `*/ f()`, nothing is cut short, so it's accepted, and an
+  excerpt adds nothing. The starter has to keep the middle line, and makes it a lone `\`, as its own
+  ticket asked. But that's a backslash that the author didn't write. The other choice is to refuse it.
+- **Should `#define A \ // @@begin(r)` be refused after all?** It was settled that it's shown as
+  `#define A \`, which takes in the next line, and it still is. That's an exception to rule 12,
+  though the source's own backslash is a stray one.
 - **May `@@value` quote a `#define` that's in a solution?** The ticket says that one can be quoted
   wherever it is, but rule 1 outranks that. Here it can be quoted only inside an answer, and anywhere
   else it's a mistake.
@@ -28,6 +35,7 @@
    one, and a run never overwrites its own inputs.
 10. A quoted value is the one in the source file, character for character.
 11. A handout with no `@@value` is filled exactly as it was before there was one.
+12. Removing marks never changes what a macro means.
 
 ## Other rules
 Source files:
@@ -45,6 +53,10 @@ Source files:
   backslash, is shown empty.
 - In C, C++ and Arduino files, it's a mistake if a `//` comment would end with a backslash only
   because marks were removed, even where no excerpt shows it.
+- A long comment with only marks cuts a `#` line short if it follows something else on its first
+  line, and more of that `#` line's code comes after it. Comments after it don't count as code.
+- It's also a mistake if such a comment, of any length, is all that parts two tokens of a `#` line
+  which a backslash would then run together. A space before that backslash mends it.
 - A comment with only marks goes whole, so `#define A \ // @@begin(r)` is shown as `#define A \`.
 - Where a mark or comment is removed, the blanks beside it are tidied, and tokens stay apart. Code
   after the end of a long comment keeps the indentation of the line that it's on.

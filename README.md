@@ -30,6 +30,8 @@ command line, an unreadable handout, or a starter's source that's unreadable or 
 Names have letters, digits, `-` and `_`. A comment with only marks is removed, and any other just
 loses its marks. Strings are never touched. If that would leave a `//` comment ending with a
 backslash, as in `// SCK __/--\ @@begin(r)`, it's a mistake: put the mark on a line of its own.
+So is a comment of only marks whose removal would cut a macro or another `#` line short, even where
+no excerpt shows it: keep that comment on one line.
 
 ## Writing a handout
 
@@ -150,7 +152,8 @@ handout into prose and directives. That splitting is only tested, and every rule
 - reading a directive's word and names
 - that a comment with only marks goes altogether, and that removing one never runs two words or a
   macro's lines together
-- refusing a `//` comment that would be left ending with a backslash
+- refusing a `//` comment that would be left ending with a backslash, and a comment whose removal
+  would change a macro
 - refusing a solution that takes part of a string, a macro or a comment, and which lines of only
   marks are in a task
 - finding the blocks, so that an excerpt's function, loops, conditions and labels are among them

@@ -1,8 +1,5 @@
 import ./c_tokens
 import ./filling
-import ./listing { Line }
-import ./marks
-import ./mistakes { Mistake }
 import ./sources
 import ./starters
 
@@ -16,11 +13,14 @@ fn rows_of(code: Str) -> List<Text> {
 const cut_short = "removing this comment would cut its # line short: keep the comment on one line"
 
 test "a comment whose removal would cut a macro short is refused, even if it isn't shown" {
-  code = "int n; // @@begin(n) @@end(n)\n" + each(
-    "#define A 1 /* @@callout(a)\n */ + 2\n",
+  macro = each(
+    "#define A 1 /* @@callout(a)\n */ + 2",
     "#define BLINK() do \{ /* @@begin(r)\n       @@callout(a) */ \\\n    toggle(); \\\n"
-      + "} while (0) /* @@end(r) */\n",
+      + "} while (0) /* @@end(r) */",
+    "#define A /* @@solution(s)\n @@end(s) */ 1",
+    "#if A /* @@callout(a) \\\n */ && B\n#endif",
   )
+  code = "int n; // @@begin(n) @@end(n)\n{macro}\n"
   expect starters.make(:c, code) fails mistake and mistake == Mistake(1, cut_short)
   expect filling.fill("lab.md", "@@excerpt(a.c, n)", _ => copy code.bytes) fails rejected
     and rejected.problems == ["a.c:2: {cut_short}"]

@@ -146,6 +146,9 @@ pub fn has_words(comment: Token) -> Bool {
   found.any(mark => mark.arguments is none) or not is_control_comment(comment.text, found)
 }
 
+// Says whether a comment goes altogether, since it has marks and no words.
+pub fn is_removed(comment: Token) -> Bool { comment.text.contains("@@") and not has_words(comment) }
+
 fn is_control_comment(comment: Str, found: [Directive]) -> Bool {
   proved require every mark in found { is_whole_directive(comment, mark.from, mark.to) }
   claim if result and found.size > 0 { holds_only_marks(comment) }

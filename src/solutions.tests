@@ -96,7 +96,7 @@ table Long         | text: Str                              | language: Language
   macro            | "#define A /*<*/ \\\n  1 /*>*/"        | :c                 | "macro"
   condition        | "#if A /*<*/ \\\n  && B /*>*/\n#endif" | :c                 | "macro"
   macro_comment    | "#define A /*<*/ \\\n  // why >"       | :c                 | "macro"
-  macro_of_comment | "#define A /*<\n>*/ 1"                 | :c                 | "macro"
+  macro_of_comment | "#define A /*<*/ /*\n*/ 1 /*>*/"       | :c                 | "macro"
   comment          | "/* why <\n * so >*/"                  | :c                 | "comment"
   comment_ends     | "/*<\n * why\n >*/"                    | :c                 | "comment"
   joined_comment   | "// why < \\\n so >"                   | :c                 | "comment"

@@ -6,6 +6,7 @@ import ./c_blocks
 import ./c_tokens
 import ./defines { Define }
 import ./listing { Line }
+import ./macros
 import ./marks { Mark }
 import ./mistakes { Mistake }
 import ./python_blocks
@@ -73,13 +74,15 @@ pub fn parse(language: Language, contents: [u8]) -> Source {
     :python => python_blocks.find(code, all_tokens)
   }
 
+  in_task = solutions.find_tasks(stripped, originals, all_tokens)
+  macros.check(all_tokens, stripped.lines)
   Source {
     language,
     lines: stripped.lines,
     regions,
     callouts,
     blocks: with_token_ends(found, long),
-    in_task: solutions.find_tasks(stripped, originals, all_tokens),
+    in_task,
     defines: if language == :python { Map() } else { defines.find(code, all_tokens) },
   }
 }

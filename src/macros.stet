@@ -1,0 +1,68 @@
+// Refuses a source in which removing a comment of only marks would change a macro. Any # line
+// counts as a macro.
+import ./listing { Line }
+import ./marks
+import ./mistakes { Mistake }
+import ./tokens { Token }
+
+// Each is one operator, or begins a comment, only if its two symbols touch.
+const pairs: List<Text> =
+  "++ -- -> << >> <= >= == != && || += -= *= /= %= &= |= ^= ## :: .. // /*".words()
+    .map(pair => copy pair)
+
+// `lines` are the file's, without their marks.
+pub fn check(all_tokens: [Token], lines: [Line]) {
+  // These are the macro's latest token of code, and the comments since then that are removed.
+  var latest: Token? = none, removed = List<Token>()
+  for token in all_tokens {
+    if token.kind == :comment {
+      if latest is not none and marks.is_removed(token) { removed.push(token) }
+      continue
+    }
+
+    if token.starts_line {
+      latest = if token.text == "#" { token } else { none }
+    } else if latest is some(before) {
+      check_gap(before, removed, token, lines)
+      latest = token
+    }
+
+    removed.clear()
+  }
+}
+
+fn check_gap(before: Token, removed: [Token], after: Token, lines: [Line]) {
+  first = removed.first() else return
+  for comment in removed {
+    // If its first line is dropped, the backslash above that carries the macro on.
+    if comment.first_line < comment.last_line and not lines[comment.first_line].is_control {
+      harm = "removing this comment would cut its # line short"
+      fail Mistake(comment.first_line, "{harm}: keep the comment on one line")
+    }
+  }
+
+  if are_joined(before, after, lines) and must_stay_apart(before, after) {
+    harm = "removing this comment would run two lines together"
+    fail Mistake(first.first_line, "{harm}: put a space before the \\ above it")
+  }
+}
+
+// Says whether the tokens are shown with nothing between them but backslashes that join lines.
+fn are_joined(before: Token, after: Token, lines: [Line]) -> Bool {
+  before.last_line < after.first_line
+    and lines[before.last_line].text.trim_end().ends_with("{before.text}\\")
+    and lines[after.first_line].text.starts_with(after.text)
+    and lines[before.last_line + 1..after.first_line].all(line => {
+      line.is_control or line.text.starts_with("\\")
+    })
+}
+
+// A ( that touches a macro's name gives it parameters, and a word may be a string's prefix or
+// suffix.
+fn must_stay_apart(before: Token, after: Token) -> Bool {
+  match before.kind {
+    :word => after.kind != :symbol or after.text == "("
+    :string => after.kind == :word
+    else => pairs.has("{before.text}{after.text}")
+  }
+}
