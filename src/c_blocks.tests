@@ -510,3 +510,47 @@ test "a header that begins a long comment is shown with its end" {
     + }
     `)
 }
+
+test "an #if with no #else leaves the label above it in force too, and is shown with its own" {
+  check(:cpp, `
+    + class Led {
+    . public:
+    .   void on();
+    + private:
+    .   int port;
+    + #ifdef UNIT_TEST
+    + public:
+    + #endif
+    >   int pin;
+    + };
+    `)
+}
+
+test "a label's #if is shown with all of its branches' lines" {
+  check(:c, `
+    + switch (s) {
+    + case 1:
+    .   save();
+    + #ifdef LEGACY
+    + case 2:
+    + #else
+    .   warn();
+    + #endif
+    >   reboot();
+    + }
+    `)
+}
+
+test "a case after the #endif has the body of a label above it, and not of an earlier one" {
+  check(:c, `
+    + switch (error) {
+    . case EINTR:
+    .   break;
+    + #ifdef EWOULDBLOCK
+    + case EWOULDBLOCK:
+    + #endif
+    + case EAGAIN:
+    >   retry();
+    + }
+    `)
+}
