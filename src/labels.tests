@@ -12,6 +12,7 @@ type Part =
   | open_if
   | open_disabled
   | next_branch
+  | last_branch
   | close
 
 data Step { part: Part, is_on_same_line: Bool }
@@ -19,8 +20,15 @@ data Step { part: Part, is_on_same_line: Bool }
 // A switch, an #if or a run of labels is named by the index of its first item.
 data Item { line: Int, inside: List<Int>, frame_of: Int? }
 
-// `labels` are those in force, and `ends` those that an #if's earlier branches ended with.
-data Open { part: Part, block: Int, labels: List<Int>, ends: List<Int> = [] }
+// `labels` are those in force, and `ends` those that an #if's earlier branches ended with. Each
+// list also has the #ifs that its labels are in.
+data Open {
+  part: Part,
+  block: Int,
+  labels: List<Int>,
+  ends: List<Int> = [],
+  has_else: Bool = false,
+}
 
 data Writer {
   lines: List<Text> = [],
@@ -49,7 +57,7 @@ fn Writer.take_step(edit self, step: Step) {
   match step.part {
     :statement => @add("f();", none, same)
     :label | :two_labels => {
-      @labels = [block]
+      @labels = [block] + @open.filter(open => open.part != :open_switch).map(open => open.block)
       @add("case 1:", block, same)
       if step.part == :two_labels { @add("default:", block, same) }
       @add("f();", none, same)
@@ -66,9 +74,12 @@ fn Writer.take_step(edit self, step: Step) {
       @add(if step.part == :open_if { "#ifdef A" } else { "#if 0" }, block, false)
       @open.push(Open { part: step.part, block, labels: @labels })
     }
-    :next_branch => if @open.last() is some(open) and open.part == :open_if {
-      @add("#elif B", open.block, false)
+    :next_branch | :last_branch => {
+      open = @open[@open.size - 1]
+      if open.part != :open_if or open.has_else { return }
+      @add(if step.part == :last_branch { "#else" } else { "#elif B" }, open.block, false)
       edit conditional = @open[@open.size - 1]
+      conditional.has_else = step.part == :last_branch
       conditional.ends.append(replace(edit @labels, conditional.labels))
     }
     :close => if @open.size > 1 { @close(same) }
@@ -82,7 +93,8 @@ fn Writer.close(edit self, is_on_same_line: Bool) {
     @add("}", open.block, is_on_same_line)
   } else {
     @add("#endif", open.block, false)
-    @labels = if open.part == :open_if { open.ends + @labels } else { open.labels }
+    @labels = if open.part == :open_if { open.ends + @labels } else { [] }
+    if not open.has_else { @labels.extend(open.labels) }
   }
 }
 
@@ -103,5 +115,116 @@ test "a line is shown with the labels that it's under, and no others" (steps: Li
     }
 
     expect (code, at, selection.with_frames(selected, source.blocks)) == (code, at, expected)
+  }
+}
+
+// The rest of this file tries every build of a switch, and knows no rule for joining branches.
+table Row   | text: Str {
+  statement | "f();"
+  label     | "case 1:"
+  begin     | "#ifdef A"
+  next      | "#elif B"
+  last      | "#else"
+  end       | "#endif"
+}
+
+// `branch` counts from 0, and `conditional` is the index of the #if's row.
+data Branch { conditional: Int, branch: Int, is_else: Bool }
+
+// A row is compiled only in builds that take each branch of its `path`. An #if's own rows are in
+// it.
+data Placed { row: Row, path: List<Branch> }
+
+// Leaves out the rows that can't stand where they are, and ends with a statement.
+fn place(rows: [Row]) -> List<Placed> {
+  var placed = List<Placed>(), path = List<Branch>()
+  for row in copy rows + List.filled(rows.size, Row.end) + [:statement] {
+    if row == :begin {
+      path.push(Branch { conditional: placed.size, branch: 0, is_else: false })
+    }
+
+    if row is :next | :last {
+      edit open = path.last() else continue
+      if open.is_else { continue }
+      open = Branch { ..open, branch: open.branch + 1, is_else: row == :last }
+    }
+
+    if row == :end and path.is_empty() { continue }
+    placed.push(Placed { row, path })
+    if row == :end { _ = path.pop() }
+  }
+
+  placed
+}
+
+// A build gives each #if the branch that it takes, which is past its last if it takes none.
+fn all_builds(placed: [Placed]) -> List<Map<Int, Int>> {
+  var builds = [Map<Int, Int>()].map(build => copy build)
+  for line in placed.filter(line => line.row == :end) {
+    last = line.path[line.path.size - 1]
+    var longer = List<Map<Int, Int>>()
+    for build in builds {
+      for branch in 0..last.branch + if last.is_else { 1 } else { 2 } {
+        longer.push(build)
+        longer[longer.size - 1][last.conditional] = branch
+      }
+    }
+
+    builds = longer
+  }
+
+  builds
+}
+
+fn check_builds(rows: [Row]) {
+  placed = place(rows)
+  var labels_of = List.filled(placed.size, List<Int>())
+  for build in all_builds(placed) {
+    var labels = List<Int>(), has_body = false
+    for at, line in placed {
+      if line.path.any(step => build.get(step.conditional) != step.branch) { continue }
+      if line.row == :label {
+        if replace(edit has_body, false) { labels.clear() }
+        labels.push(at)
+      } else if line.row == :statement {
+        has_body = true
+        labels_of[at].extend(labels)
+      }
+    }
+  }
+
+  code = "switch (a) \{\n{placed.map(line => line.row.text).join("\n")}\n}"
+  source = sources.parse(:c, code)
+  for at, line in placed {
+    if line.row != :statement { continue }
+    needed = labels_of[at] + [at]
+    around = needed.flat_map(other => placed[other].path.map(step => step.conditional))
+    var expected = List.filled(placed.size + 2, true)
+    for other, candidate in placed {
+      expected[other + 1] = if candidate.row is :statement | :label {
+        needed.has(other)
+      } else {
+        around.has(candidate.path[candidate.path.size - 1].conditional)
+      }
+    }
+
+    selected = List.filled_by(expected.size, index => index == at + 1)
+    expect (code, at, selection.with_frames(selected, source.blocks)) == (code, at, expected)
+  }
+}
+
+type FewRows = List<Row> where it.size <= 14
+
+test "a statement is shown with the labels that any build gives it, and their #ifs" (
+  rows: FewRows,
+) {
+  check_builds(rows)
+}
+
+test "so it is in every switch of six rows" {
+  first = each(Row.label, :begin)
+  for number in 0..Row.all.size.pow(5) {
+    rest = List.filled_by(5, at => Row.all[number / Row.all.size.pow(at) % Row.all.size])
+    check_builds([first] + rest)
   }
 }
