@@ -5,7 +5,14 @@ pub fn Span.new(first: Int, last: Int) -> Span { Span { first, last } }
 
 // A function, a loop or anything else that code can be inside. Its frame is the lines that say what
 // it is and where it ends, which are shown whenever some of it is.
-pub data Block { span: Span, frame: List<Span> = [] }
+pub data Block {
+  span: Span,
+  frame: List<Span> = [],
+
+  // These earlier blocks in its list are framed whenever it is. Copying their frames would take
+  // quadratic memory, since each of a run of #ifs can add a label to all those above it.
+  needs: List<Int> = [],
+}
 
 pub fn Block.at(line: Int) -> Block { Block { span: Span(line, line) } }
 

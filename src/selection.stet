@@ -12,6 +12,22 @@ spec fn has_selected_line(block: Block, selected: [Bool]) -> Bool {
   }
 }
 
+// The line is in the frame of the block at this index, or of one that it needs.
+pub spec fn frames(all_blocks: [Block], at: Int, line: Int) -> Bool {
+  decreases max(at, 0)
+
+  block = all_blocks.get(at) else return false
+  covers(block.frame, line) or any earlier in 0..at {
+    block.needs.has(earlier) and frames(all_blocks, earlier, line)
+  }
+}
+
+spec fn is_wanted(line: Int, selected: [Bool], all_blocks: [Block]) -> Bool {
+  selected.get(line) == true or any at, block in all_blocks {
+    has_selected_line(block, selected) and frames(all_blocks, at, line)
+  }
+}
+
 pub fn select(edit selected: List<Bool>, spans: [Span]) {
   claim selected.size == (old selected).size
   claim every line in 0..selected.size {
@@ -32,20 +48,33 @@ pub fn lines_in(spans: [Span], line_count: Size) -> List<Bool> {
   selected
 }
 
-// Adds the frame of each block that has a selected line in it, and nothing else.
+// Adds the frame of each block that has a selected line in it, with those that it needs, and
+// nothing else.
 pub fn with_frames(selected: [Bool], all_blocks: [Block]) -> List<Bool> {
   claim result.size == selected.size
-  claim every line in 0..selected.size {
-    result[line]
-      == (selected[line] or any block in all_blocks {
-        has_selected_line(block, selected) and covers(block.frame, line)
-      })
-  }
+  claim every line in 0..selected.size { result[line] == is_wanted(line, selected, all_blocks) }
 
-  var wanted = copy selected
-  for block in all_blocks {
-    if selected[block.span.first..block.span.last + 1].has(true) {
+  var wanted = copy selected, is_needed = List.filled(all_blocks.size, false)
+  for at, block in reverse all_blocks {
+    invariant wanted.size == selected.size and is_needed.size == all_blocks.size
+    invariant every line in 0..selected.size {
+      is_wanted(line, selected, all_blocks)
+        == (wanted[line] or any left in 0..at {
+          (is_needed[left] or has_selected_line(all_blocks[left], selected))
+            and frames(all_blocks, left, line)
+        })
+    }
+
+    if is_needed[at] or selected[block.span.first..block.span.last + 1].has(true) {
       select(edit wanted, block.frame)
+      spec before = is_needed
+      for done, earlier in block.needs {
+        invariant is_needed.size == before.size and every other in 0..before.size {
+          is_needed[other] == (before[other] or block.needs[..done].has(other))
+        }
+
+        is_needed[earlier] = true
+      }
     }
   }
 

@@ -17,3 +17,14 @@ test "blank lines are only added between lines that are shown" {
   lines = ["", "a", "", " ", "b", "", "c", "", "d", ""].map(text => Line { text })
   expect with_blank_gaps(flags(".#..#...#."), lines) == flags(".####...#.")
 }
+
+test "a block brings the frames of those that it needs, and of those that they need" {
+  all_blocks = [
+    Block.between(0, 1),
+    Block.between(2, 3),
+    Block { ..Block.between(4, 4), needs: [0] },
+    Block { span: Span(5, 6), needs: [2] },
+  ]
+  expect with_frames(flags("......#"), all_blocks) == flags("##..#.#")
+  expect with_frames(flags("#......"), all_blocks) == flags("##.....")
+}

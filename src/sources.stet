@@ -69,7 +69,7 @@ pub fn parse(language: Language, contents: [u8]) -> Source {
   regions = pair_regions(stripped.marks, stripped.lines)
   callouts = place_callouts(stripped.marks, stripped.lines)
   long = long_tokens(all_tokens)
-  found = long + match language {
+  found = match language {
     :c | :cpp => c_blocks.find(all_tokens)
     :python => python_blocks.find(code, all_tokens)
   }
@@ -81,7 +81,7 @@ pub fn parse(language: Language, contents: [u8]) -> Source {
     lines: stripped.lines,
     regions,
     callouts,
-    blocks: with_token_ends(found, long),
+    blocks: with_token_ends(found + long, long),
     in_task,
     defines: if language == :python { Map() } else { defines.find(code, all_tokens) },
   }
