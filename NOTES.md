@@ -81,7 +81,11 @@ Excerpts:
 - Blocks include the other branches' headers of an `if` or `try`, a `case` or `public:` label, an
   `#if` with its branches, and the two ends of a long statement, macro, string or comment.
 - A block's line that begins or ends a long comment or string is shown with the other end.
-- Code after an `#endif` is shown with the label that each branch ended under.
+- Code after an `#endif` is shown with the label that each branch ended under. An `#if` with no
+  `#else` counts as having an empty one, so the label above it is shown too, as is a loop or a
+  condition whose whole body was in that `#if`.
+- A label is shown with the `#if`, `#elif`, `#else` and `#endif` lines of every `#if` that it's in.
+- A `case` is shown with each label that comes straight before it in some build.
 - A loop or a condition is shown whole, with or without braces. In C, a statement that stands in
   place of braces is shown by its two ends, even in another branch of the same `if`.
 - A C macro call with no semicolon may be a loop, so it's shown as a header of what follows it.

@@ -172,7 +172,7 @@ handout into prose and directives. That splitting is only tested, and every rule
 The tests compare both editions, and starters, with an independent model. Each handout has several
 excerpts of two generated C or Python files, with branches, loops with and without braces, `#if`,
 every style of comment, tabs and CR LF, and quotes their `#define`s. They also check the blocks around
-each line of 18,000 small programs and the labels of generated switches, try Markdown's blocks in any
+each line of 18,000 small programs and the labels in every build of generated switches, try Markdown's blocks in any
 order and its fences and comments in lists and quotations, open and close them anywhere around
 secrets, feed in jumbled files, fill 500 excerpts from a 100,000-line file, and quote 100,000 values.
 

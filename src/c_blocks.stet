@@ -23,7 +23,7 @@ data Statement {
 
 data Label {
   line: Int,
-  joins_previous: Bool,  // It has the same body as the label before it, as in `case 1: case 2:`.
+  joins: Int?,  // The labels before it that have the same body, as in `case 1: case 2:`.
 }
 
 data OpenBrace {
@@ -35,7 +35,8 @@ data OpenBrace {
 // All that depends on the code that has been read so far.
 data Place {
   open: List<OpenBrace> = [],
-  labels: List<List<Span>> = [[]],  // The lines of the labels in force, at each depth of braces.
+  labels: List<Int?> = [none],  // The labels in force, at each depth of braces.
+  bare_labels: Int? = none,     // These are in force, and have had no code yet.
   statement: Statement? = none,
   finished: Statement? = none,
   previous: Text = "",
@@ -49,6 +50,7 @@ data Conditional {
   block: Int,
   before: Place,
   is_branch_disabled: Bool,
+  has_else: Bool = false,
   branch_ends: List<Place> = [],  // This leaves out a disabled branch.
 }
 
@@ -57,8 +59,10 @@ data Reader {
   place: Place = Place {},
   conditionals: List<Conditional> = [],
 
-  // An #if can interrupt a label's code, so each stretch under the same labels gets its own block.
-  stretches: List<Block> = [],
+  // These blocks need one another by index, so they stay first. There's one for each #if, and one
+  // for each set of labels, which is named by that index. An #if can interrupt a label's code, so
+  // each stretch under the same labels gets one too.
+  linked: List<Block> = [],
   stretch_start: Int = 0,
   previous_line: Int = 0,
 }
@@ -79,14 +83,14 @@ pub fn find(all_tokens: [Token]) -> List<Block> {
   if not directive.is_empty() { reader.read_directive(directive) }
 
   if reader.conditionals.last() is some(conditional) {
-    fail Mistake(reader.found[conditional.block].span.first, "this #if has no #endif")
+    fail Mistake(reader.linked[conditional.block].span.first, "this #if has no #endif")
   }
 
   if reader.place.open.last() is some(brace) {
     fail Mistake(reader.found[brace.owner.block].span.first, "this block's \{ is never closed")
   }
 
-  reader.found.filter(block => block.is_context()) + reader.stretches
+  reader.linked + reader.found.filter(block => block.is_context())
 }
 
 // A macro's braces needn't balance, so they aren't followed.
@@ -99,7 +103,8 @@ fn Reader.read_directive(edit self, directive: [Token]) {
     ["else" | "elif" | "elifdef" | "elifndef", ..] => {
       conditional = @end_branch(words[1], lines)
       @place = conditional.before
-      @conditionals.push(Conditional { ..conditional, is_branch_disabled: false })
+      has_else = words[1] == "else"
+      @conditionals.push(Conditional { ..conditional, is_branch_disabled: false, has_else })
     }
     ["endif", ..] => @join_branches(@end_branch(words[1], lines))
     else => @found.push(Block.between(lines.first, lines.last))
@@ -107,19 +112,21 @@ fn Reader.read_directive(edit self, directive: [Token]) {
 }
 
 fn Reader.begin_conditional(edit self, lines: Span, is_disabled: Bool) {
-  @conditionals.push(Conditional {
-    block: @found.size,
-    before: @place,
-    is_branch_disabled: is_disabled,
-  })
-
-  @found.push(Block { span: lines, frame: [lines] })
+  block = @link(lines, none)
+  @conditionals.push(Conditional { block, before: @place, is_branch_disabled: is_disabled })
   if is_disabled { @place = Place { is_disabled, labels: @place.labels } }
+}
+
+// Adds the block of an #if or a label, which is always shown with the #ifs around it.
+fn Reader.link(edit self, lines: Span, joins: Int?) -> Int {
+  needs = [@conditionals.last()?.block, joins].filter_map(block => block)
+  @linked.push(Block { span: lines, frame: [lines], needs })
+  @linked.size - 1
 }
 
 fn Reader.end_branch(edit self, word: Str, lines: Span) -> Conditional {
   var conditional = @conditionals.pop() else fail Mistake(lines.first, "this #{word} has no #if")
-  @found[conditional.block].add_frame(lines)
+  @linked[conditional.block].add_frame(lines)
   @end_stretch(lines.last, next: lines.last + 1)
   if not conditional.is_branch_disabled { conditional.branch_ends.push(@place) }
   conditional
@@ -129,17 +136,13 @@ fn Reader.end_branch(edit self, word: Str, lines: Span) -> Conditional {
 // that. What the other branches left open is taken for another version of the same blocks.
 fn Reader.join_branches(edit self, conditional: Conditional) {
   ends = conditional.branch_ends
-  start = @found[conditional.block].span.first
+  start = @linked[conditional.block].span.first
   @place = ends.first_where(end => end.open.size != conditional.before.open.size)
     else ends.first()
     else conditional.before
   for end in ends {
     for depth in 0..min(end.open.size, @place.open.size) {
       @share_frame(end.open[depth].owner.block, @place.open[depth].owner.block, start)
-    }
-
-    for depth in 0..min(end.labels.size, @place.labels.size) {
-      for label in end.labels[depth] { @place.labels[depth].push_unique(label) }
     }
 
     // They're only joined to it if an else or a do's while follows the #endif.
@@ -149,14 +152,40 @@ fn Reader.join_branches(edit self, conditional: Conditional) {
       for block in [version.block] + version.versions { kept.versions.push_unique(block) }
     }
 
-    other = end.statement else continue
-    if edit @place.statement is some(kept) {
+    if end.statement is some(other) and edit @place.statement is some(kept) {
       for span in other.lines.filter(span => span.first > start) { kept.lines.push_unique(span) }
       @share_frame(other.block, kept.block, start)
-    } else if other.is_controlled and other.depth == 0 and end.open.size == @place.open.size {
-      @place.statement = other
     }
+
+    @go_on_under(end)
   }
+
+  // An #if with no #else counts as having an empty one, which has no lines of its own to share.
+  if not conditional.has_else { @go_on_under(conditional.before) }
+}
+
+// The code after the #endif is under this branch's labels too, and any header that has no body yet.
+fn Reader.go_on_under(edit self, end: Place) {
+  @place.bare_labels = @unite(@place.bare_labels, end.bare_labels)
+  for depth in 0..min(end.labels.size, @place.labels.size) {
+    @place.labels[depth] = @unite(@place.labels[depth], end.labels[depth])
+  }
+
+  if @place.statement is none
+      and end.statement is some(header)
+      and header.is_controlled
+      and header.depth == 0
+      and end.open.size == @place.open.size {
+    @place.statement = header
+  }
+}
+
+// Returns a set of labels that has those of both. Its block has no lines of its own.
+fn Reader.unite(edit self, labels: Int?, others: Int?) -> Int? {
+  first = labels else return others
+  if others is not some(second) or second == first { return first }
+  @linked.push(Block { span: Span(0, -1), needs: [first, second] })
+  @linked.size - 1
 }
 
 // Gives the block `to` what the block `from` has framed below the line `start`.
@@ -166,6 +195,7 @@ fn Reader.share_frame(edit self, from: Int, to: Int, start: Int) {
 }
 
 fn Reader.read(edit self, token: Token) {
+  bare_labels = @place.bare_labels.take()
   if token.text == "}" {
     @close_brace(token.first_line)
   } else {
@@ -174,7 +204,7 @@ fn Reader.read(edit self, token: Token) {
       @read_word_after_call(edit statement, token)
     }
 
-    if @may_begin_label(statement, token) { @read_label_word(edit statement, token) }
+    if @may_begin_label(statement, token) { @read_label_word(edit statement, token, bare_labels) }
     statement.add_line(token.first_line)
     @continue_statement(statement, token)
   }
@@ -295,10 +325,11 @@ fn Reader.frame_header(edit self, edit statement: Statement) {
   statement.lines.clear()
 }
 
-// A label may follow a goto's label or a macro with no semicolon, and so not begin its statement.
-// In C, a word such as `private` may be a name.
+// A label may follow a goto's label, a macro with no semicolon, or a header whose body was in an
+// #if, and so not begin its statement. In C, a word such as `private` may be a name.
 fn Reader.may_begin_label(self, statement: Statement, word: Token) -> Bool {
-  statement.depth == 0 and not statement.is_controlled and match word.text {
+  is_in_body = statement.is_controlled and @place.previous is not ";" | "}"
+  statement.depth == 0 and not is_in_body and match word.text {
     "case" | "default" => true
     "public" | "protected" | "private" =>
       statement.lines.is_empty() or word.starts_line or @place.previous == ")"
@@ -306,25 +337,24 @@ fn Reader.may_begin_label(self, statement: Statement, word: Token) -> Bool {
   }
 }
 
-fn Reader.read_label_word(edit self, edit statement: Statement, word: Token) {
-  joins_previous =
-    word.text is "case" | "default" and @place.previous == ":" and statement.lines.is_empty()
-  if not joins_previous { @end_stretch_before(word.first_line) }
-  statement.label = Label { line: word.first_line, joins_previous }
+fn Reader.read_label_word(edit self, edit statement: Statement, word: Token, bare_labels: Int?) {
+  joins = if word.text is "case" | "default" { bare_labels } else { none }
+  if joins is none { @end_stretch_before(word.first_line) }
+  statement.label = Label { line: word.first_line, joins }
 }
 
 fn Reader.end_label(edit self, label: Label, colon: Token) {
-  edit labels = @place.labels[@place.labels.size - 1]
-  if not label.joins_previous { labels.clear() }
-  labels.push(Span(label.line, colon.first_line))
+  labels = @link(Span(label.line, colon.first_line), label.joins)
+  @place.labels[@place.labels.size - 1] = labels
+  @place.bare_labels = labels
   @place.finished = none
 }
 
 // Call this before the labels in force change.
 fn Reader.end_stretch(edit self, last: Int, next: Int) {
-  frame = @place.labels.flat_map(labels => labels)
-  if @stretch_start <= last and not frame.is_empty() {
-    @stretches.push(Block { span: Span(@stretch_start, last), frame })
+  needs = @place.labels.filter_map(labels => labels)
+  if @stretch_start <= last and not needs.is_empty() {
+    @linked.push(Block { span: Span(@stretch_start, last), needs })
   }
 
   @stretch_start = next
@@ -345,14 +375,14 @@ fn Reader.open_brace(edit self, take owner: Statement) {
     owner,
   })
 
-  @place.labels.push([])
+  @place.labels.push(none)
   @place.finished = none
 }
 
 fn Reader.close_brace(edit self, line: Int) {
   if @place.is_disabled and @place.open.is_empty() { return }
   brace = @place.open.pop() else fail Mistake(line, "this } closes nothing")
-  if not @place.labels[@place.labels.size - 1].is_empty() { @end_stretch_before(line) }
+  if @place.labels[@place.labels.size - 1] is not none { @end_stretch_before(line) }
   _ = @place.labels.pop()
   @found[brace.owner.block].add_frame(Span(line, line))
   @place.statement = if brace.is_mid_statement { copy brace.owner } else { none }

@@ -541,6 +541,27 @@ test "a label's #if is shown with all of its branches' lines" {
     `)
 }
 
+test "a header whose body is in an #if with no #else may govern what follows, but not a label" {
+  check(:c, `
+    + switch (s) {
+    + case 1:
+    +   if (a)
+    . #ifdef A
+    +     f();
+    . #endif
+    >   g();
+    . case 2:
+    .   if (b)
+    . #ifdef A
+    .     f();
+    . #endif
+    + case 3:
+    .   g();
+    >   h();
+    + }
+    `)
+}
+
 test "a case after the #endif has the body of a label above it, and not of an earlier one" {
   check(:c, `
     + switch (error) {

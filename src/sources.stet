@@ -81,7 +81,7 @@ pub fn parse(language: Language, contents: [u8]) -> Source {
     lines: stripped.lines,
     regions,
     callouts,
-    blocks: with_token_ends(found + long, long),
+    blocks: with_token_ends(found + long, long),  // The order keeps the indexes in `needs`.
     in_task,
     defines: if language == :python { Map() } else { defines.find(code, all_tokens) },
   }
