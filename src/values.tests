@@ -166,6 +166,30 @@ test "an answer's lines don't end a table" {
     == Filled { students: "{top}{shown}", instructors: "{top}{shown}{shown}" }
 }
 
+const mask = "#define MASK (A | B)\n"
+
+test "a table in an answer has no say in the students' sentence under it" {
+  (question, table) = ("Which bits are set?\n\n", "| Bit | Why |\n|-|-|\n| 4 | LED |\n")
+  expect editions("{question}@@answer(q)\n{table}@@end(q)\nThe mask is @@value(x.c, MASK).\n", mask)
+    == Filled {
+      students: "{question}The mask is `(A | B)`.\n",
+      instructors: "{question}{table}The mask is `(A \\| B)`.\n",
+    }
+}
+
+test "a blank line in an answer doesn't end the students' table" {
+  (top, answer) = ("| Register | Value |\n|-|-|\n", "| DDRB | 0 |\n\nIt resets to 0.\n")
+  expect editions("{top}@@answer(p)\n{answer}@@end(p)\n| PORTB | @@value(x.c, MASK) |\n", mask)
+    == Filled {
+      students: "{top}| PORTB | `(A \\| B)` |\n",
+      instructors: "{top}{answer}| PORTB | `(A | B)` |\n",
+    }
+}
+
+test "a table in a list item ends at a line to the left of that item's text" {
+  check_pipes("1. Fill in:\n\n   | a | b |\n   |-|-|\n   | 1 | @T |\nUse @P again.")
+}
+
 test "a value in a solution can be quoted only in an answer" {
   source = "#define A 1\n"
     + each(
