@@ -1,0 +1,78 @@
+// In these handouts, V is a value that has a |.
+import ./filling { Filled }
+
+fn fill(lines: [Text]) -> Filled {
+  handout = lines.map(line => "{line}\n").join("").replace("V", "@@value(x.c, A)")
+  filling.fill("lab.md", handout, _ => copy "#define A B|C\n".bytes)
+}
+
+table Passage | text: Str {
+  blank       | ""
+  sentence    | "It's V."
+  row         | "| a | V |"
+  under_row   | "|-|-|"
+  whole_table | "| V | b |\n|-|-|"
+  heading     | "# V"
+  item        | "1. V"
+  item_table  | "   | a | V |\n   |-|-|"
+  item_row    | "   | a | V |"
+  quoted_row  | "> | a | V |"
+  fence       | "```\n|-|-|\n```"
+  comment     | "<!-- a -->"
+  excerpt     | "@@excerpt(x.c)"
+}
+
+test "each edition is what a handout of just its own lines would give" (
+  passages: List<(Passage, Bool)>,
+) {
+  var written = List<Text>(), students = List<Text>(), instructors = List<Text>()
+  for (passage, is_answer) in passages {
+    written.push(if is_answer { "@@answer(q)\n{passage.text}\n@@end(q)" } else { passage.text })
+    instructors.push(passage.text)
+    if not is_answer { students.push(passage.text) }
+  }
+
+  expect fill(written)
+    == Filled { students: fill(students).students, instructors: fill(instructors).students }
+}
+
+// What comes above a table, and the column where the text of the list item that it's in begins.
+table Above     | text: Str              | column: Int {
+  nothing       | ""                     | 0
+  sentence      | "Fill in:"             | 0
+  bullet        | "- Fill in:"           | 2
+  number        | "1. Fill in:"          | 3
+  long_number   | "10) Fill in:"         | 4
+  wide_gap      | "*   Fill in:"         | 4
+  tab           | "+\tFill in:"          | 4
+  indented_item | "  1. Fill in:"        | 5
+  empty_first   | "1.\n   Fill in:"      | 3
+  wrapped       | "1. Fill\nin:"         | 3
+  inner         | "1. a\n   - Fill in:"  | 5
+  two_markers   | "- 1. Fill in:"        | 5
+  after_inner   | "- a\n  1. b\n\n  So:" | 2
+  next_item     | "10. a\n- Fill in:"    | 2
+  after_list    | "1. a\n\nFill in:"     | 0
+  after_heading | "1. a\n# Fill in"      | 0
+  rule          | "- - -"                | 0
+  no_item       | "In\n2027. Fill in:"   | 0
+  fenced_item   | "```\n1. a\n```"       | 0
+  hidden_item   | "<!--\n\n1. a\n-->"    | 0
+}
+
+// Four more columns would make a line indented code.
+test "a table goes on just through lines that begin at its item's text, or a little to the right" {
+  above = each(Above.all)
+  margin = each("", "> > ")
+  for gap in ["\n", "\n\n"] {
+    for extra in 0..4 {
+      for column in 0..10 {
+        indent = " ".repeat(above.column + extra)
+        text = "{above.text}{gap}{indent}| a |\n{indent}|-|\n{" ".repeat(column)}So V."
+        lines = text.lines().map(line => "{margin}{line}")
+        is_in_table = above.column <= column < above.column + 4
+        expect (text, fill(lines).students.contains("\\|")) == (text, is_in_table)
+      }
+    }
+  }
+}
