@@ -8,14 +8,8 @@
 - **Should `#define A \ // @@begin(r)` be refused after all?** It was settled that it's shown as
   `#define A \`, which takes in the next line, and it still is. That's an exception to rule 12,
   though the source's own backslash is a stray one.
-- **May `@@value` quote a `#define` that's in a solution?** The ticket says that one can be quoted
-  wherever it is, but rule 1 outranks that. Here it can be quoted only inside an answer, and anywhere
-  else it's a mistake.
 - **Should a mark in the middle of a value be quoted?** Here it is, by rule 10, so
   `(A /* @@callout(a) */ + B)` reaches the reader as that, though an excerpt shows `(A + B)`.
-- **Are the handouts' tables read as GitHub reads them?** Here they are, so a value's `|` is written
-  `\|` in a table, or it would end the cell and cut the value short. A renderer that doesn't split
-  cells inside code may show that backslash.
 
 ## Rules that must always hold
 1. No text from a solution or an answer reaches the students' edition or a starter. This outranks
@@ -105,10 +99,10 @@ Values:
 - A file with a mistake is refused for a value, as it is for an excerpt.
 - A value that has backticks is put between longer runs of them, with a space inside each if it
   begins or ends with one. A space parts a value from a backtick or another value that touches it.
-- A table is a row such as `|-|-|`, the line above it, and those below it up to a blank line or
-  another block. An answer's two lines don't end it.
-- An unpaired backtick earlier in a value's paragraph has to be written `` \` ``, or Markdown pairs it
-  with the value's.
+- A `#define` in a solution is quoted only inside an answer.
+- Tables are read as GitHub reads them, in each edition's own text. A table is a row such as `|-|-|`,
+  a line with as many cells above it, and those below it up to a blank line or another block. It
+  also ends with its quotation, or at a line that begins to the left of its list item's text.
 
 Handouts:
 - Callouts are numbered through the students' edition, as they're first shown, and then through the

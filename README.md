@@ -48,7 +48,17 @@ no excerpt shows it: keep that comment on one line.
 A value is what follows the name, without the blanks and comments at its ends, and isn't worked out.
 It's a mistake if the file has no such `#define`, or more than one, even under `#if`. So is quoting
 one that has parameters, has no value or goes on to another line. In a table, a value's `|` is
-written `\|`, which GitHub's Markdown shows as `|`.
+written `\|`, which GitHub's Markdown shows as `|`. Tables are found in each edition's own text, so
+the two editions may write a value differently. A table in a list item ends at a line that begins to
+the left of that item's text. These limits remain, and none gives a warning:
+- A renderer that reads tables differently from GitHub may show that backslash, or cut the value short.
+- HTML other than a comment is taken for ordinary text, so a line such as `</details>` doesn't end a
+  table or a list. Leave a blank line on each side of it. Inside an HTML block, or indented code, a
+  value isn't shown as code at all.
+- A line under a table counts as a row however far it's indented, and a list item with nothing in it
+  goes on past a blank line.
+- If a header has fewer cells than the `|-|-|` under it, a value's `|` may make up the difference.
+- An unpaired backtick earlier in the paragraph pairs with a value's, so write it `` \` ``.
 
 If two files show callouts with one name, say which, as in `@@explain(button.c, period)`. Directives
 in backticks, fenced code and `<!-- comments -->` are left alone, as is one written `\@@`.
@@ -135,7 +145,7 @@ handout into prose and directives. That splitting is only tested, and every rule
 - **Values.** A quoted value is what follows `#define NAME`, copied byte for byte from one line of
   the file. It's quoted only if just one such `#define` was found, and never to students if that line
   is in a task. It's printed whole, between backticks. The only change is that `|` becomes `\|` on a
-  line that was taken for a table's row. **That guess can be wrong,** and the reader then sees a
+  line that was taken for a table's row in that edition. **That guess can be wrong,** and the reader then sees a
   stray backslash or only part of the value.
 - **The whole handout.** The output is the handout's prose, with each directive replaced by its own
   excerpt, number or value. An `@@ref`'s number gets a space before it just when it follows a `]`.

@@ -290,11 +290,12 @@ fn render(
 ) -> Text {
   claim is_rendered(result, handout, loaded, blocks, numbering.shown)
 
+  in_tables = handout.quotes_in_tables()
   var pieces = List<Text>(), shown = 0
   for at, part in handout.parts {
     invariant shown == excerpts_in(handout.parts[..at]).size and pieces.size == at
     invariant every done, piece in pieces {
-      is_piece(piece, handout, loaded, done, blocks, numbering.shown)
+      is_piece(piece, handout, loaded, done, blocks, numbering.shown, in_tables.has(done))
     }
 
     match part {
@@ -302,8 +303,10 @@ fn render(
       :boundary(_) => pieces.push("")
       :mention(mention) =>
         pieces.push(render_mention(mention, handout.parts.get(at - 1), numbering))
-      :quote(quote) =>
-        pieces.push(markdown.code_span(loaded_value(quote, loaded).text, quote.beside))
+      :quote(quote) => {
+        value = loaded_value(quote, loaded)
+        pieces.push(markdown.code_span(value.text, quote.beside, in_tables.has(at)))
+      }
       :excerpt(excerpt) => {
         pieces.push(blocks[shown].join(handout.newline + excerpt.margin))
         shown += 1

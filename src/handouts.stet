@@ -6,6 +6,7 @@ import ./directives { Directive }
 import ./markdown { Enclosure, Neighbors }
 import ./mistakes { Mistake }
 import ./sources
+import ./tables
 
 pub data Excerpt {
   line: Int,
@@ -45,12 +46,10 @@ pub fn parse(contents: [u8]) -> Handout {
   var found_mistakes = enclosed_secrets(text, enclosures)
   var parts = List<Part>(), copied = 0, counted = 0, line = 0
   found = directives.find(prose)
-  has_quotes = found.any(directive => directive.word == "value")
-  table_lines = if has_quotes { markdown.table_lines(text, prose) } else { Set<Int>() }
   for at, directive in found {
     line += text[counted..directive.from].count("\n")
     counted = directive.from
-    part = read_part(directive, found[at + 1..], text, prose, line, table_lines) catch mistake {
+    part = read_part(directive, found[at + 1..], text, prose, line) catch mistake {
       found_mistakes.push(mistake)
       continue
     }
@@ -174,22 +173,36 @@ pub fn Handout.mentions(self) -> List<Mention> {
   @parts.filter_map(part => if part is :mention(mention) { copy mention } else { none })
 }
 
-fn read_part(
-  directive: Directive,
-  later: [Directive],
-  text: Str,
-  prose: Str,
-  line: Int,
-  table_lines: Set<Int>,
-) -> Part {
+// Returns the index of each value's part that's in a table. An answer can begin or end a table, so
+// ask this of the edition that's being made.
+pub fn Handout.quotes_in_tables(self) -> Set<Int> {
+  if not @parts.any(part => part is :quote(_)) { return Set() }
+
+  // Each directive is replaced by something that makes the same blocks as what it becomes.
+  pieces = @parts.map(part => match part {
+    :prose(text) => copy text
+    :boundary(_) => ""
+    :excerpt(excerpt) => "```\n{excerpt.margin}```"
+    :mention(_) | :quote(_) => "x"
+  })
+
+  table_lines = tables.lines_in(pieces.join(""))
+  var found = Set<Int>(), line = 0
+  for at, piece in pieces {
+    if @parts[at] is :quote(_) and table_lines.has(line) { found.add(at) }
+    line += piece.count("\n")
+  }
+
+  found
+}
+
+fn read_part(directive: Directive, later: [Directive], text: Str, prose: Str, line: Int) -> Part {
   if directive.word is "excerpt" | "snippet" {
     return :excerpt(read_excerpt(directive, text, line))
   }
 
   if directive.word is "answer" | "end" { return :boundary(read_boundary(directive, text, line)) }
-  if directive.word == "value" {
-    return :quote(read_quote(directive, text, line, table_lines.has(line)))
-  }
+  if directive.word == "value" { return :quote(read_quote(directive, text, line)) }
 
   kind = MentionKind.from_name(directive.word) else {
     known = "@@excerpt, @@snippet, @@explain, @@ref, @@line, @@value, @@answer or @@end"
@@ -215,7 +228,7 @@ fn read_mention(kind: MentionKind, directive: Directive, line: Int) -> Mention {
   mention
 }
 
-fn read_quote(directive: Directive, text: Str, line: Int, is_in_table: Bool) -> Quote {
+fn read_quote(directive: Directive, text: Str, line: Int) -> Quote {
   if directive.arguments is not some([file, name]) or file.is_empty() or name.is_empty() {
     fail Mistake(line, "expected @@value(FILE, NAME)")
   }
@@ -224,7 +237,6 @@ fn read_quote(directive: Directive, text: Str, line: Int, is_in_table: Bool) -> 
   beside = Neighbors {
     follows_backtick: text[..directive.from].ends_with("`"),
     precedes_backtick: rest.starts_with("`") or rest.starts_with("@@value("),
-    is_in_table,
   }
 
   Quote { line, file, name, beside }

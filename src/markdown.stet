@@ -5,20 +5,19 @@ import ./mistakes { Mistake }
 // What may come before a block that's in a list or a quotation.
 pub const margin_bytes = ascii_set(" \t>")
 
-const digits = ascii_set("0123456789")
-const rule_bytes = ascii_set("-=*_|: \t")       // These draw a rule, or the line under a title.
-const under_header_bytes = ascii_set("-|: \t")  // These draw the row under a table's header.
+pub const digits = ascii_set("0123456789")
+const rule_bytes = ascii_set("-=*_|: \t")  // These draw a rule, or the line under a title.
 
-const tab_stop = 4
+pub const tab_stop = 4
 
 // `offset` counts the bytes before the run, and `column` is how far they reach.
-data Fence { offset: Int, column: Int, quote_depth: Int, run: Str }
+pub type Fence { offset: Int, column: Int, quote_depth: Int, run: Str }
 
 // The bytes of a whole fenced block or comment, with what opens and closes it.
 pub data Enclosure { from: Int, to: Int }
 
-// What's around the place where some code is to be written.
-pub data Neighbors { follows_backtick: Bool, precedes_backtick: Bool, is_in_table: Bool }
+// What touches the place where some code is to be written.
+pub data Neighbors { follows_backtick: Bool, precedes_backtick: Bool }
 
 // Returns a text of the same size and lines, in which code has become backticks and <!-- comments
 // --> have become spaces. Each fence and comment is added to `enclosures` as it closes. What's
@@ -51,8 +50,8 @@ pub fn prose_only(text: Str, edit enclosures: List<Enclosure>) -> Text {
 }
 
 // The text is whole, between two runs of backticks that it doesn't have, and nothing touches those.
-pub spec fn is_code_span(written: [u8], text: Str, beside: Neighbors) -> Bool {
-  code = if beside.is_in_table { text.replace("|", "\\|").bytes } else { text.bytes }
+pub spec fn is_code_span(written: [u8], text: Str, beside: Neighbors, is_in_table: Bool) -> Bool {
+  code = if is_in_table { text.replace("|", "\\|").bytes } else { text.bytes }
   padding = space_if(text.starts_with("`") or text.ends_with("`"))
   any run: Text {
     run.size > 0
@@ -75,8 +74,8 @@ spec fn space_if(is_needed: Bool) -> [u8] {
 
 // Writes one line of text as code. Markdown drops a space from each end, if both have one, and
 // would read backticks that touch as one run. In a table, a bare | ends a cell even inside code.
-pub fn code_span(text: Str, beside: Neighbors) -> Text {
-  claim is_code_span(result, text, beside)
+pub fn code_span(text: Str, beside: Neighbors, is_in_table: Bool) -> Text {
+  claim is_code_span(result, text, beside, is_in_table)
 
   var run = "`"
   while text.contains(run) {
@@ -88,7 +87,7 @@ pub fn code_span(text: Str, beside: Neighbors) -> Text {
   padding = if text.starts_with("`") or text.ends_with("`") { " " } else { "" }
   before = if beside.follows_backtick { " " } else { "" }
   after = if beside.precedes_backtick { " " } else { "" }
-  code = if beside.is_in_table { text.replace("|", "\\|") } else { copy text }
+  code = if is_in_table { text.replace("|", "\\|") } else { copy text }
   "{before}{run}{padding}{code}{padding}{run}{after}"
 }
 
@@ -138,7 +137,7 @@ fn indentation(line: Str) -> Int? {
   if line[margin..].is_blank() { none } else { width(line[..margin]) }
 }
 
-fn opening_fence(line: Str) -> Fence? {
+pub fn opening_fence(line: Str) -> Fence? {
   offset = content_start(line)
   is_backticks = line.get(offset) == '`'
   end = if is_backticks { line.bytes.skip(offset, "`") } else { line.bytes.skip(offset, "~") }
@@ -167,7 +166,7 @@ fn fence_end(text: Str, from: Int, fence: Fence) -> Int {
   fail never_closed("code block", text, from)
 }
 
-fn Fence.is_closed_by(self, line: Str) -> Bool {
+pub fn Fence.is_closed_by(self, line: Str) -> Bool {
   offset = line.bytes.skip(0, margin_bytes)
   run = line[offset..].trim_end()
   offset <= @offset + 3
@@ -238,12 +237,16 @@ fn is_answer_boundary(content: Str) -> Bool {
 // close an answer are in no paragraph.
 fn stands_alone(line: Str) -> Bool {
   content = content_of(line)
-  hashes = content.bytes.skip(0, "#")
   content.bytes.skip(0, rule_bytes) == content.size
-    or (1 <= hashes <= 6 and content.get(hashes) is none | some(' ' | '\t'))
+    or is_heading(content)
     or (content.starts_with("|") and content.ends_with("|"))
     or ["<!--", "@@excerpt", "@@snippet"].any(start => content.starts_with(start))
     or is_answer_boundary(content)
+}
+
+pub fn is_heading(content: Str) -> Bool {
+  hashes = content.bytes.skip(0, "#")
+  1 <= hashes <= 6 and content.get(hashes) is none | some(' ' | '\t')
 }
 
 // Says whether a line begins a fence, a quotation or a list item, under a paragraph's `first` line.
@@ -254,37 +257,4 @@ fn interrupts(line: Str, first: Str) -> Bool {
   // A new list has to begin at 1, so another number can only be an outer list's next item.
   content_start(line) > margin
     and (line[margin..line.bytes.skip(margin, digits)] is "" | "1" or margin < content_start(first))
-}
-
-// Returns the index of each line that's in a table. `prose` is what `prose_only` made of the text.
-pub fn table_lines(text: Str, prose: Str) -> Set<Int> {
-  lines = text.split('\n').list()
-  var found = Set<Int>(), open_depth: Int? = none
-  for at, visible in prose.split('\n').list() {
-    line = lines[at]
-    if is_answer_boundary(content_of(line)) { continue }  // It's in neither edition.
-    if open_depth == quote_depth(line) and may_be_row(line) {
-      found.add(at)
-    } else if at > 0 and is_under_header(visible) {
-      open_depth = quote_depth(line)
-      found.extend([at - 1, at])
-    } else {
-      open_depth = none
-    }
-  }
-
-  found
-}
-
-fn is_under_header(line: Str) -> Bool {
-  content = content_of(line)
-  content.has('|') and content.has('-') and content.bytes.all(byte => under_header_bytes.has(byte))
-}
-
-// A table goes on until another block begins, even through lines that have no |.
-fn may_be_row(line: Str) -> Bool {
-  is_list_item = content_start(line) > line.bytes.skip(0, margin_bytes)
-  not is_list_item
-    and opening_fence(line) is none
-    and (content_of(line).starts_with("|") or not stands_alone(line))
 }

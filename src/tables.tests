@@ -60,8 +60,7 @@ table Above     | text: Str              | column: Int {
   hidden_item   | "<!--\n\n1. a\n-->"    | 0
 }
 
-// Four more columns would make a line indented code.
-test "a table goes on just through lines that begin at its item's text, or a little to the right" {
+test "a table ends just at a line that begins to the left of its item's text" {
   above = each(Above.all)
   margin = each("", "> > ")
   for gap in ["\n", "\n\n"] {
@@ -70,7 +69,7 @@ test "a table goes on just through lines that begin at its item's text, or a lit
         indent = " ".repeat(above.column + extra)
         text = "{above.text}{gap}{indent}| a |\n{indent}|-|\n{" ".repeat(column)}So V."
         lines = text.lines().map(line => "{margin}{line}")
-        is_in_table = above.column <= column < above.column + 4
+        is_in_table = column >= above.column
         expect (text, fill(lines).students.contains("\\|")) == (text, is_in_table)
       }
     }

@@ -159,6 +159,11 @@ test "it's left bare after the table, and where there's none" {
   check_pipes("| @P | b |\n| @P | d |\n\n@P\n---\n@P\n<!--\n|-|\n-->\n@P")
 }
 
+test "a table needs a header with as many cells, in the same list item or quotation" {
+  above = each("", "@P\n\n", "# @P\n", "| @P | b | c |\n", "@P \\| b\n", "- @P | b\n", "> @P | b\n")
+  check_pipes("{above}|-|-|\n| @P | b |")
+}
+
 test "an answer's lines don't end a table" {
   (top, row) = ("| a |\n|-|\n", "| @@value(x.c, A) |\n")
   shown = "| `B\\|C` |\n"

@@ -200,10 +200,10 @@ spec fn is_mention_text(text: [u8], mention: Mention, before: Part?, shown: [Poi
 }
 
 // The file has just one #define of this name, and the text is its value, as code.
-spec fn is_quote_text(text: [u8], quote: Quote, source: Source) -> Bool {
+spec fn is_quote_text(text: [u8], quote: Quote, source: Source, is_in_table: Bool) -> Bool {
   source.defines.get(quote.name) is some([define])
     and define.body is :value(value)
-    and markdown.is_code_span(text, value, quote.beside)
+    and markdown.is_code_span(text, value, quote.beside, is_in_table)
 }
 
 // The part quotes a name that's defined on a line which this edition mustn't show.
@@ -221,6 +221,7 @@ spec fn is_piece(
   at: Int,
   blocks: [List<Text>],
   shown: [Point],
+  is_in_table: Bool,
 ) -> Bool {
   require 0 <= at < handout.parts.size
 
@@ -228,7 +229,8 @@ spec fn is_piece(
     :prose(text) => piece == text
     :boundary(_) => piece.is_empty()
     :mention(mention) => is_mention_text(piece, mention, handout.parts.get(at - 1), shown)
-    :quote(quote) => loaded.get(quote.file) is some(source) and is_quote_text(piece, quote, source)
+    :quote(quote) =>
+      loaded.get(quote.file) is some(source) and is_quote_text(piece, quote, source, is_in_table)
     :excerpt(excerpt) => blocks.get(excerpts_in(handout.parts[..at]).size) is some(lines)
       and piece.bytes == lines.join(handout.newline.bytes + excerpt.margin.bytes)
   }
@@ -241,9 +243,10 @@ spec fn is_rendered(
   blocks: [List<Text>],
   shown: [Point],
 ) -> Bool {
+  in_tables = handout.quotes_in_tables()
   any pieces: List<Text> {
-    text == pieces.join("")
-      and pieces.size == handout.parts.size
-      and every at, piece in pieces { is_piece(piece, handout, loaded, at, blocks, shown) }
+    text == pieces.join("") and pieces.size == handout.parts.size and every at, piece in pieces {
+      is_piece(piece, handout, loaded, at, blocks, shown, in_tables.has(at))
+    }
   }
 }

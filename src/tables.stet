@@ -1,0 +1,165 @@
+// Finds the tables of a finished handout, by following its blocks as GitHub's Markdown does. The
+// only HTML that it knows is a comment.
+import ./markdown { Fence }
+
+const code_indent = 4  // A line that's indented this far can't begin a block, other than code.
+
+// An item's `indent` is how far its text is from the text of whatever holds it.
+type Container = quotation | item(indent: Int)
+
+// The block that the next line may go on with. Any paragraph's last line may be a table's header.
+type Leaf = nothing | paragraph(last_line: Str) | rows | fence(Fence) | comment
+
+// Returns the index of each line that's in a table.
+pub fn lines_in(text: Str) -> Set<Int> {
+  lines = text.lines().map(line => without_tabs(line))
+  var found = Set<Int>(), open = List<Container>(), leaf: Leaf = :nothing
+  for at, line in lines {
+    follows_paragraph = leaf is :paragraph(_)
+    leaf = read_line(line, edit open, leaf)
+    if leaf is not :rows { continue }
+    if follows_paragraph { found.add(at - 1) }
+    found.add(at)
+  }
+
+  found
+}
+
+fn without_tabs(line: Str) -> Text {
+  var spaced = ""
+  for at, piece in line.split('\t').list() {
+    if at > 0 {
+      spaced.add(" ".repeat(markdown.tab_stop - spaced.size % markdown.tab_stop))
+    }
+
+    spaced.add(piece)
+  }
+
+  spaced
+}
+
+fn read_line(line: Str, edit open: List<Container>, above: Leaf) -> Leaf {
+  var rest = line, kept = 0
+  while open.get(kept) is some(container) and container.inside(rest) is some(inner) {
+    rest = inner
+    kept += 1
+  }
+
+  if kept < open.size {
+    // Only a paragraph can go on without its margin.
+    if above is :paragraph(_) and (is_hanging(rest) or is_text(rest, in_paragraph: false)) {
+      return :paragraph(rest)
+    }
+
+    open.truncate(kept)
+  } else if next_leaf(above, rest) is some(leaf) {
+    return leaf
+  }
+
+  while opening(rest, in_paragraph: false) is some(container) {
+    open.push(container)
+    rest = container.after_marker(rest)
+  }
+
+  first_leaf(rest)
+}
+
+fn indentation(line: Str) -> Int { line.bytes.skip(0, " ") }
+
+// Returns the rest of a line, if it's still in this container.
+fn Container.inside(self, line: Str) -> Str? {
+  is_inside = match self {
+    :quotation => opening(line, in_paragraph: false) == :quotation
+    :item(indent) => line.is_blank() or indentation(line) >= indent
+  }
+
+  if is_inside { @after_marker(line) } else { none }
+}
+
+fn Container.after_marker(self, line: Str) -> Str {
+  match self {
+    :quotation => line[indentation(line) + 1..].trim_prefix(" ")
+    :item(indent) => line[min(indent, line.size)..]
+  }
+}
+
+// Only a list that begins with some text, and at 1 if it has numbers, can interrupt a paragraph.
+fn opening(line: Str, in_paragraph: Bool) -> Container? {
+  start = indentation(line)
+  if start >= code_indent or is_rule(line) { return none }
+  if line.get(start) == '>' { return :quotation }
+
+  number = line[start..line.bytes.skip(start, markdown.digits)]
+  sign = try line.get(start + number.size)
+  if not (if number.is_empty() { sign is '-' | '*' | '+' } else { sign is '.' | ')' }) {
+    return none
+  }
+
+  marker_end = start + number.size + 1
+  text = line[marker_end..]
+  gap = indentation(text)
+  if text.is_blank() {
+    return if in_paragraph { none } else { :item(marker_end + 1) }
+  }
+
+  if gap == 0 or (in_paragraph and number is not "" | "1") { return none }
+  :item(marker_end + if gap > code_indent { 1 } else { gap })
+}
+
+// Reads a line that nothing above goes on through.
+fn first_leaf(line: Str) -> Leaf {
+  content = line.trim()
+  if content.is_empty() or indentation(line) >= code_indent { return :nothing }
+  if markdown.is_heading(content) or is_rule(content) { return :nothing }
+  if content.starts_with("<!--") { return comment_after(content) }
+  if markdown.opening_fence(content) is some(fence) { :fence(fence) } else { :paragraph(line) }
+}
+
+// Returns none unless the line belongs to the block above it.
+fn next_leaf(above: Leaf, line: Str) -> Leaf? {
+  match above {
+    :nothing => none
+    :fence(fence) => if fence.is_closed_by(line) { :nothing } else { above }
+    :comment => comment_after(line)
+    :rows => if is_hanging(line) or is_text(line, in_paragraph: false) { :rows } else { none }
+    :paragraph(_) if is_hanging(line) => :paragraph(line)
+    :paragraph(_) if is_underline(line.trim()) => :nothing
+    :paragraph(_) if not is_text(line, in_paragraph: true) => none
+    :paragraph(header) => if is_under_header(line, header) { :rows } else { :paragraph(line) }
+  }
+}
+
+fn is_hanging(line: Str) -> Bool { indentation(line) >= code_indent and not line.is_blank() }
+
+fn is_text(line: Str, in_paragraph: Bool) -> Bool {
+  opening(line, in_paragraph) is none and first_leaf(line) is :paragraph(_)
+}
+
+fn comment_after(line: Str) -> Leaf {
+  if line.contains("-->") { :nothing } else { :comment }
+}
+
+fn is_rule(line: Str) -> Bool {
+  content = line.trim()
+  content.get(0) is some(sign)
+    and sign is '-' | '*' | '_'
+    and content.bytes.all(byte => byte == sign or byte == ' ')
+    and content.bytes.count(byte => byte == sign) >= 3
+}
+
+// This makes the paragraph above it a heading.
+fn is_underline(content: Str) -> Bool { is_run(content, '-') or is_run(content, '=') }
+
+fn is_run(text: Str, sign: u8) -> Bool {
+  not text.is_empty() and text.bytes.all(byte => byte == sign)
+}
+
+fn is_under_header(line: Str, header: Str) -> Bool {
+  cells = cells_of(line)
+  cells.all(cell => is_run(cell.trim().trim_prefix(":").trim_suffix(":"), '-'))
+    and cells.size == cells_of(header.replace("\\|", "\\")).size
+}
+
+fn cells_of(row: Str) -> List<Str> {
+  row.trim().trim_prefix("|").trim_suffix("|").split('|').list()
+}
