@@ -59,6 +59,16 @@ test "it's the real #define's, as written" {
     == "| `(F_CPU / 64 - 1)` | `\"http://lab/a\"` |\n"
 }
 
+test "a value loses its marks, but a comment keeps its words and a string is untouched" {
+  source = `
+    #define MID (A /* @@callout(a) */ + B)
+    #define SUM (A /* base @@callout(b) */ + B)
+    #define TAG "/* @@callout(c) */"
+    `
+  expect filled("@@value(x.c, MID), @@value(x.c, SUM) and @@value(x.c, TAG).\n", source)
+    == "`(A + B)`, `(A /* base */ + B)` and `\"/* @@callout(c) */\"`.\n"
+}
+
 test "the directive is left alone in backticks, fences and comments, and when escaped" {
   hidden = "Write `@@value(x.c, NO)` or \\@@value(x.c, NO). <!-- @@value(x.c, NO) -->\n\n"
     + "```\n@@value(x.c, NO)\n```\n\n"
