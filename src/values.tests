@@ -227,3 +227,36 @@ test "a value's mistake in an answer refuses both editions" {
   expect problems("@@answer(q)\n@@value(x.c, A)\n@@end(q)", "")
     == ["lab.md:2: x.c has no #define A"]
 }
+
+// Each M becomes a mark.
+table Piece   | written: Str {
+  word        | "é"
+  plus        | "+"
+  opening     | "("
+  closing     | ")"
+  comma       | ","
+  space       | " "
+  tab         | "\t"
+  decoy       | `"/* @@end(a)  */"`
+  words       | "/*  why */"
+  escaped     | `/* \@@end(a) */`
+  mark        | "/*M*/"
+  spaced_mark | " /** M */ "
+  mixed       | "/* why M so M*/"
+}
+
+test "a value is just what an excerpt shows of it, wherever its line has marks" (
+  pieces: List<Piece>,
+) {
+  middle = pieces.map(piece => piece.written).join("")
+  (before, after) = each(("", ""), ("/*M*/", "/*M*/"), ("/* M */ ", " // M"))
+  var source = ""
+  for at, stretch in "#define A {before}1{middle}2{after}\n".split('M').list() {
+    if at > 0 { source.add("@@begin(r{at}) @@end(r{at})") }
+    source.add(stretch)
+  }
+
+  [_, _, row, _, quoted] =
+    filled("@@excerpt(x.c)\n@@value(x.c, A)", source).lines() else panic("there's one row")
+  expect quoted == "`{row.trim_prefix("1 | #define A ")}`"
+}
