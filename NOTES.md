@@ -6,10 +6,8 @@
   excerpt adds nothing. The starter has to keep the middle line, and makes it a lone `\`, as its own
   ticket asked. But that's a backslash that the author didn't write. The other choice is to refuse it.
 - **Should `#define A \ // @@begin(r)` be refused after all?** It was settled that it's shown as
-  `#define A \`, which takes in the next line, and it still is. That's an exception to rule 12,
+  `#define A \`, which takes in the next line, and it still is. That's an exception to rule 11,
   though the source's own backslash is a stray one.
-- **Should a mark in the middle of a value be quoted?** Here it is, by rule 10, so
-  `(A /* @@callout(a) */ + B)` reaches the reader as that, though an excerpt shows `(A + B)`.
 
 ## Rules that must always hold
 1. No text from a solution or an answer reaches the students' edition or a starter. This outranks
@@ -27,9 +25,8 @@
 8. With no solutions or answers, the two editions are the same.
 9. A handout with a mistake in either edition is never written, nor is a starter of a source with
    one, and a run never overwrites its own inputs.
-10. A quoted value is the one in the source file, character for character.
-11. A handout with no `@@value` is filled exactly as it was before there was one.
-12. Removing marks never changes what a macro means.
+10. A quoted value is the one in the source file, character for character, apart from removed marks.
+11. Removing marks never changes what a macro means.
 
 ## Other rules
 Source files:

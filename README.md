@@ -46,6 +46,7 @@ no excerpt shows it: keep that comment on one line.
 | `@@answer(NAME)`, `@@end(NAME)`, each on a line of its own | Nothing. The lines between them, which may hold directives, are only for instructors. Answers don't nest. |
 
 A value is what follows the name, without the blanks and comments at its ends, and isn't worked out.
+It loses its marks just as its line does in an excerpt.
 It's a mistake if the file has no such `#define`, or more than one, even under `#if`. So is quoting
 one that has parameters, has no value or goes on to another line. In a table, a value's `|` is
 written `\|`, which GitHub's Markdown shows as `|`. Tables are found in each edition's own text, so
@@ -142,8 +143,9 @@ handout into prose and directives. That splitting is only tested, and every rule
   editions. It's printed on that line, and wherever the prose explains it or refers to it. A handout
   is filled only if, in both editions, each callout has exactly one `@@explain` and each name in the
   prose fits one callout. That check refuses nothing else.
-- **Values.** A quoted value is what follows `#define NAME`, copied byte for byte from one line of
-  the file. It's quoted only if just one such `#define` was found, and never to students if that line
+- **Values.** A quoted value is what follows `#define NAME`, copied from one line of the file. It
+  loses its marks and any comment that has only marks, and only the blanks beside those change. It's
+  quoted only if just one such `#define` was found, and never to students if that line
   is in a task. It's printed whole, between backticks. The only change is that `|` becomes `\|` on a
   line that was taken for a table's row in that edition. **That guess can be wrong,** and the reader then sees a
   stray backslash or only part of the value.

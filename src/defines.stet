@@ -1,6 +1,7 @@
 // Finds the #defines of a C or C++ file, and the values that a handout may quote from them.
 part specs/defines
 
+import ./marks { Cut }
 import ./tokens { Token }
 
 const blanks = ascii_set(" \t")
@@ -17,18 +18,18 @@ pub type Body = value(Text) | flawed(Flaw)
 pub data Define { line: Int, body: Body }
 
 // Returns each name's #defines, in the file's order. No #if is worked out, so they all count.
-pub fn find(code: Str, all_tokens: [Token]) -> Map<Text, List<Define>> {
-  proved require tokens.are_tokens_of(all_tokens, code)
-  claim are_defines_of(result, code, all_tokens)
+pub fn find(code: Str, all_tokens: [Token], cuts: [Cut]) -> Map<Text, List<Define>> {
+  proved require tokens.are_tokens_of(all_tokens, code) and marks.are_in_order(cuts)
+  claim are_defines_of(result, code, all_tokens, cuts)
 
   var found = Map<Text, List<Define>>()
   for at, token in all_tokens {
-    invariant are_defines_of(found, code, all_tokens)
+    invariant are_defines_of(found, code, all_tokens, cuts)
 
     if not token.starts_line or token.kind != :symbol or token.text != "#" { continue }
     size = all_tokens[at + 1..].find_where(next => next.starts_line) else (all_tokens.size - at - 1)
     prove is_whole_line(all_tokens, at, at + 1 + size)
-    if read(code, all_tokens[at..at + 1 + size]) is some((name, define)) {
+    if read(code, all_tokens[at..at + 1 + size], cuts) is some((name, define)) {
       found.get_or_insert(name, []).push(define)
     }
   }
@@ -37,10 +38,10 @@ pub fn find(code: Str, all_tokens: [Token]) -> Map<Text, List<Define>> {
 }
 
 // `directive` has the tokens of a # line, with its comments and the lines that are joined to it.
-fn read(code: Str, directive: [Token]) -> (Text, Define)? {
-  proved require tokens.are_tokens_of(directive, code)
+fn read(code: Str, directive: [Token], cuts: [Cut]) -> (Text, Define)? {
+  proved require tokens.are_tokens_of(directive, code) and marks.are_in_order(cuts)
   proved require directive.first() is some(start) and start.kind == :symbol and start.text == "#"
-  claim if result is some((name, define)) { is_read(define, name, code, directive) }
+  claim if result is some((name, define)) { is_read(define, name, code, directive, cuts) }
 
   words = directive.filter(token => token.kind != :comment)
   if words.size < 3 or words[1].text != "define" or words[2].kind != :word { return none }
@@ -55,7 +56,7 @@ fn read(code: Str, directive: [Token]) -> (Text, Define)? {
     proof on_one_line(code, hash.from, first.from, last.end())
 
     // A lone apostrophe's token runs to the end of its line, blanks and all.
-    :value(code[first.from..last.end()].trim_end())
+    :value(marks.cut_part(code[first.from..last.end()].trim_end(), first.from, cuts))
   } else {
     :flawed(:no_value)
   }

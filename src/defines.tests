@@ -1,7 +1,9 @@
 import ./c_tokens
 
 fn defines_of(name: Str, code: Str) -> List<Define> {
-  find("{code}\n", c_tokens.scan("{code}\n")).get(name) else []
+  text = "{code}\n"
+  all_tokens = c_tokens.scan(text)
+  find(text, all_tokens, marks.strip(text.lines(), all_tokens).cuts).get(name) else []
 }
 
 fn bodies(code: Str) -> List<Body> { defines_of("A", code).map(define => define.body) }
@@ -11,7 +13,6 @@ test "a value is as written, without the blanks and comments at its ends" {
     "30",
     "(F_CPU  /\t64)",
     "(1 /* one */ + 2)",
-    "(1 /* @@callout(c) */ + 2)",
     `"http://lab/a /* b */ "`,
     `'\\'`,
     `R"(" // é)"`,
@@ -23,6 +24,10 @@ test "a value is as written, without the blanks and comments at its ends" {
       expect bodies("#define A{before}{value}{after}\nint b;") == [:value(value)]
     }
   }
+}
+
+test "it loses its marks" {
+  expect bodies("#define A (1 /* @@callout(c) */ + 2)") == [:value("(1 + 2)")]
 }
 
 test "a value may touch its name, and a lone apostrophe takes the rest of its line" {

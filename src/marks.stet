@@ -8,10 +8,10 @@ import ./tokens { Token }
 
 pub type MarkKind = begin | solution | end | callout
 pub data Mark { kind: MarkKind, name: Text, line: Int }
-pub data Stripped { lines: List<Line>, marks: List<Mark> }
+pub data Stripped { lines: List<Line>, marks: List<Mark>, cuts: List<Cut> }
 
 // A range of the file's bytes to remove. It's a mark, or a comment that holds only marks.
-data Cut { from: Int, to: Int, is_whole_comment: Bool }
+pub data Cut { from: Int, to: Int, is_whole_comment: Bool }
 
 // What may stand beside the marks in a control comment, as in /** … */ or //!< …
 const decoration = ascii_set(" \t\n/*!<#\\")
@@ -35,6 +35,9 @@ pub fn strip(originals: [Str], all_tokens: [Token]) -> Stripped {
   proved require every original in originals { not original.bytes.has('\n') }
   proved require tokens.are_tokens_of(all_tokens, text_of(originals))
   claim if succeeds { loses_just_its_marks(result.lines, originals, all_tokens) }
+  claim if succeeds {
+    are_in_order(result.cuts) and are_cuts_of(result.cuts, all_tokens)
+  }
 
   // The marks are those in the comments, in order, each with the line that it's really on.
   claim if succeeds {
@@ -76,7 +79,7 @@ pub fn strip(originals: [Str], all_tokens: [Token]) -> Stripped {
 
   lines = cut_lines(originals, cuts)
   for comment in shortened { check_comment_end(comment, originals, lines) }
-  Stripped { lines, marks }
+  Stripped { lines, marks, cuts }
 }
 
 // In C, a backslash that ends a // comment makes the next line part of it.
@@ -196,6 +199,16 @@ fn cut_lines(originals: [Str], cuts: [Cut]) -> List<Line> {
   }
 
   lines
+}
+
+// Takes the marks out of part of a line, which begins at the offset `start`. `cuts` are the file's.
+pub fn cut_part(part: Str, start: Int, cuts: [Cut]) -> Text {
+  proved require are_in_order(cuts)
+  claim is_cut_part(result, part, start, cuts)
+
+  later = cuts[cuts.partition_point(cut => cut.to <= start)..]
+  count = later.find_where(cut => cut.from >= start + part.size) else later.size
+  cut_line(part, start, later[..count]).text
 }
 
 // The line begins at the offset `start`, and `cuts` are those that touch it.

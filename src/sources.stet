@@ -54,9 +54,15 @@ pub fn parse(language: Language, contents: [u8]) -> Source {
       and contents.utf8() is some(text)
       and scan(language, marks.joined(text.lines())) returns all_tokens {
     marks.loses_just_its_marks(result.lines, text.lines(), all_tokens)
-      and defines.are_defines_of(result.defines, marks.text_of(text.lines()), all_tokens)
       and if marks.strip(text.lines(), all_tokens) returns stripped {
         are_regions_of(result.regions, stripped.marks, result.lines)
+          and marks.are_cuts_of(stripped.cuts, all_tokens)
+          and defines.are_defines_of(
+            result.defines,
+            marks.text_of(text.lines()),
+            all_tokens,
+            stripped.cuts,
+          )
           and are_callouts_of(result.callouts, stripped.marks, result.lines)
           and solutions.are_tasks_of(result.in_task, stripped.marks, result.lines, text.lines())
       }
@@ -83,7 +89,11 @@ pub fn parse(language: Language, contents: [u8]) -> Source {
     callouts,
     blocks: with_token_ends(found + long, long),  // The order keeps the indexes in `needs`.
     in_task,
-    defines: if language == :python { Map() } else { defines.find(code, all_tokens) },
+    defines: if language == :python {
+      Map()
+    } else {
+      defines.find(code, all_tokens, stripped.cuts)
+    },
   }
 }
 

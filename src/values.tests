@@ -258,5 +258,5 @@ test "a value is just what an excerpt shows of it, wherever its line has marks" 
 
   [_, _, row, _, quoted] =
     filled("@@excerpt(x.c)\n@@value(x.c, A)", source).lines() else panic("there's one row")
-  expect quoted == "`{row.trim_prefix("1 | #define A ")}`"
+  expect quoted == "`{row.trim_start().trim_prefix("1 | #define A ")}`"
 }

@@ -4,12 +4,15 @@ part of marks
 // The lines are the file's, less its marks and control comments, and the blanks beside those.
 pub spec fn loses_just_its_marks(lines: [Line], originals: [Str], all_tokens: [Token]) -> Bool {
   any cuts: List<Cut> {
-    are_cut(lines, originals, cuts)
-      and every cut in cuts {
-        any comment in all_tokens { is_cut_of(cut, comment) }
-      }
-      and every token in all_tokens { has_marks_cut(token, cuts) }
+    are_cut(lines, originals, cuts) and are_cuts_of(cuts, all_tokens)
   }
+}
+
+// They take every mark in a comment, and nothing else but comments that have only marks.
+pub spec fn are_cuts_of(cuts: [Cut], all_tokens: [Token]) -> Bool {
+  every cut in cuts {
+    any comment in all_tokens { is_cut_of(cut, comment) }
+  } and every token in all_tokens { has_marks_cut(token, cuts) }
 }
 
 spec fn has_marks_cut(token: Token, cuts: [Cut]) -> Bool {
@@ -69,6 +72,13 @@ spec fn is_cut_line(line: Line, original: [u8], start: Int, cuts: [Cut]) -> Bool
   }
 }
 
+// Part of a line loses its marks just as a whole line does.
+pub spec fn is_cut_part(text: [u8], original: [u8], start: Int, cuts: [Cut]) -> Bool {
+  any line: Line {
+    line.text.bytes == text and is_cut_line(line, original, start, cuts)
+  }
+}
+
 spec fn touches(cut: Cut, original: [u8], start: Int) -> Bool {
   cut.from < start + original.size and start < cut.to
 }
@@ -118,7 +128,7 @@ spec fn is_whole(cuts: [Cut], from: Int, to: Int) -> Bool {
   every cut in cuts { cut.to <= from or to <= cut.from }
 }
 
-spec fn are_in_order(cuts: [Cut]) -> Bool {
+pub spec fn are_in_order(cuts: [Cut]) -> Bool {
   every later, cut in cuts {
     cut.from < cut.to and every earlier in 0..later { cuts[earlier].to <= cut.from }
   }
