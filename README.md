@@ -186,7 +186,7 @@ excerpts of two generated C or Python files, with branches, loops with and witho
 every style of comment, tabs and CR LF, and quotes their `#define`s. They also check the blocks around
 each line of 18,000 small programs and the labels in every build of generated switches, try Markdown's blocks in any
 order and its fences and comments in lists and quotations, open and close them anywhere around
-secrets, feed in jumbled files, fill 500 excerpts from a 100,000-line file, and quote 100,000 values.
+secrets, feed in jumbled files, fill 500 excerpts from a 100,000-line file, quote 100,000 values, and show 30,000 optional cases.
 
 **Checked on every run:** the output isn't the handout or a source that it names, and no source is
 read from outside the sources folder.

@@ -55,3 +55,19 @@ awk 'BEGIN {
 "$PROGRAM" table.md . --out values.md
 test "$(grep -c '^| `([0-9]* \\| 1)` |$' values.md)" = 100000
 test "$(tail -n 1 values.md)" = '| `(99999 \| 1)` |'
+
+# So it does if each has a mark in it.
+sed 's/ | 1)/ \/* @@begin(r) @@end(r) *\/&/' pins.h > marked.h
+sed 's/pins\.h/marked.h/' table.md > marked.md
+"$PROGRAM" marked.md . | cmp - values.md
+
+# Each of 30,000 cases is in an #ifdef of its own, so the code below them is under them all.
+awk 'BEGIN {
+  print "switch (error) {"
+  for (e = 0; e < 30000; e++) printf "#ifdef E%d\ncase E%d: count++;\n#endif\n", e, e
+  print "report(); // @@begin(r) @@end(r)\n}"
+}' > errors.c
+echo '@@excerpt(errors.c, r)' > errors.md
+
+"$PROGRAM" errors.md . --out cases.md
+test "$(grep -c ' | ' cases.md)" = 90003
