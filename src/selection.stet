@@ -56,7 +56,6 @@ pub fn with_frames(selected: [Bool], all_blocks: [Block]) -> List<Bool> {
 
   var wanted = copy selected, is_needed = List.filled(all_blocks.size, false)
   for at, block in reverse all_blocks {
-    invariant wanted.size == selected.size and is_needed.size == all_blocks.size
     invariant every line in 0..selected.size {
       is_wanted(line, selected, all_blocks)
         == (wanted[line] or any left in 0..at {
