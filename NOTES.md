@@ -98,8 +98,8 @@ Values:
   begins or ends with one. A space parts a value from a backtick or another value that touches it.
 - A `#define` in a solution is quoted only inside an answer.
 - Tables are read as GitHub reads them, in each edition's own text. A table is a row such as `|-|-|`,
-  a line with as many cells above it, and those below it up to a blank line or another block. It
-  also ends with its quotation, or at a line that begins to the left of its list item's text.
+  a line with as many cells above it, and those below it up to a blank line or another block. It also
+  ends with its quotation, or at a line that begins to the left of its list item's text.
 
 Handouts:
 - Callouts are numbered through the students' edition, as they're first shown, and then through the
@@ -121,9 +121,9 @@ Handouts:
 - A file is named from the sources folder, with no `.` or `..` part, commas or parentheses.
 - An excerpt keeps the spaces and `>` before it, so it can be in a list or a quotation. So indenting
   a directive doesn't hide it, as a fence does. A space is added after a last `>` that has none.
-- A code fence or a `<!--` that's never closed is a mistake. A fence in a quotation closes in it.
-  The only other mistakes listed with it are any `@@answer`s and `@@solution`s in the fences and
-  comments above it.
+- A code fence or a `<!--` that's never closed is a mistake. A fence in a quotation closes in it. The
+  only other mistakes listed with it are any `@@answer`s and `@@solution`s in the fences and comments
+  above it.
 - A fence counts as never closed if a directive is in it, on or after a line whose text begins to the
   left of the opening fence. That includes one that's misspelled or in backticks. A `>` counts as
   indentation, and a tab reaches the next multiple of four columns.

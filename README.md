@@ -30,8 +30,8 @@ command line, an unreadable handout, or a starter's source that's unreadable or 
 Names have letters, digits, `-` and `_`. A comment with only marks is removed, and any other just
 loses its marks. Strings are never touched. If that would leave a `//` comment ending with a
 backslash, as in `// SCK __/--\ @@begin(r)`, it's a mistake: put the mark on a line of its own.
-So is a comment of only marks whose removal would cut a macro or another `#` line short, even where
-no excerpt shows it: keep that comment on one line.
+It's also a mistake if removing a comment of only marks would cut a macro or another `#` line short,
+even where no excerpt shows it: keep that comment on one line.
 
 ## Writing a handout
 
@@ -46,13 +46,16 @@ no excerpt shows it: keep that comment on one line.
 | `@@answer(NAME)`, `@@end(NAME)`, each on a line of its own | Nothing. The lines between them, which may hold directives, are only for instructors. Answers don't nest. |
 
 A value is what follows the name, without the blanks and comments at its ends, and isn't worked out.
-It loses its marks just as its line does in an excerpt.
-It's a mistake if the file has no such `#define`, or more than one, even under `#if`. So is quoting
-one that has parameters, has no value or goes on to another line. In a table, a value's `|` is
-written `\|`, which GitHub's Markdown shows as `|`. Tables are found in each edition's own text, so
-the two editions may write a value differently. A table in a list item ends at a line that begins to
-the left of that item's text. These limits remain, and none gives a warning:
-- A renderer that reads tables differently from GitHub may show that backslash, or cut the value short.
+It loses its marks just as its line does in an excerpt. It's a mistake if the file has no such
+`#define`, or more than one, even under `#if`. So is quoting one that has parameters, has no value or
+goes on to another line.
+
+In a table, a value's `|` is written `\|`, which GitHub's Markdown shows as `|`. Tables are found in
+each edition's own text, so the two editions may write a value differently. A table in a list item
+ends at a line that begins to the left of that item's text. These limits remain, and none gives a
+warning:
+- A renderer that reads tables differently from GitHub may show that backslash, or cut the value
+  short.
 - HTML other than a comment is taken for ordinary text, so a line such as `</details>` doesn't end a
   table or a list. Leave a blank line on each side of it. Inside an HTML block, or indented code, a
   value isn't shown as code at all.
@@ -131,9 +134,9 @@ handout into prose and directives. That splitting is only tested, and every rule
   lines from each `@@begin` or `@@solution` to its `@@end`. A callout is on the first line, from its
   mark on, that has something on it. No two callouts in a file have the same name.
 - **Excerpts.** An excerpt shows every line of its regions, and the opening and closing lines of each
-  block that was found around them. The exceptions are dropped lines and, for students, tasks. Any
-  other line that it shows is blank. Lines are in order, and each one that wasn't dropped is either
-  shown or covered by a notice.
+  block that was found around them, with the labels and `#if` lines that were found for it. The
+  exceptions are dropped lines and, for students, tasks. Any other line that it shows is blank. Lines
+  are in order, and each one that wasn't dropped is either shown or covered by a notice.
 - **Solutions.** Leaving aside lines of only marks, the tasks have just the lines from each
   `@@solution` to its `@@end`. The students' edition shows no line of a task, and no callout on one.
   Where an excerpt would show such a line, it has a notice for that whole task.
@@ -145,9 +148,9 @@ handout into prose and directives. That splitting is only tested, and every rule
   prose fits one callout. That check refuses nothing else.
 - **Values.** A quoted value is what follows `#define NAME`, copied from one line of the file. It
   loses its marks and any comment that has only marks, and only the blanks beside those change. It's
-  quoted only if just one such `#define` was found, and never to students if that line
-  is in a task. It's printed whole, between backticks. The only change is that `|` becomes `\|` on a
-  line that was taken for a table's row in that edition. **That guess can be wrong,** and the reader then sees a
+  quoted only if just one such `#define` was found, and never to students if that line is in a task.
+  It's printed whole, between backticks. The only change is that `|` becomes `\|` on a line that was
+  taken for a table's row in that edition. **That guess can be wrong,** and the reader then sees a
   stray backslash or only part of the value.
 - **The whole handout.** The output is the handout's prose, with each directive replaced by its own
   excerpt, number or value. An `@@ref`'s number gets a space before it just when it follows a `]`.
@@ -183,10 +186,12 @@ handout into prose and directives. That splitting is only tested, and every rule
 
 The tests compare both editions, and starters, with an independent model. Each handout has several
 excerpts of two generated C or Python files, with branches, loops with and without braces, `#if`,
-every style of comment, tabs and CR LF, and quotes their `#define`s. They also check the blocks around
-each line of 18,000 small programs and the labels in every build of generated switches, try Markdown's blocks in any
-order and its fences and comments in lists and quotations, open and close them anywhere around
-secrets, feed in jumbled files, fill 500 excerpts from a 100,000-line file, quote 100,000 values, and show 30,000 optional cases.
+every style of comment, tabs and CR LF, and quotes their `#define`s. They also check the blocks
+around each line of 18,000 small programs and the labels in every build of generated switches, try
+Markdown's blocks in any order and its fences and comments in lists and quotations, open and close
+them anywhere around secrets, feed in jumbled files, fill 500 excerpts from a 100,000-line file,
+quote 100,000 values, and show a switch with 30,000 `#ifdef`s. They check that drawn `#` lines mean
+the same without their marks, and that each edition's tables depend only on its own text.
 
 **Checked on every run:** the output isn't the handout or a source that it names, and no source is
 read from outside the sources folder.

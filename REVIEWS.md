@@ -1,5 +1,8 @@
 # Reviews
 
+Of the bugs below, **3, 5 and 6 are still open,** and 1, 2 and 4 have been fixed. Two of the gaps have
+been closed too: a solution that's pasted into a fence is refused, and a value loses its marks.
+
 ## 2027-01-09, of c342323
 
 ### What was tried
