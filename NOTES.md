@@ -1,14 +1,5 @@
 # Notes
 
-## Open questions
-- **May a starter add a backslash where a long comment of only marks begins a macro's line?** With
-  `#define F \`, then `/* @@begin(r)`, then `*/ f()`, nothing is cut short, so it's accepted, and an
-  excerpt adds nothing. The starter has to keep the middle line, and makes it a lone `\`, as its own
-  ticket asked. But that's a backslash that the author didn't write. The other choice is to refuse it.
-- **Should `#define A \ // @@begin(r)` be refused after all?** It was settled that it's shown as
-  `#define A \`, which takes in the next line, and it still is. That's an exception to rule 11,
-  though the source's own backslash is a stray one.
-
 ## Rules that must always hold
 1. No text from a solution or an answer reaches the students' edition or a starter. This outranks
    every rule that would show it. A fence or a comment never passes a marked solution or answer on
@@ -26,7 +17,9 @@
 9. A handout with a mistake in either edition is never written, nor is a starter of a source with
    one, and a run never overwrites its own inputs.
 10. A quoted value is the one in the source file, character for character, apart from removed marks.
-11. Removing marks never changes what a macro means.
+11. Removing marks never changes what a macro means. The one exception is a stray backslash before a
+    comment of only marks: `#define A \ // @@begin(r)` is shown as `#define A \`, which takes in the
+    next line.
 
 ## Other rules
 Source files:
@@ -48,7 +41,6 @@ Source files:
   line, and more of that `#` line's code comes after it. Comments after it don't count as code.
 - It's also a mistake if such a comment, of any length, is all that parts two tokens of a `#` line
   which a backslash would then run together. A space before that backslash mends it.
-- A comment with only marks goes whole, so `#define A \ // @@begin(r)` is shown as `#define A \`.
 - Where a mark or comment is removed, the blanks beside it are tidied, and tokens stay apart. Code
   after the end of a long comment keeps the indentation of the line that it's on.
 
@@ -61,8 +53,8 @@ Solutions and starters:
 - A line of only marks that's shown empty, under a backslash, doesn't count at a task's end either.
 - A blank line beside a task's notice is shown only if the instructor's edition shows it.
 - A starter keeps a byte-order mark. Outside a task, a line of only marks keeps a backslash that's
-  not in a comment with only marks, even outside a macro. A macro's line that's inside a long comment
-  with only marks gets one.
+  not in a comment with only marks, even outside a macro. To keep a macro whole, a starter may add a
+  lone `\` that the author didn't write, on a line that's inside a long comment with only marks.
 - A starter's `-o` that names its own source exits 2, as does giving a handout too.
 
 Excerpts:
