@@ -1,9 +1,6 @@
 // Writes handouts whose author's meaning is known, with secrets in and around fences and comments.
 import ./filling { Filled, Rejected }
-
-fn fill(handout: Str) -> Filled {
-  filling.fill("lab.md", handout, _ => panic("there are no excerpts"))
-}
+import ./labs { editions }
 
 table Container | first: Str | other: Str {
   top           | ""         | ""
@@ -82,7 +79,7 @@ test "whatever is opened or closed around it, no secret gets out and no question
     for from in 0..=to {
       written = with_stray(with_stray(lines, to, closing), from, opening)
       handout = container.hold(written, if has_crlf { "\r\n" } else { "\n" })
-      both = fill(handout) catch Rejected(_) { continue }
+      both = editions(handout) catch Rejected(_) { continue }
       expect not both.students.contains("KEY")
       expect both.students.count("Question") == 2 and both.instructors.count("KEY") == 2
     }
@@ -91,8 +88,8 @@ test "whatever is opened or closed around it, no secret gets out and no question
 
 test "an @@answer in a wrapped code span is left as written, unless it begins its line" {
   span = "The ` key\n{question(1, :as_code).join("\n")}\nThe ` key"
-  expect fill(span) == Filled { students: span, instructors: span }
-  expect fill(span.replace("x(); // ", "")).students == "The ` key\nQuestion 1?\nThe ` key"
+  expect editions(span) == Filled { students: span, instructors: span }
+  expect editions(span.replace("x(); // ", "")).students == "The ` key\nQuestion 1?\nThe ` key"
 }
 
 // A line in a fence or a comment. For a solution, that word takes the place of "answer".
@@ -156,12 +153,12 @@ fn check(blocks: [Block], container: Container, newline: Str) {
 
   handout = container.hold(written, newline)
   if expected.is_empty() {
-    expect fill(handout) == Filled {
+    expect editions(handout) == Filled {
       students: container.hold(students, newline),
       instructors: container.hold(instructors, newline),
     }
   } else {
-    expect fill(handout) fails Rejected { problems } and problems == expected
+    expect editions(handout) fails Rejected { problems } and problems == expected
   }
 }
 

@@ -1,3 +1,5 @@
+import ./labs { editions, filled, problems }
+
 const blink = """
   #include <avr/io.h>
   // @@begin(pins)
@@ -11,28 +13,8 @@ const blink = """
   int button; // @@begin(pins) @@end(pins)
   """
 
-fn editions(handout: Str, source: Str) -> Filled {
-  fill("lab.md", handout, file => match file {
-    "a.c" | "a.py" => copy source.bytes
-    "broken.c" => copy "\n// @@end(x)".bytes
-    else => fail Unreadable { reason: "it's missing" }
-  })
-}
-
-// This is for a handout with no solutions or answers.
-fn filled(handout: Str, source: Str = blink) -> Text {
-  both = editions(handout, source)
-  expect both.instructors == both.students
-  both.students
-}
-
-fn problems(handout: Str, source: Str = blink) -> List<Text> {
-  _ = editions(handout, source) catch e { return e.problems }
-  []
-}
-
 test "overlapping and scattered regions are shown once, in the file's order" {
-  expect filled("Before\n@@excerpt(a.c, timing, pins)\nAfter") == """
+  expect filled("Before\n@@excerpt(a.c, timing, pins)\nAfter", blink) == """
     Before
     ```c
     a.c
@@ -63,16 +45,20 @@ test "prose is copied as it is, with any directives in code and comments" {
 }
 
 test "one run reports all of the mistakes" {
-  expect problems("""
-    @@exerpt(a.c)
-    @@excerpt a.c
-    See @@excerpt(a.c)
-    @@excerpt(a.c, pin)
-    @@excerpt(gone.c)
-    @@excerpt(start.s)
-    @@excerpt(broken.c)
-    @@excerpt(broken.c, x)
-    """)
+  expect problems(
+    """
+      @@exerpt(a.c)
+      @@excerpt a.c
+      See @@excerpt(a.c)
+      @@excerpt(a.c, pin)
+      @@excerpt(gone.c)
+      @@excerpt(start.s)
+      @@excerpt(broken.c)
+      @@excerpt(broken.c, x)
+      """,
+    blink,
+    [("broken.c", "\n// @@end(x)")],
+  )
     == [
       "lab.md:1: @@exerpt isn't a directive: use @@excerpt, @@snippet, @@explain, @@ref,"
         + " @@line, @@value, @@answer or @@end",

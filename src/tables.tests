@@ -1,9 +1,11 @@
-// In these handouts, V is a value that has a |.
 import ./filling { Filled }
+import ./labs { editions, filled }
 
-fn fill(lines: [Text]) -> Filled {
-  handout = lines.map(line => "{line}\n").join("").replace("V", "@@value(x.c, A)")
-  filling.fill("lab.md", handout, _ => copy "#define A B|C\n".bytes)
+const piped = "#define A B|C\n"
+
+// Each V becomes a directive that quotes the value in `piped`.
+fn handout_of(lines: [Text]) -> Text {
+  lines.map(line => "{line}\n").join("").replace("V", "@@value(x.c, A)")
 }
 
 table Passage | text: Str {
@@ -32,8 +34,10 @@ test "each edition is what a handout of just its own lines would give" (
     if not is_answer { students.push(passage.text) }
   }
 
-  expect fill(written)
-    == Filled { students: fill(students).students, instructors: fill(instructors).students }
+  expect editions(handout_of(written), piped) == Filled {
+    students: filled(handout_of(students), piped),
+    instructors: filled(handout_of(instructors), piped),
+  }
 }
 
 // What comes above a table, and the column where the text of the list item that it's in begins.
@@ -70,7 +74,7 @@ test "a table ends just at a line that begins to the left of its item's text" {
         text = "{above.text}{gap}{indent}| a |\n{indent}|-|\n{" ".repeat(column)}So V."
         lines = text.lines().map(line => "{margin}{line}")
         is_in_table = column >= above.column
-        expect (text, fill(lines).students.contains("\\|")) == (text, is_in_table)
+        expect (text, filled(handout_of(lines), piped).contains("\\|")) == (text, is_in_table)
       }
     }
   }

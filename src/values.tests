@@ -1,30 +1,10 @@
 // Fills handouts that quote values.
-import ./filling { Filled, Unreadable }
-
-// Every file but these two has the same `source`.
-fn editions(handout: Str, source: Str) -> Filled {
-  filling.fill("lab.md", handout, file => match file {
-    "lib/board.h" => copy "#ifndef F_CPU\n#define F_CPU 16000000UL\n#endif\n".bytes
-    "gone.c" => fail Unreadable { reason: "it's missing" }
-    else => copy source.bytes
-  })
-}
-
-// This is for a handout with no answers.
-fn filled(handout: Str, source: Str) -> Text {
-  both = editions(handout, source)
-  expect both.instructors == both.students
-  both.students
-}
-
-fn problems(handout: Str, source: Str) -> List<Text> {
-  _ = editions(handout, source) catch e { return e.problems }
-  []
-}
+import ./filling { Filled }
+import ./labs { editions, filled, problems }
 
 test "a value is quoted as code" {
   source = "#define DEBOUNCE_MS 30  // long enough for our buttons\n"
-  expect filled("Wait @@value(button.c, DEBOUNCE_MS) ms.\n", each(copy source, "\u{feff}{source}"))
+  expect filled("Wait @@value(x.c, DEBOUNCE_MS) ms.\n", each(copy source, "\u{feff}{source}"))
     == "Wait `30` ms.\n"
 }
 
@@ -32,7 +12,8 @@ test "it may be in an excerpt, or in a file that no excerpt shows" {
   explanation =
     "- @@explain(top) It counts to @@value(x.c, TOP), at @@value(lib/board.h, F_CPU) Hz."
   source = "// @@begin(r)\n#define TOP 249 // @@callout(top)\n// @@end(r)\nint n;\n"
-  expect filled("@@excerpt(x.c, r)\n\n{explanation}\n", source) == """
+  board = "#ifndef F_CPU\n#define F_CPU 16000000UL\n#endif\n"
+  expect filled("@@excerpt(x.c, r)\n\n{explanation}\n", source, [("lib/board.h", board)]) == """
     ```c
     x.c
     2 | #define TOP 249  <-- (1)
