@@ -575,3 +575,23 @@ test "a case after the #endif has the body of a label above it, and not of an ea
     + }
     `)
 }
+
+test "a member is shown with the label of every build, through nested #ifs" {
+  check(:cpp, `
+    + class Led {
+    + protected:
+    .   int a;
+    + #if A
+    .   int b;
+    + #if B
+    + public:
+    + #endif
+    + #elif C
+    + private:
+    .   int c;
+    + #endif
+    .   int d;
+    >   int pin;
+    + };
+    `)
+}

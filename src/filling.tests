@@ -626,3 +626,56 @@ test "a handout may show a solution's syntax, and other marks in a fence" {
     + "<!-- \\@@solution(s) -->\n"
   expect filled(handout) == handout
 }
+
+test "a C file and a Python file may each have a callout of the same name" {
+  c = """
+    void f(void) \{
+      a(); // @@begin(x) @@callout(go)
+      b(); // @@begin(y) @@end(x)
+      c(); // @@end(y)
+      d();
+      e(); // @@begin(x) @@end(x)
+    }
+    """
+  python = `
+    def f():
+        try:
+            a()
+        except OSError:
+            b("# @@end(r)")  # @@begin(r) @@callout(go) @@end(r)
+        c()
+    `
+  handout = """
+    > @@excerpt(a.c, y, x)
+
+    @@excerpt(b.py, r)
+
+    - @@explain(b.py, go) Polls, unlike @@ref(a.c, go).
+    - @@explain(a.c, go) Starts on line @@line(a.c, go).
+    """
+  expect filled(handout, c, [("b.py", python)]) == """
+    > ```c
+    > a.c
+    > 1 | void f(void) \{
+    > 2 |   a();  <-- (1)
+    > 3 |   b();
+    > 4 |   c();
+    >   : ... line 5 skipped ...
+    > 6 |   e();
+    > 7 | }
+    > ```
+
+    ```python
+    b.py
+    1 | def f():
+    2 |     try:
+      : ... line 3 skipped ...
+    4 |     except OSError:
+    5 |         b("# @@end(r)")  <-- (2)
+      : ... line 6 skipped ...
+    ```
+
+    - **(2)** Polls, unlike (1).
+    - **(1)** Starts on line 2.
+    """
+}

@@ -5,6 +5,9 @@ import ./starters
 
 const cut_short = "removing this comment would cut its # line short: keep the comment on one line"
 
+const run_together =
+  "removing this comment would run two lines together: put a space before the \\ above it"
+
 test "a comment whose removal would cut a macro short is refused, even if it isn't shown" {
   macro = each(
     "#define A 1 /* @@callout(a)\n */ + 2",
@@ -27,10 +30,14 @@ test "one that cuts nothing short is accepted, and code after it keeps its line'
 
 test "a comment that's all that keeps two of a macro's words apart is refused" {
   rest = each("/* @@callout(a) */\\\nX(A)", "/* @@callout(a) */ (1)", "  /* @@callout(a)\n*/ X")
-  message = "removing this comment would run two lines together: put a space before the \\ above it"
   expect sources.parse(:c, "#define PINS\\\n{rest}\n") fails mistake
-    and mistake == Mistake(1, message)
+    and mistake == Mistake(1, run_together)
   expect sources.parse(:c, "#define PINS \\\n{rest}\n") succeeds
+}
+
+test "a starter is refused if two of a macro's lines would run together" {
+  expect starters.make(:c, "int n;\n#define PINS\\\n/* @@callout(a) */\\\nX(A)\n") fails mistake
+    and mistake == Mistake(2, run_together)
 }
 
 // Each M becomes a mark.

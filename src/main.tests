@@ -90,6 +90,16 @@ test "--check notices when the sources have drifted from the saved handout" with
   })
 }
 
+test "--check notices when only a line's number is wrong" with scenarios {
+  with_tool(() => {
+    write_file("lab.md", "@@excerpt(x.c, r)\n")
+    write_file("code/x.c", "// @@begin(r)\nint n;\n// @@end(r)\n")
+    write_file("out.md", "```c\nx.c\n1 | int n;\n```\n")
+    expect run_command("lab.md code -o out.md --check")
+      == CommandResult { exit_code: 1, stderr: "excerpts: out.md is out of date\n" }
+  })
+}
+
 test "--check notices when a quoted value has changed" with scenarios {
   with_tool(() => {
     write_file("lab.md", "Wait @@value(button.c, DEBOUNCE_MS) ms.\n")

@@ -1,3 +1,4 @@
+import ./labs { editions }
 import ./mistakes { Mistake }
 import ./sources { Language }
 
@@ -42,6 +43,23 @@ test "lines of only marks don't break a task, and don't count at its ends" {
 test "nor do those that are shown empty, under a backslash" {
   expect tasks(["// @@solution(s)", "#define A \\", "  1 \\", "  /* @@end(s) */", "b;"]) == ".##.."
   expect tasks(["# __/--\\", "# @@solution(s)", "a", "# @@end(s)"], :python) == "..#."
+}
+
+test "a line of only marks that ends a macro is shown empty, under the task's notice" {
+  source = "// @@solution(s)\n#define A \\\n  1 \\\n  /* @@end(s) */\nint b;\n"
+  expect editions("@@excerpt(x.c)\n", source).students
+    == "```c\nx.c\n  : ... lines 2-3 are yours to write ...\n4 |\n5 | int b;\n```\n"
+}
+
+test "a line that's left with only a no-break space doesn't count at a task's end" {
+  expect tasks(["\u{a0}// @@solution(s)", "a;", "// @@end(s)"]) == ".#."
+}
+
+test "a line that was always blank counts in a task, even if a removed comment runs on to it" {
+  expect tasks(["#define A \\", "// @@solution(s) \\", "  ", "b; // @@end(s)"]) fails Mistake {
+    line: 1,
+    message: "this solution takes only some lines of a macro: take all or none",
+  }
 }
 
 test "a blank line counts in a solution, and parts two tasks" {

@@ -45,6 +45,15 @@ test "a macro in a task leaves no backslash" {
     == "\n// Your code here.\n\n\n\nb;\n"
 }
 
+test "a line of a macro that's inside a removed comment gets a lone backslash" {
+  expect make(:c, "#define F \\\n  /* @@begin(r)\n  */ f() // @@end(r)\nint n;\n")
+    == "#define F \\\n  \\\n  f()\nint n;\n"
+}
+
+test "a comment's star never becomes a backslash" {
+  expect make(:c, "/* why \\\n * @@callout(a)\n */ f();\n") == "/* why \\\n\n */ f();\n"
+}
+
 // This is what the compiler reads: each token, its line, and whether it begins a logical line.
 fn meaning(code: Str) -> List<(Text, Int, Bool)> {
   c_tokens.scan(code)

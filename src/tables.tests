@@ -79,3 +79,27 @@ test "a table ends just at a line that begins to the left of its item's text" {
     }
   }
 }
+
+test "a table ends with its item or quotation, and a wrapped code span still hides a value" {
+  handout = """
+    -\t| a |
+    \t|-|
+    \t| @T |
+    - @P
+
+    > | a |
+    > |-|
+    > | @T |
+    @P
+
+    | a | b | c |
+    |-|-|
+    | @P | d |
+
+    Set `f(a,
+    2) or @@value(x.c, NO)` to @P.
+    """
+  written = handout.replace("@T", "@@value(x.c, M)").replace("@P", "@@value(x.c, M)")
+  expect filled(written, "#define M (A | B)\n")
+    == handout.replace("@T", "`(A \\| B)`").replace("@P", "`(A | B)`")
+}

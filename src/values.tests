@@ -40,6 +40,12 @@ test "it's the real #define's, as written" {
     == "| `(F_CPU / 64 - 1)` | `\"http://lab/a\"` |\n"
 }
 
+test "a #define may have comments around its #, but can't be inside another" {
+  source = "/* ours */ # /* so */ define LED 13\n#define OLD \\\n#define LED 7\n#define KEY '`'\n"
+  expect filled("Pin @@value(x.c, LED), key @@value(x.c, KEY).\n", source)
+    == "Pin `13`, key ``'`'``.\n"
+}
+
 test "a value loses its marks, but a comment keeps its words and a string is untouched" {
   source = `
     #define MID (A /* @@callout(a) */ + B)
