@@ -4,6 +4,7 @@ import unicode
 import ./callouts { Mention, MentionKind }
 import ./directives { Directive }
 import ./markdown { Enclosure, Neighbors }
+import ./markdown_lines { margin_bytes }
 import ./mistakes { Mistake }
 import ./sources
 import ./tables
@@ -288,7 +289,7 @@ fn margin_of(directive: Directive, text: Str, line: Int) -> Str {
   (from, to) = line_around(directive, text)
   margin = text[from..directive.from]
   rest = text[directive.to..to]
-  if margin.bytes.skip(0, markdown.margin_bytes) < margin.size or not rest.trim().is_empty() {
+  if margin.bytes.skip(0, margin_bytes) < margin.size or not rest.trim().is_empty() {
     fail Mistake(line, "@@{directive.word} needs a line of its own")
   }
 

@@ -1,17 +1,11 @@
-// Knows just enough Markdown to tell a handout's prose from its code and comments.
+// Knows just enough Markdown to tell a handout's prose from its code and comments. The top of
+// markdown_lines.stet says why it's looser than tables.stet.
 import ./directives
+import ./markdown_lines {
+  Fence, code_indent, content_start, has_only_ruling, is_heading, margin_bytes, opening_fence,
+  quote_depth, spaced_marker, width,
+}
 import ./mistakes { Mistake }
-
-// What may come before a block that's in a list or a quotation.
-pub const margin_bytes = ascii_set(" \t>")
-
-pub const digits = ascii_set("0123456789")
-const rule_bytes = ascii_set("-=*_|: \t")  // These draw a rule, or the line under a title.
-
-pub const tab_stop = 4
-
-// `offset` counts the bytes before the run, and `column` is how far they reach.
-pub type Fence { offset: Int, column: Int, quote_depth: Int, run: Str }
 
 // The bytes of a whole fenced block or comment, with what opens and closes it.
 pub data Enclosure { from: Int, to: Int }
@@ -106,48 +100,13 @@ fn never_closed(what: Str, text: Str, at: Int) -> Mistake {
 
 fn line_at(text: Str, from: Int) -> Str { text[from..].cut('\n').0 }
 
-// Returns where a line's text begins, after any margin and list markers.
-fn content_start(line: Str) -> Int {
-  var at = line.bytes.skip(0, margin_bytes)
-  loop {
-    number_end = line.bytes.skip(at, digits)
-    is_item = line.get(number_end + 1) is some(' ' | '\t')
-      and if number_end > at { line[number_end] is '.' | ')' } else { line[at] is '-' | '*' | '+' }
-    if not is_item { return at }
-    at = line.bytes.skip(number_end + 1, margin_bytes)
-  }
-}
-
 fn content_of(line: Str) -> Str { line[content_start(line)..].trim_end() }
 
-fn quote_depth(line: Str) -> Int { line[..content_start(line)].count(">") }
-
-fn width(margin: Str) -> Int {
-  var column = 0
-  for byte in margin.bytes {
-    column += if byte == '\t' { tab_stop - column % tab_stop } else { 1 }
-  }
-
-  column
-}
-
-// Returns the column where a line's text or list marker begins, or none if it has only a margin.
-fn indentation(line: Str) -> Int? {
+// Returns the column where a line's text or list marker begins, or none if it has only a margin. A
+// > is part of the margin, since quotations aren't taken off a line first, as tables.stet does.
+fn margin_width(line: Str) -> Int? {
   margin = line.bytes.skip(0, margin_bytes)
   if line[margin..].is_blank() { none } else { width(line[..margin]) }
-}
-
-pub fn opening_fence(line: Str) -> Fence? {
-  offset = content_start(line)
-  is_backticks = line.get(offset) == '`'
-  end = if is_backticks { line.bytes.skip(offset, "`") } else { line.bytes.skip(offset, "~") }
-  if end - offset < 3 or (is_backticks and line[end..].has('`')) { return none }
-  Fence {
-    offset,
-    column: width(line[..offset]),
-    quote_depth: quote_depth(line),
-    run: line[offset..end],
-  }
 }
 
 // A line to the fence's left suggests that its author took it for closed, so it can't hide a
@@ -159,20 +118,11 @@ fn fence_end(text: Str, from: Int, fence: Fence) -> Int {
     at += 1 + line.size
     if fence.is_closed_by(line) { return at }
     if quote_depth(line) < fence.quote_depth { break }
-    if indentation(line) is some(column) and column < fence.column { may_have_ended = true }
+    if margin_width(line) is some(column) and column < fence.column { may_have_ended = true }
     if may_have_ended and not directives.find(line).is_empty() { break }
   }
 
   fail never_closed("code block", text, from)
-}
-
-pub fn Fence.is_closed_by(self, line: Str) -> Bool {
-  offset = line.bytes.skip(0, margin_bytes)
-  run = line[offset..].trim_end()
-  offset <= @offset + 3
-    and line[..offset].count(">") == @quote_depth
-    and run.starts_with(@run)
-    and run.bytes.all(byte => byte == @run[0])
 }
 
 // Only a comment that begins its line may go on past `limit`, where its paragraph ends.
@@ -222,8 +172,8 @@ fn paragraph_end(text: Str, from: Int, may_hang: Bool) -> Int {
 // No block can begin four columns to the right of a paragraph's text. An answer can, or a mistyped
 // comment would pass it on to the students.
 fn hangs_under(line: Str, first: Str) -> Bool {
-  indentation(line) is some(column)
-    and column >= width(first[..content_start(first)]) + 4
+  margin_width(line) is some(column)
+    and column >= width(first[..content_start(first)]) + code_indent
     and quote_depth(line) <= quote_depth(first)
     and not is_answer_boundary(content_of(line))
 }
@@ -237,16 +187,11 @@ fn is_answer_boundary(content: Str) -> Bool {
 // close an answer are in no paragraph.
 fn stands_alone(line: Str) -> Bool {
   content = content_of(line)
-  content.bytes.skip(0, rule_bytes) == content.size
+  has_only_ruling(content)
     or is_heading(content)
     or (content.starts_with("|") and content.ends_with("|"))
     or ["<!--", "@@excerpt", "@@snippet"].any(start => content.starts_with(start))
     or is_answer_boundary(content)
-}
-
-pub fn is_heading(content: Str) -> Bool {
-  hashes = content.bytes.skip(0, "#")
-  1 <= hashes <= 6 and content.get(hashes) is none | some(' ' | '\t')
 }
 
 // Says whether a line begins a fence, a quotation or a list item, under a paragraph's `first` line.
@@ -254,7 +199,7 @@ fn interrupts(line: Str, first: Str) -> Bool {
   if opening_fence(line) is not none or quote_depth(line) > quote_depth(first) { return true }
   margin = line.bytes.skip(0, margin_bytes)
 
-  // A new list has to begin at 1, so another number can only be an outer list's next item.
-  content_start(line) > margin
-    and (line[margin..line.bytes.skip(margin, digits)] is "" | "1" or margin < content_start(first))
+  // Lists aren't followed here, so any marker to the left of the text is taken for a next item.
+  spaced_marker(line, margin) is some(marker)
+    and (marker.may_interrupt() or margin < content_start(first))
 }

@@ -1,8 +1,10 @@
 // Finds the tables of a finished handout, by following its blocks as GitHub's Markdown does. The
-// only HTML that it knows is a comment.
-import ./markdown { Fence }
-
-const code_indent = 4  // A line that's indented this far can't begin a block, other than code.
+// only HTML that it knows is a comment. The top of markdown_lines.stet says why it's stricter than
+// markdown.stet.
+import ./markdown_lines {
+  Fence, code_indent, is_heading, is_rule, is_ruled_cell, is_underline, list_marker, opening_fence,
+  without_tabs,
+}
 
 // An item's `indent` is how far its text is from the text of whatever holds it.
 type Container = quotation | item(indent: Int)
@@ -23,19 +25,6 @@ pub fn lines_in(text: Str) -> Set<Int> {
   }
 
   found
-}
-
-fn without_tabs(line: Str) -> Text {
-  var spaced = ""
-  for at, piece in line.split('\t').list() {
-    if at > 0 {
-      spaced.add(" ".repeat(markdown.tab_stop - spaced.size % markdown.tab_stop))
-    }
-
-    spaced.add(piece)
-  }
-
-  spaced
 }
 
 fn read_line(line: Str, edit open: List<Container>, above: Leaf) -> Leaf {
@@ -64,13 +53,13 @@ fn read_line(line: Str, edit open: List<Container>, above: Leaf) -> Leaf {
   first_leaf(rest)
 }
 
-fn indentation(line: Str) -> Int { line.bytes.skip(0, " ") }
+fn leading_spaces(line: Str) -> Int { line.bytes.skip(0, " ") }
 
 // Returns the rest of a line, if it's still in this container.
 fn Container.inside(self, line: Str) -> Str? {
   is_inside = match self {
     :quotation => opening(line, in_paragraph: false) == :quotation
-    :item(indent) => line.is_blank() or indentation(line) >= indent
+    :item(indent) => line.is_blank() or leading_spaces(line) >= indent
   }
 
   if is_inside { @after_marker(line) } else { none }
@@ -78,41 +67,35 @@ fn Container.inside(self, line: Str) -> Str? {
 
 fn Container.after_marker(self, line: Str) -> Str {
   match self {
-    :quotation => line[indentation(line) + 1..].trim_prefix(" ")
+    :quotation => line[leading_spaces(line) + 1..].trim_prefix(" ")
     :item(indent) => line[min(indent, line.size)..]
   }
 }
 
-// Only a list that begins with some text, and at 1 if it has numbers, can interrupt a paragraph.
+// An item with no text can't interrupt a paragraph.
 fn opening(line: Str, in_paragraph: Bool) -> Container? {
-  start = indentation(line)
+  start = leading_spaces(line)
   if start >= code_indent or is_rule(line) { return none }
   if line.get(start) == '>' { return :quotation }
 
-  number = line[start..line.bytes.skip(start, markdown.digits)]
-  sign = try line.get(start + number.size)
-  if not (if number.is_empty() { sign is '-' | '*' | '+' } else { sign is '.' | ')' }) {
-    return none
-  }
-
-  marker_end = start + number.size + 1
-  text = line[marker_end..]
-  gap = indentation(text)
+  marker = try list_marker(line, start)
+  text = line[marker.end..]
+  gap = leading_spaces(text)
   if text.is_blank() {
-    return if in_paragraph { none } else { :item(marker_end + 1) }
+    return if in_paragraph { none } else { :item(marker.end + 1) }
   }
 
-  if gap == 0 or (in_paragraph and number is not "" | "1") { return none }
-  :item(marker_end + if gap > code_indent { 1 } else { gap })
+  if gap == 0 or (in_paragraph and not marker.may_interrupt()) { return none }
+  :item(marker.end + if gap > code_indent { 1 } else { gap })
 }
 
 // Reads a line that nothing above goes on through.
 fn first_leaf(line: Str) -> Leaf {
   content = line.trim()
-  if content.is_empty() or indentation(line) >= code_indent { return :nothing }
-  if markdown.is_heading(content) or is_rule(content) { return :nothing }
+  if content.is_empty() or leading_spaces(line) >= code_indent { return :nothing }
+  if is_heading(content) or is_rule(content) { return :nothing }
   if content.starts_with("<!--") { return comment_after(content) }
-  if markdown.opening_fence(content) is some(fence) { :fence(fence) } else { :paragraph(line) }
+  if opening_fence(content) is some(fence) { :fence(fence) } else { :paragraph(line) }
 }
 
 // Returns none unless the line belongs to the block above it.
@@ -129,7 +112,7 @@ fn next_leaf(above: Leaf, line: Str) -> Leaf? {
   }
 }
 
-fn is_hanging(line: Str) -> Bool { indentation(line) >= code_indent and not line.is_blank() }
+fn is_hanging(line: Str) -> Bool { leading_spaces(line) >= code_indent and not line.is_blank() }
 
 fn is_text(line: Str, in_paragraph: Bool) -> Bool {
   opening(line, in_paragraph) is none and first_leaf(line) is :paragraph(_)
@@ -139,24 +122,9 @@ fn comment_after(line: Str) -> Leaf {
   if line.contains("-->") { :nothing } else { :comment }
 }
 
-fn is_rule(line: Str) -> Bool {
-  content = line.trim()
-  content.get(0) is some(sign)
-    and sign is '-' | '*' | '_'
-    and content.bytes.all(byte => byte == sign or byte == ' ')
-    and content.bytes.count(byte => byte == sign) >= 3
-}
-
-// This makes the paragraph above it a heading.
-fn is_underline(content: Str) -> Bool { is_run(content, '-') or is_run(content, '=') }
-
-fn is_run(text: Str, sign: u8) -> Bool {
-  not text.is_empty() and text.bytes.all(byte => byte == sign)
-}
-
 fn is_under_header(line: Str, header: Str) -> Bool {
   cells = cells_of(line)
-  cells.all(cell => is_run(cell.trim().trim_prefix(":").trim_suffix(":"), '-'))
+  cells.all(cell => is_ruled_cell(cell))
     and cells.size == cells_of(header.replace("\\|", "\\")).size
 }
 
