@@ -68,7 +68,7 @@ fn Container.inside(self, line: Str) -> Str? {
 fn Container.after_marker(self, line: Str) -> Str {
   match self {
     :quotation => line[leading_spaces(line) + 1..].trim_prefix(" ")
-    :item(indent) => line[min(indent, line.size)..]
+    :item(indent) => line[line.first_bytes(indent).size..]  // A blank line may have wide spaces.
   }
 }
 

@@ -103,3 +103,8 @@ test "a table ends with its item or quotation, and a wrapped code span still hid
   expect filled(written, "#define M (A | B)\n")
     == handout.replace("@T", "`(A \\| B)`").replace("@P", "`(A | B)`")
 }
+
+test "a list item's indentation may end in the middle of a wide space" {
+  above = each("1. Fill in:\n  \u{a0}", "- Fill in:\n\u{3000}", "-\u{a0}")
+  expect filled(handout_of([above, "", "So V."]), piped) == "{above}\n\nSo `B|C`.\n"
+}
