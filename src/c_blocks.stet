@@ -1,6 +1,7 @@
 // Finds the blocks of C and C++ by following braces and statements. It doesn't try to tell a
 // function from any other block, so ISR(TIMER0_OVF_vect) { … } needs no special case.
 import ./blocks { Block, Span }
+import ./hash_lines { HashLine }
 import ./mistakes { Mistake }
 import ./tokens { Token }
 
@@ -67,21 +68,15 @@ data Reader {
   previous_line: Int = 0,
 }
 
-pub fn find(all_tokens: [Token]) -> List<Block> {
-  var reader = Reader {}, directive = List<Token>()
-  for token in all_tokens {
-    if token.kind == :comment { continue }
-    if token.starts_line and not directive.is_empty() {
-      reader.read_directive(directive)
-      directive.clear()
-    }
-
-    is_in_directive = not directive.is_empty() or (token.starts_line and token.text == "#")
-    if is_in_directive { directive.push(token) } else { reader.read(token) }
+pub fn find(all_tokens: [Token], all_hash_lines: [HashLine]) -> List<Block> {
+  var reader = Reader {}, at = 0
+  for hash_line in all_hash_lines {
+    reader.read_code(all_tokens[at..hash_line.from])
+    reader.read_hash_line(hash_line)
+    at = hash_line.end()
   }
 
-  if not directive.is_empty() { reader.read_directive(directive) }
-
+  reader.read_code(all_tokens[at..])
   if reader.conditionals.last() is some(conditional) {
     fail Mistake(reader.linked[conditional.block].span.first, "this #if has no #endif")
   }
@@ -93,21 +88,28 @@ pub fn find(all_tokens: [Token]) -> List<Block> {
   reader.linked + reader.found.filter(block => block.is_context())
 }
 
+fn Reader.read_code(edit self, code: [Token]) {
+  for token in code {
+    if token.kind != :comment { @read(token) }
+  }
+}
+
 // A macro's braces needn't balance, so they aren't followed.
-fn Reader.read_directive(edit self, directive: [Token]) {
-  lines = Span(directive[0].first_line, directive[directive.size - 1].last_line)
-  words = directive.map(token => token.text)
-  match words[1..] {
-    ["if", "0"] => @begin_conditional(lines, is_disabled: true)
-    ["if" | "ifdef" | "ifndef", ..] => @begin_conditional(lines, is_disabled: false)
-    ["else" | "elif" | "elifdef" | "elifndef", ..] => {
-      conditional = @end_branch(words[1], lines)
+fn Reader.read_hash_line(edit self, hash_line: HashLine) {
+  words = hash_line.words()
+  lines = tokens.lines_of(words)
+  keyword = words.get(1)?.text else ""
+  match keyword {
+    "if" => @begin_conditional(lines, is_disabled: words.size == 3 and words[2].text == "0")
+    "ifdef" | "ifndef" => @begin_conditional(lines, is_disabled: false)
+    "else" | "elif" | "elifdef" | "elifndef" => {
+      conditional = @end_branch(keyword, lines)
       @place = conditional.before
-      has_else = words[1] == "else"
+      has_else = keyword == "else"
       @conditionals.push(Conditional { ..conditional, is_branch_disabled: false, has_else })
     }
-    ["endif", ..] => @join_branches(@end_branch(words[1], lines))
-    else => @found.push(Block.between(lines.first, lines.last))
+    "endif" => @join_branches(@end_branch(keyword, lines))
+    else => if lines.first < lines.last { @found.push(Block.between(lines.first, lines.last)) }
   }
 }
 

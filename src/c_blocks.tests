@@ -1,5 +1,6 @@
-import ./c_tokens
+import ./mistakes { Mistake }
 import ./pictures { check }
+import ./sources
 
 test "a function's whole header is shown, with the loops around the region" {
   check(:c, `
@@ -207,8 +208,8 @@ test "a string or a comment of several lines keeps its two ends" {
 }
 
 test "braces that don't match are refused" {
-  expect find(c_tokens.scan("a;\n}")) fails Mistake { line: 1, .. }
-  expect find(c_tokens.scan("a;\nvoid f() \{\nif (a) \{}")) fails Mistake { line: 1, .. }
+  expect sources.parse(:c, "a;\n}") fails Mistake { line: 1, .. }
+  expect sources.parse(:c, "a;\nvoid f() \{\nif (a) \{}") fails Mistake { line: 1, .. }
 }
 
 test "code under #if is shown with its conditions" {
@@ -301,8 +302,8 @@ test "disabled code has blocks too, but can't upset the code around it" {
 }
 
 test "an #if and its #endif have to match" {
-  expect find(c_tokens.scan("a;\n#ifdef A\n")) fails Mistake { line: 1, .. }
-  expect find(c_tokens.scan("a;\n#else\n")) fails Mistake {
+  expect sources.parse(:c, "a;\n#ifdef A\n") fails Mistake { line: 1, .. }
+  expect sources.parse(:c, "a;\n#else\n") fails Mistake {
     line: 1,
     message: "this #else has no #if",
   }

@@ -1,6 +1,7 @@
 // Finds the #defines of a C or C++ file, and the values that a handout may quote from them.
 part specs/defines
 
+import ./hash_lines { HashLine }
 import ./marks { Cut }
 import ./tokens { Token }
 
@@ -18,18 +19,21 @@ pub type Body = value(Text) | flawed(Flaw)
 pub data Define { line: Int, body: Body }
 
 // Returns each name's #defines, in the file's order. No #if is worked out, so they all count.
-pub fn find(code: Str, all_tokens: [Token], cuts: [Cut]) -> Map<Text, List<Define>> {
+pub fn find(
+  code: Str,
+  all_tokens: [Token],
+  all_hash_lines: [HashLine],
+  cuts: [Cut],
+) -> Map<Text, List<Define>> {
   proved require tokens.are_tokens_of(all_tokens, code) and marks.are_in_order(cuts)
+  proved require hash_lines.are_lines_of(all_hash_lines, all_tokens)
   claim are_defines_of(result, code, all_tokens, cuts)
 
   var found = Map<Text, List<Define>>()
-  for at, token in all_tokens {
+  for hash_line in all_hash_lines {
     invariant are_defines_of(found, code, all_tokens, cuts)
 
-    if not token.starts_line or token.kind != :symbol or token.text != "#" { continue }
-    size = all_tokens[at + 1..].find_where(next => next.starts_line) else (all_tokens.size - at - 1)
-    prove is_whole_line(all_tokens, at, at + 1 + size)
-    if read(code, all_tokens[at..at + 1 + size], cuts) is some((name, define)) {
+    if read(code, hash_line, cuts) is some((name, define)) {
       found.get_or_insert(name, []).push(define)
     }
   }
@@ -37,19 +41,20 @@ pub fn find(code: Str, all_tokens: [Token], cuts: [Cut]) -> Map<Text, List<Defin
   found
 }
 
-// `directive` has the tokens of a # line, with its comments and the lines that are joined to it.
-fn read(code: Str, directive: [Token], cuts: [Cut]) -> (Text, Define)? {
-  proved require tokens.are_tokens_of(directive, code) and marks.are_in_order(cuts)
-  proved require directive.first() is some(start) and start.kind == :symbol and start.text == "#"
-  claim if result is some((name, define)) { is_read(define, name, code, directive, cuts) }
+fn read(code: Str, hash_line: HashLine, cuts: [Cut]) -> (Text, Define)? {
+  proved require tokens.are_tokens_of(hash_line.tokens, code) and marks.are_in_order(cuts)
+  proved require hash_line.tokens.first() is some(start)
+    and start.kind == :symbol
+    and start.text == "#"
+  claim if result is some((name, define)) { is_read(define, name, code, hash_line.tokens, cuts) }
 
-  words = directive.filter(token => token.kind != :comment)
+  words = hash_line.words()
   if words.size < 3 or words[1].text != "define" or words[2].kind != :word { return none }
 
   (hash, name, last) = (words[0], words[2], words[words.size - 1])
   body: Body = if code.get(name.end()) == '(' {
     :flawed(:parameters)
-  } else if code[hash.from..last.end()].has('\n') or ends_with_backslash(code, directive, last) {
+  } else if code[hash.from..last.end()].has('\n') or ends_with_backslash(code, hash_line, last) {
     :flawed(:continued)
   } else if words.get(3) is some(first) {
     prove tokens.is_placed(hash, code) and hash.from <= first.from <= last.end() <= code.size
@@ -66,8 +71,8 @@ fn read(code: Str, directive: [Token], cuts: [Cut]) -> (Text, Define)? {
 
 // A backslash that joins two lines is no token, so it's looked for after each one. If a comment
 // follows it, it's the `last` token of the code, and would join them once a mark's comment is gone.
-fn ends_with_backslash(code: Str, directive: [Token], last: Token) -> Bool {
-  last.text == "\\" or directive.any(token => {
+fn ends_with_backslash(code: Str, hash_line: HashLine, last: Token) -> Bool {
+  last.text == "\\" or hash_line.tokens.any(token => {
     token.from >= last.from and code[token.end()..].trim_start_chars(blanks).starts_with("\\")
   })
 }

@@ -3,7 +3,8 @@ import ./c_tokens
 fn defines_of(name: Str, code: Str) -> List<Define> {
   text = "{code}\n"
   all_tokens = c_tokens.scan(text)
-  find(text, all_tokens, marks.strip(text.lines(), all_tokens).cuts).get(name) else []
+  cuts = marks.strip(text.lines(), all_tokens).cuts
+  find(text, all_tokens, hash_lines.find(all_tokens), cuts).get(name) else []
 }
 
 fn bodies(code: Str) -> List<Body> { defines_of("A", code).map(define => define.body) }

@@ -1,5 +1,5 @@
-// Refuses a source in which removing a comment of only marks would change a macro. Any # line
-// counts as a macro.
+// Refuses a source in which removing a comment of only marks would change a # line.
+import ./hash_lines { HashLine }
 import ./listing { Line }
 import ./marks
 import ./mistakes { Mistake }
@@ -11,30 +11,24 @@ const pairs: List<Text> =
     .map(pair => copy pair)
 
 // `lines` are the file's, without their marks.
-pub fn check(all_tokens: [Token], lines: [Line]) {
-  // These are the macro's latest token of code, and the comments since then that are removed.
-  var latest: Token? = none, removed = List<Token>()
-  for token in all_tokens {
-    if token.kind == :comment {
-      if latest is not none and marks.is_removed(token) { removed.push(token) }
-      continue
-    }
-
-    if token.starts_line {
-      latest = if token.text == "#" { token } else { none }
-    } else if latest is some(before) {
-      check_gap(before, removed, token, lines)
+pub fn check(hash_line: HashLine, lines: [Line]) {
+  // These are its latest token of code, and the comments since then that are removed.
+  var latest = hash_line.tokens[0], removed = List<Token>()
+  for token in hash_line.tokens[1..] {
+    if token.kind != :comment {
+      check_gap(latest, removed, token, lines)
       latest = token
+      removed.clear()
+    } else if marks.is_removed(token) {
+      removed.push(token)
     }
-
-    removed.clear()
   }
 }
 
 fn check_gap(before: Token, removed: [Token], after: Token, lines: [Line]) {
   first = removed.first() else return
   for comment in removed {
-    // If its first line is dropped, the backslash above that carries the macro on.
+    // If its first line is dropped, the backslash above that carries the # line on.
     if comment.first_line < comment.last_line and not lines[comment.first_line].is_control {
       harm = "removing this comment would cut its # line short"
       fail Mistake(comment.first_line, "{harm}: keep the comment on one line")

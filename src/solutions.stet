@@ -2,17 +2,23 @@
 part specs/solutions
 
 import ./blocks { Span }
+import ./hash_lines { HashLine }
 import ./listing { Line }
 import ./marks { Mark, Stripped }
 import ./mistakes { Mistake }
 import ./selection { covers }
 import ./tokens { Token }
 
-// A string, a macro or a comment, which a solution has to take whole or not at all.
+// A string, a # line or a comment, which a solution has to take whole or not at all.
 data Whole { what: Str, lines: Span }
 
 // Returns a flag for each line. Tasks never touch, so each run of flags is one task.
-pub fn find_tasks(stripped: Stripped, originals: [Str], all_tokens: [Token]) -> List<Bool> {
+pub fn find_tasks(
+  stripped: Stripped,
+  originals: [Str],
+  all_tokens: [Token],
+  all_hash_lines: [HashLine],
+) -> List<Bool> {
   require stripped.lines.size == originals.size
   claim if succeeds {
     are_tasks_of(result, stripped.marks, stripped.lines, originals)
@@ -27,7 +33,7 @@ pub fn find_tasks(stripped: Stripped, originals: [Str], all_tokens: [Token]) -> 
     line.is_control or (line.text.is_blank() and not originals[at].is_blank())
   })
 
-  check_edges(spans, wholes_in(all_tokens), only_marks)
+  check_edges(spans, wholes_in(all_tokens, all_hash_lines), only_marks)
   join_runs(selection.lines_in(spans, originals.size), only_marks)
 }
 
@@ -49,21 +55,18 @@ fn spans_of(found: [Mark]) -> List<Span> {
   spans
 }
 
-// Any # line counts as a macro, with the comments and the continued lines that are part of it.
-fn wholes_in(all_tokens: [Token]) -> List<Whole> {
-  var wholes = List<Whole>(), macro_start: Int? = none
-  for at, token in all_tokens {
+// Where a # line has a long string or comment in it, the # line comes later, and so is the one that
+// a mistake names. The message calls any # line a macro.
+fn wholes_in(all_tokens: [Token], all_hash_lines: [HashLine]) -> List<Whole> {
+  var wholes = List<Whole>()
+  for token in all_tokens {
     if token.first_line < token.last_line and (token.kind == :string or marks.has_words(token)) {
       wholes.push(Whole { what: token.kind.name, lines: Span(token.first_line, token.last_line) })
     }
+  }
 
-    if token.starts_line and token.kind == :symbol and token.text == "#" {
-      macro_start = token.first_line
-    }
-
-    if all_tokens.get(at + 1)?.starts_line != false and macro_start.take() is some(first) {
-      wholes.push(Whole { what: "macro", lines: Span(first, token.last_line) })
-    }
+  for hash_line in all_hash_lines {
+    wholes.push(Whole { what: "macro", lines: tokens.lines_of(hash_line.tokens) })
   }
 
   wholes

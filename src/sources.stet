@@ -5,6 +5,7 @@ import ./blocks { Block, Span }
 import ./c_blocks
 import ./c_tokens
 import ./defines { Define }
+import ./hash_lines
 import ./listing { Line }
 import ./macros
 import ./marks { Mark }
@@ -71,17 +72,18 @@ pub fn parse(language: Language, contents: [u8]) -> Source {
   originals = decode(contents).lines()
   code = marks.joined(originals)
   all_tokens = scan(language, code)
+  all_hash_lines = hash_lines.find(all_tokens)
   stripped = marks.strip(originals, all_tokens)
   regions = pair_regions(stripped.marks, stripped.lines)
   callouts = place_callouts(stripped.marks, stripped.lines)
   long = long_tokens(all_tokens)
   found = match language {
-    :c | :cpp => c_blocks.find(all_tokens)
+    :c | :cpp => c_blocks.find(all_tokens, all_hash_lines)
     :python => python_blocks.find(code, all_tokens)
   }
 
-  in_task = solutions.find_tasks(stripped, originals, all_tokens)
-  macros.check(all_tokens, stripped.lines)
+  in_task = solutions.find_tasks(stripped, originals, all_tokens, all_hash_lines)
+  for hash_line in all_hash_lines { macros.check(hash_line, stripped.lines) }
   Source {
     language,
     lines: stripped.lines,
@@ -89,11 +91,7 @@ pub fn parse(language: Language, contents: [u8]) -> Source {
     callouts,
     blocks: with_token_ends(found + long, long),  // The order keeps the indexes in `needs`.
     in_task,
-    defines: if language == :python {
-      Map()
-    } else {
-      defines.find(code, all_tokens, stripped.cuts)
-    },
+    defines: defines.find(code, all_tokens, all_hash_lines, stripped.cuts),
   }
 }
 

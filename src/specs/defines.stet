@@ -21,22 +21,15 @@ spec fn is_define_of(
 ) -> Bool {
   any from in 0..all_tokens.size {
     any to in from + 1..=all_tokens.size {
-      is_whole_line(all_tokens, from, to)
+      hash_lines.is_whole_line(all_tokens, from, to)
         and is_read(define, name, code, all_tokens[from..to], cuts)
     }
   }
 }
 
-spec fn is_whole_line(all_tokens: [Token], from: Int, to: Int) -> Bool {
-  0 <= from < to <= all_tokens.size
-    and all_tokens[from].starts_line
-    and (to == all_tokens.size or all_tokens[to].starts_line)
-    and every at in from + 1..to { not all_tokens[at].starts_line }
-}
-
 // Comments aside, the line is `# define NAME`, and then any value.
-spec fn is_read(define: Define, name: Text, code: [u8], directive: [Token], cuts: [Cut]) -> Bool {
-  words = directive.filter(token => token.kind != :comment)
+spec fn is_read(define: Define, name: Text, code: [u8], line_tokens: [Token], cuts: [Cut]) -> Bool {
+  words = line_tokens.filter(token => token.kind != :comment)
   words.size >= 3
     and words[0].text == "#"
     and words[1].text == "define"

@@ -1,0 +1,16 @@
+import ./c_tokens
+import ./python_tokens
+
+fn texts(all_tokens: [Token]) -> List<Text> {
+  find(all_tokens).map(line => line.tokens.map(token => token.text).join(" "))
+}
+
+test "a # line has its joined lines and its comments, but not those above or before it" {
+  code = "// a\n/* b */ # if A \\\n && B /* c\n*/ // d\n// e\nf();\n#\n#endif"
+  expect texts(c_tokens.scan(code)) == ["# if A & & B /* c\n*/ // d", "#", "# endif"]
+}
+
+test "a # begins no # line after code, inside another # line, or in Python" {
+  expect texts(c_tokens.scan("a; # b\nc; /*\n*/ # d\n#e \\\n#f")) == ["# e # f"]
+  expect texts(python_tokens.scan("#\n#define A 1\n")) == []
+}
