@@ -1,6 +1,6 @@
 // Finds the blocks of C and C++ by following braces and statements. It doesn't try to tell a
 // function from any other block, so ISR(TIMER0_OVF_vect) { … } needs no special case.
-import ./blocks { Block, Span }
+import ./blocks { Block, Frame, FrameId, Outline, Span }
 import ./hash_lines { HashLine }
 import ./mistakes { Mistake }
 import ./tokens { Token }
@@ -24,7 +24,7 @@ data Statement {
 
 data Label {
   line: Int,
-  joins: Int?,  // The labels before it that have the same body, as in `case 1: case 2:`.
+  joins: FrameId?,  // The labels before it that have the same body, as in `case 1: case 2:`.
 }
 
 data OpenBrace {
@@ -36,8 +36,8 @@ data OpenBrace {
 // All that depends on the code that has been read so far.
 data Place {
   open: List<OpenBrace> = [],
-  labels: List<Int?> = [none],  // The labels in force, at each depth of braces.
-  bare_labels: Int? = none,     // These are in force, and have had no code yet.
+  labels: List<FrameId?> = [none],  // The labels in force, at each depth of braces.
+  bare_labels: FrameId? = none,     // These are in force, and have had no code yet.
   statement: Statement? = none,
   finished: Statement? = none,
   previous: Text = "",
@@ -48,7 +48,8 @@ data Place {
 // An #if that hasn't reached its #endif. Every branch is read from the same place, since each may
 // have its own version of a function's header.
 data Conditional {
-  block: Int,
+  first_line: Int,
+  frame: FrameId,
   before: Place,
   is_branch_disabled: Bool,
   has_else: Bool = false,
@@ -59,16 +60,12 @@ data Reader {
   found: List<Block> = [],
   place: Place = Place {},
   conditionals: List<Conditional> = [],
-
-  // These blocks need one another by index, so they stay first. There's one for each #if, and one
-  // for each set of labels, which is named by that index. An #if can interrupt a label's code, so
-  // each stretch under the same labels gets one too.
-  linked: List<Block> = [],
+  outline: Outline = Outline {},
   stretch_start: Int = 0,
   previous_line: Int = 0,
 }
 
-pub fn find(all_tokens: [Token], all_hash_lines: [HashLine]) -> List<Block> {
+pub fn find(all_tokens: [Token], all_hash_lines: [HashLine]) -> Outline {
   var reader = Reader {}, at = 0
   for hash_line in all_hash_lines {
     reader.read_code(all_tokens[at..hash_line.from])
@@ -78,14 +75,16 @@ pub fn find(all_tokens: [Token], all_hash_lines: [HashLine]) -> List<Block> {
 
   reader.read_code(all_tokens[at..])
   if reader.conditionals.last() is some(conditional) {
-    fail Mistake(reader.linked[conditional.block].span.first, "this #if has no #endif")
+    fail Mistake(conditional.first_line, "this #if has no #endif")
   }
 
   if reader.place.open.last() is some(brace) {
     fail Mistake(reader.found[brace.owner.block].span.first, "this block's \{ is never closed")
   }
 
-  reader.linked + reader.found.filter(block => block.is_context())
+  reader.found.retain(block => block.is_context())
+  reader.outline.blocks.append(take reader.found)
+  reader.outline
 }
 
 fn Reader.read_code(edit self, code: [Token]) {
@@ -108,27 +107,37 @@ fn Reader.read_hash_line(edit self, hash_line: HashLine) {
       has_else = keyword == "else"
       @conditionals.push(Conditional { ..conditional, is_branch_disabled: false, has_else })
     }
-    "endif" => @join_branches(@end_branch(keyword, lines))
+    "endif" => {
+      conditional = @end_branch(keyword, lines)
+      span = Span(conditional.first_line, lines.last)
+      @outline.blocks.push(Block.needing(span, [conditional.frame]))
+      @join_branches(conditional)
+    }
     else => if lines.first < lines.last { @found.push(Block.between(lines.first, lines.last)) }
   }
 }
 
 fn Reader.begin_conditional(edit self, lines: Span, is_disabled: Bool) {
-  block = @link(lines, none)
-  @conditionals.push(Conditional { block, before: @place, is_branch_disabled: is_disabled })
+  frame = @link(lines, none)
+  @conditionals.push(Conditional {
+    first_line: lines.first,
+    frame,
+    before: @place,
+    is_branch_disabled: is_disabled,
+  })
+
   if is_disabled { @place = Place { is_disabled, labels: @place.labels } }
 }
 
-// Adds the block of an #if or a label, which is always shown with the #ifs around it.
-fn Reader.link(edit self, lines: Span, joins: Int?) -> Int {
-  needs = [@conditionals.last()?.block, joins].filter_map(block => block)
-  @linked.push(Block { span: lines, frame: [lines], needs })
-  @linked.size - 1
+// Adds the frame of an #if or a label, which is always shown with the #ifs around it.
+fn Reader.link(edit self, lines: Span, joins: FrameId?) -> FrameId {
+  needs = [@conditionals.last()?.frame, joins].filter_map(frame => frame)
+  @outline.share(Frame { lines: [lines], needs })
 }
 
 fn Reader.end_branch(edit self, word: Str, lines: Span) -> Conditional {
   var conditional = @conditionals.pop() else fail Mistake(lines.first, "this #{word} has no #if")
-  @linked[conditional.block].add_frame(lines)
+  @outline.shared[conditional.frame].lines.push(lines)
   @end_stretch(lines.last, next: lines.last + 1)
   if not conditional.is_branch_disabled { conditional.branch_ends.push(@place) }
   conditional
@@ -138,7 +147,7 @@ fn Reader.end_branch(edit self, word: Str, lines: Span) -> Conditional {
 // that. What the other branches left open is taken for another version of the same blocks.
 fn Reader.join_branches(edit self, conditional: Conditional) {
   ends = conditional.branch_ends
-  start = @linked[conditional.block].span.first
+  start = conditional.first_line
   @place = ends.first_where(end => end.open.size != conditional.before.open.size)
     else ends.first()
     else conditional.before
@@ -182,18 +191,19 @@ fn Reader.go_on_under(edit self, end: Place) {
   }
 }
 
-// Returns a set of labels that has those of both. Its block has no lines of its own.
-fn Reader.unite(edit self, labels: Int?, others: Int?) -> Int? {
+// Returns a set of labels that has those of both. Its frame has no lines of its own.
+fn Reader.unite(edit self, labels: FrameId?, others: FrameId?) -> FrameId? {
   first = labels else return others
   if others is not some(second) or second == first { return first }
-  @linked.push(Block { span: Span(0, -1), needs: [first, second] })
-  @linked.size - 1
+  @outline.share(Frame { needs: [first, second] })
 }
 
 // Gives the block `to` what the block `from` has framed below the line `start`.
 fn Reader.share_frame(edit self, from: Int, to: Int, start: Int) {
   if from == to { return }
-  for span in @found[from].frame.filter(span => span.first > start) { @found[to].add_frame(span) }
+  for span in @found[from].frame.lines.filter(span => span.first > start) {
+    @found[to].add_frame(span)
+  }
 }
 
 fn Reader.read(edit self, token: Token) {
@@ -339,14 +349,21 @@ fn Reader.may_begin_label(self, statement: Statement, word: Token) -> Bool {
   }
 }
 
-fn Reader.read_label_word(edit self, edit statement: Statement, word: Token, bare_labels: Int?) {
+fn Reader.read_label_word(
+  edit self,
+  edit statement: Statement,
+  word: Token,
+  bare_labels: FrameId?,
+) {
   joins = if word.text is "case" | "default" { bare_labels } else { none }
   if joins is none { @end_stretch_before(word.first_line) }
   statement.label = Label { line: word.first_line, joins }
 }
 
 fn Reader.end_label(edit self, label: Label, colon: Token) {
-  labels = @link(Span(label.line, colon.first_line), label.joins)
+  lines = Span(label.line, colon.first_line)
+  labels = @link(lines, label.joins)
+  @outline.blocks.push(Block.needing(lines, [labels]))
   @place.labels[@place.labels.size - 1] = labels
   @place.bare_labels = labels
   @place.finished = none
@@ -356,7 +373,7 @@ fn Reader.end_label(edit self, label: Label, colon: Token) {
 fn Reader.end_stretch(edit self, last: Int, next: Int) {
   needs = @place.labels.filter_map(labels => labels)
   if @stretch_start <= last and not needs.is_empty() {
-    @linked.push(Block { span: Span(@stretch_start, last), needs })
+    @outline.blocks.push(Block.needing(Span(@stretch_start, last), needs))
   }
 
   @stretch_start = next

@@ -182,7 +182,7 @@ fn extract(excerpt: Excerpt, source: Source, edition: Edition) -> Extract {
   claim if succeeds { is_extract_of(result, excerpt, source, edition) }
 
   marked = selection.lines_in(spans_of(excerpt, source), source.lines.size)
-  framed = if excerpt.has_context { selection.with_frames(marked, source.blocks) } else { marked }
+  framed = if excerpt.has_context { selection.with_frames(marked, source.outline) } else { marked }
   wanted = selection.with_blank_gaps(framed, source.lines)
   hidden = if edition == :students { source.in_task } else { List.filled(wanted.size, false) }
   shown = source.callouts.filter(callout => wanted[callout.line] and not hidden[callout.line])

@@ -114,7 +114,7 @@ test "a line is shown with the labels that it's under, and no others" (steps: Li
       if item.frame_of is some(block) and inside.has(block) { expected[item.line] = true }
     }
 
-    expect (code, at, selection.with_frames(selected, source.blocks)) == (code, at, expected)
+    expect (code, at, selection.with_frames(selected, source.outline)) == (code, at, expected)
   }
 }
 
@@ -209,7 +209,7 @@ fn check_builds(rows: [Row]) {
     }
 
     selected = List.filled_by(expected.size, index => index == at + 1)
-    expect (code, at, selection.with_frames(selected, source.blocks)) == (code, at, expected)
+    expect (code, at, selection.with_frames(selected, source.outline)) == (code, at, expected)
   }
 }
 

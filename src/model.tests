@@ -465,7 +465,7 @@ fn check_each_line(steps: [Step], is_python: Bool) {
     selected[at] = true
     var expected = lines.map(other => other.frame_of is some(block) and line.inside.has(block))
     expected[at] = true
-    expect (code, at, selection.with_frames(selected, source.blocks)) == (code, at, expected)
+    expect (code, at, selection.with_frames(selected, source.outline)) == (code, at, expected)
   }
 }
 
@@ -496,7 +496,7 @@ test "Python's blocks are the same however tabs and spaces reach each column" (
     mixed.add("{text}\n")
   }
 
-  expect sources.parse(:python, mixed).blocks == sources.parse(:python, spaced).blocks
+  expect sources.parse(:python, mixed).outline == sources.parse(:python, spaced).outline
 }
 
 // A long string counts by its first line, since its middle may be skipped.
@@ -520,7 +520,7 @@ test "what's code in the file is code in an excerpt, wherever long comments are"
   lines = code.lines()
   source = sources.parse(:c, code)
   for at in 0..lines.size {
-    wanted = selection.with_frames(List.filled_by(lines.size, line => line == at), source.blocks)
+    wanted = selection.with_frames(List.filled_by(lines.size, line => line == at), source.outline)
     var shown = ""
     for line, text in lines {
       if wanted[line] { shown.add("{text}\n") }

@@ -7,7 +7,7 @@ import ./sources { Language }
 pub fn check(language: Language, picture: Str) {
   lines = picture.lines()
   source = sources.parse(language, lines.map(line => "{line[min(2, line.size)..]}\n").join(""))
-  wanted = selection.with_frames(lines.map(line => line.starts_with(">")), source.blocks)
+  wanted = selection.with_frames(lines.map(line => line.starts_with(">")), source.outline)
   var drawn = List<Text>()
   for at, line in lines {
     flag = if not wanted[at] { "." } else if line.starts_with(">") { ">" } else { "+" }

@@ -1,5 +1,5 @@
 // Decides which lines of a file an excerpt shows. A selection has a flag for each line of the file.
-import ./blocks { Block, Span }
+import ./blocks { Block, Frame, Outline, Span }
 import ./listing { Line }
 
 pub spec fn covers(spans: [Span], line: Int) -> Bool {
@@ -12,19 +12,23 @@ spec fn has_selected_line(block: Block, selected: [Bool]) -> Bool {
   }
 }
 
-// The line is in the frame of the block at this index, or of one that it needs.
-pub spec fn frames(all_blocks: [Block], at: Int, line: Int) -> Bool {
-  decreases max(at, 0)
+// The line is in the frame, or in one that it needs among the first `count` that are shared.
+pub spec fn frames(frame: Frame, shared: [Frame], count: Int, line: Int) -> Bool {
+  decreases max(count, 0)
 
-  block = all_blocks.get(at) else return false
-  covers(block.frame, line) or any earlier in 0..at {
-    block.needs.has(earlier) and frames(all_blocks, earlier, line)
+  covers(frame.lines, line) or any at in 0..min(count, shared.size) {
+    needs(frame, at) and frames(shared[at], shared, at, line)
   }
 }
 
-spec fn is_wanted(line: Int, selected: [Bool], all_blocks: [Block]) -> Bool {
-  selected.get(line) == true or any at, block in all_blocks {
-    has_selected_line(block, selected) and frames(all_blocks, at, line)
+spec fn needs(frame: Frame, at: Int) -> Bool {
+  any id in frame.needs { Int(id) == at }
+}
+
+spec fn is_wanted(line: Int, selected: [Bool], outline: Outline) -> Bool {
+  selected.get(line) == true or any block in outline.blocks {
+    has_selected_line(block, selected)
+      and frames(block.frame, outline.shared, outline.shared.size, line)
   }
 }
 
@@ -50,34 +54,28 @@ pub fn lines_in(spans: [Span], line_count: Size) -> List<Bool> {
 
 // Adds the frame of each block that has a selected line in it, with those that it needs, and
 // nothing else.
-pub fn with_frames(selected: [Bool], all_blocks: [Block]) -> List<Bool> {
+pub fn with_frames(selected: [Bool], outline: Outline) -> List<Bool> {
   claim result.size == selected.size
-  claim every line in 0..selected.size { result[line] == is_wanted(line, selected, all_blocks) }
+  claim every line in 0..selected.size { result[line] == is_wanted(line, selected, outline) }
 
-  var wanted = copy selected, is_needed = List.filled(all_blocks.size, false)
-  for at, block in reverse all_blocks {
-    invariant every line in 0..selected.size {
-      is_wanted(line, selected, all_blocks)
-        == (wanted[line] or any left in 0..at {
-          (is_needed[left] or has_selected_line(all_blocks[left], selected))
-            and frames(all_blocks, left, line)
-        })
-    }
-
-    if is_needed[at] or selected[block.span.first..block.span.last + 1].has(true) {
-      select(edit wanted, block.frame)
-      spec before = is_needed
-      for done, earlier in block.needs {
-        invariant is_needed.size == before.size and every other in 0..before.size {
-          is_needed[other] == (before[other] or block.needs[..done].has(other))
-        }
-
-        is_needed[earlier] = true
-      }
+  var wanted = copy selected, is_needed = List.filled(outline.shared.size, false)
+  for block in outline.blocks {
+    if selected[block.span.first..block.span.last + 1].has(true) {
+      add_frame(block.frame, edit wanted, edit is_needed)
     }
   }
 
+  for at, frame in reverse outline.shared {
+    if is_needed[at] { add_frame(frame, edit wanted, edit is_needed) }
+  }
+
   wanted
+}
+
+// `is_needed` has a flag for each shared frame.
+fn add_frame(frame: Frame, edit wanted: List<Bool>, edit is_needed: List<Bool>) {
+  select(edit wanted, frame.lines)
+  for id in frame.needs { is_needed[Int(id)] = true }
 }
 
 spec fn adds_only_blanks(wanted: [Bool], selected: [Bool], lines: [Line]) -> Bool {

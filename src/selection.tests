@@ -5,12 +5,9 @@ test "spans may overlap and come in any order" {
 }
 
 test "only the blocks around a selected line are framed" {
-  all_blocks = [
-    Block { span: Span(0, 9), frame: [Span(0, 1), Span(9, 9)] },
-    Block { span: Span(3, 5), frame: [Span(3, 3), Span(5, 5)] },
-    Block { span: Span(5, 7), frame: [Span(5, 5), Span(7, 7)] },
-  ]
-  expect with_frames(flags("....#......"), all_blocks) == flags("##.###...#.")
+  outer = Block { span: Span(0, 9), frame: Frame { lines: [Span(0, 1), Span(9, 9)] } }
+  outline = Outline { blocks: [outer, Block.between(3, 5), Block.between(5, 7)] }
+  expect with_frames(flags("....#......"), outline) == flags("##.###...#.")
 }
 
 test "blank lines are only added between lines that are shown" {
@@ -18,13 +15,13 @@ test "blank lines are only added between lines that are shown" {
   expect with_blank_gaps(flags(".#..#...#."), lines) == flags(".####...#.")
 }
 
-test "a block brings the frames of those that it needs, and of those that they need" {
-  all_blocks = [
-    Block.between(0, 1),
-    Block.between(2, 3),
-    Block { ..Block.between(4, 4), needs: [0] },
-    Block { span: Span(5, 6), needs: [2] },
-  ]
-  expect with_frames(flags("......#"), all_blocks) == flags("##..#.#")
-  expect with_frames(flags("#......"), all_blocks) == flags("##.....")
+test "a block brings the frames that it needs, and those that they need" {
+  var outline = Outline {}
+  first = outline.share(Frame { lines: [Span(0, 1)] })
+  _ = outline.share(Frame { lines: [Span(2, 3)] })
+  third = outline.share(Frame { lines: [Span(4, 4)], needs: [first] })
+  outline.blocks = [Block.needing(Span(0, 1), [first]), Block.needing(Span(5, 6), [third])]
+  if each(false, true) { outline.blocks.reverse() }
+  expect with_frames(flags("......#"), outline) == flags("##..#.#")
+  expect with_frames(flags("#......"), outline) == flags("##.....")
 }

@@ -1,12 +1,13 @@
 // A source file, read once into all that its excerpts and quoted values need.
 part specs/sources
 
-import ./blocks { Block, Span }
+import ./blocks { Outline, Span }
 import ./c_blocks
 import ./c_tokens
 import ./defines { Define }
 import ./hash_lines
 import ./listing { Line }
+import ./long_tokens
 import ./macros
 import ./marks { Mark }
 import ./mistakes { Mistake }
@@ -38,7 +39,7 @@ pub type Source {
   pub readonly lines: List<Line>,
   pub readonly regions: Map<Text, List<Span>>,  // A scattered region has several spans.
   pub readonly callouts: List<Callout>,         // These are in the file's order.
-  pub readonly blocks: List<Block>,
+  pub readonly outline: Outline,
   pub readonly in_task: List<Bool>,  // This flags the lines that are kept from students.
   pub readonly defines: Map<Text, List<Define>>,
 }
@@ -76,10 +77,9 @@ pub fn parse(language: Language, contents: [u8]) -> Source {
   stripped = marks.strip(originals, all_tokens)
   regions = pair_regions(stripped.marks, stripped.lines)
   callouts = place_callouts(stripped.marks, stripped.lines)
-  long = long_tokens(all_tokens)
-  found = match language {
+  outline = match language {
     :c | :cpp => c_blocks.find(all_tokens, all_hash_lines)
-    :python => python_blocks.find(code, all_tokens)
+    :python => Outline { blocks: python_blocks.find(code, all_tokens) }
   }
 
   in_task = solutions.find_tasks(stripped, originals, all_tokens, all_hash_lines)
@@ -89,7 +89,7 @@ pub fn parse(language: Language, contents: [u8]) -> Source {
     lines: stripped.lines,
     regions,
     callouts,
-    blocks: with_token_ends(found + long, long),  // The order keeps the indexes in `needs`.
+    outline: long_tokens.add_to(outline, all_tokens),
     in_task,
     defines: defines.find(code, all_tokens, all_hash_lines, stripped.cuts),
   }
@@ -100,40 +100,6 @@ fn scan(language: Language, code: Str) -> List<Token> {
     :c | :cpp => c_tokens.scan(code)
     :python => python_tokens.scan(code)
   }
-}
-
-// Without its two ends, the middle of a long comment or string would look like code.
-fn long_tokens(all_tokens: [Token]) -> List<Block> {
-  all_tokens
-    .filter(token => token.first_line < token.last_line)
-    .map(token => Block.between(token.first_line, token.last_line))
-}
-
-// A line of a frame may begin or end one of the `long` tokens, which then needs its other end. If
-// that line begins another, they count as one.
-fn with_token_ends(take found: List<Block>, long: [Block]) -> List<Block> {
-  var runs = List<Span>(), run_at = Map<Int, Int>()
-  for token in long {
-    if edit runs.last() is some(run) and run.last == token.span.first {
-      run.last = token.span.last
-    } else {
-      runs.push(token.span)
-    }
-
-    run_at[token.span.first] = runs.size - 1
-    run_at[token.span.last] = runs.size - 1
-  }
-
-  for edit block in found {
-    for lines in copy block.frame {
-      for line in [lines.first, lines.last] {
-        run = runs[run_at.get(line) else continue]
-        block.frame.extend([Span(run.first, run.first), Span(run.last, run.last)])
-      }
-    }
-  }
-
-  found
 }
 
 // Editors and compilers disagree on whether a lone CR ends a line, so no numbering would be right.

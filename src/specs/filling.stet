@@ -7,8 +7,9 @@ spec fn is_named(excerpt: Excerpt, source: Source, line: Int) -> Bool {
 }
 
 spec fn is_context(excerpt: Excerpt, source: Source, line: Int) -> Bool {
-  excerpt.has_context and any at, block in source.blocks {
-    selection.frames(source.blocks, at, line) and any inner in 0..source.lines.size {
+  shared = source.outline.shared
+  excerpt.has_context and any block in source.outline.blocks {
+    selection.frames(block.frame, shared, shared.size, line) and any inner in 0..source.lines.size {
       block.span.first <= inner <= block.span.last and is_named(excerpt, source, inner)
     }
   }
