@@ -1,5 +1,6 @@
 // Finds the # lines of C and C++, such as a #define or an #if. Python has none, since its # begins
 // a comment.
+import ./blocks { Span }
 import ./tokens { Token }
 
 // It runs from its # to the next line break that isn't joined by a backslash or inside a comment.
@@ -12,6 +13,28 @@ pub fn HashLine.end(self) -> Int { @from + @tokens.size }
 
 // Returns its tokens of code, of which the # is the first.
 pub fn HashLine.words(self) -> List<Token> { @tokens.filter(token => token.kind != :comment) }
+
+// Returns the text of one of those, without making the list.
+pub fn HashLine.word(self, index: Int) -> Str? {
+  var passed = 0
+  for token in @tokens {
+    if token.kind == :comment { continue }
+    if passed == index { return token.text }
+    passed += 1
+  }
+
+  none
+}
+
+// These include the lines of any comment after its code, which `code_lines` leaves out.
+pub fn HashLine.lines(self) -> Span {
+  Span(@tokens[0].first_line, @tokens[@tokens.size - 1].last_line)
+}
+
+pub fn HashLine.code_lines(self) -> Span {
+  last = @tokens.last_where(token => token.kind != :comment) else panic("it has its #")
+  Span(@tokens[0].first_line, last.last_line)
+}
 
 pub spec fn is_whole_line(all_tokens: [Token], from: Int, to: Int) -> Bool {
   0 <= from < to <= all_tokens.size

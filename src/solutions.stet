@@ -66,7 +66,7 @@ fn wholes_in(all_tokens: [Token], all_hash_lines: [HashLine]) -> List<Whole> {
   }
 
   for hash_line in all_hash_lines {
-    wholes.push(Whole { what: "macro", lines: tokens.lines_of(hash_line.tokens) })
+    wholes.push(Whole { what: "macro", lines: hash_line.lines() })
   }
 
   wholes

@@ -1,6 +1,5 @@
 // Splits source code just far enough to tell comments from strings, and to follow its blocks.
 // Every function here takes text whose lines end with LF.
-import ./blocks { Span }
 import ./mistakes { Mistake }
 
 pub type Kind = word | symbol | string | comment
@@ -15,9 +14,6 @@ pub data Token {
 }
 
 pub fn Token.end(self) -> Int { @from + @text.size }
-
-// Returns the lines that some tokens in a row reach over.
-pub fn lines_of(run: [Token]) -> Span { Span(run[0].first_line, run[run.size - 1].last_line) }
 
 // The failure of a token reader that reaches the end of the file.
 pub data Unclosed { what: Text }
