@@ -3,9 +3,8 @@ part specs/defines
 
 import ./hash_lines { HashLine }
 import ./marks { Cut }
+import ./source_lines { blanks }
 import ./tokens { Token }
-
-const blanks = ascii_set(" \t")
 
 // Why a #define can't be quoted.
 pub table Flaw | reason: Str {

@@ -1,13 +1,6 @@
 // Lays out chosen lines of a file as a numbered listing, with a notice for each skipped stretch,
 // and for each task that's held back.
-
-// A line of a source file, after its marks have been removed.
-pub data Line {
-  text: Text,
-  is_control: Bool = false,  // It held nothing but marks, so it's never shown.
-}
-
-pub fn Line.has_content(self) -> Bool { not @is_control and not @text.is_blank() }
+import ./source_lines { Line, indentation }
 
 // Line numbers start at 1, and a stretch includes both of its ends.
 pub type Row =
@@ -16,8 +9,6 @@ pub type Row =
   | task(first: Int, last: Int)
 
 pub data Listing { indent: Text, rows: List<Row> }
-
-const blanks = ascii_set(" \t")
 
 pub spec fn first_number(row: Row) -> Int {
   match row {
@@ -40,12 +31,12 @@ spec fn is_truthful(row: Row, lines: [Line], wanted: [Bool], hidden: [Bool], ind
     :code(number, text) => 1 <= number <= lines.size
       and wanted[number - 1]
       and not hidden[number - 1]
-      and not lines[number - 1].is_control
+      and lines[number - 1].fate is not :dropped(_)
       and is_dedented(text, lines[number - 1].text, indent)
     :skipped(first, last) => 1 <= first <= last <= lines.size
-      and every at in first - 1..last { lines[at].is_control or not wanted[at] }
+      and every at in first - 1..last { lines[at].fate is :dropped(_) or not wanted[at] }
     :task(first, last) => is_whole_task(hidden, first, last)
-      and any at in first - 1..last { wanted[at] and not lines[at].is_control }
+      and any at in first - 1..last { wanted[at] and lines[at].fate is not :dropped(_) }
   }
 }
 
@@ -71,7 +62,7 @@ pub spec fn holds_back(listing: Listing, line: Int) -> Bool {
 }
 
 // Each numbered row is that line of the file, less one shared indentation. The rows are in order,
-// none repeats a line, and only a control line can be missing without a notice.
+// none repeats a line, and only a dropped line can be missing without a notice.
 pub spec fn is_faithful(listing: Listing, lines: [Line]) -> Bool {
   every byte in listing.indent.bytes { byte == ' ' or byte == '\t' }
     and every row in listing.rows {
@@ -84,7 +75,8 @@ pub spec fn is_faithful(listing: Listing, lines: [Line]) -> Bool {
       last_number(listing.rows[at - 1]) < first_number(listing.rows[at])
     }
     and every at, line in lines {
-      line.is_control or any row in listing.rows { first_number(row) <= at + 1 <= last_number(row) }
+      line.fate is :dropped(_)
+        or any row in listing.rows { first_number(row) <= at + 1 <= last_number(row) }
     }
 }
 
@@ -94,11 +86,11 @@ pub fn lay_out(lines: [Line], wanted: [Bool], hidden: [Bool]) -> Listing {
   require wanted.size == lines.size == hidden.size
   claim is_faithful(result, lines)
   claim every at, line in lines {
-    shows(result, at) == (wanted[at] and not line.is_control and not hidden[at])
+    shows(result, at) == (wanted[at] and line.fate is not :dropped(_) and not hidden[at])
   }
 
   claim every at, line in lines {
-    if wanted[at] and not line.is_control and hidden[at] { holds_back(result, at) }
+    if wanted[at] and line.fate is not :dropped(_) and hidden[at] { holds_back(result, at) }
   }
 
   // Each numbered row is that line of the file, and no skip notice hides a line that was wanted.
@@ -107,9 +99,9 @@ pub fn lay_out(lines: [Line], wanted: [Bool], hidden: [Bool]) -> Listing {
   indent = common_indent(lines, wanted, hidden)
   var rows = List<Row>(), done = 0
   for at, line in lines {
-    invariant every passed in done..at { lines[passed].is_control or not wanted[passed] }
+    invariant every passed in done..at { lines[passed].fate is :dropped(_) or not wanted[passed] }
 
-    if line.is_control or not wanted[at] or at < done { continue }
+    if line.is_dropped() or not wanted[at] or at < done { continue }
     (from, to) = if hidden[at] { task_around(hidden, at) } else { (at, at + 1) }
     if has_source(lines[done..from]) { rows.push(:skipped(done + 1, from)) }
     rows.push(if hidden[at] { :task(from + 1, to) } else { :code(to, dedent(line.text, indent)) })
@@ -131,14 +123,14 @@ fn task_around(hidden: [Bool], at: Int) -> (Int, Int) {
   (from, to)
 }
 
-fn has_source(lines: [Line]) -> Bool { lines.any(line => not line.is_control) }
+fn has_source(lines: [Line]) -> Bool { lines.any(line => not line.is_dropped()) }
 
 // Tabs and spaces are compared as they are, since a tab's width isn't known.
 fn common_indent(lines: [Line], wanted: [Bool], hidden: [Bool]) -> Text {
   var common: Text? = none
   for at, line in lines {
     if not wanted[at] or hidden[at] or not line.has_content() { continue }
-    indent = line.text[..line.text.bytes.skip(0, blanks)]
+    indent = indentation(line.text)
     common = if common is some(so_far) { copy indent.common_prefix(so_far) } else { copy indent }
   }
 

@@ -1,8 +1,11 @@
-// Each line begins with + if it's wanted, - if it isn't, or @ if it's a wanted control line.
+// Each line begins with + if it's wanted, - if it isn't, or @ if it's a wanted dropped line.
 // A task's lines end with a !.
 fn printed(lines: [Str], callouts: Map<Int, List<Int>> = Map()) -> List<Text> {
   listing = lay_out(
-    lines.map(line => Line { text: line[1..], is_control: line.starts_with("@") }),
+    lines.map(line => Line {
+      text: line[1..],
+      fate: if line.starts_with("@") { :dropped(:nothing) } else { :kept },
+    }),
     lines.map(line => not line.starts_with("-")),
     lines.map(line => line.ends_with("!")),
   )
@@ -19,7 +22,7 @@ test "stretches are shown at the start, in the middle and at the end" {
   ]
 }
 
-test "control lines need no notice, but count in a stretch" {
+test "dropped lines need no notice, but count in a stretch" {
   expect printed(["@", "+a", "@", "+b", "@", "-c", "@"])
     == ["2 | a", "4 | b", "  : ... lines 5-7 skipped ..."]
 }

@@ -1,8 +1,8 @@
 // Refuses a source in which removing a comment of only marks would change a # line.
 import ./hash_lines { HashLine }
-import ./listing { Line }
 import ./marks
 import ./mistakes { Mistake }
+import ./source_lines { Line }
 import ./tokens { Token }
 
 // Each is one operator, or begins a comment, only if its two symbols touch.
@@ -29,7 +29,7 @@ fn check_gap(before: Token, removed: [Token], after: Token, lines: [Line]) {
   first = removed.first() else return
   for comment in removed {
     // If its first line is dropped, the backslash above that carries the # line on.
-    if comment.first_line < comment.last_line and not lines[comment.first_line].is_control {
+    if comment.first_line < comment.last_line and not lines[comment.first_line].is_dropped() {
       harm = "removing this comment would cut its # line short"
       fail Mistake(comment.first_line, "{harm}: keep the comment on one line")
     }
@@ -47,7 +47,7 @@ fn are_joined(before: Token, after: Token, lines: [Line]) -> Bool {
     and lines[before.last_line].text.trim_end().ends_with("{before.text}\\")
     and lines[after.first_line].text.starts_with(after.text)
     and lines[before.last_line + 1..after.first_line].all(line => {
-      line.is_control or line.text.starts_with("\\")
+      line.is_dropped() or line.text.starts_with("\\")
     })
 }
 

@@ -81,7 +81,7 @@ fn first_line(code: Str) -> List<(Text, Bool, Bool)> {
 }
 
 fn shown(lines: [Line]) -> Text {
-  lines.filter(line => not line.is_control).map(line => "{line.text}\n").join("")
+  lines.filter(line => not line.is_dropped()).map(line => "{line.text}\n").join("")
 }
 
 fn check_meaning(start: Str, pieces: [Piece]) {

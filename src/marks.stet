@@ -2,8 +2,8 @@
 part specs/marks, proofs/marks
 
 import ./directives { Directive, is_whole_directive }
-import ./listing { Line }
 import ./mistakes { Mistake }
+import ./source_lines { Fate, Line, blanks, ends_with_backslash }
 import ./tokens { Token }
 
 pub type MarkKind = begin | solution | end | callout
@@ -13,9 +13,8 @@ pub data Stripped { lines: List<Line>, marks: List<Mark>, cuts: List<Cut> }
 // A range of the file's bytes to remove. It's a mark, or a comment that holds only marks.
 pub data Cut { from: Int, to: Int, is_whole_comment: Bool }
 
-// What may stand beside the marks in a control comment, as in /** … */ or //!< …
+// What may stand beside the marks in a comment that has no words, as in /** … */ or //!< …
 const decoration = ascii_set(" \t\n/*!<#\\")
-const blanks = ascii_set(" \t")
 
 // Returns the text that tokens are read from, which is what every offset here counts in.
 pub fn joined(lines: [Str]) -> Text {
@@ -84,15 +83,13 @@ pub fn strip(originals: [Str], all_tokens: [Token]) -> Stripped {
 
 // In C, a backslash that ends a // comment makes the next line part of it.
 fn check_comment_end(comment: Token, originals: [Str], lines: [Line]) {
-  shown = lines[comment.first_line..comment.last_line + 1].last_where(line => not line.is_control)
+  shown = lines[comment.first_line..comment.last_line + 1].last_where(line => not line.is_dropped())
     else panic("the line with the // is shown")
   if ends_with_backslash(shown.text) and not ends_with_backslash(originals[comment.last_line]) {
     harm = "without its marks, this comment would end with a backslash and swallow the next line"
     fail Mistake(comment.last_line, "{harm}: put the mark on a line of its own")
   }
 }
-
-pub fn ends_with_backslash(line: Str) -> Bool { line.trim_end().ends_with("\\") }
 
 fn read_marks(comment: Token, found: [Directive]) -> List<Mark> {
   claim if succeeds { are_read(result, found, comment) and are_by_line(result) }
@@ -130,7 +127,7 @@ fn cuts_in(comment: Token, found: [Directive]) -> List<Cut> {
   claim every mark in found { is_cut(result, comment.from + mark.from) }
 
   if found.is_empty() { return [] }
-  if is_control_comment(comment.text, found) {
+  if has_only_marks(comment.text, found) {
     return [
       Cut { from: comment.from, to: comment.from + comment.text.size, is_whole_comment: true },
     ]
@@ -146,13 +143,13 @@ fn cuts_in(comment: Token, found: [Directive]) -> List<Cut> {
 // Says whether a comment has anything in it but well-formed marks and what may stand beside them.
 pub fn has_words(comment: Token) -> Bool {
   found = directives.find(comment.text)
-  found.any(mark => mark.arguments is none) or not is_control_comment(comment.text, found)
+  found.any(mark => mark.arguments is none) or not has_only_marks(comment.text, found)
 }
 
 // Says whether a comment goes altogether, since it has marks and no words.
 pub fn is_removed(comment: Token) -> Bool { comment.text.contains("@@") and not has_words(comment) }
 
-fn is_control_comment(comment: Str, found: [Directive]) -> Bool {
+fn has_only_marks(comment: Str, found: [Directive]) -> Bool {
   proved require every mark in found { is_whole_directive(comment, mark.from, mark.to) }
   claim if result and found.size > 0 { holds_only_marks(comment) }
 
@@ -186,14 +183,11 @@ fn cut_lines(originals: [Str], cuts: [Cut]) -> List<Line> {
     var line = cut_line(original, from, touching)
 
     // A line that ends a macro stays, or the backslash above would join the next one to it.
-    if is_joined
-        and line.is_control
-        and line.text.is_blank()
-        and touching.all(cut => cut.to <= to) {
-      line = Line { text: "" }
+    if is_joined and line.fate == :dropped(:nothing) and touching.all(cut => cut.to <= to) {
+      line = shown_as("", original)
     }
 
-    if not line.is_control { is_joined = ends_with_backslash(line.text) }
+    if not line.is_dropped() { is_joined = ends_with_backslash(line.text) }
     lines.push(line)
     from = to + 1
   }
@@ -214,7 +208,7 @@ pub fn cut_part(part: Str, start: Int, cuts: [Cut]) -> Text {
 // The line begins at the offset `start`, and `cuts` are those that touch it.
 fn cut_line(original: Str, start: Int, cuts: [Cut]) -> Line {
   proved require are_in_order(cuts) and every cut in cuts { touches(cut, original, start) }
-  claim is_cut_line(result, original, start, cuts)
+  claim is_cut_line(result, original, start, cuts) and is_rightly_blanked(result, original)
 
   first = cuts.first() else return Line { text: original }
   var text = copy original[..max(first.from - start, original.bytes.skip(0, blanks))]
@@ -235,10 +229,19 @@ fn cut_line(original: Str, start: Int, cuts: [Cut]) -> Line {
     proof one_more_stretch(before, text, original, start, cuts, done, from, end)
   }
 
-  // All that's left may be a macro's backslash, or the star that begins a line of a long comment.
-  rest = text.trim()
-  is_control = rest is "" | "\\" or (rest == "*" and not first.is_whole_comment)
-  Line { text, is_control }
+  match text.trim() {
+    "" => Line { text, fate: :dropped(:nothing) }
+    "\\" => Line { text, fate: :dropped(:backslash) }
+    "*" if not first.is_whole_comment => Line { text, fate: :dropped(:star) }
+    else => shown_as(text, original)
+  }
+}
+
+// This is for a line that a cut touches, and that isn't dropped. It can also be blank if a no-break
+// space is all that's left.
+fn shown_as(take text: Text, original: Str) -> Line {
+  fate = if text.is_blank() and not original.is_blank() { Fate.blanked } else { :kept }
+  Line { text, fate }
 }
 
 // Adds what followed a cut. This keeps the indentation, leaves no doubled or trailing blanks, and

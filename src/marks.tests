@@ -2,9 +2,9 @@ import ./c_tokens
 
 fn stripped(code: Str) -> Stripped { strip(code.lines(), c_tokens.scan(code)) }
 
-// A control line is written as ~.
+// A dropped line is written as ~.
 fn shown(code: Str) -> Text {
-  stripped(code).lines.map(line => if line.is_control { "~" } else { line.text }).join("\n")
+  stripped(code).lines.map(line => if line.is_dropped() { "~" } else { line.text }).join("\n")
 }
 
 test "marks are listed with their lines" {
@@ -72,7 +72,7 @@ table Piece | written: Str              | left: Str          | marks: Int {
   decoy     | `"\"/*@@end(a)*/"`        | `"\"/*@@end(a)*/"` | 0
   raw_decoy | ` R"("//@@end(a))"`       | `R"("//@@end(a))"` | 0
   comment   | `/*"*/`                   | `/*"*/`            | 0
-  control   | "/*@@end(a)*/"            | ""                 | 1
+  mark      | "/*@@end(a)*/"            | ""                 | 1
   mixed     | "/*é@@end(a) @@end(b)'*/" | "/*é'*/"           | 2
 }
 
@@ -83,7 +83,7 @@ test "any mix of code, strings and marks loses just the marks" (rows: List<List<
     left = row.map(piece => piece.left).join("")
     marks = row.sum(piece => piece.marks)
     expect result.lines[at].text.replace(" ", "") == left
-    expect result.lines[at].is_control == (marks > 0 and left.is_empty())
+    expect result.lines[at].is_dropped() == (marks > 0 and left.is_empty())
     expect result.marks.count(mark => mark.line == at) == marks
   }
 }
@@ -101,7 +101,7 @@ fn meaning(code: Str) -> List<(Text, Bool)> {
 }
 
 fn check_meaning(code: Str) {
-  kept = stripped(code).lines.filter(line => not line.is_control)
+  kept = stripped(code).lines.filter(line => not line.is_dropped())
   expect (code, meaning(kept.map(line => "{line.text}\n").join(""))) == (code, meaning(code))
 }
 
@@ -114,7 +114,7 @@ test "the code that's shown compiles as the source does" (rows: List<(List<Piece
   check_meaning(code)
 }
 
-test "so it does around a control comment of several lines" {
+test "so it does around a long comment of only marks" {
   comment = "/* @@end(a){each("", " \\")}\n@@begin(b) */{each("", " \\")}"
   check_meaning("#define F \\\n{comment}\nf()\n")
 }

@@ -38,7 +38,7 @@ data Program {
 
 data Written {
   source: Text,
-  shown: Text? = none,  // This is none for a control line.
+  shown: Text? = none,  // This is none for a dropped line.
   inside: List<Int> = [],
   frame_of: Int? = none,
   regions: List<Region> = [],
@@ -98,7 +98,7 @@ fn Program.lines(self) -> List<Written> {
   lines
 }
 
-// Returns the control lines above a line, its source, how it should be shown, and those below it.
+// Returns the dropped lines above a line, its source, how it should be shown, and those below it.
 fn Program.with_marks(
   self,
   line: PlainLine,
@@ -111,8 +111,8 @@ fn Program.with_marks(
   code = text.trim_start()
   indent = text[..text.size - code.size]
   if style is :above | :above_in_block | :above_in_long_block {
-    above = @control_lines(line, style, opening).map(control => indent + control)
-    below = @control_lines(line, style, closing).map(control => indent + control)
+    above = @mark_lines(line, style, opening).map(marks => indent + marks)
+    below = @mark_lines(line, style, closing).map(marks => indent + marks)
     return (above, text, text, below)
   }
 
@@ -127,7 +127,7 @@ fn Program.with_marks(
   }
 }
 
-fn Program.control_lines(self, line: PlainLine, style: Style, marks: [Text]) -> List<Text> {
+fn Program.mark_lines(self, line: PlainLine, style: Style, marks: [Text]) -> List<Text> {
   if marks.is_empty() { return [] }
   match style {
     _ if @is_python => marks.map(mark => "# {mark}")
@@ -275,7 +275,7 @@ fn Lab.expected_rows(
     }
 
     line = lines.get(at) else break
-    text = line.shown else panic("a control line was chosen")
+    text = line.shown else panic("a dropped line was chosen")
     var rest = if text == "" { " |" } else { " | {text.trim_prefix(indent)}" }
     if line.callout is some(name) {
       index = callouts.find_where(other => other.file == request.file and other.name == name) else {

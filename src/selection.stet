@@ -1,6 +1,6 @@
 // Decides which lines of a file an excerpt shows. A selection has a flag for each line of the file.
 import ./blocks { Block, Frame, Outline, Span }
-import ./listing { Line }
+import ./source_lines { Line }
 
 pub spec fn covers(spans: [Span], line: Int) -> Bool {
   any span in spans { span.first <= line <= span.last }
@@ -80,7 +80,8 @@ fn add_frame(frame: Frame, edit wanted: List<Bool>, edit is_needed: List<Bool>) 
 
 spec fn adds_only_blanks(wanted: [Bool], selected: [Bool], lines: [Line]) -> Bool {
   wanted.size == selected.size == lines.size and every at, line in lines {
-    wanted[at] == selected[at] or (wanted[at] and (line.is_control or line.text.is_blank()))
+    wanted[at] == selected[at]
+      or (wanted[at] and (line.fate is :dropped(_) or line.text.is_blank()))
   }
 }
 

@@ -3,10 +3,10 @@ part specs/solutions
 
 import ./blocks { Span }
 import ./hash_lines { HashLine }
-import ./listing { Line }
 import ./marks { Mark, Stripped }
 import ./mistakes { Mistake }
 import ./selection { covers }
+import ./source_lines { Line }
 import ./tokens { Token }
 
 // A string, a # line or a comment, which a solution has to take whole or not at all.
@@ -15,26 +15,17 @@ data Whole { what: Str, lines: Span }
 // Returns a flag for each line. Tasks never touch, so each run of flags is one task.
 pub fn find_tasks(
   stripped: Stripped,
-  originals: [Str],
   all_tokens: [Token],
   all_hash_lines: [HashLine],
 ) -> List<Bool> {
-  require stripped.lines.size == originals.size
-  claim if succeeds {
-    are_tasks_of(result, stripped.marks, stripped.lines, originals)
-  }
+  claim if succeeds { are_tasks_of(result, stripped.marks, stripped.lines) }
 
   spans = spans_of(stripped.marks)
-  if spans.is_empty() { return List.filled(originals.size, false) }
+  if spans.is_empty() { return List.filled(stripped.lines.size, false) }
 
-  // A line of only marks is shown empty if it's under a backslash, and is otherwise a control line.
-  only_marks = List.filled_by(originals.size, at => {
-    line = stripped.lines[at]
-    line.is_control or (line.text.is_blank() and not originals[at].is_blank())
-  })
-
+  only_marks = stripped.lines.map(line => line.held_only_marks())
   check_edges(spans, wholes_in(all_tokens, all_hash_lines), only_marks)
-  join_runs(selection.lines_in(spans, originals.size), only_marks)
+  join_runs(selection.lines_in(spans, stripped.lines.size), only_marks)
 }
 
 // Each span runs from the line of an @@solution to that of its @@end.

@@ -118,7 +118,7 @@ table Long         | text: Str                              | language: Language
   comment          | "/* why <\n * so >*/"                  | :c                 | "comment"
   comment_ends     | "/*<\n * why\n >*/"                    | :c                 | "comment"
   joined_comment   | "// why < \\\n so >"                   | :c                 | "comment"
-  control_comment  | "a; /*<\n>*/ b;"                       | :c                 | none
+  marks_comment    | "a; /*<\n>*/ b;"                       | :c                 | none
   bare_comment     | "a; /*<*/ /*\n*/ b; /*>*/"             | :c                 | none
   statement        | "f(1, /*<*/ \\\n  2); /*>*/"           | :c                 | none
   two_strings      | "s = \"a\" /*<*/\n  \"b\"; /*>*/"      | :c                 | none

@@ -6,7 +6,6 @@ import ./c_blocks
 import ./c_tokens
 import ./defines { Define }
 import ./hash_lines
-import ./listing { Line }
 import ./long_tokens
 import ./macros
 import ./marks { Mark }
@@ -15,6 +14,7 @@ import ./python_blocks
 import ./python_tokens
 import ./selection { covers }
 import ./solutions
+import ./source_lines { Line }
 import ./tokens { Token }
 
 pub table Language | tag: Str {
@@ -66,7 +66,7 @@ pub fn parse(language: Language, contents: [u8]) -> Source {
             stripped.cuts,
           )
           and are_callouts_of(result.callouts, stripped.marks, result.lines)
-          and solutions.are_tasks_of(result.in_task, stripped.marks, result.lines, text.lines())
+          and solutions.are_tasks_of(result.in_task, stripped.marks, result.lines)
       }
   }
 
@@ -82,7 +82,7 @@ pub fn parse(language: Language, contents: [u8]) -> Source {
     :python => Outline { blocks: python_blocks.find(code, all_tokens) }
   }
 
-  in_task = solutions.find_tasks(stripped, originals, all_tokens, all_hash_lines)
+  in_task = solutions.find_tasks(stripped, all_tokens, all_hash_lines)
   for hash_line in all_hash_lines { macros.check(hash_line, stripped.lines) }
   Source {
     language,
@@ -143,7 +143,7 @@ fn pair_regions(found: [Mark], lines: [Line]) -> Map<Text, List<Span>> {
           fail Mistake(first, "region {mark.name} is empty")
         }
 
-        regions.get_or_insert(mark.name, []).push(without_control_ends(first, mark.line, lines))
+        regions.get_or_insert(mark.name, []).push(without_dropped_ends(first, mark.line, lines))
       }
       :callout => {}
     }
@@ -160,16 +160,16 @@ fn pair_regions(found: [Mark], lines: [Line]) -> Map<Text, List<Span>> {
 
 // A mark on a line of its own isn't in its region, or one that's indented oddly or put just past a
 // brace would bring in a block that has none of the region's code.
-fn without_control_ends(first: Int, last: Int, lines: [Line]) -> Span {
+fn without_dropped_ends(first: Int, last: Int, lines: [Line]) -> Span {
   proved require 0 <= first
-    and any at in first..=last { at < lines.size and not lines[at].is_control }
+    and any at in first..=last { at < lines.size and lines[at].fate is not :dropped(_) }
   claim every at, line in lines {
-    line.is_control or (result.first <= at <= result.last) == (first <= at <= last)
+    line.fate is :dropped(_) or (result.first <= at <= result.last) == (first <= at <= last)
   }
 
   var span = Span(first, last)
-  while lines[span.first].is_control { span.first += 1 }
-  while lines[span.last].is_control { span.last -= 1 }
+  while lines[span.first].is_dropped() { span.first += 1 }
+  while lines[span.last].is_dropped() { span.last -= 1 }
   span
 }
 

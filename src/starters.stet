@@ -1,9 +1,7 @@
 // Makes the students' copy of a source file, which has no marks or solutions. It uses no ports.
-import ./listing { Line }
-import ./marks
+import ./source_lines { Leftover, Line, ends_with_backslash, indentation }
 import ./sources { Language, Source }
 
-const blanks = ascii_set(" \t")
 const byte_order_mark = "\u{feff}"
 
 pub fn make(language: Language, contents: [u8]) -> Text {
@@ -29,7 +27,7 @@ spec fn are_starter_lines(lines: [Text], source: Source) -> Bool {
       )
     } else if source.in_task[at] {
       line.is_empty()
-    } else if source.lines[at].is_control {
+    } else if source.lines[at].fate is :dropped(_) {
       line.is_empty() or is_indented(line, "\\")
     } else {
       line == source.lines[at].text
@@ -49,10 +47,11 @@ fn starter_lines(source: Source, originals: [Str]) -> List<Text> {
     if source.in_task[at] {
       is_first = at == 0 or not source.in_task[at - 1]
       lines.push(if is_first { prompt(source.lines[at..], source.language) } else { "" })
-    } else if line.is_control and is_continued(line, lines.last() else "") {
-      lines.push(indented_like(originals[at], "\\"))
+    } else if line.fate is :dropped(leftover) {
+      goes_on = needs_backslash(leftover, lines.last() else "")
+      lines.push(if goes_on { indented_like(originals[at], "\\") } else { "" })
     } else {
-      lines.push(if line.is_control { "" } else { line.text })
+      lines.push(line.text)
     }
   }
 
@@ -68,16 +67,21 @@ fn prompt(lines: [Line], language: Language) -> Text {
   })
 }
 
-// An empty line would cut a macro short. Inside a long comment, the line had no need of its own
-// backslash, but it does once that comment is gone.
-fn is_continued(control: Line, above: Str) -> Bool {
-  control.text.has('\\') or (control.text.is_blank() and marks.ends_with_backslash(above))
+// An empty line would cut a macro short. `above` is the starter's line above the dropped one.
+fn needs_backslash(leftover: Leftover, above: Str) -> Bool {
+  match leftover {
+    :backslash => true
+    // Inside a long comment, the line had no need of its own, but it does once that comment is
+    // gone.
+    :nothing => ends_with_backslash(above)
+    :star => false  // Its comment has words, so that stays and carries the macro on.
+  }
 }
 
 fn indented_like(model: Str, text: Str) -> Text {
   claim is_indented(result, text)
 
-  "{model[..model.bytes.skip(0, blanks)]}{text}"
+  "{indentation(model)}{text}"
 }
 
 // Gives each line the ending that it has in `original`, where the last may have none.

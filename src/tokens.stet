@@ -1,6 +1,7 @@
 // Splits source code just far enough to tell comments from strings, and to follow its blocks.
 // Every function here takes text whose lines end with LF.
 import ./mistakes { Mistake }
+import ./source_lines { blanks }
 
 pub type Kind = word | symbol | string | comment
 
@@ -36,7 +37,7 @@ pub fn join_end(code: [u8], at: Int) -> Int? {
   }
 
   if code.get(at) != '\\' { return none }
-  end = code.skip(at + 1, ascii_set(" \t"))
+  end = code.skip(at + 1, blanks)
   if code.get(end) == '\n' { end + 1 } else { none }
 }
 

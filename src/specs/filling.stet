@@ -26,9 +26,9 @@ spec fn shows_its_lines(rows: Listing, excerpt: Excerpt, source: Source, edition
     is_chosen = is_named(excerpt, source, at) or is_context(excerpt, source, at)
     if is_hidden(source, edition, at) {
       not listing.shows(rows, at)
-        and (not is_chosen or listing.holds_back(rows, at) or line.is_control)
+        and (not is_chosen or listing.holds_back(rows, at) or line.fate is :dropped(_))
     } else if is_chosen {
-      listing.shows(rows, at) or line.is_control
+      listing.shows(rows, at) or line.fate is :dropped(_)
     } else {
       not listing.shows(rows, at) or line.text.is_blank()
     }

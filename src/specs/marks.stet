@@ -1,7 +1,7 @@
 // What it means to take the marks out of a file. Only claims use this.
 part of marks
 
-// The lines are the file's, less its marks and control comments, and the blanks beside those.
+// The lines are the file's, less its marks, its comments of only marks and the blanks beside those.
 pub spec fn loses_just_its_marks(lines: [Line], originals: [Str], all_tokens: [Token]) -> Bool {
   any cuts: List<Cut> {
     are_cut(lines, originals, cuts) and are_cuts_of(cuts, all_tokens)
@@ -50,7 +50,12 @@ spec fn holds_only_marks(comment: [u8]) -> Bool {
 spec fn are_cut(lines: [Line], originals: [Str], cuts: [Cut]) -> Bool {
   lines.size == originals.size and every at, line in lines {
     is_cut_line(line, originals[at], line_start(originals, at), cuts)
+      and is_rightly_blanked(line, originals[at])
   }
+}
+
+spec fn is_rightly_blanked(line: Line, original: Str) -> Bool {
+  line.fate != :blanked or (line.text.is_blank() and not original.is_blank())
 }
 
 pub spec fn line_start(originals: [Str], at: Int) -> Int {
@@ -66,9 +71,15 @@ spec fn is_cut_line(line: Line, original: [u8], start: Int, cuts: [Cut]) -> Bool
     left == uncut(original, start, cuts, original.size)
       and keeps_stretches(line.text, original, start, cuts, original.size)
       and (left == "" or keeps_indentation(line.text, original))
-      and (not line.is_control or left == "" or left == "\\" or left == "*")
+      and if line.fate is :dropped(leftover) {
+        left == match leftover {
+          :nothing => ""
+          :backslash => "\\"
+          :star => "*"
+        }
+      }
   } else {
-    line.text.bytes == original and not line.is_control
+    line.text.bytes == original and line.fate == :kept
   }
 }
 

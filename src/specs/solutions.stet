@@ -20,10 +20,7 @@ spec fn is_secret(found: [Mark], line: Int) -> Bool {
 }
 
 // Leaving aside lines of only marks, the tasks have every secret line and no other.
-pub spec fn are_tasks_of(in_task: [Bool], found: [Mark], lines: [Line], originals: [Str]) -> Bool {
-  in_task.size == lines.size == originals.size and every at, line in lines {
-    line.is_control
-      or (line.text.is_blank() and not originals[at].is_blank())
-      or in_task[at] == is_secret(found, at)
-  }
+pub spec fn are_tasks_of(in_task: [Bool], found: [Mark], lines: [Line]) -> Bool {
+  in_task.size == lines.size
+    and every at, line in lines { line.fate != :kept or in_task[at] == is_secret(found, at) }
 }

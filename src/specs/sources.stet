@@ -27,7 +27,7 @@ pub spec fn is_in_region(regions: Map<Text, List<Span>>, name: Text, line: Int) 
 spec fn has_spans_of(regions: Map<Text, List<Span>>, found: [Mark], lines: [Line]) -> Bool {
   every name: Text {
     every at, line in lines {
-      line.is_control or is_in_region(regions, name, at) == is_marked(found, name, at)
+      line.fate is :dropped(_) or is_in_region(regions, name, at) == is_marked(found, name, at)
     }
   }
 }
@@ -36,7 +36,7 @@ spec fn are_regions_of(regions: Map<Text, List<Span>>, found: [Mark], lines: [Li
   has_spans_of(regions, found, lines) and every name: Text { open_since(found, name) is none }
 }
 
-spec fn is_bare(line: Line) -> Bool { line.is_control or line.text.is_blank() }
+spec fn is_bare(line: Line) -> Bool { line.fate is :dropped(_) or line.text.is_blank() }
 
 // The callout is on the first line, from its mark on, that has something on it.
 spec fn is_callout_of(callout: Callout, mark: Mark, lines: [Line]) -> Bool {
@@ -58,7 +58,7 @@ spec fn are_callouts_of(callouts: [Callout], found: [Mark], lines: [Line]) -> Bo
 
 pub spec fn are_on_code(callouts: [Callout], lines: [Line]) -> Bool {
   every callout in callouts {
-    0 <= callout.line < lines.size and not lines[callout.line].is_control
+    0 <= callout.line < lines.size and lines[callout.line].fate is not :dropped(_)
   }
 }
 
