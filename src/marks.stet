@@ -1,4 +1,5 @@
-// Takes the marks out of a source file's comments, and says where each one was.
+// Takes the marks out of a source file's comments, and says where each one was. removals.stet
+// refuses a file whose code that would change.
 part specs/marks, proofs/marks
 
 import ./directives { Directive, is_whole_directive }
@@ -52,7 +53,6 @@ pub fn strip(originals: [Str], all_tokens: [Token]) -> Stripped {
   }
 
   var marks = List<Mark>(), cuts = List<Cut>()
-  var shortened = List<Token>()  // These // comments lose marks, and keep their words.
   for at, token in all_tokens {
     invariant every cut in cuts {
       any comment in all_tokens[..at] { is_cut_of(cut, comment) }
@@ -68,27 +68,10 @@ pub fn strip(originals: [Str], all_tokens: [Token]) -> Stripped {
     found = directives.find(token.text)
     proof lines_in_token(originals, all_tokens, at)
     marks.append(read_marks(token, found))
-    own_cuts = cuts_in(token, found)
-    if token.text.starts_with("//") and own_cuts.any(cut => not cut.is_whole_comment) {
-      shortened.push(token)
-    }
-
-    cuts.append(own_cuts)
+    cuts.append(cuts_in(token, found))
   }
 
-  lines = cut_lines(originals, cuts)
-  for comment in shortened { check_comment_end(comment, originals, lines) }
-  Stripped { lines, marks, cuts }
-}
-
-// In C, a backslash that ends a // comment makes the next line part of it.
-fn check_comment_end(comment: Token, originals: [Str], lines: [Line]) {
-  shown = lines[comment.first_line..comment.last_line + 1].last_where(line => not line.is_dropped())
-    else panic("the line with the // is shown")
-  if ends_with_backslash(shown.text) and not ends_with_backslash(originals[comment.last_line]) {
-    harm = "without its marks, this comment would end with a backslash and swallow the next line"
-    fail Mistake(comment.last_line, "{harm}: put the mark on a line of its own")
-  }
+  Stripped { lines: cut_lines(originals, cuts), marks, cuts }
 }
 
 fn read_marks(comment: Token, found: [Directive]) -> List<Mark> {

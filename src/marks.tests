@@ -1,6 +1,13 @@
 import ./c_tokens
+import ./removals
 
-fn stripped(code: Str) -> Stripped { strip(code.lines(), c_tokens.scan(code)) }
+// Unlike sources.parse, this doesn't need the marks to be paired.
+fn stripped(code: Str) -> Stripped {
+  all_tokens = c_tokens.scan(code)
+  result = strip(code.lines(), all_tokens)
+  removals.check_comment_ends(all_tokens, code.lines(), result.lines)
+  result
+}
 
 // A dropped line is written as ~.
 fn shown(code: Str) -> Text {

@@ -7,11 +7,11 @@ import ./c_tokens
 import ./defines { Define }
 import ./hash_lines
 import ./long_tokens
-import ./macros
 import ./marks { Mark }
 import ./mistakes { Mistake }
 import ./python_blocks
 import ./python_tokens
+import ./removals
 import ./selection { covers }
 import ./solutions
 import ./source_lines { Line }
@@ -75,6 +75,9 @@ pub fn parse(language: Language, contents: [u8]) -> Source {
   all_tokens = scan(language, code)
   all_hash_lines = hash_lines.find(all_tokens)
   stripped = marks.strip(originals, all_tokens)
+
+  // Only a file's first mistake is reported, so the order of these steps decides which that is.
+  removals.check_comment_ends(all_tokens, originals, stripped.lines)
   regions = pair_regions(stripped.marks, stripped.lines)
   callouts = place_callouts(stripped.marks, stripped.lines)
   outline = match language {
@@ -83,7 +86,7 @@ pub fn parse(language: Language, contents: [u8]) -> Source {
   }
 
   in_task = solutions.find_tasks(stripped, all_tokens, all_hash_lines)
-  for hash_line in all_hash_lines { macros.check(hash_line, stripped.lines) }
+  removals.check_hash_lines(all_hash_lines, stripped.lines)
   Source {
     language,
     lines: stripped.lines,

@@ -40,6 +40,13 @@ test "a starter is refused if two of a macro's lines would run together" {
     and mistake == Mistake(2, run_together)
 }
 
+test "a swallowed line is reported before a file's other mistakes, and a cut # line after them" {
+  expect problems("@@excerpt(a.c)", "// @@end(r)\n// why \\ @@callout(a)\nf();\n")[0]
+    .starts_with("a.c:2: without its marks")
+  expect problems("@@excerpt(a.c)", "#define A 1 /* @@callout(a)\n */ + 2\n}\n")
+    == ["a.c:3: this } closes nothing"]
+}
+
 // Each M becomes a mark.
 table Piece    | written: Str {
   word         | "x"

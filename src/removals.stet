@@ -1,8 +1,9 @@
-// Refuses a source in which removing a comment of only marks would change a # line.
+// Refuses a C or C++ source whose code would mean something else once its marks are removed. In
+// each function, `lines` are the file's without their marks.
 import ./hash_lines { HashLine }
 import ./marks
 import ./mistakes { Mistake }
-import ./source_lines { Line }
+import ./source_lines { Line, ends_with_backslash }
 import ./tokens { Token }
 
 // Each is one operator, or begins a comment, only if its two symbols touch.
@@ -10,8 +11,32 @@ const pairs: List<Text> =
   "++ -- -> << >> <= >= == != && || += -= *= /= %= &= |= ^= ## :: .. // /*".words()
     .map(pair => copy pair)
 
-// `lines` are the file's, without their marks.
-pub fn check(hash_line: HashLine, lines: [Line]) {
+// A backslash that ends a // comment makes the next line part of it.
+pub fn check_comment_ends(all_tokens: [Token], originals: [Str], lines: [Line]) {
+  for token in all_tokens {
+    if token.kind == :comment and gains_backslash(token, originals, lines) {
+      harm = "without its marks, this comment would end with a backslash and swallow the next line"
+      fail Mistake(token.last_line, "{harm}: put the mark on a line of its own")
+    }
+  }
+}
+
+// A comment that goes altogether may leave a stray backslash that was before it. That's allowed.
+fn gains_backslash(comment: Token, originals: [Str], lines: [Line]) -> Bool {
+  if not comment.text.starts_with("//") { return false }
+  shown = lines[comment.first_line..comment.last_line + 1].last_where(line => not line.is_dropped())
+    else return false
+  ends_with_backslash(shown.text)
+    and not ends_with_backslash(originals[comment.last_line])
+    and not marks.is_removed(comment)
+}
+
+// A comment that goes altogether can cut a # line short, or run two of its tokens together.
+pub fn check_hash_lines(all_hash_lines: [HashLine], lines: [Line]) {
+  for hash_line in all_hash_lines { check_hash_line(hash_line, lines) }
+}
+
+fn check_hash_line(hash_line: HashLine, lines: [Line]) {
   // These are its latest token of code, and the comments since then that are removed.
   var latest = hash_line.tokens[0], removed = List<Token>()
   for token in hash_line.tokens[1..] {
