@@ -37,21 +37,27 @@ pub data Handout { parts: List<Part>, newline: Text, mistakes: List<Mistake> }
 pub fn parse(contents: [u8]) -> Handout {
   text = sources.decode(contents).trim_prefix("\u{feff}")
   newline = if text.cut('\n').0.ends_with("\r") { "\r\n" } else { "\n" }
-  var enclosures = List<Enclosure>()
-  prose = markdown.prose_only(text, edit enclosures) catch never_closed {
-    // A secret in an earlier fence may show which one was really left open.
-    mistakes = enclosed_secrets(text, enclosures) + [never_closed]
-    return Handout { parts: [], newline, mistakes }
+  reading = markdown.read(text)
+  (parts, faults) = match reading.prose {
+    :found(prose) => read_parts(text, prose)
+    :unclosed(mistake) => ([], [mistake])
   }
 
-  var found_mistakes = enclosed_secrets(text, enclosures)
-  var parts = List<Part>(), copied = 0, counted = 0, line = 0
+  // A secret in an earlier fence is listed even with an unclosed one, since it may show which was
+  // really left open.
+  mistakes = enclosed_secrets(text, reading.enclosures) + faults + check_answers(parts)
+  Handout { parts, newline, mistakes: mistakes.sorted_by(mistake => mistake.line) }
+}
+
+// Directives are only looked for in `prose`, which is the text with its code and comments hidden.
+fn read_parts(text: Str, prose: Str) -> (List<Part>, List<Mistake>) {
+  var parts = List<Part>(), mistakes = List<Mistake>(), copied = 0, counted = 0, line = 0
   found = directives.find(prose)
   for at, directive in found {
     line += text[counted..directive.from].count("\n")
     counted = directive.from
     part = read_part(directive, found[at + 1..], text, prose, line) catch mistake {
-      found_mistakes.push(mistake)
+      mistakes.push(mistake)
       continue
     }
 
@@ -67,8 +73,7 @@ pub fn parse(contents: [u8]) -> Handout {
   }
 
   parts.push(:prose(text[copied..]))
-  found_mistakes.append(check_answers(parts))
-  Handout { parts, newline, mistakes: found_mistakes.sorted_by(mistake => mistake.line) }
+  (parts, mistakes)
 }
 
 // Other directives and marks are left alone in a fence or a comment, but that would give students

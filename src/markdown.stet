@@ -13,10 +13,20 @@ pub data Enclosure { from: Int, to: Int }
 // What touches the place where some code is to be written.
 pub data Neighbors { follows_backtick: Bool, precedes_backtick: Bool }
 
-// Returns a text of the same size and lines, in which code has become backticks and <!-- comments
-// --> have become spaces. Each fence and comment is added to `enclosures` as it closes. What's
-// never closed is refused, since it would hide the rest.
-pub fn prose_only(text: Str, edit enclosures: List<Enclosure>) -> Text {
+// The prose has the handout's size and lines, but code has become backticks and <!-- comments -->
+// have become spaces. There's none if a fence or a comment is never closed, and so hides the rest.
+pub type Prose = found(Text) | unclosed(Mistake)
+
+// `enclosures` has the fences and comments that close, as far as the first that doesn't.
+pub data Reading { prose: Prose, enclosures: List<Enclosure> }
+
+pub fn read(text: Str) -> Reading {
+  var enclosures = List<Enclosure>()
+  prose = Prose.found(hide_all(text, edit enclosures)) catch mistake { Prose.unclosed(mistake) }
+  Reading { prose, enclosures }
+}
+
+fn hide_all(text: Str, edit enclosures: List<Enclosure>) -> Text {
   var prose = copy text.bytes, at = 0, span_limit = -1, comment_limit = -1
   while at < text.size {
     if at > span_limit { span_limit = paragraph_end(text, at, may_hang: false) }

@@ -1,6 +1,8 @@
 fn prose_of(text: Str) -> Text {
-  var enclosures = List<Enclosure>()
-  prose_only(text, edit enclosures)
+  match read(text).prose {
+    :found(prose) => prose
+    :unclosed(mistake) => fail mistake
+  }
 }
 
 // In these cases, Y is in the prose, and N is in code or a comment.
@@ -50,6 +52,11 @@ test "what's never closed is refused" {
   }
 
   expect prose_of("a\n\n<!-- b") fails Mistake { line: 2, message: "this comment is never closed" }
+}
+
+test "the fences and comments above one that's never closed are still listed" {
+  expect read("<!-- a -->\n```\n```\n<!-- b\n```\n```").enclosures
+    == [Enclosure { from: 0, to: 10 }, Enclosure { from: 11, to: 18 }]
 }
 
 // Each is a block's first line, and what its other lines begin with.
