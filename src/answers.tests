@@ -29,7 +29,7 @@ table Stray     | text: Str {
 }
 
 // The word that opens a secret, and what its author is told to do if it's in a fence or a comment.
-table Secret | advice: Str {
+table Opener | advice: Str {
   answer     | "put the answer's two lines outside"
   solution   | "use an excerpt or an answer instead of"
 }
@@ -43,7 +43,7 @@ table Style | before: Str | after: Str {
   as_code   | "x(); // "  | ""
 }
 
-fn question(number: Int, style: Style, secret: Secret = :answer) -> List<Text> {
+fn question(number: Int, style: Style, secret: Opener = :answer) -> List<Text> {
   [
     "Question {number}?",
     "{style.before}@@{secret.name}(q){style.after}",
@@ -68,7 +68,7 @@ test "whatever is opened or closed around it, no secret gets out and no question
   has_crlf: Bool,
 ) {
   var lines =
-    question(1, styles.0 else :plain, each(Secret.all)) + question(2, styles.1 else :plain)
+    question(1, styles.0 else :plain, each(Opener.all)) + question(2, styles.1 else :plain)
   if earlier is some((at, stray)) { lines = with_stray(lines, Int(at) % (lines.size + 1), stray) }
 
   // Two backticks could make these lines a code span in prose, which the next test is about.
@@ -115,7 +115,7 @@ table Enclosed | text: Str                       | is_mistake: Bool {
 }
 
 // The enclosed line goes between `before` and `after`.
-table Enclosure | before: Str           | after: Str {
+table Wrapper   | before: Str           | after: Str {
   backticks     | "```c\n"              | "\n```"
   tildes        | "~~~\n\n"             | "\n\n~~~"
   nested        | "````\n```\n"         | "\n```\n````"
@@ -128,20 +128,20 @@ table Enclosure | before: Str           | after: Str {
   between_spans | "`@@answer(q)` <!-- " | " --> `@@answer(q)` \\@@answer(q)"
 }
 
-data Block { enclosure: Enclosure, line: Enclosed, secret: Secret, is_in_answer: Bool }
+data Block { wrapper: Wrapper, line: Enclosed, secret: Opener, is_in_answer: Bool }
 
 // Compares the run with a model that knows where each block was put, and never reads the handout.
 fn check(blocks: [Block], container: Container, newline: Str) {
   var written = List<Text>(), students = List<Text>(), instructors = List<Text>()
   var expected = List<Text>()
   for block in blocks {
-    text = "{block.enclosure.before}{block.line.text}{block.enclosure.after}"
+    text = "{block.wrapper.before}{block.line.text}{block.wrapper.after}"
     lines = text.lines().map(line => line.replace("answer", block.secret.name))
     if block.is_in_answer { written.push("@@answer(a)") } else { students.extend(lines) }
     if block.line.is_mistake {
       opens_on = written.size + 2  // The container has a line of its own.
       expected.push(
-        "lab.md:{opens_on + block.enclosure.before.count("\n")}: this @@{block.secret.name} would"
+        "lab.md:{opens_on + block.wrapper.before.count("\n")}: this @@{block.secret.name} would"
           + " be ignored: {block.secret.advice} the fence or comment that opens on line {opens_on}"
       )
     }
@@ -164,9 +164,9 @@ fn check(blocks: [Block], container: Container, newline: Str) {
 
 test "a fence or a comment is refused just if it opens a secret, at that line" {
   block = Block {
-    enclosure: each(Enclosure.all),
+    wrapper: each(Wrapper.all),
     line: each(Enclosed.all),
-    secret: each(Secret.all),
+    secret: each(Opener.all),
     is_in_answer: each(false, true),
   }
 

@@ -2,14 +2,17 @@
 // ports.
 part specs/filling
 
+import ./answers
 import ./blocks { Span }
 import ./callouts { Mention, Numbering, Point }
-import ./handouts { Excerpt, Handout, Part, Quote }
+import ./handout_parts { Excerpt, Part, Quote }
+import ./handouts { Handout }
 import ./listing { Listing }
 import ./markdown
 import ./mistakes { Mistake }
 import ./selection { covers }
 import ./sources { Language, Source }
+import ./tables
 
 // Each problem is a line for the user, which names a file and a line in it.
 pub data Rejected { problems: List<Text> }
@@ -290,7 +293,7 @@ fn render(
 ) -> Text {
   claim is_rendered(result, handout, loaded, blocks, numbering.shown)
 
-  in_tables = handout.quotes_in_tables()
+  in_tables = tables.quotes_in(handout.parts)
   var pieces = List<Text>(), shown = 0
   for at, part in handout.parts {
     invariant shown == excerpts_in(handout.parts[..at]).size and pieces.size == at

@@ -1,6 +1,7 @@
-// Finds the tables of a finished handout, by following its blocks as GitHub's Markdown does. The
-// only HTML that it knows is a comment. The top of markdown_lines.stet says why it's stricter than
-// markdown.stet.
+// Finds the values that are in an edition's tables, by following its blocks as GitHub's Markdown
+// does. The only HTML that it knows is a comment. The top of markdown_lines.stet says why it's
+// stricter than markdown.stet.
+import ./handout_parts { Part }
 import ./markdown_lines {
   Fence, code_indent, is_heading, is_rule, is_ruled_cell, is_underline, list_marker, opening_fence,
   without_tabs,
@@ -12,8 +13,31 @@ type Container = quotation | item(indent: Int)
 // The block that the next line may go on with. Any paragraph's last line may be a table's header.
 type Leaf = nothing | paragraph(last_line: Str) | rows | fence(Fence) | comment
 
+// Returns the index of each value's part that's in a table. An answer can begin or end a table, so
+// ask this of the edition that's being made.
+pub fn quotes_in(parts: [Part]) -> Set<Int> {
+  if not parts.any(part => part is :quote(_)) { return Set() }
+
+  // Each directive is replaced by something that makes the same blocks as what it becomes.
+  pieces = parts.map(part => match part {
+    :prose(text) => copy text
+    :boundary(_) => ""
+    :excerpt(excerpt) => "```\n{excerpt.margin}```"
+    :mention(_) | :quote(_) => "x"
+  })
+
+  table_lines = lines_in(pieces.join(""))
+  var found = Set<Int>(), line = 0
+  for at, piece in pieces {
+    if parts[at] is :quote(_) and table_lines.has(line) { found.add(at) }
+    line += piece.count("\n")
+  }
+
+  found
+}
+
 // Returns the index of each line that's in a table.
-pub fn lines_in(text: Str) -> Set<Int> {
+fn lines_in(text: Str) -> Set<Int> {
   lines = text.lines().map(line => without_tabs(line))
   var found = Set<Int>(), open = List<Container>(), leaf: Leaf = :nothing
   for at, line in lines {

@@ -95,7 +95,7 @@ spec fn excerpts_in(parts: [Part]) -> [Excerpt] {
 spec fn are_editions(filled: Filled, handout: Handout, loaded: Map<Text, Source>) -> Bool {
   any first: Numbering {
     any lesson: Handout {
-      lesson.parts == handouts.outside_answers(handout.parts)
+      lesson.parts == answers.outside_answers(handout.parts)
         and lesson.newline == handout.newline
         and is_edition(filled.students, lesson, loaded, :students, [], first.shown)
     }
@@ -244,7 +244,7 @@ spec fn is_rendered(
   blocks: [List<Text>],
   shown: [Point],
 ) -> Bool {
-  in_tables = handout.quotes_in_tables()
+  in_tables = tables.quotes_in(handout.parts)
   any pieces: List<Text> {
     text == pieces.join("") and pieces.size == handout.parts.size and every at, piece in pieces {
       is_piece(piece, handout, loaded, at, blocks, shown, in_tables.has(at))
