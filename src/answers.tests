@@ -1,7 +1,135 @@
-// Writes handouts whose author's meaning is known, with secrets in and around fences and comments.
 import ./filling { Filled, Rejected }
-import ./labs { editions }
+import ./labs { editions, filled, problems }
 
+test "an answer's two lines go whole, wherever they are" {
+  margin = each("", "  ", "> ", "\t")
+  newline = each("\n", "\r\n", " \n")
+  (open, end) = ("{margin}@@answer(a){newline}", "{margin}@@end(a)")
+  expect editions("{open}One\n{end}{newline}Two\n{open}{end}{newline}{open}Three\n{end}", "")
+    == Filled { students: "Two\n", instructors: "One\nTwo\nThree\n" }
+}
+
+test "answers have to be well formed and paired, and a mistake in one refuses both editions" {
+  expect problems("""
+    @@end(a)
+    @@answer(a)
+    @@answer(b)
+    @@end(b)
+    @@end(c)
+    @@excerpt(gone.c)
+    @@end(a)
+    @@answer(d)
+    So @@end(d)
+    @@answer(e) 42
+    @@answer
+    """)
+    == [
+      "lab.md:1: @@end(a) has no @@answer before it",
+      "lab.md:3: this answer is inside answer a, which is open since line 2",
+      "lab.md:5: @@end(c) has no @@answer before it",
+      "lab.md:8: @@answer(d) has no @@end",
+      "lab.md:9: @@end needs a line of its own",
+      "lab.md:10: @@answer needs a line of its own",
+      "lab.md:11: expected @@answer(NAME)",
+      "lab.md:6: can't read gone.c: it's missing",
+    ]
+}
+
+test "an @@end is left alone in code and comments, and an @@answer in backticks or escaped" {
+  handout = "```\n\\@@answer(a)\n```\n<!--\n@@end(a)\n-->\n`@@answer(a)`\n\\@@end(a)\n"
+  expect filled(handout) == handout
+}
+
+test "a mistyped comment can't pass an answer on to the students" {
+  margin = each("", "        ")
+  answer = "{margin}@@answer(a)\n{margin}42\n{margin}@@end(a)\n"
+  expect problems("Wire it. <!-- check ->\n{answer}PB5 --> LED\n")
+    == ["lab.md:1: this comment is never closed"]
+}
+
+test "a comment may be wrapped in the paragraph under an answer's line" {
+  comment = "So <!-- was\n@@ref(none) --> it is.\n"
+  expect editions("@@answer(a)\n{comment}@@end(a)\n{comment}", "")
+    == Filled { students: comment, instructors: comment + comment }
+}
+
+// Both lines count from 1.
+fn enclosed_answer(line: Int, opens_on: Int) -> Text {
+  "lab.md:{line}: this @@answer would be ignored: put the answer's two lines outside the fence or"
+    + " comment that opens on line {opens_on}"
+}
+
+test "an answer in fenced code is refused" {
+  expect problems("Finish this:\n\n```c\n@@answer(top)\nOCR0A = 249;\n@@end(top)\n```\n")
+    == [enclosed_answer(4, opens_on: 3)]
+}
+
+test "so is one that's commented out with its question" {
+  expect problems(
+    "# Lab\n\n<!-- What is the top?\n\n@@answer(top)\nIt is 249.\n@@end(top) -->\n\nDone.\n"
+  ) == [enclosed_answer(5, opens_on: 3)]
+}
+
+test "so is one that's marked as a source would be" {
+  expect problems("What is the top?\n\n<!-- @@answer(top) -->\nIt is 249.\n<!-- @@end(top) -->\n")
+    == [enclosed_answer(3, opens_on: 3)]
+}
+
+test "so is one under a forgotten fence that a later block closes" {
+  question = "What is the top?\n\n@@answer(top)\nIt is 249.\n@@end(top)\n"
+  expect problems("```\nmake flash\n\n{question}\n```sh\nmake clean\n```\n")
+    == [enclosed_answer(6, opens_on: 1)]
+}
+
+test "a fence that's forgotten in one answer doesn't drop the next question" {
+  first = "What is the top?\n@@answer(q)\n```c\nOCR0A = 249;\n@@end(q)\n"
+  second = "What is the mode?\n@@answer(q)\n```c\nTCCR0A = 2;\n```\n@@end(q)\n"
+  expect problems("{first}\n{second}") == [enclosed_answer(8, opens_on: 3)]
+}
+
+test "an answer under a forgotten fence is listed with the one that's then never closed" {
+  expect problems("```\nmake\n\n@@answer(q)\n249\n@@end(q)\n\n```\nmake clean\n```\n")
+    == [enclosed_answer(4, opens_on: 1), "lab.md:10: this code block is never closed"]
+}
+
+test "an answer in a fence or a comment is listed with the other mistakes" {
+  expect problems("@@ref\n<!-- @@answer(q) -->\n249\n@@end(q)\n@@excerpt(gone.c)\n") == [
+    "lab.md:1: expected @@ref(NAME) or @@ref(FILE, NAME)",
+    enclosed_answer(2, opens_on: 2),
+    "lab.md:4: @@end(q) has no @@answer before it",
+    "lab.md:5: can't read gone.c: it's missing",
+  ]
+}
+
+test "a handout may show an answer's syntax, and an answer may hold fences and comments" {
+  syntax =
+    "Write `@@answer(q)` above it.\n\n```\n\\@@answer(q)\nx(); // @@end(r)\n@@end(q)\n```\n\n"
+      + "<!-- \\@@answer(q) @@ref(old) -->\n\nWhat is the top?\n"
+  answer = "```c\nOCR0A = 249;\n```\n<!-- 250 counts -->\n"
+  expect editions("{syntax}@@answer(top)\n{answer}@@end(top)\nDone.\n", "")
+    == Filled { students: "{syntax}Done.\n", instructors: "{syntax}{answer}Done.\n" }
+}
+
+// Both lines count from 1.
+fn enclosed_solution(line: Int, opens_on: Int) -> Text {
+  "lab.md:{line}: this @@solution would be ignored: use an excerpt or an answer instead of the"
+    + " fence or comment that opens on line {opens_on}"
+}
+
+test "a solution that's pasted into a fence is refused" {
+  code = "void setup(void) \{\n  // @@solution(s)\n  OCR0A = 249;\n  // @@end(s)\n}\n"
+  expect problems("Start from this:\n\n```c\n{code}```\n") == [enclosed_solution(5, opens_on: 3)]
+}
+
+test "a handout may show a solution's syntax, and other marks in a fence" {
+  handout = "Write `// @@solution(s)` above it.\n\n"
+    + "```c\n// \\@@solution(s)\n// @@begin(r)\nblink();\n// @@end(r)\n```\n\n"
+    + "<!-- \\@@solution(s) -->\n"
+  expect filled(handout) == handout
+}
+
+// The rest of this file writes handouts whose author's meaning is known, with secrets in and around
+// fences and comments.
 table Container | first: Str | other: Str {
   top           | ""         | ""
   quotation     | "> "       | "> "

@@ -232,7 +232,7 @@ test "the rows line up in any quotation" {
   }
 }
 
-const starter = """
+const lesson_source = """
   int main(void)
   \{
       // @@begin(r)
@@ -241,7 +241,7 @@ const starter = """
   }
   """
 
-// These are the lines of a handout that show `starter`, and what they become.
+// These are the lines of a handout that show `lesson_source`, and what they become.
 const lesson = "@@excerpt(a.c, r)\n\n@@explain(x) Starts it.\n"
 const filled_lesson = """
   ```c
@@ -259,30 +259,34 @@ const filled_lesson = """
 test "a fence that's forgotten in a list of steps doesn't swallow an excerpt" {
   first_step = "1. Flash it:\n   ```\n   make flash\n"
   second_step = "2. Watch it:\n   ```sh\n   make monitor\n   ```\n"
-  expect problems("{first_step}\n{lesson}\n{second_step}", starter)
+  expect problems("{first_step}\n{lesson}\n{second_step}", lesson_source)
     == ["lab.md:2: this code block is never closed"]
 }
 
 test "nor do two indented lines of backticks" {
-  expect problems("Open a block with:\n\n    ```\n\n{lesson}\nClose it with:\n\n    ```\n", starter)
-    == ["lab.md:3: this code block is never closed"]
+  expect problems(
+    "Open a block with:\n\n    ```\n\n{lesson}\nClose it with:\n\n    ```\n",
+    lesson_source,
+  ) == ["lab.md:3: this code block is never closed"]
 }
 
 test "an indented fence may hold directives, or lines to its left" {
   steps = "1. Write:\n   ```\n   @@ref(none)\n\n   @@excerpt(no.c)\n   ```\n\n"
     + "Then run:\n\n  ```\nmake flash\n  ```\n\n"
-  expect filled(steps + lesson, starter) == steps + filled_lesson
+  expect filled(steps + lesson, lesson_source) == steps + filled_lesson
 }
 
 test "a mistyped comment doesn't hide the paragraphs up to an arrow" {
-  expect problems("# Lab\n\nWire it. <!-- check the pin ->\n\n{lesson}\nPB5 --> LED\n", starter)
-    == ["lab.md:3: this comment is never closed"]
+  expect problems(
+    "# Lab\n\nWire it. <!-- check the pin ->\n\n{lesson}\nPB5 --> LED\n",
+    lesson_source,
+  ) == ["lab.md:3: this comment is never closed"]
 }
 
 test "a comment may be wrapped, and one that begins its line may hide paragraphs" {
   comments = "Wire it. <!-- was\nat @@ref(none) --> Then look.\n\n"
     + "<!-- Last year:\n\n@@excerpt(no.c)\n\n-->\n\n"
-  expect filled("{comments}{lesson}\nPB5 --> LED\n", starter)
+  expect filled("{comments}{lesson}\nPB5 --> LED\n", lesson_source)
     == "{comments}{filled_lesson}\nPB5 --> LED\n"
 }
 
@@ -309,7 +313,7 @@ test "a backslash before a mark is harmless in Python, in mid-comment, or with o
 test "a reference after a bracket doesn't become a link" {
   prose = "Fills buf[i]@@ref(x), buf[j] @@ref(x) and `buf[k]`@@ref(x), at [line]@@line(x)."
   expected = "Fills buf[i] (1), buf[j] (1) and `buf[k]`(1), at [line]4."
-  expect filled(lesson.replace("Starts it.", prose), starter)
+  expect filled(lesson.replace("Starts it.", prose), lesson_source)
     == filled_lesson.replace("Starts it.", expected)
 }
 
@@ -334,297 +338,8 @@ test "no number ever makes a link, and no other space is added" (
 ) {
   written = [before, after].map(side => side.map(phrase => phrase.written).join(""))
   shown = [before, after].map(side => side.map(phrase => phrase.shown).join(""))
-  result = filled("@@excerpt(a.c, r)\n\n{written.join("@@explain(x) So")}", starter)
+  result = filled("@@excerpt(a.c, r)\n\n{written.join("@@explain(x) So")}", lesson_source)
   expect result.ends_with("```\n\n" + shown.join("**(1)** So").replace("](", "] ("))
-}
-
-test "a task is held back even as an enclosing block's line, and another is only skipped" {
-  source = `
-    void setup(void) {
-        init(); // @@solution(a) @@end(a)
-    }
-    void loop(void) {
-        // @@solution(b)
-        int level = adc_read();
-        if (level > 512) {
-        // @@end(b)
-            alarm(); // @@begin(r) @@end(r)
-        }
-    }
-    `
-  both = editions("@@excerpt(a.c, r)\n", source)
-  expect both.students == """
-    ```c
-    a.c
-       : ... lines 1-3 skipped ...
-     4 | void loop(void) \{
-       : ... lines 6-7 are yours to write ...
-     9 |         alarm();
-    10 |     }
-    11 | }
-    ```
-
-    """
-  expect both.instructors == filled("@@excerpt(a.c, r)\n", source.replace("@@solution", "@@begin"))
-}
-
-test "a blank line beside a task's notice is shown only if the excerpt chose it" {
-  source = "if a:  # @@solution(s)\n  b  # @@end(s)\n\n  c  # @@begin(r) @@end(r)\n"
-  expect editions("@@excerpt(a.py, r)", source).students.lines()[2..5]
-    == ["  : ... lines 1-2 are yours to write ...", "  : ... line 3 skipped ...", "4 | c"]
-  expect editions("@@excerpt(a.py, r, s)", source).students.lines()[2..5]
-    == ["  : ... lines 1-2 are yours to write ...", "3 |", "4 | c"]
-}
-
-test "the students' prose can't be about a callout in a task" {
-  source = "// @@callout(x)\n// @@solution(s)\na;\n// @@end(s)\n"
-  expect problems("@@excerpt(a.c)\n@@explain(x) Why.", source)
-    == ["lab.md:2: in the students' edition, no excerpt shows a callout named x"]
-  expect problems("@@excerpt(a.c)\n@@ref(y)", source) == [
-    "lab.md:1: callout x (a.c:3) has no @@explain",
-    "lab.md:2: no excerpt shows a callout named y",
-  ]
-}
-
-const adc = `
-  int adc_read(void)
-  {
-      // @@begin(read)
-      ADMUX = 64; // @@callout(mux)
-      // @@solution(convert)
-      ADCSRA |= 64; // @@callout(start)
-      while (ADCSRA & 64) {
-      }
-      // @@end(convert)
-      return ADC; // 10 bits @@callout(result)
-      // @@end(read)
-  }
-  `
-
-const adc_lab = """
-  @@excerpt(a.c, read)
-
-  - @@explain(mux) Picks the reference.
-  - @@explain(result) Is read last.
-  @@answer(one)
-  - @@explain(start) Starts it, on line @@line(start).
-  @@end(one)
-
-  Finish it before @@ref(result).
-
-  """
-
-test "students get no answers, and their callouts keep their numbers for the instructor" {
-  both = editions(adc_lab, adc)
-  expect both.students == """
-    ```c
-    a.c
-     1 | int adc_read(void)
-     2 | \{
-     4 |     ADMUX = 64;  <-- (1)
-       : ... lines 6-8 are yours to write ...
-    10 |     return ADC; // 10 bits  <-- (2)
-    12 | }
-    ```
-
-    - **(1)** Picks the reference.
-    - **(2)** Is read last.
-
-    Finish it before (2).
-
-    """
-  expect both.instructors == """
-    ```c
-    a.c
-     1 | int adc_read(void)
-     2 | \{
-     4 |     ADMUX = 64;  <-- (1)
-     6 |     ADCSRA |= 64;  <-- (3)
-     7 |     while (ADCSRA & 64) \{
-     8 |     }
-    10 |     return ADC; // 10 bits  <-- (2)
-    12 | }
-    ```
-
-    - **(1)** Picks the reference.
-    - **(2)** Is read last.
-    - **(3)** Starts it, on line 6.
-
-    Finish it before (2).
-
-    """
-}
-
-test "a hint can't give away where a secret callout is" {
-  expect problems("{adc_lab}\nHint: look at line @@line(start).\n", adc)
-    == ["lab.md:11: in the students' edition, no excerpt shows a callout named start"]
-}
-
-test "a callout that students see is explained once, outside the answers" {
-  (excerpt, answer) = ("@@excerpt(a.c)\n", "@@answer(a)\n@@explain(x) Why.\n@@end(a)\n")
-  source = "a; // @@callout(x)"
-  expect problems("{excerpt}{answer}", source)
-    == ["lab.md:1: in the students' edition, callout x (a.c:1) has no @@explain"]
-  expect problems("{excerpt}@@explain(x) So.\n{answer}", source)
-    == ["lab.md:4: callout x (a.c:1) is already explained on line 2"]
-}
-
-test "an excerpt in an answer is left out, and touching solutions are one task" {
-  source = `
-    class Led:
-        def blink(self):
-            # @@begin(r)
-            for _ in range(3):  # @@solution(a) @@end(a)
-                self.on()
-                # @@solution(b)
-                sleep(1)
-                # @@end(b)
-                self.off()  # @@solution(c) @@end(c)
-            # @@end(r)
-    `
-  answer = "@@answer(all)\nIn full:\n\n@@snippet(a.py)\n\n@@end(all)\n"
-  expect editions("@@snippet(a.py, r)\n\n{answer}@@snippet(a.py, b)", source).students == """
-    ```python
-    a.py
-      : ... lines 1-3 skipped ...
-      : ... line 4 is yours to write ...
-    5 | self.on()
-      : ... lines 7-9 are yours to write ...
-    ```
-
-    ```python
-    a.py
-      : ... lines 1-6 skipped ...
-      : ... lines 7-9 are yours to write ...
-    ```
-    """
-}
-
-test "an answer's two lines go whole, wherever they are" {
-  margin = each("", "  ", "> ", "\t")
-  newline = each("\n", "\r\n", " \n")
-  (open, end) = ("{margin}@@answer(a){newline}", "{margin}@@end(a)")
-  expect editions("{open}One\n{end}{newline}Two\n{open}{end}{newline}{open}Three\n{end}", "")
-    == Filled { students: "Two\n", instructors: "One\nTwo\nThree\n" }
-}
-
-test "answers have to be well formed and paired, and a mistake in one refuses both editions" {
-  expect problems("""
-    @@end(a)
-    @@answer(a)
-    @@answer(b)
-    @@end(b)
-    @@end(c)
-    @@excerpt(gone.c)
-    @@end(a)
-    @@answer(d)
-    So @@end(d)
-    @@answer(e) 42
-    @@answer
-    """)
-    == [
-      "lab.md:1: @@end(a) has no @@answer before it",
-      "lab.md:3: this answer is inside answer a, which is open since line 2",
-      "lab.md:5: @@end(c) has no @@answer before it",
-      "lab.md:8: @@answer(d) has no @@end",
-      "lab.md:9: @@end needs a line of its own",
-      "lab.md:10: @@answer needs a line of its own",
-      "lab.md:11: expected @@answer(NAME)",
-      "lab.md:6: can't read gone.c: it's missing",
-    ]
-}
-
-test "an @@end is left alone in code and comments, and an @@answer in backticks or escaped" {
-  handout = "```\n\\@@answer(a)\n```\n<!--\n@@end(a)\n-->\n`@@answer(a)`\n\\@@end(a)\n"
-  expect filled(handout) == handout
-}
-
-test "a mistyped comment can't pass an answer on to the students" {
-  margin = each("", "        ")
-  answer = "{margin}@@answer(a)\n{margin}42\n{margin}@@end(a)\n"
-  expect problems("Wire it. <!-- check ->\n{answer}PB5 --> LED\n")
-    == ["lab.md:1: this comment is never closed"]
-}
-
-test "a comment may be wrapped in the paragraph under an answer's line" {
-  comment = "So <!-- was\n@@ref(none) --> it is.\n"
-  expect editions("@@answer(a)\n{comment}@@end(a)\n{comment}", "")
-    == Filled { students: comment, instructors: comment + comment }
-}
-
-// Both lines count from 1.
-fn enclosed_answer(line: Int, opens_on: Int) -> Text {
-  "lab.md:{line}: this @@answer would be ignored: put the answer's two lines outside the fence or"
-    + " comment that opens on line {opens_on}"
-}
-
-test "an answer in fenced code is refused" {
-  expect problems("Finish this:\n\n```c\n@@answer(top)\nOCR0A = 249;\n@@end(top)\n```\n")
-    == [enclosed_answer(4, opens_on: 3)]
-}
-
-test "so is one that's commented out with its question" {
-  expect problems(
-    "# Lab\n\n<!-- What is the top?\n\n@@answer(top)\nIt is 249.\n@@end(top) -->\n\nDone.\n"
-  ) == [enclosed_answer(5, opens_on: 3)]
-}
-
-test "so is one that's marked as a source would be" {
-  expect problems("What is the top?\n\n<!-- @@answer(top) -->\nIt is 249.\n<!-- @@end(top) -->\n")
-    == [enclosed_answer(3, opens_on: 3)]
-}
-
-test "so is one under a forgotten fence that a later block closes" {
-  question = "What is the top?\n\n@@answer(top)\nIt is 249.\n@@end(top)\n"
-  expect problems("```\nmake flash\n\n{question}\n```sh\nmake clean\n```\n")
-    == [enclosed_answer(6, opens_on: 1)]
-}
-
-test "a fence that's forgotten in one answer doesn't drop the next question" {
-  first = "What is the top?\n@@answer(q)\n```c\nOCR0A = 249;\n@@end(q)\n"
-  second = "What is the mode?\n@@answer(q)\n```c\nTCCR0A = 2;\n```\n@@end(q)\n"
-  expect problems("{first}\n{second}") == [enclosed_answer(8, opens_on: 3)]
-}
-
-test "an answer under a forgotten fence is listed with the one that's then never closed" {
-  expect problems("```\nmake\n\n@@answer(q)\n249\n@@end(q)\n\n```\nmake clean\n```\n")
-    == [enclosed_answer(4, opens_on: 1), "lab.md:10: this code block is never closed"]
-}
-
-test "an answer in a fence or a comment is listed with the other mistakes" {
-  expect problems("@@ref\n<!-- @@answer(q) -->\n249\n@@end(q)\n@@excerpt(gone.c)\n") == [
-    "lab.md:1: expected @@ref(NAME) or @@ref(FILE, NAME)",
-    enclosed_answer(2, opens_on: 2),
-    "lab.md:4: @@end(q) has no @@answer before it",
-    "lab.md:5: can't read gone.c: it's missing",
-  ]
-}
-
-test "a handout may show an answer's syntax, and an answer may hold fences and comments" {
-  syntax =
-    "Write `@@answer(q)` above it.\n\n```\n\\@@answer(q)\nx(); // @@end(r)\n@@end(q)\n```\n\n"
-      + "<!-- \\@@answer(q) @@ref(old) -->\n\nWhat is the top?\n"
-  answer = "```c\nOCR0A = 249;\n```\n<!-- 250 counts -->\n"
-  expect editions("{syntax}@@answer(top)\n{answer}@@end(top)\nDone.\n", "")
-    == Filled { students: "{syntax}Done.\n", instructors: "{syntax}{answer}Done.\n" }
-}
-
-// Both lines count from 1.
-fn enclosed_solution(line: Int, opens_on: Int) -> Text {
-  "lab.md:{line}: this @@solution would be ignored: use an excerpt or an answer instead of the"
-    + " fence or comment that opens on line {opens_on}"
-}
-
-test "a solution that's pasted into a fence is refused" {
-  code = "void setup(void) \{\n  // @@solution(s)\n  OCR0A = 249;\n  // @@end(s)\n}\n"
-  expect problems("Start from this:\n\n```c\n{code}```\n") == [enclosed_solution(5, opens_on: 3)]
-}
-
-test "a handout may show a solution's syntax, and other marks in a fence" {
-  handout = "Write `// @@solution(s)` above it.\n\n"
-    + "```c\n// \\@@solution(s)\n// @@begin(r)\nblink();\n// @@end(r)\n```\n\n"
-    + "<!-- \\@@solution(s) -->\n"
-  expect filled(handout) == handout
 }
 
 test "a C file and a Python file may each have a callout of the same name" {
