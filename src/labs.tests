@@ -23,3 +23,27 @@ pub fn problems(handout: Str, source: Str = "", others: [(Str, Str)] = []) -> Li
   _ = editions(handout, source, others) catch e { return e.problems }
   []
 }
+
+// A small lesson for other prose to be put around: its source, its lines, and what they become.
+pub const lesson_source = """
+  int main(void)
+  \{
+      // @@begin(r)
+      go(); // @@callout(x)
+      // @@end(r)
+  }
+  """
+
+pub const lesson = "@@excerpt(a.c, r)\n\n@@explain(x) Starts it.\n"
+pub const filled_lesson = """
+  ```c
+  a.c
+  1 | int main(void)
+  2 | \{
+  4 |     go();  <-- (1)
+  6 | }
+  ```
+
+  **(1)** Starts it.
+
+  """

@@ -1,3 +1,5 @@
+import ./labs { filled, filled_lesson, lesson, lesson_source, problems }
+
 fn prose_of(text: Str) -> Text {
   match read(text).prose {
     :found(prose) => prose
@@ -218,4 +220,57 @@ test "one in a heading, a table's row or a comment's line has to close on that l
   before = each("# Y", "| Y |", "<!-- N -->")
   expect is_read_rightly("{before} <!-- N --> Y\nY")
   expect prose_of("{before} <!-- N\n{each("", "      ")}N -->") fails Mistake { line: 0, .. }
+}
+
+// The rest of this file fills whole handouts.
+test "code that's wrapped onto another line doesn't hide the directive after it" {
+  code = each("`DDRB\n|= 1`", "`\n#define A`", "`f(a,\n2) + 1`")
+  expect filled(
+    "@@excerpt(a.c)\n@@explain(x) Put {code} on line @@line(x) of `f`.",
+    "a; // @@callout(x)",
+  ).ends_with("Put {code} on line 1 of `f`.")
+}
+
+test "nor does a backtick in the block above" {
+  above = each("# The ` key\n", "The ` key\n---\n", "The ` key\n> ")
+  expect problems("{above}See @@ref(x) in `f`.").size == 1
+}
+
+test "nor do two fences that aren't a pair" {
+  block = each("- 1. ```\n     a\n\n     ```", "> ```\n> a")
+  expect problems("{block}\n\n@@excerpt(gone.c)\n\n{block}").size == 1
+}
+
+test "a fence that's forgotten in a list of steps doesn't swallow an excerpt" {
+  first_step = "1. Flash it:\n   ```\n   make flash\n"
+  second_step = "2. Watch it:\n   ```sh\n   make monitor\n   ```\n"
+  expect problems("{first_step}\n{lesson}\n{second_step}", lesson_source)
+    == ["lab.md:2: this code block is never closed"]
+}
+
+test "nor do two indented lines of backticks" {
+  expect problems(
+    "Open a block with:\n\n    ```\n\n{lesson}\nClose it with:\n\n    ```\n",
+    lesson_source,
+  ) == ["lab.md:3: this code block is never closed"]
+}
+
+test "an indented fence may hold directives, or lines to its left" {
+  steps = "1. Write:\n   ```\n   @@ref(none)\n\n   @@excerpt(no.c)\n   ```\n\n"
+    + "Then run:\n\n  ```\nmake flash\n  ```\n\n"
+  expect filled(steps + lesson, lesson_source) == steps + filled_lesson
+}
+
+test "a mistyped comment doesn't hide the paragraphs up to an arrow" {
+  expect problems(
+    "# Lab\n\nWire it. <!-- check the pin ->\n\n{lesson}\nPB5 --> LED\n",
+    lesson_source,
+  ) == ["lab.md:3: this comment is never closed"]
+}
+
+test "a comment may be wrapped, and one that begins its line may hide paragraphs" {
+  comments = "Wire it. <!-- was\nat @@ref(none) --> Then look.\n\n"
+    + "<!-- Last year:\n\n@@excerpt(no.c)\n\n-->\n\n"
+  expect filled("{comments}{lesson}\nPB5 --> LED\n", lesson_source)
+    == "{comments}{filled_lesson}\nPB5 --> LED\n"
 }

@@ -8,6 +8,26 @@ const cut_short = "removing this comment would cut its # line short: keep the co
 const run_together =
   "removing this comment would run two lines together: put a space before the \\ above it"
 
+test "removing a mark doesn't comment out the next line" {
+  source =
+    "void pulse(void) \{\n    // SCK __/--\\ @@begin(r)\n    PORTB |= 1;\n    // @@end(r)\n}\n"
+  expect problems("@@excerpt(a.c, r)\n", source) == [
+    "a.c:2: without its marks, this comment would end with a backslash and swallow the next line:"
+      + " put the mark on a line of its own",
+  ]
+}
+
+test "a backslash before a mark is harmless in Python, in mid-comment, or with only marks" {
+  python = "def pulse():\n    # SCK __/--\\ @@begin(r)\n    sck.on()\n    # @@end(r)\n"
+  expect filled("@@excerpt(a.py, r)\n", python)
+    == "```python\na.py\n1 | def pulse():\n2 |     # SCK __/--\\\n3 |     sck.on()\n```\n"
+
+  c =
+    "void pulse(void) \{\n    // SCK __/--\\__ @@begin(r)\n    PORTB |= 1;\n    // \\ @@end(r)\n}\n"
+  expect filled("@@excerpt(a.c, r)\n", c)
+    == "```c\na.c\n1 | void pulse(void) \{\n2 |     // SCK __/--\\__\n3 |     PORTB |= 1;\n5 | }\n```\n"
+}
+
 test "a comment whose removal would cut a macro short is refused, even if it isn't shown" {
   macro = each(
     "#define A 1 /* @@callout(a)\n */ + 2",

@@ -1,6 +1,94 @@
 import ./filling { Filled }
 import ./labs { editions, filled }
 
+// In these, @T is a value that's in a table, and @P is one that isn't.
+fn check_pipes(handout: Str) {
+  for margin in ["", "> ", "   "] {
+    for newline in ["\n", "\r\n"] {
+      lines = handout.lines().map(line => "{margin}{line}{newline}").join("")
+      written = lines.replace("@T", "@@value(x.c, A)").replace("@P", "@@value(x.c, A)")
+      shown = lines.replace("@T", "`(B \\| C)`").replace("@P", "`(B | C)`")
+      expect filled(written, "#define A (B | C)") == shown
+    }
+  }
+}
+
+test "a value's | doesn't end a table's cell" {
+  check_pipes(
+    each(
+      "@P\n| @T | b |\n|-|-|\n| @T | @T |\n| | |\n|-|-|\n| @T |",
+      "@T | b\n:-- | --:\n`a` | @T\n@T",
+      "1. | a |\n   | - |\n   | @T |",
+    )
+  )
+}
+
+test "it's left bare after the table, and where there's none" {
+  end = each("\n@P", "# @P", "- @P", "2. @P", "> @P", "```\n```\n@P", "<!-- a -->\n@P", "---\n@P")
+  check_pipes("| a |\n|-|\n| @T |\n{end}")
+  check_pipes("| @P | b |\n| @P | d |\n\n@P\n---\n@P\n<!--\n|-|\n-->\n@P")
+}
+
+test "a table needs a header with as many cells, in the same list item or quotation" {
+  above = each("", "@P\n\n", "# @P\n", "| @P | b | c |\n", "@P \\| b\n", "- @P | b\n", "> @P | b\n")
+  check_pipes("{above}|-|-|\n| @P | b |")
+}
+
+test "an answer's lines don't end a table" {
+  (top, row) = ("| a |\n|-|\n", "| @@value(x.c, A) |\n")
+  shown = "| `B\\|C` |\n"
+  expect editions("{top}@@answer(q)\n{row}@@end(q)\n{row}", "#define A B|C")
+    == Filled { students: "{top}{shown}", instructors: "{top}{shown}{shown}" }
+}
+
+const mask = "#define MASK (A | B)\n"
+
+test "a table in an answer has no say in the students' sentence under it" {
+  (question, table) = ("Which bits are set?\n\n", "| Bit | Why |\n|-|-|\n| 4 | LED |\n")
+  expect editions("{question}@@answer(q)\n{table}@@end(q)\nThe mask is @@value(x.c, MASK).\n", mask)
+    == Filled {
+      students: "{question}The mask is `(A | B)`.\n",
+      instructors: "{question}{table}The mask is `(A \\| B)`.\n",
+    }
+}
+
+test "a blank line in an answer doesn't end the students' table" {
+  (top, answer) = ("| Register | Value |\n|-|-|\n", "| DDRB | 0 |\n\nIt resets to 0.\n")
+  expect editions("{top}@@answer(p)\n{answer}@@end(p)\n| PORTB | @@value(x.c, MASK) |\n", mask)
+    == Filled {
+      students: "{top}| PORTB | `(A \\| B)` |\n",
+      instructors: "{top}{answer}| PORTB | `(A | B)` |\n",
+    }
+}
+
+test "a table in a list item ends at a line to the left of that item's text" {
+  check_pipes("1. Fill in:\n\n   | a | b |\n   |-|-|\n   | 1 | @T |\nUse @P again.")
+}
+
+test "a table ends with its item or quotation, and a wrapped code span still hides a value" {
+  handout = """
+    -\t| a |
+    \t|-|
+    \t| @T |
+    - @P
+
+    > | a |
+    > |-|
+    > | @T |
+    @P
+
+    | a | b | c |
+    |-|-|
+    | @P | d |
+
+    Set `f(a,
+    2) or @@value(x.c, NO)` to @P.
+    """
+  written = handout.replace("@T", "@@value(x.c, M)").replace("@P", "@@value(x.c, M)")
+  expect filled(written, "#define M (A | B)\n")
+    == handout.replace("@T", "`(A \\| B)`").replace("@P", "`(A | B)`")
+}
+
 const piped = "#define A B|C\n"
 
 // Each V becomes a directive that quotes the value in `piped`.
@@ -78,30 +166,6 @@ test "a table ends just at a line that begins to the left of its item's text" {
       }
     }
   }
-}
-
-test "a table ends with its item or quotation, and a wrapped code span still hides a value" {
-  handout = """
-    -\t| a |
-    \t|-|
-    \t| @T |
-    - @P
-
-    > | a |
-    > |-|
-    > | @T |
-    @P
-
-    | a | b | c |
-    |-|-|
-    | @P | d |
-
-    Set `f(a,
-    2) or @@value(x.c, NO)` to @P.
-    """
-  written = handout.replace("@T", "@@value(x.c, M)").replace("@P", "@@value(x.c, M)")
-  expect filled(written, "#define M (A | B)\n")
-    == handout.replace("@T", "`(A \\| B)`").replace("@P", "`(A | B)`")
 }
 
 test "a list item's indentation may end in the middle of a wide space" {

@@ -1,4 +1,4 @@
-// Fills handouts that quote values.
+// Fills handouts that quote values. Those in tables are in tables.tests.
 import ./filling { Filled }
 import ./labs { editions, filled, problems }
 
@@ -126,70 +126,6 @@ test "a space parts a value from code that touches it, and from nothing else" {
     ("(@V)x@Vms, **@V**<!---->@V\n`n`", "(`1`)x`1`ms, **`1`**<!---->`1`\n`n`"),
   )
   expect filled(written.replace("@V", "@@value(x.c, A)"), "#define A 1") == shown
-}
-
-// In these, @T is a value that's in a table, and @P is one that isn't.
-fn check_pipes(handout: Str) {
-  for margin in ["", "> ", "   "] {
-    for newline in ["\n", "\r\n"] {
-      lines = handout.lines().map(line => "{margin}{line}{newline}").join("")
-      written = lines.replace("@T", "@@value(x.c, A)").replace("@P", "@@value(x.c, A)")
-      shown = lines.replace("@T", "`(B \\| C)`").replace("@P", "`(B | C)`")
-      expect filled(written, "#define A (B | C)") == shown
-    }
-  }
-}
-
-test "a value's | doesn't end a table's cell" {
-  check_pipes(
-    each(
-      "@P\n| @T | b |\n|-|-|\n| @T | @T |\n| | |\n|-|-|\n| @T |",
-      "@T | b\n:-- | --:\n`a` | @T\n@T",
-      "1. | a |\n   | - |\n   | @T |",
-    )
-  )
-}
-
-test "it's left bare after the table, and where there's none" {
-  end = each("\n@P", "# @P", "- @P", "2. @P", "> @P", "```\n```\n@P", "<!-- a -->\n@P", "---\n@P")
-  check_pipes("| a |\n|-|\n| @T |\n{end}")
-  check_pipes("| @P | b |\n| @P | d |\n\n@P\n---\n@P\n<!--\n|-|\n-->\n@P")
-}
-
-test "a table needs a header with as many cells, in the same list item or quotation" {
-  above = each("", "@P\n\n", "# @P\n", "| @P | b | c |\n", "@P \\| b\n", "- @P | b\n", "> @P | b\n")
-  check_pipes("{above}|-|-|\n| @P | b |")
-}
-
-test "an answer's lines don't end a table" {
-  (top, row) = ("| a |\n|-|\n", "| @@value(x.c, A) |\n")
-  shown = "| `B\\|C` |\n"
-  expect editions("{top}@@answer(q)\n{row}@@end(q)\n{row}", "#define A B|C")
-    == Filled { students: "{top}{shown}", instructors: "{top}{shown}{shown}" }
-}
-
-const mask = "#define MASK (A | B)\n"
-
-test "a table in an answer has no say in the students' sentence under it" {
-  (question, table) = ("Which bits are set?\n\n", "| Bit | Why |\n|-|-|\n| 4 | LED |\n")
-  expect editions("{question}@@answer(q)\n{table}@@end(q)\nThe mask is @@value(x.c, MASK).\n", mask)
-    == Filled {
-      students: "{question}The mask is `(A | B)`.\n",
-      instructors: "{question}{table}The mask is `(A \\| B)`.\n",
-    }
-}
-
-test "a blank line in an answer doesn't end the students' table" {
-  (top, answer) = ("| Register | Value |\n|-|-|\n", "| DDRB | 0 |\n\nIt resets to 0.\n")
-  expect editions("{top}@@answer(p)\n{answer}@@end(p)\n| PORTB | @@value(x.c, MASK) |\n", mask)
-    == Filled {
-      students: "{top}| PORTB | `(A \\| B)` |\n",
-      instructors: "{top}{answer}| PORTB | `(A | B)` |\n",
-    }
-}
-
-test "a table in a list item ends at a line to the left of that item's text" {
-  check_pipes("1. Fill in:\n\n   | a | b |\n   |-|-|\n   | 1 | @T |\nUse @P again.")
 }
 
 test "a value in a solution can be quoted only in an answer" {
