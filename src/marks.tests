@@ -1,13 +1,4 @@
-import ./c_tokens
-import ./removals
-
-// Unlike sources.parse, this doesn't need the marks to be paired.
-fn stripped(code: Str) -> Stripped {
-  all_tokens = c_tokens.scan(code)
-  result = strip(code.lines(), all_tokens)
-  removals.check_comment_ends(all_tokens, code.lines(), result.lines)
-  result
-}
+import ./meanings { check_meaning, stripped }
 
 // A dropped line is written as ~.
 fn shown(code: Str) -> Text {
@@ -100,18 +91,6 @@ test "a macro that ends with a mark doesn't swallow the next line" {
     == "#define F \\\n  f(); \\\n\nint next;"
 }
 
-// This is what the compiler reads: each token, and whether it begins a line.
-fn meaning(code: Str) -> List<(Text, Bool)> {
-  c_tokens.scan(code)
-    .filter(token => token.kind != :comment)
-    .map(token => (copy token.text, token.starts_line))
-}
-
-fn check_meaning(code: Str) {
-  kept = stripped(code).lines.filter(line => not line.is_dropped())
-  expect (code, meaning(kept.map(line => "{line.text}\n").join(""))) == (code, meaning(code))
-}
-
 test "the code that's shown compiles as the source does" (rows: List<(List<Piece>, Bool)>) {
   var code = ""
   for (pieces, is_joined) in rows {
@@ -124,39 +103,6 @@ test "the code that's shown compiles as the source does" (rows: List<(List<Piece
 test "so it does around a long comment of only marks" {
   comment = "/* @@end(a){each("", " \\")}\n@@begin(b) */{each("", " \\")}"
   check_meaning("#define F \\\n{comment}\nf()\n")
-}
-
-table CommentPiece | written: Str {
-  word             | "é"
-  backslash        | "\\ "
-  star             | "*"
-  tab              | "\t"
-  mark             | "@@end(a)"
-}
-
-type CommentRow = List<CommentPiece> where it.size <= 4
-type JoinedRows = List<CommentRow> where it.size <= 2
-
-fn written(row: [CommentPiece]) -> Text { row.map(piece => piece.written).join("") }
-
-test "a // comment is refused if it would swallow the next line, and otherwise compiles alike" (
-  joined_rows: JoinedRows,
-  last_row: CommentRow,
-) {
-  comment = joined_rows.map(row => "{written(row)}\\\n").join("") + written(last_row)
-  code = "first();\n{each("", "f(); ", "#define F 1 ", "/* a\n */ ")}//{comment}\nnext();\n"
-
-  // A line with only marks and a star is dropped, which leaves the backslash above it.
-  left = last_row.filter(piece => piece is not :tab | :mark)
-  would_join = left.last() == :backslash
-    or (left == [:star] and last_row.has(:mark) and not joined_rows.is_empty())
-  if would_join and comment.contains("é") and not comment.trim_end().ends_with("\\") {
-    expect stripped(code) fails mistake
-      and mistake.line == code.lines().size - 2
-      and mistake.message.ends_with("put the mark on a line of its own")
-  } else {
-    check_meaning(code)
-  }
 }
 
 test "a backslash may be left at the end of a line that's not in a // comment" {

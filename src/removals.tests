@@ -1,12 +1,7 @@
-import ./c_tokens
 import ./labs { filled, problems }
+import ./meanings { Word, check_meaning, meaning, shown_code, stripped }
 import ./sources
 import ./starters
-
-const cut_short = "removing this comment would cut its # line short: keep the comment on one line"
-
-const run_together =
-  "removing this comment would run two lines together: put a space before the \\ above it"
 
 test "removing a mark doesn't comment out the next line" {
   source =
@@ -27,6 +22,44 @@ test "a backslash before a mark is harmless in Python, in mid-comment, or with o
   expect filled("@@excerpt(a.c, r)\n", c)
     == "```c\na.c\n1 | void pulse(void) \{\n2 |     // SCK __/--\\__\n3 |     PORTB |= 1;\n5 | }\n```\n"
 }
+
+table CommentPiece | written: Str {
+  word             | "é"
+  backslash        | "\\ "
+  star             | "*"
+  tab              | "\t"
+  mark             | "@@end(a)"
+}
+
+type CommentRow = List<CommentPiece> where it.size <= 4
+type JoinedRows = List<CommentRow> where it.size <= 2
+
+fn written(row: [CommentPiece]) -> Text { row.map(piece => piece.written).join("") }
+
+test "a // comment is refused if it would swallow the next line, and otherwise compiles alike" (
+  joined_rows: JoinedRows,
+  last_row: CommentRow,
+) {
+  comment = joined_rows.map(row => "{written(row)}\\\n").join("") + written(last_row)
+  code = "first();\n{each("", "f(); ", "#define F 1 ", "/* a\n */ ")}//{comment}\nnext();\n"
+
+  // A line with only marks and a star is dropped, which leaves the backslash above it.
+  left = last_row.filter(piece => piece is not :tab | :mark)
+  would_join = left.last() == :backslash
+    or (left == [:star] and last_row.has(:mark) and not joined_rows.is_empty())
+  if would_join and comment.contains("é") and not comment.trim_end().ends_with("\\") {
+    expect stripped(code) fails mistake
+      and mistake.line == code.lines().size - 2
+      and mistake.message.ends_with("put the mark on a line of its own")
+  } else {
+    check_meaning(code)
+  }
+}
+
+const cut_short = "removing this comment would cut its # line short: keep the comment on one line"
+
+const run_together =
+  "removing this comment would run two lines together: put a space before the \\ above it"
 
 test "a comment whose removal would cut a macro short is refused, even if it isn't shown" {
   macro = each(
@@ -85,39 +118,19 @@ table Piece    | written: Str {
   long_nothing | "/*\n*/"
 }
 
-// This is what the compiler reads, once it has joined the lines: each token, whether it begins a
-// line, and whether it makes a ++ or a macro's parameters with the one before.
-fn meaning(code: Str) -> List<(Text, Bool, Bool)> {
-  joined = code.replace("\\\n", "")
-  all_tokens = c_tokens.scan(joined).filter(token => token.kind != :comment)
-  var found = List<(Text, Bool, Bool)>()
-  for at, token in all_tokens {
-    is_bound = all_tokens.get(at - 1) is some(before)
-      and before.end() == token.from
-      and (before.text == token.text == "+" or (before.kind == :word and token.text == "("))
-    found.push((copy token.text, token.starts_line, is_bound))
-  }
-
-  found
+// Returns the meaning of just the first line of code, once the compiler has joined the lines.
+fn first_line(code: Str) -> List<Word> {
+  all = meaning(code.replace("\\\n", ""))
+  all[..1 + (all[1..].find_where(word => word.starts_line) else panic("another line follows"))]
 }
 
-// Returns just the part of the meaning that's in the first line of code.
-fn first_line(code: Str) -> List<(Text, Bool, Bool)> {
-  all = meaning(code)
-  all[..1 + (all[1..].find_where(token => token.1) else panic("another line follows"))]
-}
-
-fn shown(lines: [Line]) -> Text {
-  lines.filter(line => not line.is_dropped()).map(line => "{line.text}\n").join("")
-}
-
-fn check_meaning(start: Str, pieces: [Piece]) {
+fn check_pieces(start: Str, pieces: [Piece]) {
   var code = copy start
   for at, piece in pieces { code.add(piece.written.replace("M", "@@callout(c{at})")) }
   code.add("\n\nnext;\n")
 
-  if first_line(shown(marks.strip(code.lines(), c_tokens.scan(code)).lines)) == first_line(code) {
-    expect (code, first_line(shown(sources.parse(:c, code).lines))) == (code, first_line(code))
+  if first_line(shown_code(stripped(code).lines)) == first_line(code) {
+    expect (code, first_line(shown_code(sources.parse(:c, code).lines))) == (code, first_line(code))
     expect (code, first_line(starters.make(:c, code))) == (code, first_line(code))
   } else {
     expect sources.parse(:c, code) fails Mistake { .. }
@@ -127,14 +140,14 @@ fn check_meaning(start: Str, pieces: [Piece]) {
 test "a # line means the same without its marks, and is refused only if it couldn't" (
   pieces: List<Piece>,
 ) {
-  check_meaning(each("#define A", "  #pragma", "#"), pieces)
+  check_pieces(each("#define A", "  #pragma", "#"), pieces)
 }
 
 test "so does each one of four pieces" {
   first = each(Piece.all)
   for second in Piece.all {
     for third in Piece.all {
-      for fourth in Piece.all { check_meaning("#define A", [first, second, third, fourth]) }
+      for fourth in Piece.all { check_pieces("#define A", [first, second, third, fourth]) }
     }
   }
 }

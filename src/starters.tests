@@ -1,4 +1,4 @@
-import ./c_tokens
+import ./meanings { code_tokens, meaning }
 import ./mistakes { Mistake }
 
 test "marks and solutions go, and every other line stays where it was" {
@@ -54,13 +54,6 @@ test "a comment's star never becomes a backslash" {
   expect make(:c, "/* why \\\n * @@callout(a)\n */ f();\n") == "/* why \\\n\n */ f();\n"
 }
 
-// This is what the compiler reads: each token, its line, and whether it begins a logical line.
-fn meaning(code: Str) -> List<(Text, Int, Bool)> {
-  c_tokens.scan(code)
-    .filter(token => token.kind != :comment)
-    .map(token => (copy token.text, token.first_line, token.starts_line))
-}
-
 test "lines of only marks neither end nor extend a macro or a comment" {
   (first, second) = (each("", " \\"), each("", " \\"))
   code = each(
@@ -69,7 +62,10 @@ test "lines of only marks neither end nor extend a macro or a comment" {
     "#define F \\\n  /* why{first}\n   * @@begin(a)\n  */{second}\nf()\n",
     "// why \\\n  @@begin(a){first}\nso{second}\n// @@callout(x)\nf()\n",
   ) + "g(); // @@end(a)\n"
-  expect (code, meaning(make(:c, code))) == (code, meaning(code))
+  starter = make(:c, code)
+  expect (code, meaning(starter)) == (code, meaning(code))
+  expect code_tokens(starter).map(token => token.first_line)
+    == code_tokens(code).map(token => token.first_line)
 }
 
 test "a source with any mistake has no starter" {
