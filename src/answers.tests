@@ -64,18 +64,18 @@ test "an answer in fenced code is refused" {
     == [enclosed_answer(4, opens_on: 3)]
 }
 
-test "so is one that's commented out with its question" {
+test "an answer that's commented out with its question is refused" {
   expect problems(
     "# Lab\n\n<!-- What is the top?\n\n@@answer(top)\nIt is 249.\n@@end(top) -->\n\nDone.\n"
   ) == [enclosed_answer(5, opens_on: 3)]
 }
 
-test "so is one that's marked as a source would be" {
+test "an answer whose two lines are each in a comment is refused" {
   expect problems("What is the top?\n\n<!-- @@answer(top) -->\nIt is 249.\n<!-- @@end(top) -->\n")
     == [enclosed_answer(3, opens_on: 3)]
 }
 
-test "so is one under a forgotten fence that a later block closes" {
+test "an answer under a forgotten fence that a later block closes is refused" {
   question = "What is the top?\n\n@@answer(top)\nIt is 249.\n@@end(top)\n"
   expect problems("```\nmake flash\n\n{question}\n```sh\nmake clean\n```\n")
     == [enclosed_answer(6, opens_on: 1)]
@@ -303,7 +303,10 @@ test "a fence or a comment is refused just if it opens a secret, at that line" {
   }
 }
 
-test "so is each of several" (blocks: List<Block>, container: Container) {
+test "each of several fences and comments is refused just if it opens a secret" (
+  blocks: List<Block>,
+  container: Container,
+) {
   check(blocks, container, "\n")
   check(blocks.filter(block => not block.line.is_mistake), container, "\n")
 }

@@ -27,7 +27,7 @@ test "a value is as written, without the blanks and comments at its ends" {
   }
 }
 
-test "it loses its marks" {
+test "a value loses its marks" {
   expect bodies("#define A (1 /* @@callout(c) */ + 2)") == [:value("(1 + 2)")]
 }
 
@@ -69,17 +69,17 @@ test "every #define of a name is found, with its line" {
   ]
 }
 
-test "one with parameters has no value to quote" {
+test "a #define with parameters has no value to quote" {
   expect bodies(each("#define A(ms) ((ms) * 250)", "#define A() 1", "#define A(x) \\\n x"))
     == [:flawed(:parameters)]
 }
 
-test "nor has an empty one" {
+test "an empty #define has no value to quote" {
   expect bodies(each("#define A", "#define A \t// 1", "#define A /* 1\n*/\n2"))
     == [:flawed(:no_value)]
 }
 
-test "nor has one that goes on to another line" {
+test "a #define that goes on to another line has no value to quote" {
   expect bodies(
     each(
       "#define A (1 | \\\n 2)",

@@ -5,7 +5,7 @@ test "a directive has a place, a word and arguments" {
   ]
 }
 
-test "one with missing parentheses is still found, to be reported" {
+test "a directive with missing parentheses is still found, to be reported" {
   expect find(each("@@begin setup", "@@begin(setup", "@@begin(a\n)", "@@begin(a(b))"))
     == [Directive { from: 0, to: 7, word: "begin", arguments: none }]
 }
@@ -24,7 +24,7 @@ test "other uses of @ are left alone" {
   ) == []
 }
 
-test "names" {
+test "a name has only letters, digits, - and _" {
   check_name("Pin_13-mode", 0)
   expect check_name(each("", "a b", "a.c"), 4) fails Mistake { line: 4, .. }
 }

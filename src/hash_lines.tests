@@ -15,7 +15,7 @@ test "a # begins no # line after code, inside another # line, or in Python" {
   expect texts(python_tokens.scan("#\n#define A 1\n")) == []
 }
 
-test "its words and its lines of code leave out its comments" {
+test "a # line's words and its lines of code leave out its comments" {
   all_tokens = c_tokens.scan("\n# /* a */ if \\\n 0 /* b\n*/")
   line = find(all_tokens)[0]
   expect [0, 1, 2, 3].map(index => line.word(index) else "~") == ["#", "if", "0", "~"]

@@ -221,7 +221,7 @@ test "a statement is shown with the labels that any build gives it, and their #i
   check_builds(rows)
 }
 
-test "so it is in every switch of six rows" {
+test "in every switch of six rows, a statement is shown with the labels of each build" {
   first = each(Row.label, :begin)
   for number in 0..Row.all.size.pow(5) {
     rest = List.filled_by(5, at => Row.all[number / Row.all.size.pow(at) % Row.all.size])

@@ -83,7 +83,7 @@ test "a span may be wrapped before any character that doesn't begin a block" {
   }
 }
 
-test "or before a number, if it's in the same list item" {
+test "a span may be wrapped before a number, if that's in the same list item" {
   (first, other) = each(containers.filter(pair => pair.0.size == pair.1.size))
   expect is_read_rightly("{first}Y `N\n{other}{each("2)", "10.")} N` Y `N`")
 }
@@ -216,7 +216,7 @@ test "a comment outlasts its paragraph only if it begins its line" (middle: FewB
   }
 }
 
-test "one in a heading, a table's row or a comment's line has to close on that line" {
+test "a comment in a heading, a table's row or a comment's line has to close on that line" {
   before = each("# Y", "| Y |", "<!-- N -->")
   expect is_read_rightly("{before} <!-- N --> Y\nY")
   expect prose_of("{before} <!-- N\n{each("", "      ")}N -->") fails Mistake { line: 0, .. }
@@ -231,12 +231,12 @@ test "code that's wrapped onto another line doesn't hide the directive after it"
   ).ends_with("Put {code} on line 1 of `f`.")
 }
 
-test "nor does a backtick in the block above" {
+test "a backtick in the block above doesn't hide a directive" {
   above = each("# The ` key\n", "The ` key\n---\n", "The ` key\n> ")
   expect problems("{above}See @@ref(x) in `f`.").size == 1
 }
 
-test "nor do two fences that aren't a pair" {
+test "two fences that aren't a pair don't hide the directive between them" {
   block = each("- 1. ```\n     a\n\n     ```", "> ```\n> a")
   expect problems("{block}\n\n@@excerpt(gone.c)\n\n{block}").size == 1
 }
@@ -248,7 +248,7 @@ test "a fence that's forgotten in a list of steps doesn't swallow an excerpt" {
     == ["lab.md:2: this code block is never closed"]
 }
 
-test "nor do two indented lines of backticks" {
+test "two indented lines of backticks don't swallow the excerpt between them" {
   expect problems(
     "Open a block with:\n\n    ```\n\n{lesson}\nClose it with:\n\n    ```\n",
     lesson_source,

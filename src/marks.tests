@@ -100,7 +100,7 @@ test "the code that's shown compiles as the source does" (rows: List<(List<Piece
   check_meaning(code)
 }
 
-test "so it does around a long comment of only marks" {
+test "a macro compiles as its source does around a long comment of only marks" {
   comment = "/* @@end(a){each("", " \\")}\n@@begin(b) */{each("", " \\")}"
   check_meaning("#define F \\\n{comment}\nf()\n")
 }

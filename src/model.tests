@@ -403,9 +403,11 @@ fn Lab.check(self) {
 
 test "a filled handout matches the model" (lab: Lab) { lab.without_secrets().check() }
 
-test "so do both editions of one with solutions and answers" (lab: Lab) { lab.check() }
+test "both editions of a handout with solutions and answers match the model" (lab: Lab) {
+  lab.check()
+}
 
-test "so does a starter" (program: Program) {
+test "a starter matches the model" (program: Program) {
   lines = program.lines()
   var expected = lines.map(line => if line.is_secret { "" } else { copy line.shown else "" })
   for (first, _) in tasks_in(lines) {
@@ -473,7 +475,7 @@ test "each line has the blocks that the model gives it" (steps: List<Step>, is_p
   check_each_line(steps, is_python)
 }
 
-test "so does each line of every program of three steps" {
+test "each line of every program of three steps has the blocks that the model gives it" {
   steps = programs.all_steps()
   first = each(steps)
   for second in steps {

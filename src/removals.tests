@@ -74,7 +74,7 @@ test "a comment whose removal would cut a macro short is refused, even if it isn
   expect problems("@@excerpt(a.c, n)", code) == ["a.c:2: {cut_short}"]
 }
 
-test "one that cuts nothing short is accepted, and code after it keeps its line's indentation" {
+test "a long comment that cuts nothing short is removed, and code after it stays indented" {
   code = "#define A 1 /* @@begin(r)\n */\nvoid f(void) \{\n  a(); /* @@end(r)\n  */ b();\n}\n"
   expect filled("@@excerpt(a.c)", code).lines()[2..]
     == ["1 | #define A 1", "3 | void f(void) \{", "4 |   a();", "5 |   b();", "6 | }", "```"]
@@ -143,7 +143,7 @@ test "a # line means the same without its marks, and is refused only if it could
   check_pieces(each("#define A", "  #pragma", "#"), pieces)
 }
 
-test "so does each one of four pieces" {
+test "every # line of four pieces means the same without its marks, or has to be refused" {
   first = each(Piece.all)
   for second in Piece.all {
     for third in Piece.all {

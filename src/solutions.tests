@@ -40,7 +40,7 @@ test "lines of only marks don't break a task, and don't count at its ends" {
   expect tasks([first, "/*\n @@solution(t)\n */\nb;\n// @@end(t)"]) == "..######."
 }
 
-test "nor do those that are shown empty, under a backslash" {
+test "a line of only marks under a backslash doesn't count at a task's end" {
   expect tasks(["// @@solution(s)", "#define A \\", "  1 \\", "  /* @@end(s) */", "b;"]) == ".##.."
   expect tasks(["# __/--\\", "# @@solution(s)", "a", "# @@end(s)"], :python) == "..#."
 }
@@ -77,7 +77,7 @@ test "a solution can't take only some lines of a macro" {
   }
 }
 
-test "not even inside a solution that takes all of the macro" {
+test "a solution can't take part of a macro, even inside one that takes all of it" {
   expect tasks([
     "// @@solution(all)",
     "#define PULSE() do \{ \\",
@@ -90,7 +90,7 @@ test "not even inside a solution that takes all of the macro" {
   }
 }
 
-test "the mistake is at the first opening mark that has one, even inside another solution" {
+test "of several solutions that split a comment, the first to open is reported" {
   expect tasks([
     "// @@solution(outer)",
     "/* one",

@@ -23,7 +23,7 @@ test "a value's | doesn't end a table's cell" {
   )
 }
 
-test "it's left bare after the table, and where there's none" {
+test "a value's | is left bare after a table, and where there's none" {
   end = each("\n@P", "# @P", "- @P", "2. @P", "> @P", "```\n```\n@P", "<!-- a -->\n@P", "---\n@P")
   check_pipes("| a |\n|-|\n| @T |\n{end}")
   check_pipes("| @P | b |\n| @P | d |\n\n@P\n---\n@P\n<!--\n|-|\n-->\n@P")

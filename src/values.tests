@@ -8,7 +8,7 @@ test "a value is quoted as code" {
     == "Wait `30` ms.\n"
 }
 
-test "it may be in an excerpt, or in a file that no excerpt shows" {
+test "a value may be in an excerpt, or in a file that no excerpt shows" {
   explanation =
     "- @@explain(top) It counts to @@value(x.c, TOP), at @@value(lib/board.h, F_CPU) Hz."
   source = "// @@begin(r)\n#define TOP 249 // @@callout(top)\n// @@end(r)\nint n;\n"
@@ -25,7 +25,7 @@ test "it may be in an excerpt, or in a file that no excerpt shows" {
     """
 }
 
-test "it's the real #define's, as written" {
+test "a value is the real #define's, as written" {
   source = """
     // #define TOP 1
     /*
@@ -56,7 +56,7 @@ test "a value loses its marks, but a comment keeps its words and a string is unt
     == "`(A + B)`, `(A /* base */ + B)` and `\"/* @@callout(c) */\"`.\n"
 }
 
-test "the directive is left alone in backticks, fences and comments, and when escaped" {
+test "an @@value is left alone in backticks, fences and comments, and when escaped" {
   hidden = "Write `@@value(x.c, NO)` or \\@@value(x.c, NO). <!-- @@value(x.c, NO) -->\n\n"
     + "```\n@@value(x.c, NO)\n```\n\n"
   expect filled("{hidden}Pin @@value(x.c, LED).\n", "#define LED 13\r\n") == "{hidden}Pin `13`.\n"
@@ -86,7 +86,7 @@ test "a #define with no value on its line is a mistake only if it's quoted" {
   expect filled("@@value(x.c, A)", source) == "`1`"
 }
 
-test "the directive needs a file and a name" {
+test "an @@value needs a file and a name" {
   rest = each("", "()", "(A)", "(, A)", "(x.c, )", "(x.c, A, B)", "(x.c,\nA)", "(x.c, A(1))")
   expect problems("@@value{rest}", "#define A 1") == ["lab.md:1: expected @@value(FILE, NAME)"]
 }
@@ -96,7 +96,7 @@ test "a name is whatever C allows" {
   expect filled("@@value( x.c ,{name} )", "#define {name} 1") == "`1`"
 }
 
-test "the file is read as for an excerpt, and its mistake is listed once" {
+test "a value's file is read as for an excerpt, and its mistake is listed once" {
   handout =
     "@@value(gone.c, A)\n@@value(x.s, A)\n@@value(x.c, A)\n@@excerpt(x.c)\n@@excerpt(gone.c)"
   expect problems(handout, "#define A 1\n// @@end(r)") == [

@@ -1,7 +1,9 @@
 #!/bin/sh
-# Fills a handout far larger than any course's: 5,000 callouts in 500 excerpts of a 100,000-line file.
+# Runs the built program on inputs far larger than any course's: both editions and a starter of a
+# 100,000-line file, 5,000 refused answers, a table of 100,000 values, and a switch of 30,000 #ifdefs.
 set -eu
 
+# 500 excerpts of the file show 5,000 callouts.
 awk 'BEGIN {
   for (f = 0; f < 5000; f++) {
     printf "void f%d(void) {\n", f
