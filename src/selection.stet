@@ -32,6 +32,13 @@ spec fn is_wanted(line: Int, selected: [Bool], outline: Outline) -> Bool {
   }
 }
 
+// One of the first `count` shared frames is needed, and will bring this line in.
+spec fn is_pending(line: Int, is_needed: [Bool], shared: [Frame], count: Int) -> Bool {
+  any at in 0..min(count, shared.size) {
+    is_needed.get(at) == true and frames(shared[at], shared, at, line)
+  }
+}
+
 pub fn select(edit selected: List<Bool>, spans: [Span]) {
   claim selected.size == (old selected).size
   claim every line in 0..selected.size {
@@ -59,13 +66,28 @@ pub fn with_frames(selected: [Bool], outline: Outline) -> List<Bool> {
   claim every line in 0..selected.size { result[line] == is_wanted(line, selected, outline) }
 
   var wanted = copy selected, is_needed = List.filled(outline.shared.size, false)
-  for block in outline.blocks {
+  for done, block in outline.blocks {
+    invariant wanted.size == selected.size and is_needed.size == outline.shared.size
+    invariant every line in 0..selected.size {
+      (wanted[line] or is_pending(line, is_needed, outline.shared, outline.shared.size))
+        == (selected[line] or any passed in outline.blocks[..done] {
+          has_selected_line(passed, selected)
+            and frames(passed.frame, outline.shared, outline.shared.size, line)
+        })
+    }
+
     if selected[block.span.first..block.span.last + 1].has(true) {
       add_frame(block.frame, edit wanted, edit is_needed)
     }
   }
 
   for at, frame in reverse outline.shared {
+    invariant wanted.size == selected.size and is_needed.size == outline.shared.size
+    invariant every line in 0..selected.size {
+      is_wanted(line, selected, outline)
+        == (wanted[line] or is_pending(line, is_needed, outline.shared, at))
+    }
+
     if is_needed[at] { add_frame(frame, edit wanted, edit is_needed) }
   }
 
@@ -74,6 +96,13 @@ pub fn with_frames(selected: [Bool], outline: Outline) -> List<Bool> {
 
 // `is_needed` has a flag for each shared frame.
 fn add_frame(frame: Frame, edit wanted: List<Bool>, edit is_needed: List<Bool>) {
+  claim wanted.size == (old wanted).size and is_needed.size == (old is_needed).size
+  claim every line in 0..wanted.size {
+    wanted[line] == ((old wanted)[line] or covers(frame.lines, line))
+  }
+
+  claim every at in 0..is_needed.size { is_needed[at] == ((old is_needed)[at] or needs(frame, at)) }
+
   select(edit wanted, frame.lines)
   for id in frame.needs { is_needed[Int(id)] = true }
 }
