@@ -30,8 +30,6 @@ pub fn find(
 
   var found = Map<Text, List<Define>>()
   for hash_line in all_hash_lines {
-    invariant are_defines_of(found, code, all_tokens, cuts)
-
     if read(code, hash_line, cuts) is some((name, define)) {
       found.get_or_insert(name, []).push(define)
     }

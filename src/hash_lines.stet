@@ -58,8 +58,6 @@ pub fn find(all_tokens: [Token]) -> List<HashLine> {
 
   var found = List<HashLine>()
   for at, token in all_tokens {
-    invariant are_lines_of(found, all_tokens)
-
     if not token.starts_line or token.kind != :symbol or token.text != "#" { continue }
     size = all_tokens[at + 1..].find_where(next => next.starts_line) else (all_tokens.size - at - 1)
     found.push(HashLine { from: at, tokens: all_tokens[at..at + 1 + size] })

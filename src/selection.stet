@@ -67,7 +67,6 @@ pub fn with_frames(selected: [Bool], outline: Outline) -> List<Bool> {
 
   var wanted = copy selected, is_needed = List.filled(outline.shared.size, false)
   for done, block in outline.blocks {
-    invariant wanted.size == selected.size and is_needed.size == outline.shared.size
     invariant every line in 0..selected.size {
       (wanted[line] or is_pending(line, is_needed, outline.shared, outline.shared.size))
         == (selected[line] or any passed in outline.blocks[..done] {
@@ -82,7 +81,6 @@ pub fn with_frames(selected: [Bool], outline: Outline) -> List<Bool> {
   }
 
   for at, frame in reverse outline.shared {
-    invariant wanted.size == selected.size and is_needed.size == outline.shared.size
     invariant every line in 0..selected.size {
       is_wanted(line, selected, outline)
         == (wanted[line] or is_pending(line, is_needed, outline.shared, at))

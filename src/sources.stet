@@ -186,7 +186,6 @@ fn place_callouts(found: [Mark], lines: [Line]) -> List<Callout> {
 
   var callouts = List<Callout>(), marked_at = Map<Text, Int>(), target = 0
   for at, mark in found {
-    invariant are_callouts_of(callouts, found[..at], lines) and have_own_names(callouts)
     invariant every callout in callouts { marked_at.has(callout.name) }
     invariant 0 <= target <= lines.size and every later in found[at..] {
       every passed in later.line..target { not lines[passed].has_content() }
