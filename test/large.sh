@@ -1,6 +1,6 @@
 #!/bin/sh
-# Runs the built program on inputs far larger than any course's: both editions and a starter of a
-# 100,000-line file, 5,000 refused answers, a table of 100,000 values, and a switch of 30,000 #ifdefs.
+# Runs the built program on inputs far larger than any course has: both editions and a starter of a
+# 100,000-line file, 5,000 refused answers, 100,000 values in a table, and 30,000 optional cases.
 set -eu
 
 # 500 excerpts of the file show 5,000 callouts.
