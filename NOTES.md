@@ -27,108 +27,94 @@ Source files:
   other file, such as assembly, is refused.
 - A file is refused if it isn't UTF-8, has a lone CR, or has an unclosed comment or multi-line
   string, or braces, `#if`s or Python brackets that don't match. A C macro's braces aren't followed.
-- Two separate `#if`s that open one block are refused as an unclosed brace. `#elif` or `#else` works.
-- A mark after a lone apostrophe, as on a `#warning Don't` line, isn't in a comment, so it's printed.
-- In Python's indentation, a tab reaches the next multiple of eight columns.
+  Two separate `#if`s that open one block count as an unclosed brace, though `#elif` or `#else` works.
 - An unknown `@@word` in a comment is a mistake, as are an empty region, a callout name used twice in
   a file, and a callout that stands alone just before an `@@end` or the end of the file.
-- A comment counts as only marks even with `/ * ! < # \` beside them. A line that's left with only a
-  macro's backslash or a long comment's star is removed too. One that ends a macro, under a
-  backslash, is shown empty.
-- In C, C++ and Arduino files, it's a mistake if a `//` comment would end with a backslash only
-  because marks were removed, even where no excerpt shows it.
+- A file reports only its first mistake, and is refused for a value just as it is for an excerpt.
+- In Python's indentation, a tab reaches the next multiple of eight columns.
+
+Removing marks:
+- A comment has words if it has anything but marks and `/ * ! < # \`. Otherwise it has only marks.
+- A line that's left with only a macro's backslash or a long comment's star is dropped too. A line of
+  only marks that ends a macro, under a backslash, is shown empty, but counts as only marks in a task.
+- The blanks beside a removed mark or comment are tidied, so that none is doubled or left trailing.
 - A long comment with only marks cuts a `#` line short if it follows something else on its first
   line, and more of that `#` line's code comes after it. Comments after it don't count as code.
-- It's also a mistake if such a comment, of any length, is all that parts two tokens of a `#` line
-  which a backslash would then run together. A space before that backslash mends it.
-- Where a mark or comment is removed, the blanks beside it are tidied, and tokens stay apart. Code
-  after the end of a long comment keeps the indentation of the line that it's on.
 
 Solutions and starters:
-- A scattered region is secret only in the stretches that `@@solution` opens.
-- A solution can't take only some lines of any `#` line that's continued, such as a long `#if`. A
-  comment has words if it has anything but marks and `/ * ! < # \`. Lines of only marks don't count.
-- A solution that takes part of a macro is a mistake, even inside a larger one that takes all of it.
+- A solution can't take only some lines of any `#` line that's continued, such as a long `#if`, even
+  inside a larger solution that takes all of it. Lines of only marks don't count.
 - A blank line between two solutions parts their tasks. One inside a solution counts, even at its end.
-- A line of only marks that's shown empty, under a backslash, doesn't count at a task's end either.
 - A blank line beside a task's notice is shown only if the instructor's edition shows it.
-- A starter keeps a byte-order mark. Outside a task, a line of only marks keeps a backslash that's
-  not in a comment with only marks, even outside a macro. To keep a macro whole, a starter may add a
-  lone `\` that the author didn't write, on a line that's inside a long comment with only marks.
+- Outside a task, a starter's dropped line keeps a backslash that's not in a comment with only marks,
+  even outside a macro. To keep a macro whole, a starter may also add a lone `\` that the author didn't
+  write, on a line that's inside a long comment with only marks.
+- A starter keeps a byte-order mark.
 - A starter's `-o` that names its own source exits 2, as does giving a handout too.
 
 Excerpts:
-- Regions are shown in the file's order, however they're listed, and each line is shown once.
-- Every block around a region is shown by its opening and closing lines, and not only its function.
-  A table's long item and a loop inside a macro aren't blocks.
 - Blocks include the other branches' headers of an `if` or `try`, a `case` or `public:` label, an
-  `#if` with its branches, and the two ends of a long statement, macro, string or comment.
+  `#if` with its branches, and the two ends of a long statement, macro, string or comment. A table's
+  long item and a loop inside a macro aren't blocks.
+- A loop or a condition is shown whole, with or without braces. In C, a statement that stands in
+  place of braces is shown by its two ends, even in another branch of the same `if`.
+- A C macro call with no semicolon may be a loop, so it's shown as a header of what follows it.
 - A block's line that begins or ends a long comment or string is shown with the other end.
 - Code after an `#endif` is shown with the label that each branch ended under. An `#if` with no
   `#else` counts as having an empty one, so the label above it is shown too, as is a loop or a
   condition whose whole body was in that `#if`.
-- A label is shown with the `#if`, `#elif`, `#else` and `#endif` lines of every `#if` that it's in.
-- A `case` is shown with each label that comes straight before it in some build.
-- A loop or a condition is shown whole, with or without braces. In C, a statement that stands in
-  place of braces is shown by its two ends, even in another branch of the same `if`.
-- A C macro call with no semicolon may be a loop, so it's shown as a header of what follows it.
-- A gap of only blank lines between shown lines is shown, in place of a notice.
-- A line that held only marks gets no skip notice, though a notice's range includes any that are in it.
+- A label is shown with the `#if`, `#elif`, `#else` and `#endif` lines of every `#if` that it's in,
+  and a `case` with each label that comes straight before it in some build.
+- A gap of only blank lines between shown lines is shown, in place of a notice. A notice's range
+  includes any dropped lines that are in it.
 - Tabs are kept, and never count as spaces when common indentation is removed.
 
 Values:
-- Every `#define` of a name counts, even one under `#if 0`, one that repeats the same value, or one
-  after an `#undef`. An `#include` isn't followed, and a Python file has no `#define`.
+- Every `#define` of a name counts, even one that repeats the same value or follows an `#undef`. An
+  `#include` isn't followed, and a Python file has no `#define`.
 - A comment may stand wherever a blank may. One in the middle of a value is part of it, and so is all
   that follows a lone apostrophe.
 - A `#define` has parameters only if a `(` touches its name.
 - A `#define` goes on to another line if its code does, or if a backslash follows its value, even
-  with only comments or an empty line after that. A comment after the value may go on.
-- A name that a backslash splits over two lines counts as a `#define` of its first part.
-- A file with a mistake is refused for a value, as it is for an excerpt.
+  with only comments or an empty line after that. A comment after the value may go on. A name that a
+  backslash splits over two lines counts as a `#define` of its first part.
 - A value that has backticks is put between longer runs of them, with a space inside each if it
   begins or ends with one. A space parts a value from a backtick or another value that touches it.
-- A `#define` in a solution is quoted only inside an answer.
-- Tables are read as GitHub reads them, in each edition's own text. A table is a row such as `|-|-|`,
-  a line with as many cells above it, and those below it up to a blank line or another block. It also
-  ends with its quotation, or at a line that begins to the left of its list item's text.
+- As on GitHub, a table is a row such as `|-|-|`, a line with as many cells above it, and those below
+  it up to a blank line, another block or the end of its quotation.
 
-Handouts:
-- Callouts are numbered through the students' edition, as they're first shown, and then through the
-  instructor's. One that's shown again keeps its number, and one on a function's header counts even
-  if that's only shown as context.
-- A mistake that both editions have is listed once. One that only the students' has says so.
+Callouts:
+- Callouts are numbered as they're first shown. One that's shown again keeps its number, and one on a
+  function's header counts even if that's only shown as context.
 - A name that fits two callouts in the instructor's edition needs its file outside answers too.
-- `@@answer` and `@@end` may have spaces and `>` before them, which go with their line. Answers may
-  share a name, and may be empty.
-- In a fence or a comment, `@@answer` and `@@solution` are mistakes with or without their `(NAME)`,
-  even on the fence's opening line. A longer word, such as `@@solutions` or `@@answer_key`, is left
-  alone, as is a misspelled one.
 - Explaining or referring to a callout that no excerpt shows is a mistake. A mark that the handout
   doesn't use isn't, since several handouts may share a file.
 - An explanation has to begin on the line of its `@@explain`, with a letter, a digit or some code
-  before any next `@@explain`. Other directives don't count as its words. It stays where it was written.
-  HTML counts, even `&nbsp;<br>`.
-- A backslash just before `@@` hides the directive, even after another backslash. `@ref(x)` is prose.
+  before any next `@@explain`. Other directives don't count as its words, but HTML does, even
+  `&nbsp;<br>`.
+
+Handouts:
+- A mistake that both editions have is listed once, and one that only the students' has says so.
+  Callouts and secret values are only checked once every directive and excerpt is sound.
 - A file is named from the sources folder, with no `.` or `..` part, commas or parentheses.
 - An excerpt keeps the spaces and `>` before it, so it can be in a list or a quotation. So indenting
   a directive doesn't hide it, as a fence does. A space is added after a last `>` that has none.
-- A code fence or a `<!--` that's never closed is a mistake. A fence in a quotation closes in it. The
-  only other mistakes listed with it are any `@@answer`s and `@@solution`s in the fences and comments
-  above it.
-- A fence counts as never closed if a directive is in it, on or after a line whose text begins to the
-  left of the opening fence. That includes one that's misspelled or in backticks. A `>` counts as
-  indentation, and a tab reaches the next multiple of four columns.
-- A `<!--` that follows other text on its line counts as never closed unless it closes in its own
-  paragraph, heading or table row. One that begins its line, after any indentation, `>` or list
-  marker, may hide several paragraphs.
+- `@@answer` and `@@end` may have spaces and `>` before them, which go with their line. Answers may
+  share a name, and may be empty.
+- A backslash just before `@@` hides the directive, even after another backslash. `@ref(x)` is prose.
+- The handout's line endings are kept, and a byte-order mark is dropped.
+
+Fences and comments in a handout:
+- In either, `@@answer` and `@@solution` are mistakes with or without their `(NAME)`, even on the
+  fence's opening line. A longer word, such as `@@solutions` or `@@answer_key`, isn't.
+- When one is never closed, the only other mistakes that are listed are any `@@answer`s and
+  `@@solution`s in the fences and comments above it.
+- A fence in a quotation has to close in it. A fence also counts as never closed if a directive, even
+  one that's misspelled or in backticks, is in it on or after a line whose text begins to its left.
+  There a `>` counts as indentation, and a tab reaches the next multiple of four columns.
+- A `<!--` after other text in a heading or a table's row has to close on that line. One that begins
+  its line, after any indentation, `>` or list marker, may hide several paragraphs.
 - A comment's paragraph ends at a blank line, a heading, a rule, a fence, a new list item or quotation,
   a row with a `|` at each end, or a line that begins with `<!--`, `@@excerpt` or `@@snippet`. It
-  doesn't end at other HTML, or at a line that's indented four columns or more past its text.
-- It also ends at a line that has only an `@@answer` or an `@@end`, however far that's indented.
-- Code in backticks may be wrapped, but ends with its paragraph, or at a directive that begins a line.
-  So two stray backticks in one paragraph hide an `@@answer` or a `@@solution` between them that
-  doesn't begin its line. That opens no secret, and students get its text.
-- The handout's line endings are kept, and a byte-order mark is dropped.
-- A source file reports only its first mistake, and callouts and secret values are only checked once
-  every directive and excerpt is sound.
+  doesn't end at other HTML, or at a line that's indented four columns or more past its text, unless
+  that line has only an `@@answer` or an `@@end`, which ends it at any indentation.
