@@ -37,7 +37,7 @@ Removing marks:
 - A comment has words if it has anything but marks and `/ * ! < # \`. Otherwise it has only marks.
 - A line that's left with only a macro's backslash or a long comment's star is dropped too. A line of
   only marks that ends a macro, under a backslash, is shown empty, but counts as only marks in a task.
-- The blanks beside a removed mark or comment are tidied, so that none is doubled or left trailing.
+- The blanks beside a removed mark or comment are tidied, and the tokens on each side stay apart.
 - A long comment with only marks cuts a `#` line short if it follows something else on its first
   line, and more of that `#` line's code comes after it. Comments after it don't count as code.
 
