@@ -23,9 +23,9 @@ pub fn find(all_tokens: [Token], all_hash_lines: [HashLine]) -> Outline {
   }
 
   reader.read_code(all_tokens[at..])
-  Reader { statements, conditionals, outline, .. } = take reader
-  conditionals.check_closed()
-  Outline { blocks: statements.into_blocks() + outline.blocks, shared: outline.shared }
+  reader.conditionals.check_closed()
+  reader.outline.blocks.append((take reader.statements).into_blocks())
+  reader.outline
 }
 
 fn Reader.read_code(edit self, code: [Token]) {
