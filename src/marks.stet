@@ -9,7 +9,13 @@ import ./tokens { Token }
 
 pub type MarkKind = begin | solution | end | callout
 pub data Mark { kind: MarkKind, name: Text, line: Int }
-pub data Stripped { lines: List<Line>, marks: List<Mark>, cuts: List<Cut> }
+
+pub data Stripped {
+  lines: List<Line>,
+  marks: List<Mark>,
+  cuts: List<Cut>,
+  shortened: List<Token>,  // These comments lose marks, and keep their words.
+}
 
 // A range of the file's bytes to remove. It's a mark, or a comment that holds only marks.
 pub data Cut { from: Int, to: Int, is_whole_comment: Bool }
@@ -52,7 +58,7 @@ pub fn strip(originals: [Str], all_tokens: [Token]) -> Stripped {
     }
   }
 
-  var marks = List<Mark>(), cuts = List<Cut>()
+  var marks = List<Mark>(), cuts = List<Cut>(), shortened = List<Token>()
   for at, token in all_tokens {
     invariant every cut in cuts {
       any comment in all_tokens[..at] { is_cut_of(cut, comment) }
@@ -68,10 +74,12 @@ pub fn strip(originals: [Str], all_tokens: [Token]) -> Stripped {
     found = directives.find(token.text)
     proof lines_in_token(originals, all_tokens, at)
     marks.append(read_marks(token, found))
-    cuts.append(cuts_in(token, found))
+    own_cuts = cuts_in(token, found)
+    if own_cuts.any(cut => not cut.is_whole_comment) { shortened.push(token) }
+    cuts.append(own_cuts)
   }
 
-  Stripped { lines: cut_lines(originals, cuts), marks, cuts }
+  Stripped { lines: cut_lines(originals, cuts), marks, cuts, shortened }
 }
 
 fn read_marks(comment: Token, found: [Directive]) -> List<Mark> {

@@ -31,9 +31,8 @@ pub fn meaning(code: Str) -> List<Word> {
 
 // Unlike sources.parse, this doesn't need the marks to be paired, and doesn't check # lines.
 pub fn stripped(code: Str) -> Stripped {
-  all_tokens = c_tokens.scan(code)
-  result = marks.strip(code.lines(), all_tokens)
-  removals.check_comment_ends(all_tokens, code.lines(), result.lines)
+  result = marks.strip(code.lines(), c_tokens.scan(code))
+  removals.check_comment_ends(result.shortened, code.lines(), result.lines)
   result
 }
 

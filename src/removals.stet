@@ -11,24 +11,19 @@ const pairs: List<Text> =
   "++ -- -> << >> <= >= == != && || += -= *= /= %= &= |= ^= ## :: .. // /*".words()
     .map(pair => copy pair)
 
-// A backslash that ends a // comment makes the next line part of it.
-pub fn check_comment_ends(all_tokens: [Token], originals: [Str], lines: [Line]) {
-  for token in all_tokens {
-    if token.kind == :comment and gains_backslash(token, originals, lines) {
+// A backslash that ends a // comment makes the next line part of it. This leaves out a comment that
+// goes altogether, so a stray backslash before one is allowed to stay.
+pub fn check_comment_ends(shortened: [Token], originals: [Str], lines: [Line]) {
+  for comment in shortened {
+    if not comment.text.starts_with("//") { continue }
+    shown = lines[comment.first_line..comment.last_line + 1].last_where(
+      line => not line.is_dropped()
+    ) else panic("the line with the // is shown")
+    if ends_with_backslash(shown.text) and not ends_with_backslash(originals[comment.last_line]) {
       harm = "without its marks, this comment would end with a backslash and swallow the next line"
-      fail Mistake(token.last_line, "{harm}: put the mark on a line of its own")
+      fail Mistake(comment.last_line, "{harm}: put the mark on a line of its own")
     }
   }
-}
-
-// A comment that goes altogether may leave a stray backslash that was before it. That's allowed.
-fn gains_backslash(comment: Token, originals: [Str], lines: [Line]) -> Bool {
-  if not comment.text.starts_with("//") { return false }
-  shown = lines[comment.first_line..comment.last_line + 1].last_where(line => not line.is_dropped())
-    else return false
-  ends_with_backslash(shown.text)
-    and not ends_with_backslash(originals[comment.last_line])
-    and not marks.is_removed(comment)
 }
 
 // A comment that goes altogether can cut a # line short, or run two of its tokens together.

@@ -77,7 +77,7 @@ pub fn parse(language: Language, contents: [u8]) -> Source {
   stripped = marks.strip(originals, all_tokens)
 
   // Only a file's first mistake is reported, so the order of these steps decides which that is.
-  removals.check_comment_ends(all_tokens, originals, stripped.lines)
+  removals.check_comment_ends(stripped.shortened, originals, stripped.lines)
   regions = pair_regions(stripped.marks, stripped.lines)
   callouts = place_callouts(stripped.marks, stripped.lines)
   outline = match language {
